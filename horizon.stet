@@ -3,6 +3,7 @@
 pub module
 
 import ./globe
+import ./lines
 import ./view as viewing
 
 pub type Place = globe.Place
@@ -10,3 +11,13 @@ pub type Problem = globe.Problem
 pub type Point = viewing.Point
 pub type Screen = viewing.Screen
 pub type View = viewing.View
+pub type Line = lines.Line
+
+// Returns the visible parts of a line, in order. Each has at least two points.
+pub fn clip_line(view: View, line: Line) -> List<List<Point>> {
+  claim every part in result {
+    part.size >= 2 and every point in part { view.contains(point) }
+  }
+
+  lines.clip(view, line)
+}

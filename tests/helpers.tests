@@ -9,6 +9,9 @@ pub fn Spot.place(self) -> Place { at(F64(@longitude), F64(@latitude)) }
 
 pub fn at(longitude: F64, latitude: F64) -> Place { Place { longitude, latitude } }
 
+// Makes places from longitudes and latitudes in turn.
+pub fn places(degrees: [F64]) -> List<Place> { degrees.chunks(2).map(pair => at(pair[0], pair[1])) }
+
 pub fn is_at(point: Point, x: F64, y: F64) -> Bool { (point.x - x).hypot(point.y - y) < 1e-9 }
 
 // The textbook formulas for the projection: the screen's x and y on a unit globe, and the height
