@@ -9,13 +9,14 @@ pub type Vector = vectors.Vec3<F64>
 pub data Place { longitude: F64, latitude: F64 }
 
 // Why an input was refused.
-pub type Problem = bad_place(Place) | opposite_places(Place, Place) | bad_screen
+pub type Problem = bad_place(Place) | opposite_places(Place, Place) | empty_ring | bad_screen
 
 Problem is Shown {
   fn text(self) -> Text {
     match self {
       :bad_place(place) => "{place.pair()} needs a finite longitude and a latitude from -90 to 90"
       :opposite_places(a, b) => "{a.pair()} is opposite {b.pair()}, so put a place between them"
+      :empty_ring => "a ring needs at least one place"
       :bad_screen => "the screen needs a finite center, a finite radius over 0 and 3 or more sides"
     }
   }
@@ -42,9 +43,15 @@ internal fn Place.vector(self) -> Vector {
 // Returns the points of a path. Each edge is the shorter arc of a great circle.
 internal fn path_through(places: [Place]) -> List<Vector> {
   claim if succeeds { result.size == places.size }
+  claim if succeeds {
+    every at in 0..places.size { identical(result[at], places[at].vector()) }
+  }
 
   var path = List<Vector>()
   for at, place in places {
+    invariant path.size == at
+    invariant every done in 0..at { identical(path[done], places[done].vector()) }
+
     path.push(place.vector())
     if at > 0 and are_opposite(path[at - 1], path[at]) {
       fail Problem.opposite_places(places[at - 1], place)

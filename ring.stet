@@ -1,0 +1,29 @@
+// A polygon's ring, with what's known about it whatever the view.
+import ./area { area_error, area_to_left, whole_globe }
+import ./globe { Place, Problem, Vector }
+
+internal type Ring { internal readonly path: List<Vector>, internal readonly area: F64 }
+  claim @path.size >= 2 and identical(@path[@path.size - 1], @path[0])
+
+// Closes the ring if it isn't closed already. Its interior is to its left.
+internal fn Ring.new(places: [Place]) -> Ring {
+  first = places.first() else fail Problem.empty_ring
+  is_closed = places.size >= 2 and places[places.size - 1].vector() == first.vector()
+  corners = if is_closed { places[..places.size - 1] } else { places }
+  path = globe.path_through(corners + [first])
+  left = area_to_left(path)
+  is_whole = left <= area_error(path) and is_border_of_flat_map(places)
+  Ring { path, area: if is_whole { whole_globe } else { left } }
+}
+
+// Map data gives the whole globe as a ring around the border of the flat map. On the globe, that
+// only goes up one meridian and down it again, so its area can't show what's meant.
+fn is_border_of_flat_map(places: [Place]) -> Bool {
+  var flat_area = 0.0
+  for at, from in places {
+    to = places[(at + 1) % places.size]
+    flat_area += (from.longitude - to.longitude) * (from.latitude + to.latitude) / 2.0
+  }
+
+  flat_area.abs().is_near(360.0 * 180.0, 1.0)
+}
