@@ -2,8 +2,11 @@
 
 pub module
 
+import ./clipping
 import ./globe
 import ./lines
+import ./outline
+import ./polygons
 import ./view as viewing
 
 pub type Place = globe.Place
@@ -12,6 +15,10 @@ pub type Point = viewing.Point
 pub type Screen = viewing.Screen
 pub type View = viewing.View
 pub type Line = lines.Line
+pub type Polygon = polygons.Polygon
+pub type ClippedPolygon = polygons.ClippedPolygon
+pub type ClippedRing = clipping.ClippedRing
+pub type Arc = outline.Arc
 
 // Returns the visible parts of a line, in order. Each has at least two points.
 pub fn clip_line(view: View, line: Line) -> List<List<Point>> {
@@ -21,3 +28,6 @@ pub fn clip_line(view: View, line: Line) -> List<List<Point>> {
 
   lines.clip(view, line)
 }
+
+// Returns closed rings that, filled as one path, cover the visible part of a polygon.
+pub fn clip_polygon(view: View, polygon: Polygon) -> ClippedPolygon { polygons.clip(view, polygon) }

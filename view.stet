@@ -14,7 +14,7 @@ const horizon_thickness = 1e-14
 pub data Point { x: F64, y: F64 }
 
 // Where the globe is drawn. Arcs follow a regular polygon with `sides` sides in the horizon circle.
-pub data Screen { center: Point = Point { x: 0.0, y: 0.0 }, radius: F64 = 1.0, sides: Int = 360 }
+pub data Screen { center: Point = Point { x: 0.0, y: 0.0 }, radius: F64 = 1.0, sides: u16 = 360 }
 
 pub type View { rotation: space.Mat3<F64>, pub readonly screen: Screen }
 

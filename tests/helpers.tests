@@ -1,4 +1,4 @@
-import horizon { Place, Point }
+import horizon { ClippedPolygon, Place, Point }
 
 // Whole degrees often land exactly on the horizon, on a pole or on one another.
 pub type Longitude = Int where -180 <= it <= 180
@@ -23,3 +23,24 @@ pub fn textbook(center: Place, place: Place) -> (F64, F64, F64) {
   y = from.sin() * to.cos() * east.cos() - from.cos() * to.sin()
   (x, y, from.sin() * to.sin() + from.cos() * to.cos() * east.cos())
 }
+
+// The area that the rings fill on the screen, where a ring that looks clockwise takes area away.
+pub fn filled_area(clipped: ClippedPolygon) -> F64 {
+  var total = 0.0
+  for ring in clipped.rings {
+    for i in 1..ring.points.size {
+      (a, b) = (ring.points[i - 1], ring.points[i])
+      total += (a.y * b.x - a.x * b.y) / 2.0
+    }
+  }
+
+  total
+}
+
+// The sweep of each ring's arcs, in whole degrees.
+pub fn sweeps(clipped: ClippedPolygon) -> List<List<F64>> {
+  clipped.rings.map(ring => ring.arcs.map(arc => arc.sweep.to_degrees().round()))
+}
+
+// A ring that runs east along a parallel, so that the north is to its left.
+pub fn parallel(latitude: F64) -> List<Place> { List.filled_by(360, i => at(F64(i), latitude)) }

@@ -1,0 +1,50 @@
+// Clips one ring to the visible hemisphere.
+import extra/space
+import ./area { count_globes, unwrapped_area }
+import ./outline { Arc, Outline }
+import ./pairing { Link }
+import ./ring { Ring }
+import ./stretch { Stretch, is_entirely_visible, stretches_of }
+import ./view as viewing { Point, View }
+
+// A closed ring on the screen. It has an arc for each place where it follows the horizon.
+pub data ClippedRing { points: List<Point>, arcs: List<Arc> }
+
+// What's visible of one ring's interior. `disks` is how many times the whole disk has to be added
+// to `rings`, which is only needed if no arc can take the interior out to the horizon.
+internal data RingInView { rings: List<ClippedRing>, disks: Int }
+
+internal fn clip_ring(view: View, ring: Ring) -> RingInView {
+  path = ring.path.map(point => view.rotate(point))
+
+  // Turning the globe doesn't change the ring's area. If it now measures a globe less, then the
+  // interior reaches the horizon at the angle pi.
+  wraps = count_globes(ring.area - unwrapped_area(path))
+
+  if is_entirely_visible(path) {
+    points = path.map(point => view.to_screen(point))
+    return RingInView { rings: [ClippedRing { points, arcs: [] }], disks: wraps }
+  }
+
+  stretches = stretches_of(path)
+  if stretches.is_empty() { return RingInView { rings: [], disks: wraps } }
+  RingInView { rings: join(view, stretches, wraps), disks: 0 }
+}
+
+// Joins the stretches of one ring with arcs.
+fn join(view: View, stretches: [Stretch], wraps: Int) -> List<ClippedRing> {
+  exits = stretches.map(stretch => space.angle_of(stretch.exit.xy()))
+  entries = stretches.map(stretch => space.angle_of(stretch.entry.xy()))
+  links = pairing.pair(exits, entries, wraps)
+  pairing.cycles(links).map(cycle => draw_cycle(view, stretches, links, cycle))
+}
+
+fn draw_cycle(view: View, stretches: [Stretch], links: [Link], cycle: [Size]) -> ClippedRing {
+  var drawn = Outline.new(view, stretches[cycle[0]].entry)
+  for at in cycle {
+    exit = drawn.follow(view, stretches[at])
+    drawn = exit.close(view, stretches[links[at].next].entry, links[at].sweep)
+  }
+
+  ClippedRing { points: drawn.points, arcs: drawn.arcs }
+}
