@@ -7,14 +7,15 @@ import ./ring { Ring }
 import ./stretch { Stretch, is_entirely_visible, stretches_of }
 import ./view as viewing { Point, View }
 
-// A closed ring on the screen. It has an arc for each place where it follows the horizon.
-pub data ClippedRing { points: List<Point>, arcs: List<Arc> }
+// A closed ring on the screen. Its source is the ring that it came from, which is 0 for the outer
+// one and counts the holes from 1. It has an arc for each place where it left the view.
+pub data ClippedRing { source: Size, points: List<Point>, arcs: List<Arc> }
 
-// What's visible of one ring's interior. `disks` is how many times the whole disk has to be added
-// to `rings`, which is only needed if no arc can take the interior out to the horizon.
+// What's visible of one ring's interior. If the interior takes in the whole horizon, there's no arc
+// to show that, so `disks` says to add the disk to `rings`. For a hole, it says to take one away.
 internal data RingInView { rings: List<ClippedRing>, disks: Int }
 
-internal fn clip_ring(view: View, ring: Ring) -> RingInView {
+internal fn clip_ring(view: View, ring: Ring, source: Size) -> RingInView {
   path = ring.path.map(point => view.rotate(point))
 
   // Turning the globe doesn't change the ring's area. If it now measures a globe less, then the
@@ -23,28 +24,31 @@ internal fn clip_ring(view: View, ring: Ring) -> RingInView {
 
   if is_entirely_visible(path) {
     points = path.map(point => view.to_screen(point))
-    return RingInView { rings: [ClippedRing { points, arcs: [] }], disks: wraps }
+    return RingInView { rings: [ClippedRing { source, points, arcs: [] }], disks: wraps }
   }
 
   stretches = stretches_of(path)
   if stretches.is_empty() { return RingInView { rings: [], disks: wraps } }
-  RingInView { rings: join(view, stretches, wraps), disks: 0 }
+  RingInView { rings: join(view, stretches, wraps, source), disks: 0 }
 }
 
 // Joins the stretches of one ring with arcs.
-fn join(view: View, stretches: [Stretch], wraps: Int) -> List<ClippedRing> {
+fn join(view: View, stretches: [Stretch], wraps: Int, source: Size) -> List<ClippedRing> {
   exits = stretches.map(stretch => space.angle_of(stretch.exit.xy()))
   entries = stretches.map(stretch => space.angle_of(stretch.entry.xy()))
   links = pairing.pair(exits, entries, wraps)
-  pairing.cycles(links).map(cycle => draw_cycle(view, stretches, links, cycle))
+  pairing.cycles(links).map(cycle => {
+    drawn = draw_cycle(view, stretches, links, cycle)
+    ClippedRing { source, points: drawn.points, arcs: drawn.arcs }
+  })
 }
 
-fn draw_cycle(view: View, stretches: [Stretch], links: [Link], cycle: [Size]) -> ClippedRing {
+fn draw_cycle(view: View, stretches: [Stretch], links: [Link], cycle: [Size]) -> Outline {
   var drawn = Outline.new(view, stretches[cycle[0]].entry)
   for at in cycle {
     exit = drawn.follow(view, stretches[at])
     drawn = exit.close(view, stretches[links[at].next].entry, links[at].sweep)
   }
 
-  ClippedRing { points: drawn.points, arcs: drawn.arcs }
+  drawn
 }

@@ -9,7 +9,12 @@ pub type Vector = vectors.Vec3<F64>
 pub data Place { longitude: F64, latitude: F64 }
 
 // Why an input was refused.
-pub type Problem = bad_place(Place) | opposite_places(Place, Place) | empty_ring | bad_screen
+pub type Problem =
+  | bad_place(Place)
+  | opposite_places(Place, Place)
+  | empty_ring
+  | hole_too_large(Size)
+  | bad_screen
 
 Problem is Shown {
   fn text(self) -> Text {
@@ -17,6 +22,7 @@ Problem is Shown {
       :bad_place(place) => "{place.pair()} needs a finite longitude and a latitude from -90 to 90"
       :opposite_places(a, b) => "{a.pair()} is opposite {b.pair()}, so put a place between them"
       :empty_ring => "a ring needs at least one place"
+      :hole_too_large(ring) => "ring {ring} is a hole that's too large, or isn't clockwise"
       :bad_screen => "the screen needs a finite center, a finite radius over 0 and 3 or more sides"
     }
   }

@@ -2,6 +2,7 @@
 import ./area { area_error, area_to_left, whole_globe }
 import ./globe { Place, Problem, Vector }
 
+// The area is what the ring adds to its polygon, so a hole's is negative.
 internal type Ring { internal readonly path: List<Vector>, internal readonly area: F64 }
   claim @path.size >= 2 and identical(@path[@path.size - 1], @path[0])
 
@@ -14,6 +15,17 @@ internal fn Ring.new(places: [Place]) -> Ring {
   left = area_to_left(path)
   is_whole = left <= area_error(path) and is_border_of_flat_map(places)
   Ring { path, area: if is_whole { whole_globe } else { left } }
+}
+
+// A hole takes away what's to its right, so that the polygon's interior is still to its left.
+internal fn Ring.hole(places: [Place]) -> Ring {
+  Ring { path, area } = Ring.new(places)
+  encloses_nothing = area <= area_error(path)
+  Ring { path, area: if encloses_nothing { area } else { area - whole_globe } }
+}
+
+internal fn Ring.has_room_for(self, hole: Ring) -> Bool {
+  @area + hole.area >= -(area_error(@path) + area_error(hole.path))
 }
 
 // Map data gives the whole globe as a ring around the border of the flat map. On the globe, that

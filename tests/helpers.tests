@@ -44,3 +44,8 @@ pub fn sweeps(clipped: ClippedPolygon) -> List<List<F64>> {
 
 // A ring that runs east along a parallel, so that the north is to its left.
 pub fn parallel(latitude: F64) -> List<Place> { List.filled_by(360, i => at(F64(i), latitude)) }
+
+// A counterclockwise box between two meridians, which reaches as far south as it does north.
+pub fn box(west: F64, east: F64, north: F64 = 30.0) -> List<Place> {
+  places([west, -north, east, -north, east, north, west, north])
+}

@@ -1,15 +1,10 @@
 import horizon { ClippedPolygon, Place, Polygon, Screen, View }
 import math { pi }
-import ./helpers { at, filled_area, is_at, parallel, places, sweeps }
+import ./helpers { at, box, filled_area, is_at, parallel, places, sweeps }
 
 // From above the north pole, the horizon is the equator and longitudes are angles around it.
 fn from_north(ring: [Place]) -> ClippedPolygon {
   horizon.clip_polygon(View.new(at(0.0, 90.0)), Polygon.new(ring))
-}
-
-// A box with its west and east sides on these meridians, which reaches from 30 south to 30 north.
-fn box(west: F64, east: F64) -> List<Place> {
-  places([west, -30.0, east, -30.0, east, 30.0, west, 30.0])
 }
 
 test "a visible ring comes back with the same points in the same order" {

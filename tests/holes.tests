@@ -1,0 +1,41 @@
+import horizon { ClippedPolygon, Place, Polygon, View }
+import math { pi }
+import ./helpers { at, box, filled_area, parallel, places, sweeps }
+
+fn from_north(outer: [Place], hole: [Place]) -> ClippedPolygon {
+  horizon.clip_polygon(View.new(at(0.0, 90.0)), Polygon.new(outer, [copy hole]))
+}
+
+fn sources(clipped: ClippedPolygon) -> List<Size> { clipped.rings.map(ring => ring.source) }
+
+test "a hole that crosses the horizon is closed with its own entry, and stays clockwise" {
+  west = F64(each(-120, 0, 60))
+  clipped = from_north(box(west, west + 60.0), box(west + 20.0, west + 40.0, 10.0).reversed())
+  expect sources(clipped) == [0, 1] and sweeps(clipped) == [[60.0], [-20.0]]
+}
+
+test "a visible hole is cut out of the disk" {
+  clipped = from_north(parallel(-40.0), parallel(60.0).reversed())
+  expect sources(clipped) == [0, 1] and filled_area(clipped).is_near(0.75 * pi, 1e-3)
+}
+
+test "a hole that takes in the whole view leaves nothing" {
+  expect from_north(parallel(-40.0), parallel(-20.0).reversed()).rings.is_empty()
+}
+
+test "a band is the same whichever of its edges is the outer ring" {
+  (south, north) = (parallel(30.0), parallel(60.0).reversed())
+  clipped = each(from_north(south, north), from_north(north, south))
+  expect sources(clipped) == [0, 1] and filled_area(clipped).is_near(0.5 * pi, 1e-3)
+}
+
+test "a hole that encloses nothing takes nothing away" {
+  clipped = from_north(parallel(-40.0), places([10.0, -20.0, 10.0, 50.0, 10.0, 30.0]))
+  expect filled_area(clipped).is_near(pi, 1e-3)
+}
+
+test "a hole that runs the wrong way is refused" {
+  lake = box(20.0, 40.0, 10.0)
+  expect Polygon.new(box(0.0, 60.0), [lake.reversed(), lake]) fails :hole_too_large(2)
+  expect Polygon.new(box(0.0, 60.0).reversed(), [lake]) fails :hole_too_large(1)
+}
