@@ -13,7 +13,8 @@ pub data ClippedRing { source: Size, points: List<Point>, arcs: List<Arc> }
 
 // What's visible of one ring's interior. If the interior takes in the whole horizon, there's no arc
 // to show that, so `disks` says to add the disk to `rings`. For a hole, it says to take one away.
-internal data RingInView { rings: List<ClippedRing>, disks: Int }
+// A ring has an open end if it wasn't given closed, and its last place is behind the horizon.
+internal data RingInView { rings: List<ClippedRing>, disks: Int, has_open_end: Bool }
 
 internal fn clip_ring(view: View, ring: Ring, source: Size) -> RingInView {
   path = ring.path.map(point => view.rotate(point))
@@ -21,15 +22,20 @@ internal fn clip_ring(view: View, ring: Ring, source: Size) -> RingInView {
   // Turning the globe doesn't change the ring's area. If it now measures a globe less, then the
   // interior reaches the horizon at the angle pi.
   wraps = count_globes(ring.area - unwrapped_area(path))
+  has_open_end = not ring.was_closed and path[path.size - 2].z < 0.0
 
   if is_entirely_visible(path) {
     points = path.map(point => view.to_screen(point))
-    return RingInView { rings: [ClippedRing { source, points, arcs: [] }], disks: wraps }
+    return RingInView {
+      rings: [ClippedRing { source, points, arcs: [] }],
+      disks: wraps,
+      has_open_end,
+    }
   }
 
   stretches = stretches_of(path)
-  if stretches.is_empty() { return RingInView { rings: [], disks: wraps } }
-  RingInView { rings: join(view, stretches, wraps, source), disks: 0 }
+  if stretches.is_empty() { return RingInView { rings: [], disks: wraps, has_open_end } }
+  RingInView { rings: join(view, stretches, wraps, source), disks: 0, has_open_end }
 }
 
 // Joins the stretches of one ring with arcs.

@@ -6,6 +6,7 @@ import ./clipping
 import ./globe
 import ./lines
 import ./outline
+import ./poles
 import ./polygons
 import ./view as viewing
 
@@ -19,6 +20,8 @@ pub type Polygon = polygons.Polygon
 pub type ClippedPolygon = polygons.ClippedPolygon
 pub type ClippedRing = clipping.ClippedRing
 pub type Arc = outline.Arc
+pub type Report = polygons.Report
+pub type Pole = poles.Pole
 
 // Returns the visible parts of a line, in order. Each has at least two points.
 pub fn clip_line(view: View, line: Line) -> List<List<Point>> {

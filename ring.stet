@@ -3,7 +3,11 @@ import ./area { area_error, area_to_left, whole_globe }
 import ./globe { Place, Problem, Vector }
 
 // The area is what the ring adds to its polygon, so a hole's is negative.
-internal type Ring { internal readonly path: List<Vector>, internal readonly area: F64 }
+internal type Ring {
+  internal readonly path: List<Vector>,
+  internal readonly area: F64,
+  internal readonly was_closed: Bool,
+}
   claim @path.size >= 2 and identical(@path[@path.size - 1], @path[0])
 
 // Closes the ring if it isn't closed already. Its interior is to its left.
@@ -14,14 +18,14 @@ internal fn Ring.new(places: [Place]) -> Ring {
   path = globe.path_through(corners + [first])
   left = area_to_left(path)
   is_whole = left <= area_error(path) and is_border_of_flat_map(places)
-  Ring { path, area: if is_whole { whole_globe } else { left } }
+  Ring { path, area: if is_whole { whole_globe } else { left }, was_closed: is_closed }
 }
 
 // A hole takes away what's to its right, so that the polygon's interior is still to its left.
 internal fn Ring.hole(places: [Place]) -> Ring {
-  Ring { path, area } = Ring.new(places)
+  Ring { path, area, was_closed } = Ring.new(places)
   encloses_nothing = area <= area_error(path)
-  Ring { path, area: if encloses_nothing { area } else { area - whole_globe } }
+  Ring { path, area: if encloses_nothing { area } else { area - whole_globe }, was_closed }
 }
 
 internal fn Ring.has_room_for(self, hole: Ring) -> Bool {

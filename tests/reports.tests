@@ -1,0 +1,60 @@
+import horizon { Place, Polygon, Report, View }
+import ./helpers { at, box, parallel, places, sweeps }
+
+fn reports(center: Place, outer: [Place], holes: [List<Place>] = []) -> List<Report> {
+  horizon.clip_polygon(View.new(center), Polygon.new(outer, holes)).reports
+}
+
+test "an ordinary polygon has no reports, whether or not it crosses the horizon" {
+  ring = box(0.0, 60.0)
+  expect reports(at(each(30.0, -60.0, 120.0), 0.0), ring + [ring[0]]) == []
+}
+
+test "a ring on the far side is reported as hidden" {
+  expect reports(at(-150.0, 0.0), box(0.0, 60.0)) == [:hidden(0)]
+  ring = box(0.0, 60.0)
+  expect reports(at(-80.0, 0.0), ring + [ring[0]], [box(20.0, 40.0, 9.0).reversed()])
+    == [:hidden(1)]
+}
+
+test "an unclosed ring that ends on the far side is closed and reported" {
+  ring = places([0.0, 30.0, 0.0, -30.0, 40.0, -30.0])
+  view = View.new(at(0.0, 90.0))
+  open = horizon.clip_polygon(view, Polygon.new(ring))
+  closed = horizon.clip_polygon(view, Polygon.new(ring + [ring[0]]))
+  expect open.reports == [:never_came_back(0)] and closed.reports == []
+  expect open.rings == closed.rings and sweeps(open) == [[20.0]]
+
+  // From the south it starts hidden, but ends in view.
+  expect reports(at(0.0, -90.0), ring) == []
+}
+
+test "a pole inside the polygon is reported" {
+  center = at(0.0, 0.0)
+  expect reports(center, parallel(70.0)) == [:pole_inside(:north)]
+  expect reports(center, parallel(-70.0).reversed()) == [:pole_inside(:south)]
+  expect reports(center, box(0.0, 60.0).reversed()) == [:pole_inside(:north), :pole_inside(:south)]
+}
+
+test "a pole that's in a hole or on an edge isn't inside" {
+  expect reports(at(0.0, 90.0), parallel(60.0), [parallel(80.0).reversed()]) == []
+  west = F64(each(0..36)) * 10.0 + 0.1
+  wedge = places([west, 70.0, west + 100.0, 70.0, 0.0, 90.0])
+  half_cap = places([west, 70.0, west + 90.0, 70.0, west + 180.0, 70.0])
+  expect reports(at(0.0, 90.0), wedge) == [] and reports(at(0.0, 90.0), half_cap) == []
+}
+
+test "a cap with a slit to the pole, as maps store Antarctica, has the pole inside" {
+  coast = places([180.0, -70.0, 60.0, -70.0, -60.0, -70.0, -180.0, -70.0])
+  slit = places([-180.0, -90.0, 0.0, -90.0, 180.0, -90.0, 180.0, -70.0])
+  center = at(F64(each(0..8)) * 45.0, each(-90.0, -10.0, 0.0, 5.0))
+  expect reports(center, coast + slit) == [:pole_inside(:south)]
+}
+
+test "a polygon that covers the disk is reported, unless a hole shows" {
+  (center, sea) = (at(0.0, 90.0), parallel(-40.0))
+  expect reports(center, sea) == [:hidden(0), :pole_inside(:north), :covers_disk]
+  expect reports(center, sea, [parallel(80.0).reversed()]) == [:hidden(0)]
+  expect reports(center, sea, [parallel(-20.0).reversed()]) == [:hidden(0), :hidden(1)]
+  expect reports(center, sea, [places([0.0, -20.0, 9.0, -20.0, 9.0, -30.0])]).has(:covers_disk)
+}
