@@ -27,6 +27,14 @@ internal fn unwrapped_area(path: [Vector]) -> F64 {
   total
 }
 
+// Returns the area inside a closed path that never goes below z = 0. It's negative if the path runs
+// clockwise. Such a path has no arcs, even where it touches the circle.
+internal fn uncut_area(path: [Vector]) -> F64 {
+  var total = 0.0
+  for at in 1..path.size { total += triangle(path[at - 1], path[at]) }
+  total
+}
+
 fn area_going_down(above: Vector, below: Vector) -> F64 {
   middle = crossing(above, below)
   triangle(above, middle) - triangle(middle, below) - 2.0 * space.angle_of(middle.xy())

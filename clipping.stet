@@ -1,6 +1,6 @@
 // Clips one ring to the visible hemisphere.
 import extra/space
-import ./area { count_globes, unwrapped_area }
+import ./area { count_globes, uncut_area, unwrapped_area }
 import ./outline { Arc, Outline }
 import ./pairing { Link }
 import ./ring { Ring }
@@ -18,19 +18,16 @@ internal data RingInView { rings: List<ClippedRing>, disks: Int, has_open_end: B
 
 internal fn clip_ring(view: View, ring: Ring, source: Size) -> RingInView {
   path = ring.path.map(point => view.rotate(point))
+  has_open_end = not ring.was_closed and path[path.size - 2].z < 0.0
 
   // Turning the globe doesn't change the ring's area. If it now measures a globe less, then the
   // interior reaches the horizon at the angle pi.
-  wraps = count_globes(ring.area - unwrapped_area(path))
-  has_open_end = not ring.was_closed and path[path.size - 2].z < 0.0
+  is_uncut = is_entirely_visible(path)
+  wraps = count_globes(ring.area - if is_uncut { uncut_area(path) } else { unwrapped_area(path) })
 
-  if is_entirely_visible(path) {
-    points = path.map(point => view.to_screen(point))
-    return RingInView {
-      rings: [ClippedRing { source, points, arcs: [] }],
-      disks: wraps,
-      has_open_end,
-    }
+  if is_uncut {
+    whole = ClippedRing { source, points: path.map(point => view.to_screen(point)), arcs: [] }
+    return RingInView { rings: [whole], disks: wraps, has_open_end }
   }
 
   stretches = stretches_of(path)

@@ -7,6 +7,10 @@ pub data Spot { longitude: Longitude, latitude: Latitude }
 
 pub fn Spot.place(self) -> Place { at(F64(@longitude), F64(@latitude)) }
 
+pub fn is_opposite(a: Spot, b: Spot) -> Bool {
+  a.latitude == -b.latitude and (a.latitude.abs() == 90 or (a.longitude - b.longitude).abs() == 180)
+}
+
 pub fn at(longitude: F64, latitude: F64) -> Place { Place { longitude, latitude } }
 
 // Makes places from longitudes and latitudes in turn.

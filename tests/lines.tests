@@ -1,5 +1,5 @@
 import horizon { Line, Point, View }
-import ./helpers { Spot, at, is_at, places, textbook }
+import ./helpers { Spot, at, is_at, is_opposite, places, textbook }
 
 fn clip(degrees: [F64]) -> List<List<Point>> {
   horizon.clip_line(View.new(at(0.0, 0.0)), Line.new(places(degrees)))
@@ -37,10 +37,6 @@ test "a line with a bad place or an edge between opposite places is refused" {
   expect clip([0.0, 0.0, 10.0, 95.0]) fails :bad_place(_)
   expect clip([10.1, 20.0, -169.9, -20.0]) fails :opposite_places(_, _)
   expect clip([0.0, 90.0, 0.0, -90.0]) fails :opposite_places(_, _)
-}
-
-fn is_opposite(a: Spot, b: Spot) -> Bool {
-  a.latitude == -b.latitude and (a.latitude.abs() == 90 or (a.longitude - b.longitude).abs() == 180)
 }
 
 fn is_inside(x: F64, y: F64) -> Bool { x.hypot(y) < 1.0 - 1e-13 }

@@ -69,3 +69,10 @@ test "a spike that barely crosses the horizon doesn't flood the disk" {
   expect sweeps(from_north(spike)) == [[0.0]]
   expect sweeps(from_north(spike.reversed())) == [[360.0]]
 }
+
+test "a visible ring with an edge on the horizon is filled on the right side, wherever that edge is" {
+  west = F64(each(0..12)) * 30.0
+  wedge = places([0.0, 90.0, west - 15.0, 0.0, west + 15.0, 0.0])
+  expect filled_area(from_north(wedge)).is_near(0.25, 1e-9)
+  expect filled_area(from_north(wedge.reversed())).is_near(pi - 0.25, 1e-3)
+}
