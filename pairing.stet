@@ -7,6 +7,23 @@ import math { tau }
 // radians, and is positive if it goes counterclockwise.
 internal data Link { next: Size, sweep: F64 }
 
+// Each exit leads to an entry, and no two lead to the same one. So every entry is used once.
+internal spec fn is_one_to_one(links: [Link]) -> Bool {
+  (every link in links { link.next < links.size }) and every i in 0..links.size {
+    every j in 0..links.size { i == j or links[i].next != links[j].next }
+  }
+}
+
+// Each stretch of the cycle is linked to the one after it, and the last to the first.
+internal spec fn is_cycle(links: [Link], cycle: [Size]) -> Bool {
+  is_chain(links, cycle) and cycle.size > 0 and links[cycle[cycle.size - 1]].next == cycle[0]
+}
+
+spec fn is_chain(links: [Link], chain: [Size]) -> Bool {
+  (every at in chain { at < links.size })
+    and every i in 1..chain.size { links[chain[i - 1]].next == chain[i] }
+}
+
 // Returns a link for each exit, given the angles of the exits and the entries, from -pi to pi.
 // `wraps` is the number of arcs that pass the angle pi, and is negative if they go clockwise.
 //
@@ -16,11 +33,18 @@ internal data Link { next: Size, sweep: F64 }
 internal fn pair(exits: [F64], entries: [F64], wraps: Int) -> List<Link> {
   require exits.size == entries.size
 
+  claim result.size == exits.size and is_one_to_one(result)
+
   count = exits.size
   exit_order = order_of(exits)
   entry_order = order_of(entries)
   var links = List.filled(count, Link { next: 0, sweep: 0.0 })
   for rank, exit in exit_order {
+    invariant links.size == count
+    invariant every done in 0..rank {
+      links[exit_order[done]].next == entry_order[(done + wraps).floor_mod(count)]
+    }
+
     next = entry_order[(rank + wraps).floor_mod(count)]
     turns = (rank + wraps).floor_div(count)
     links[exit] = Link { next, sweep: entries[next] - exits[exit] + tau * F64(turns) }
@@ -31,15 +55,65 @@ internal fn pair(exits: [F64], entries: [F64], wraps: Int) -> List<Link> {
 
 // Returns the positions of the angles, from the least angle to the greatest.
 fn order_of(angles: [F64]) -> List<Size> {
+  claim result.size == angles.size and every at in result { at < angles.size }
+  claim every at in 0..angles.size { result.has(at) }
+  claim result.all_distinct(at => at)
+
   List.filled_by(angles.size, at => Size(at)).sorted_by(at => angles[at])
 }
 
 // Follows the links until each leads back to where it began. Each cycle becomes one output ring.
 internal fn cycles(links: [Link]) -> List<List<Size>> {
+  proved require is_one_to_one(links)
+
+  claim every cycle in result { is_cycle(links, cycle) }
+  claim every at in 0..links.size { result.sum(cycle => cycle.count_of(at)) == 1 }
+  claim result.sum(cycle => cycle.size) == links.size
+
   var found = List<List<Size>>(), is_used = List.filled(links.size, false)
   for start in 0..links.size {
+    invariant is_used.size == links.size and every i in 0..start { is_used[i] }
+    invariant every i in 0..links.size { is_used[links[i].next] == is_used[i] }
+    invariant every cycle in found { is_cycle(links, cycle) }
+    invariant every i in 0..links.size {
+      found.sum(cycle => cycle.count_of(i)) == if is_used[i] { 1 } else { 0 }
+    }
+
+    invariant found.sum(cycle => cycle.size) == is_used.count(used => used)
+
+    spec before = is_used
     var cycle = List<Size>(), at: Size = start
     while not is_used[at] {
+      invariant is_used.size == links.size and at < links.size and is_chain(links, cycle)
+      invariant if cycle.size == 0 {
+        at == start and is_used == before
+      } else {
+        cycle[0] == start
+          and at == links[cycle[cycle.size - 1]].next
+          and is_used[start]
+          and not before[start]
+      }
+
+      invariant every i in 0..links.size {
+        if before[i] { is_used[i] }
+      }
+
+      invariant every i in 0..links.size {
+        cycle.count_of(i) == if is_used[i] and not before[i] { 1 } else { 0 }
+      }
+
+      invariant is_used.count(used => used) == before.count(used => used) + cycle.size
+      invariant every i in 0..links.size {
+        if is_used[links[i].next] and links[i].next != start { is_used[i] }
+      }
+
+      invariant every i in 0..links.size {
+        if is_used[i] and links[i].next != at { is_used[links[i].next] }
+      }
+
+      invariant cycle.size == 0 or at == start or not is_used[at]
+      decreases is_used.count(used => not used)
+
       is_used[at] = true
       cycle.push(at)
       at = links[at].next
