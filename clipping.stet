@@ -11,12 +11,18 @@ import ./view as viewing { Point, View }
 // one and counts the holes from 1. It has an arc for each place where it left the view.
 pub data ClippedRing { source: Size, points: List<Point>, arcs: List<Arc> }
 
+pub spec fn ClippedRing.is_closed(self) -> Bool { outline.is_closed(@points) }
+
 // What's visible of one ring's interior. If the interior takes in the whole horizon, there's no arc
 // to show that, so `disks` says to add the disk to `rings`. For a hole, it says to take one away.
 // A ring has an open end if it wasn't given closed, and its last place is behind the horizon.
 internal data RingInView { rings: List<ClippedRing>, disks: Int, has_open_end: Bool }
 
 internal fn clip_ring(view: View, ring: Ring, source: Size) -> RingInView {
+  claim every each in result.rings {
+    each.source == source and each.is_closed() and view.contains_all(each.points)
+  }
+
   path = ring.path.map(point => view.rotate(point))
   has_open_end = not ring.was_closed and path[path.size - 2].z < 0.0
 
@@ -37,18 +43,44 @@ internal fn clip_ring(view: View, ring: Ring, source: Size) -> RingInView {
 
 // Joins the stretches of one ring with arcs.
 fn join(view: View, stretches: [Stretch], wraps: Int, source: Size) -> List<ClippedRing> {
+  claim every each in result {
+    each.source == source and each.is_closed() and view.contains_all(each.points)
+  }
+
+  claim result.sum(each => each.arcs.size) == stretches.size
+
   exits = stretches.map(stretch => space.angle_of(stretch.exit.xy()))
   entries = stretches.map(stretch => space.angle_of(stretch.entry.xy()))
   links = pairing.pair(exits, entries, wraps)
-  pairing.cycles(links).map(cycle => {
+  cycles = pairing.cycles(links)
+  var rings = List<ClippedRing>()
+  for at, cycle in cycles {
+    invariant every each in rings {
+      each.source == source and each.is_closed() and view.contains_all(each.points)
+    }
+
+    invariant rings.sum(each => each.arcs.size) == cycles[..at].sum(done => done.size)
+
     drawn = draw_cycle(view, stretches, links, cycle)
-    ClippedRing { source, points: drawn.points, arcs: drawn.arcs }
-  })
+    rings.push(ClippedRing { source, points: drawn.points, arcs: drawn.arcs })
+  }
+
+  rings
 }
 
 fn draw_cycle(view: View, stretches: [Stretch], links: [Link], cycle: [Size]) -> Outline {
+  proved require pairing.is_cycle(links, cycle) and links.size == stretches.size
+
+  claim outline.is_closed(result.points) and view.contains_all(result.points)
+  claim result.arcs.size == cycle.size
+
   var drawn = Outline.new(view, stretches[cycle[0]].entry)
-  for at in cycle {
+  spec start = drawn.points[0]
+  for done, at in cycle {
+    invariant drawn.points.size > done and drawn.arcs.size == done
+    invariant view.contains_all(drawn.points) and drawn.points[0] == start
+    invariant if done == cycle.size { drawn.points[drawn.points.size - 1] == start }
+
     exit = drawn.follow(view, stretches[at])
     drawn = exit.close(view, stretches[links[at].next].entry, links[at].sweep)
   }

@@ -25,12 +25,14 @@ pub type Pole = poles.Pole
 
 // Returns the visible parts of a line, in order. Each has at least two points.
 pub fn clip_line(view: View, line: Line) -> List<List<Point>> {
-  claim every part in result {
-    part.size >= 2 and every point in part { view.contains(point) }
-  }
+  claim every part in result { part.size >= 2 and view.contains_all(part) }
 
   lines.clip(view, line)
 }
 
 // Returns closed rings that, filled as one path, cover the visible part of a polygon.
-pub fn clip_polygon(view: View, polygon: Polygon) -> ClippedPolygon { polygons.clip(view, polygon) }
+pub fn clip_polygon(view: View, polygon: Polygon) -> ClippedPolygon {
+  claim every ring in result.rings { ring.is_closed() and view.contains_all(ring.points) }
+
+  polygons.clip(view, polygon)
+}

@@ -8,9 +8,7 @@ pub type Line { path: List<Vector> }
 pub fn Line.new(places: [Place]) -> Line fails Problem { Line { path: globe.path_through(places) } }
 
 internal fn clip(view: View, line: Line) -> List<List<Point>> {
-  claim every part in result {
-    part.size >= 2 and every point in part { view.contains(point) }
-  }
+  claim every part in result { part.size >= 2 and view.contains_all(part) }
 
   path = line.path.map(point => view.rotate(point))
   var parts = List<List<Point>>(), part = List<Point>()

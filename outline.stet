@@ -11,6 +11,10 @@ import ./view as viewing { Point, View }
 // the ring's points. `sweep` is its angle in radians, and is positive if it looks counterclockwise.
 pub data Arc { exit: Size, entry: Size, sweep: F64 }
 
+internal spec fn is_closed(points: [Point]) -> Bool {
+  points.size >= 2 and points[points.size - 1] == points[0]
+}
+
 // A ring that's being drawn.
 internal type Outline { internal readonly points: List<Point>, internal readonly arcs: List<Arc> }
 
@@ -21,16 +25,30 @@ internal fn Outline.new(view: View, entry: Vector) -> Outline {
   Outline { points: [view.to_screen(entry)], arcs: [] }
 }
 
+// The outline has grown from an earlier one, and has gained no points outside the horizon.
+spec fn Outline.continues(self, view: View, earlier: Outline) -> Bool {
+  @points.size > earlier.points.size
+    and (every at in 0..earlier.points.size { identical(@points[at], earlier.points[at]) })
+    and every at in earlier.points.size..@points.size { view.contains(@points[at]) }
+}
+
 // Goes on from a stretch's entry, where the outline now ends, to its exit.
 internal fn Outline.follow(take self, view: View, stretch: Stretch) -> OpenExit {
+  claim result.outline.continues(view, old self)
+    and result.outline.arcs.size == (old self).arcs.size
+
   var outline = self
-  for point in stretch.points { outline.points.push(view.to_screen(point)) }
+  outline.points.append(stretch.points.map(point => view.to_screen(point)))
   outline.points.push(view.to_screen(stretch.exit))
   OpenExit { outline, angle: space.angle_of(stretch.exit.xy()) }
 }
 
 // Goes along the horizon to an entry that's `sweep` radians away.
 internal fn OpenExit.close(take self, view: View, entry: Vector, sweep: F64) -> Outline {
+  claim result.continues(view, (old self).outline)
+    and result.arcs.size == (old self).outline.arcs.size + 1
+  claim result.points[result.points.size - 1] == view.to_screen(entry)
+
   OpenExit { outline: open, angle } = take self
   var outline = open
   exit = outline.points.size - 1
@@ -42,12 +60,17 @@ internal fn OpenExit.close(take self, view: View, entry: Vector, sweep: F64) -> 
 
 // Returns the whole horizon as a closed ring, counterclockwise.
 internal fn whole_horizon(view: View) -> List<Point> {
-  corners(view, 0, Int(view.screen.sides)) + [corner(view, 0)]
+  claim is_closed(result) and view.contains_all(result)
+
+  start = corner(view, 0)
+  [start] + corners(view, 1, Int(view.screen.sides)) + [start]
 }
 
 // Returns the corners of the horizon's polygon that lie between two angles. All arcs use the same
 // corners, so two that overlap lie exactly on one another.
 fn corners_between(view: View, from: F64, to: F64) -> List<Point> {
+  claim view.contains_all(result)
+
   side = tau / F64(view.screen.sides)
   first = (min(from, to) / side).floor().to_int() else panic("an arc's angle is finite")
   end = (max(from, to) / side).ceil().to_int() else panic("an arc's angle is finite")
@@ -56,12 +79,16 @@ fn corners_between(view: View, from: F64, to: F64) -> List<Point> {
 }
 
 fn corners(view: View, first: Int, end: Int) -> List<Point> {
+  claim view.contains_all(result)
+
   var points = List<Point>()
   for index in first..end { points.push(corner(view, index)) }
   points
 }
 
 fn corner(view: View, index: Int) -> Point {
+  claim view.contains(result)
+
   sides = Int(view.screen.sides)
   degrees = 360.0 * F64(index.floor_mod(sides)) / F64(sides)
   view.to_screen(Vec3.of(space.direction_from_degrees(degrees), 0.0))

@@ -38,8 +38,12 @@ pub type Report =
 pub data ClippedPolygon { rings: List<ClippedRing>, reports: List<Report> }
 
 internal fn clip(view: View, polygon: Polygon) -> ClippedPolygon {
+  claim every ring in result.rings { ring.is_closed() and view.contains_all(ring.points) }
+
   var rings = List<ClippedRing>(), reports = List<Report>(), disks = 0
   for source, ring in polygon.rings {
+    invariant every done in rings { done.is_closed() and view.contains_all(done.points) }
+
     seen = clip_ring(view, ring, source)
     if seen.rings.is_empty() {
       reports.push(:hidden(source))

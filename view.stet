@@ -52,6 +52,10 @@ pub fn View.contains(self, point: Point) -> Bool {
   x * x + y * y <= 1.0
 }
 
+pub spec fn View.contains_all(self, points: [Point]) -> Bool {
+  every point in points { @contains(point) }
+}
+
 // Returns where a place is drawn, or none if it's behind the horizon.
 pub fn View.project(self, place: Place) -> Point? fails Problem {
   seen = @rotate(place.vector())
