@@ -1,10 +1,11 @@
 // Clips one ring to the visible hemisphere.
 import extra/space
 import ./area { count_globes, uncut_area, unwrapped_area }
+import ./globe { Vector }
 import ./outline { Arc, Outline }
 import ./pairing { Link }
 import ./ring { Ring }
-import ./stretch { Stretch, is_entirely_visible, stretches_of }
+import ./stretch { Stretch, count_exits, is_entirely_visible, stretches_of }
 import ./view as viewing { Point, View }
 
 // A closed ring on the screen. Its source is the ring that it came from, which is 0 for the outer
@@ -18,12 +19,41 @@ pub spec fn ClippedRing.is_closed(self) -> Bool { outline.is_closed(@points) }
 // A ring has an open end if it wasn't given closed, and its last place is behind the horizon.
 internal data RingInView { rings: List<ClippedRing>, disks: Int, has_open_end: Bool }
 
+// The ring's points in view space.
+internal spec fn rotated(view: View, ring: Ring) -> [Vector] {
+  ring.path.map(point => view.rotate(point))
+}
+
+// Whether a ring has no point behind the horizon, and some point in front of it.
+internal spec fn is_in_front(view: View, ring: Ring) -> Bool {
+  (every point in rotated(view, ring) { point.z >= 0.0 })
+    and any point in rotated(view, ring) { point.z > 0.0 }
+}
+
+// How many times a ring leaves the view.
+internal spec fn exits_of(view: View, ring: Ring) -> Int {
+  if is_in_front(view, ring) { 0 } else { count_exits(rotated(view, ring)) }
+}
+
+// Whether this has a ring's points in order, each of them just rotated and scaled to the screen.
+internal spec fn ClippedRing.is_projection_of(self, view: View, ring: Ring) -> Bool {
+  @points.size == ring.path.size and every at in 0..@points.size {
+    identical(@points[at], view.scaled(view.rotate(ring.path[at])))
+  }
+}
+
 internal fn clip_ring(view: View, ring: Ring, source: Size) -> RingInView {
+  claim result.rings.sum(each => each.arcs.size) == exits_of(view, ring)
+  claim if is_in_front(view, ring) {
+    result.rings.size == 1 and result.rings[0].is_projection_of(view, ring)
+  }
+
   claim every each in result.rings {
     each.source == source and each.is_closed() and view.contains_all(each.points)
   }
 
   path = ring.path.map(point => view.rotate(point))
+  prove identical(path, rotated(view, ring))
   has_open_end = not ring.was_closed and path[path.size - 2].z < 0.0
 
   // Turning the globe doesn't change the ring's area. If it now measures a globe less, then the
@@ -33,6 +63,8 @@ internal fn clip_ring(view: View, ring: Ring, source: Size) -> RingInView {
 
   if is_uncut {
     whole = ClippedRing { source, points: path.map(point => view.to_screen(point)), arcs: [] }
+    prove identical(whole.points[whole.points.size - 1], whole.points[0])
+    prove whole.is_closed() and view.contains_all(whole.points)
     return RingInView { rings: [whole], disks: wraps, has_open_end }
   }
 

@@ -33,6 +33,8 @@ pub fn clip_line(view: View, line: Line) -> List<List<Point>> {
 // Returns closed rings that, filled as one path, cover the visible part of a polygon.
 pub fn clip_polygon(view: View, polygon: Polygon) -> ClippedPolygon {
   claim every ring in result.rings { ring.is_closed() and view.contains_all(ring.points) }
+  claim polygons.closes_every_exit(view, polygon, result.rings)
+  claim polygons.keeps_visible_rings(view, polygon, result.rings)
 
   polygons.clip(view, polygon)
 }

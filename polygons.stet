@@ -1,5 +1,5 @@
 // Clips polygons to the visible hemisphere.
-import ./clipping { ClippedRing, clip_ring }
+import ./clipping { ClippedRing, clip_ring, exits_of, is_in_front }
 import ./globe { Place, Problem }
 import ./outline { whole_horizon }
 import ./poles { Pole }
@@ -12,8 +12,19 @@ pub type Polygon { rings: List<Ring>, poles_inside: List<Pole> }
 // The interior is to the left of every ring. So as in GeoJSON, the outer ring runs counterclockwise
 // and the holes run clockwise.
 pub fn Polygon.new(outer: [Place], holes: [List<Place>] = []) -> Polygon fails Problem {
+  claim if succeeds {
+    result.rings.size == 1 + holes.size and identical(result.rings[0], Ring.new(outer))
+  }
+
+  claim if succeeds {
+    every i in 0..holes.size { identical(result.rings[i + 1].path, Ring.new(holes[i]).path) }
+  }
+
   var rings: List<Ring> = [Ring.new(outer)]
-  for places in holes {
+  for done, places in holes {
+    invariant rings.size == 1 + done and identical(rings[0], Ring.new(outer))
+    invariant every i in 0..done { identical(rings[i + 1].path, Ring.new(holes[i]).path) }
+
     // A hole that runs the wrong way would take away the rest of the globe.
     hole = Ring.hole(places)
     if not rings[0].has_room_for(hole) { fail Problem.hole_too_large(rings.size) }
@@ -37,14 +48,56 @@ pub type Report =
 
 pub data ClippedPolygon { rings: List<ClippedRing>, reports: List<Report> }
 
+// Each of the polygon's rings has an arc for each of its exits.
+pub spec fn closes_every_exit(view: View, polygon: Polygon, clipped: [ClippedRing]) -> Bool {
+  every source in 0..polygon.rings.size {
+    count_arcs(clipped, source) == exits_of(view, polygon.rings[source])
+  }
+}
+
+spec fn count_arcs(clipped: [ClippedRing], source: Int) -> Int {
+  clipped.sum(each => if each.source == source { each.arcs.size } else { 0 })
+}
+
+proof fn arcs_of_one_source(clipped: [ClippedRing], source: Int) {
+  require every each in clipped { each.source == source }
+
+  claim every other: Int {
+    count_arcs(clipped, other)
+      == if other == source { clipped.sum(each => each.arcs.size) } else { 0 }
+  }
+
+  if clipped.size > 0 { arcs_of_one_source(clipped[..clipped.size - 1], source) }
+}
+
+// Each of the polygon's rings that's entirely visible has come back, only projected.
+pub spec fn keeps_visible_rings(view: View, polygon: Polygon, clipped: [ClippedRing]) -> Bool {
+  every source in 0..polygon.rings.size {
+    keeps_if_visible(view, polygon.rings[source], source, clipped)
+  }
+}
+
+spec fn keeps_if_visible(view: View, ring: Ring, source: Int, clipped: [ClippedRing]) -> Bool {
+  not is_in_front(view, ring)
+    or any each in clipped { each.source == source and each.is_projection_of(view, ring) }
+}
+
 internal fn clip(view: View, polygon: Polygon) -> ClippedPolygon {
+  claim closes_every_exit(view, polygon, result.rings)
+  claim keeps_visible_rings(view, polygon, result.rings)
   claim every ring in result.rings { ring.is_closed() and view.contains_all(ring.points) }
 
   var rings = List<ClippedRing>(), reports = List<Report>(), disks = 0
   for source, ring in polygon.rings {
     invariant every done in rings { done.is_closed() and view.contains_all(done.points) }
+    invariant every i in 0..polygon.rings.size {
+      count_arcs(rings, i) == if i < source { exits_of(view, polygon.rings[i]) } else { 0 }
+    }
+
+    invariant every i in 0..source { keeps_if_visible(view, polygon.rings[i], i, rings) }
 
     seen = clip_ring(view, ring, source)
+    proof arcs_of_one_source(seen.rings, source)
     if seen.rings.is_empty() {
       reports.push(:hidden(source))
     } else if seen.has_open_end {

@@ -12,6 +12,19 @@ internal type Ring {
 
 // Closes the ring if it isn't closed already. Its interior is to its left.
 internal fn Ring.new(places: [Place]) -> Ring {
+  claim if succeeds {
+    result.was_closed
+      == (places.size >= 2 and places[places.size - 1].vector() == places[0].vector())
+  }
+
+  claim if succeeds {
+    result.path.size == places.size + if result.was_closed { 0 } else { 1 }
+  }
+
+  claim if succeeds {
+    every at in 0..result.path.size - 1 { identical(result.path[at], places[at].vector()) }
+  }
+
   first = places.first() else fail Problem.empty_ring
   is_closed = places.size >= 2 and places[places.size - 1].vector() == first.vector()
   corners = if is_closed { places[..places.size - 1] } else { places }

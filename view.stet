@@ -70,13 +70,16 @@ internal fn View.rotate(self, point: Vector) -> Vector {
 
 // Takes a point in view space to the screen. Every point that a caller gets comes from here.
 internal fn View.to_screen(self, seen: Vector) -> Point {
-  claim @contains(result)
+  claim @contains(result) and identical(result, @scaled(seen))
 
-  point = Point {
+  point = @scaled(seen)
+  if not @contains(point) { panic("a point on the globe is drawn inside the horizon") }
+  point
+}
+
+internal fn View.scaled(self, seen: Vector) -> Point {
+  Point {
     x: @screen.center.x + @screen.radius * seen.x,
     y: @screen.center.y - @screen.radius * seen.y,
   }
-
-  if not @contains(point) { panic("a point on the globe is drawn inside the horizon") }
-  point
 }
