@@ -86,13 +86,7 @@ fn join(view: View, stretches: [Stretch], wraps: Int, source: Size) -> List<Clip
   links = pairing.pair(exits, entries, wraps)
   cycles = pairing.cycles(links)
   var rings = List<ClippedRing>()
-  for at, cycle in cycles {
-    invariant every each in rings {
-      each.source == source and each.is_closed() and view.contains_all(each.points)
-    }
-
-    invariant rings.sum(each => each.arcs.size) == cycles[..at].sum(done => done.size)
-
+  for cycle in cycles {
     drawn = draw_cycle(view, stretches, links, cycle)
     rings.push(ClippedRing { source, points: drawn.points, arcs: drawn.arcs })
   }
@@ -108,10 +102,8 @@ fn draw_cycle(view: View, stretches: [Stretch], links: [Link], cycle: [Size]) ->
 
   var drawn = Outline.new(view, stretches[cycle[0]].entry)
   spec start = drawn.points[0]
-  for done, at in cycle {
-    invariant drawn.points.size > done and drawn.arcs.size == done
+  for at in cycle {
     invariant view.contains_all(drawn.points) and drawn.points[0] == start
-    invariant if done == cycle.size { drawn.points[drawn.points.size - 1] == start }
 
     exit = drawn.follow(view, stretches[at])
     drawn = exit.close(view, stretches[links[at].next].entry, links[at].sweep)

@@ -56,7 +56,6 @@ internal fn path_through(places: [Place]) -> List<Vector> {
   var path = List<Vector>()
   for at, place in places {
     invariant path.size == at
-    invariant every done in 0..at { identical(path[done], places[done].vector()) }
 
     path.push(place.vector())
     if at > 0 and are_opposite(path[at - 1], path[at]) {

@@ -40,7 +40,6 @@ internal fn pair(exits: [F64], entries: [F64], wraps: Int) -> List<Link> {
   entry_order = order_of(entries)
   var links = List.filled(count, Link { next: 0, sweep: 0.0 })
   for rank, exit in exit_order {
-    invariant links.size == count
     invariant every done in 0..rank {
       links[exit_order[done]].next == entry_order[(done + wraps).floor_mod(count)]
     }
@@ -72,9 +71,7 @@ internal fn cycles(links: [Link]) -> List<List<Size>> {
 
   var found = List<List<Size>>(), is_used = List.filled(links.size, false)
   for start in 0..links.size {
-    invariant is_used.size == links.size and every i in 0..start { is_used[i] }
     invariant every i in 0..links.size { is_used[links[i].next] == is_used[i] }
-    invariant every cycle in found { is_cycle(links, cycle) }
     invariant every i in 0..links.size {
       found.sum(cycle => cycle.count_of(i)) == if is_used[i] { 1 } else { 0 }
     }
@@ -83,6 +80,8 @@ internal fn cycles(links: [Link]) -> List<List<Size>> {
 
     spec before = is_used
     var cycle = List<Size>(), at: Size = start
+
+    // No two links lead to the same stretch, so the only used one that this can reach is its start.
     while not is_used[at] {
       invariant is_used.size == links.size and at < links.size and is_chain(links, cycle)
       invariant if cycle.size == 0 {

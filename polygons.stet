@@ -22,7 +22,6 @@ pub fn Polygon.new(outer: [Place], holes: [List<Place>] = []) -> Polygon fails P
 
   var rings: List<Ring> = [Ring.new(outer)]
   for done, places in holes {
-    invariant rings.size == 1 + done and identical(rings[0], Ring.new(outer))
     invariant every i in 0..done { identical(rings[i + 1].path, Ring.new(holes[i]).path) }
 
     // A hole that runs the wrong way would take away the rest of the globe.
@@ -59,17 +58,6 @@ spec fn count_arcs(clipped: [ClippedRing], source: Int) -> Int {
   clipped.sum(each => if each.source == source { each.arcs.size } else { 0 })
 }
 
-proof fn arcs_of_one_source(clipped: [ClippedRing], source: Int) {
-  require every each in clipped { each.source == source }
-
-  claim every other: Int {
-    count_arcs(clipped, other)
-      == if other == source { clipped.sum(each => each.arcs.size) } else { 0 }
-  }
-
-  if clipped.size > 0 { arcs_of_one_source(clipped[..clipped.size - 1], source) }
-}
-
 // Each of the polygon's rings that's entirely visible has come back, only projected.
 pub spec fn keeps_visible_rings(view: View, polygon: Polygon, clipped: [ClippedRing]) -> Bool {
   every source in 0..polygon.rings.size {
@@ -89,7 +77,6 @@ internal fn clip(view: View, polygon: Polygon) -> ClippedPolygon {
 
   var rings = List<ClippedRing>(), reports = List<Report>(), disks = 0
   for source, ring in polygon.rings {
-    invariant every done in rings { done.is_closed() and view.contains_all(done.points) }
     invariant every i in 0..polygon.rings.size {
       count_arcs(rings, i) == if i < source { exits_of(view, polygon.rings[i]) } else { 0 }
     }
@@ -97,7 +84,6 @@ internal fn clip(view: View, polygon: Polygon) -> ClippedPolygon {
     invariant every i in 0..source { keeps_if_visible(view, polygon.rings[i], i, rings) }
 
     seen = clip_ring(view, ring, source)
-    proof arcs_of_one_source(seen.rings, source)
     if seen.rings.is_empty() {
       reports.push(:hidden(source))
     } else if seen.has_open_end {

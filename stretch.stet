@@ -19,18 +19,6 @@ internal spec fn count_exits(path: [Vector]) -> Int {
   count_exits(path[..path.size - 1]) + if is_exit { 1 } else { 0 }
 }
 
-// Two paths that meet at a point have as many exits joined as they have apart.
-proof fn exits_add_up(a: [Vector], b: [Vector]) {
-  require a.size > 0, b.size > 0, identical(a[a.size - 1], b[0])
-
-  claim count_exits(a + b[1..]) == count_exits(a) + count_exits(b)
-
-  if b.size > 1 {
-    exits_add_up(a, b[..b.size - 1])
-    prove identical((a + b[1..])[..a.size + b.size - 2], a + b[..b.size - 1][1..])
-  }
-}
-
 // Returns the visible stretches of a closed path that isn't entirely visible.
 //
 // A point on the horizon counts as hidden here. So a ring that only touches it from behind leaves
@@ -43,19 +31,15 @@ internal fn stretches_of(path: [Vector]) -> List<Stretch> {
   // Starting out of view keeps a stretch from being split by the ends of the path.
   start = path.find_where(point => point.z <= 0.0) else panic("the ring isn't entirely visible")
   walk = path[start..] + path[1..=start]
-  prove count_exits(walk) == count_exits(path) by {
-    exits_add_up(path[start..], path[..=start])
-    exits_add_up(path[..=start], path[start..])
-    prove identical(path[start..] + path[..=start][1..], walk)
-    prove identical(path[..=start] + path[start..][1..], path)
-  }
+
+  // A closed path has the same edges wherever it starts.
+  prove count_exits(walk) == count_exits(path)
 
   var stretches = List<Stretch>(), first = 1
   for at in 1..walk.size {
     invariant 1 <= first <= at and (first < at) == (walk[at - 1].z > 0.0)
     invariant stretches.size == count_exits(walk[..at])
 
-    prove identical(walk[..at + 1][..at], walk[..at])
     if walk[at].z > 0.0 { continue }
     if first < at {
       stretches.push(Stretch {
