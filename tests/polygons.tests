@@ -1,6 +1,6 @@
 import horizon { ClippedPolygon, Place, Polygon, Screen, View }
 import math { pi }
-import ./helpers { at, box, filled_area, is_at, parallel, places, sweeps }
+import ./helpers { Spot, at, box, filled_area, is_at, parallel, places, sweeps }
 
 // From above the north pole, the horizon is the equator and longitudes are angles around it.
 fn from_north(ring: [Place]) -> ClippedPolygon {
@@ -75,4 +75,29 @@ test "a visible ring with an edge on the horizon is filled on the right side, wh
   wedge = places([0.0, 90.0, west - 15.0, 0.0, west + 15.0, 0.0])
   expect filled_area(from_north(wedge)).is_near(0.25, 1e-9)
   expect filled_area(from_north(wedge.reversed())).is_near(pi - 0.25, 1e-3)
+}
+
+test "a tiny island on the horizon never floods the disk" (center: Spot, size: u8) {
+  // From a kilometer across down to a nanometer, where rounding decides which way it runs.
+  half = 0.01 / 10.0.powi(Int(size) % 13)
+  middle = F64(center.longitude + 90)
+  island = Polygon.new(box(middle - half, middle + half, half))
+  clipped = horizon.clip_polygon(View.new(center.place()), island)
+  expect filled_area(clipped).abs() < 1e-6
+  expect clipped.reports.all(report => report is :hidden(0) | :never_came_back(0))
+}
+
+test "a ring whose edges are nearly half a turn long is filled on the right side" (center: Spot) {
+  // A thin lens along the meridian 0, whose west side is one edge.
+  lens = Polygon.new(places([0.0, 89.99999, 0.0, -89.99999, 0.001, 0.0]))
+  clipped = horizon.clip_polygon(View.new(center.place()), lens)
+  expect not clipped.reports.has(:covers_disk) and clipped.rings.size <= 1
+  expect clipped.rings.all(ring => ring.arcs.all(arc => -1e-9 < arc.sweep < 3.15))
+}
+
+test "the whole globe fills the disk from anywhere" (center: Spot) {
+  east_side = places([180.0, -90.0, 180.0, 0.0, 180.0, 90.0])
+  west_side = places([-180.0, 90.0, -180.0, 0.0, -180.0, -90.0])
+  clipped = horizon.clip_polygon(View.new(center.place()), Polygon.new(east_side + west_side))
+  expect filled_area(clipped).is_near(pi, 1e-3)
 }
