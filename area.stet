@@ -27,8 +27,8 @@ internal fn unwrapped_area(path: [Vector]) -> F64 {
   total
 }
 
-// Returns the area inside a closed path that never goes below z = 0. It's negative if the path runs
-// clockwise. Such a path has no arcs, even where it touches the circle.
+// Returns the area between the point z = 1 and a path that never goes below z = 0. It's negative if
+// the path runs clockwise. Such a path has no arcs, even where it touches the circle.
 internal fn uncut_area(path: [Vector]) -> F64 {
   var total = 0.0
   for at in 1..path.size { total += triangle(path[at - 1], path[at]) }

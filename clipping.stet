@@ -14,10 +14,17 @@ pub data ClippedRing { source: Size, points: List<Point>, arcs: List<Arc> }
 
 pub spec fn ClippedRing.is_closed(self) -> Bool { outline.is_closed(@points) }
 
-// What's visible of one ring's interior. If the interior takes in the whole horizon, there's no arc
-// to show that, so `disks` says to add the disk to `rings`. For a hole, it says to take one away.
-// A ring has an open end if it wasn't given closed, and its last place is behind the horizon.
-internal data RingInView { rings: List<ClippedRing>, disks: Int, has_open_end: Bool }
+// What's visible of one ring's interior.
+internal data RingInView {
+  rings: List<ClippedRing>,
+  // What those rings enclose on the globe.
+  area: F64,
+  // If the interior takes in the whole horizon, there may be no arc to show that. Then this says to
+  // add the disk to the rings, or for a hole, to take it away.
+  disks: Int,
+  // Whether the ring wasn't given closed, and its last place is behind the horizon.
+  has_open_end: Bool,
+}
 
 // The ring's points in view space.
 internal spec fn rotated(view: View, ring: Ring) -> [Vector] {
@@ -59,18 +66,35 @@ internal fn clip_ring(view: View, ring: Ring, source: Size) -> RingInView {
   // Turning the globe doesn't change the ring's area. If it now measures a globe less, then the
   // interior reaches the horizon at the angle pi.
   is_uncut = is_entirely_visible(path)
-  wraps = count_globes(ring.area - if is_uncut { uncut_area(path) } else { unwrapped_area(path) })
+  measured = if is_uncut { uncut_area(path) } else { unwrapped_area(path) }
+  wraps = count_globes(ring.area - measured)
 
   if is_uncut {
     whole = ClippedRing { source, points: path.map(point => view.to_screen(point)), arcs: [] }
     prove identical(whole.points[whole.points.size - 1], whole.points[0])
     prove whole.is_closed() and view.contains_all(whole.points)
-    return RingInView { rings: [whole], disks: wraps, has_open_end }
+    return RingInView { rings: [whole], area: measured, disks: wraps, has_open_end }
   }
 
   stretches = stretches_of(path)
-  if stretches.is_empty() { return RingInView { rings: [], disks: wraps, has_open_end } }
-  RingInView { rings: join(view, stretches, wraps, source), disks: 0, has_open_end }
+  if stretches.is_empty() {
+    return RingInView { rings: [], area: 0.0, disks: wraps, has_open_end }
+  }
+
+  rings = join(view, stretches, wraps, source)
+  RingInView { area: area_within(stretches, rings), rings, disks: 0, has_open_end }
+}
+
+// Returns the area on the globe that joined stretches enclose. An arc's sector has its angle as its
+// area.
+fn area_within(stretches: [Stretch], rings: [ClippedRing]) -> F64 {
+  var total = 0.0
+  for stretch in stretches { total += stretch.area() }
+  for ring in rings {
+    for arc in ring.arcs { total += arc.sweep }
+  }
+
+  total
 }
 
 // Joins the stretches of one ring with arcs.

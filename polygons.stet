@@ -1,4 +1,5 @@
 // Clips polygons to the visible hemisphere.
+import ./area { area_error, whole_globe }
 import ./clipping { ClippedRing, clip_ring, exits_of, is_in_front }
 import ./globe { Place, Problem }
 import ./outline { whole_horizon }
@@ -42,7 +43,7 @@ pub type Report =
   | never_came_back(Size)
   // The polygon surrounds this pole, which may or may not be in view.
   | pole_inside(Pole)
-  // The whole view is inside the polygon, so the only output ring is the horizon.
+  // The whole view is inside the polygon, so the output rings fill the disk.
   | covers_disk
 
 pub data ClippedPolygon { rings: List<ClippedRing>, reports: List<Report> }
@@ -76,6 +77,7 @@ internal fn clip(view: View, polygon: Polygon) -> ClippedPolygon {
   claim every ring in result.rings { ring.is_closed() and view.contains_all(ring.points) }
 
   var rings = List<ClippedRing>(), reports = List<Report>(), disks = 0
+  var visible_area = 0.0, error = 0.0
   for source, ring in polygon.rings {
     invariant every i in 0..polygon.rings.size {
       count_arcs(rings, i) == if i < source { exits_of(view, polygon.rings[i]) } else { 0 }
@@ -90,15 +92,19 @@ internal fn clip(view: View, polygon: Polygon) -> ClippedPolygon {
       reports.push(:never_came_back(source))
     }
 
+    visible_area += seen.area
+    error += area_error(ring.path)
     disks += seen.disks
     rings.append(take seen.rings)
   }
 
   for pole in polygon.poles_inside { reports.push(:pole_inside(pole)) }
   if disks > 0 {
-    if rings.is_empty() { reports.push(:covers_disk) }
+    visible_area += whole_globe / 2.0
     rings.insert(0, ClippedRing { source: 0, points: whole_horizon(view), arcs: [] })
   }
 
+  // This goes by area, since a slit that runs to a pole may be in view and yet uncover nothing.
+  if visible_area >= whole_globe / 2.0 - error { reports.push(:covers_disk) }
   ClippedPolygon { rings, reports }
 }

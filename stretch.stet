@@ -1,8 +1,12 @@
 // Cuts a ring, in view space, into the stretches that are in front of the horizon.
+import ./area { uncut_area }
 import ./globe { Vector, crossing }
 
 // The ring comes over the horizon at `entry`, passes through `points`, and leaves at `exit`.
 internal data Stretch { entry: Vector, points: List<Vector>, exit: Vector }
+
+// The area on the globe between the stretch and the center of the view.
+internal fn Stretch.area(self) -> F64 { uncut_area([@entry] + @points + [@exit]) }
 
 // Whether a ring needs no cutting. One that's all on the horizon is seen edge on, and isn't
 // visible.

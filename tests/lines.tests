@@ -1,4 +1,4 @@
-import horizon { Line, Point, View }
+import horizon { Line, Point, Problem, View }
 import ./helpers { Spot, at, is_at, is_opposite, places, textbook }
 
 fn clip(degrees: [F64]) -> List<List<Point>> {
@@ -69,4 +69,10 @@ test "a line keeps its visible points, and breaks only at the horizon" (
       expect end.x.hypot(end.y).is_near(1.0, 1e-12)
     }
   }
+}
+
+test "a refusal names the place that caused it" {
+  bad = at(10.0, 95.0)
+  expect "{Problem.bad_place(bad)}"
+    == "(10, 95) needs a finite longitude and a latitude from -90 to 90"
 }

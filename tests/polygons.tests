@@ -99,5 +99,5 @@ test "the whole globe fills the disk from anywhere" (center: Spot) {
   east_side = places([180.0, -90.0, 180.0, 0.0, 180.0, 90.0])
   west_side = places([-180.0, 90.0, -180.0, 0.0, -180.0, -90.0])
   clipped = horizon.clip_polygon(View.new(center.place()), Polygon.new(east_side + west_side))
-  expect filled_area(clipped).is_near(pi, 1e-3)
+  expect filled_area(clipped).is_near(pi, 1e-3) and clipped.reports.has(:covers_disk)
 }

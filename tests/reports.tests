@@ -58,3 +58,10 @@ test "a polygon that covers the disk is reported, unless a hole shows" {
   expect reports(center, sea, [parallel(-20.0).reversed()]) == [:hidden(0), :hidden(1)]
   expect reports(center, sea, [places([0.0, -20.0, 9.0, -20.0, 9.0, -30.0])]).has(:covers_disk)
 }
+
+test "a slit in view doesn't keep a polygon from covering the disk" {
+  sea = parallel(-40.0) + places([360.0, -40.0, 360.0, 90.0, 0.0, 20.0, 0.0, -40.0])
+  expect reports(at(each(0.0, 77.0, 180.0), each(90.0, 60.0)), sea)
+    == [:pole_inside(:north), :covers_disk]
+  expect reports(at(0.0, 49.9), sea) == [:pole_inside(:north)]
+}
