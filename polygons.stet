@@ -37,7 +37,7 @@ pub fn Polygon.new(outer: [Place], holes: [List<Place>] = []) -> Polygon fails P
 
 // A case that got its own handling. The outer ring is ring 0, and the holes count from 1.
 pub type Report =
-  // No part of this ring is in view, so no output ring follows it.
+  // No part of this ring is in view.
   | hidden(Size)
   // This ring left the view and ended there unclosed. An edge to its first place was added.
   | never_came_back(Size)
@@ -77,7 +77,7 @@ internal fn clip(view: View, polygon: Polygon) -> ClippedPolygon {
   claim every ring in result.rings { ring.is_closed() and view.contains_all(ring.points) }
 
   var rings = List<ClippedRing>(), reports = List<Report>(), disks = 0
-  var visible_area = 0.0, error = 0.0
+  var surrounding_hole: Size = 0, visible_area = 0.0, error = 0.0
   for source, ring in polygon.rings {
     invariant every i in 0..polygon.rings.size {
       count_arcs(rings, i) == if i < source { exits_of(view, polygon.rings[i]) } else { 0 }
@@ -95,6 +95,7 @@ internal fn clip(view: View, polygon: Polygon) -> ClippedPolygon {
     visible_area += seen.area
     error += area_error(ring.path)
     disks += seen.disks
+    if seen.disks < 0 { surrounding_hole = source }
     rings.append(take seen.rings)
   }
 
@@ -102,6 +103,11 @@ internal fn clip(view: View, polygon: Polygon) -> ClippedPolygon {
   if disks > 0 {
     visible_area += whole_globe / 2.0
     rings.insert(0, ClippedRing { source: 0, points: whole_horizon(view), arcs: [] })
+  } else if disks < 0 {
+    // The outer ring took in the horizon with arcs, as it does if it has a slit in view.
+    visible_area -= whole_globe / 2.0
+    clockwise = whole_horizon(view).reversed()
+    rings.push(ClippedRing { source: surrounding_hole, points: clockwise, arcs: [] })
   }
 
   // This goes by area, since a slit that runs to a pole may be in view and yet uncover nothing.

@@ -39,3 +39,9 @@ test "a hole that runs the wrong way is refused" {
   expect Polygon.new(box(0.0, 60.0), [lake.reversed(), lake]) fails :hole_too_large(2)
   expect Polygon.new(box(0.0, 60.0).reversed(), [lake]) fails :hole_too_large(1)
 }
+
+test "a hole that takes in the whole view leaves nothing, even with a slit in view" {
+  sea = parallel(-40.0) + places([360.0, -40.0, 360.0, 90.0, 0.0, 90.0, 0.0, -40.0])
+  clipped = from_north(sea, parallel(-20.0).reversed())
+  expect filled_area(clipped).abs() < 1e-9 and not clipped.reports.has(:covers_disk)
+}
