@@ -14,3 +14,15 @@
 5. Land and sea never swap: arcs go the way that fills just the visible part of my polygon.
 6. A line breaks where it crosses the horizon and nowhere else, and none of its visible points is lost.
 7. I'm told when a ring never comes back, a pole is inside my polygon, or my polygon covers the whole disk.
+
+## Other rules that a user would notice
+- A place within 1e-14 radii of the horizon's plane is on the horizon, and counts as visible for `project` and for lines. So a line that touches the horizon or runs along it doesn't break.
+- A ring is entirely visible if it has no place behind the horizon and some place in front. In any other ring, places on the horizon count as hidden, so a ring that's all on the horizon gives the disk or nothing.
+- A part of a line has at least two points, so a single visible place gives nothing.
+- A ring is closed if its first and last places are the same point of the globe, as 180 and -180 are at one latitude.
+- Any finite longitude is accepted. Places within 1e-9 radii of being opposite count as opposite.
+- A ring whose area is within rounding of nothing (about 40 m² on Earth, and more for a ring of thousands of places) never means the rest of the globe, whichever way it runs. A gap that small doesn't stop `covers_disk`.
+- A ring around the border of the flat map is the whole globe, whichever way it runs. Its sides need a place between the poles.
+- A pole on a polygon's edge or corner isn't inside it, unless that edge is a slit with interior on both sides.
+- A visible ring whose interior is outside it comes back with the horizon as an extra ring.
+- Holes aren't checked to lie inside the outer ring or apart from each other.
