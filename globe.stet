@@ -55,8 +55,6 @@ internal fn path_through(places: [Place]) -> List<Vector> {
 
   var path = List<Vector>()
   for at, place in places {
-    invariant path.size == at
-
     path.push(place.vector())
     if at > 0 and are_opposite(path[at - 1], path[at]) {
       fail Problem.opposite_places(places[at - 1], place)

@@ -83,6 +83,7 @@ internal fn clip(view: View, polygon: Polygon) -> ClippedPolygon {
       count_arcs(rings, i) == if i < source { exits_of(view, polygon.rings[i]) } else { 0 }
     }
 
+    // Later rings only add to the output, so a visible ring stays in it.
     invariant every i in 0..source { keeps_if_visible(view, polygon.rings[i], i, rings) }
 
     seen = clip_ring(view, ring, source)
