@@ -45,3 +45,17 @@ test "a hole that takes in the whole view leaves nothing, even with a slit in vi
   clipped = from_north(sea, parallel(-20.0).reversed())
   expect filled_area(clipped).abs() < 1e-9 and not clipped.reports.has(:covers_disk)
 }
+
+test "the horizon that a hole takes away has that hole as its source" {
+  sea = parallel(-40.0) + places([360.0, -40.0, 360.0, 90.0, 0.0, 90.0, 0.0, -40.0])
+  (around, lake) = (parallel(-20.0).reversed(), places([9.0, -30.0, 20.0, -30.0, 20.0, -35.0]))
+  view = View.new(at(0.0, 90.0))
+  expect sources(horizon.clip_polygon(view, Polygon.new(sea, [around, lake]))) == [0, 1]
+  expect sources(horizon.clip_polygon(view, Polygon.new(sea, [lake, around]))) == [0, 2]
+}
+
+test "the horizon that's added around visible holes has the outer ring as its source" {
+  lakes = [parallel(80.0).reversed(), places([9.0, 30.0, 20.0, 35.0, 20.0, 30.0])]
+  clipped = horizon.clip_polygon(View.new(at(0.0, 90.0)), Polygon.new(parallel(-40.0), lakes))
+  expect sources(clipped) == [0, 1, 2] and clipped.rings[2].points.size == 4
+}

@@ -65,3 +65,36 @@ test "a slit in view doesn't keep a polygon from covering the disk" {
     == [:pole_inside(:north), :covers_disk]
   expect reports(at(0.0, 49.9), sea) == [:pole_inside(:north)]
 }
+
+test "a pole on a corner isn't inside, however little of the turn around it is missing" {
+  (west, width) = (each(0.0, 100.1, -170.0), each(30.0, 200.0, 270.0, 350.0, 359.99))
+  rim = List.filled_by(5, i => at(west + width * F64(i) / 4.0, 70.0))
+  wedge = rim + [at(0.0, 90.0)]
+  expect reports(at(0.0, 90.0), wedge) == []
+  expect reports(at(0.0, -90.0), wedge.map(place => at(-place.longitude, -place.latitude))) == []
+
+  // It's also on the polygon's edge if it's a hole that has the corner.
+  expect reports(at(0.0, 90.0), parallel(40.0), [wedge.reversed()]) == []
+}
+
+test "a pole that's barely inside is reported, and one that's barely outside isn't" {
+  (west, gap) = (each(0.0, 100.1, -170.0), each(1.0, 1e-3, 1e-7))
+  rim = places([west, 70.0, west + 50.0, 70.0, west + 100.0, 70.0])
+  expect reports(at(0.0, 90.0), rim + [at(west + 230.0, 90.0 - gap)]) == [:pole_inside(:north)]
+  expect reports(at(0.0, 90.0), rim + [at(west + 50.0, 90.0 - gap)]) == []
+}
+
+test "each unclosed hole that ends on the far side is reported by its own number" {
+  (center, sea) = (at(0.0, 90.0), box(0.0, 90.0))
+  ends_hidden = box(10.0, 20.0, 9.0).reversed()
+  ends_visible = places([30.0, -9.0, 30.0, 9.0, 40.0, 9.0])
+  closed = places([50.0, -9.0, 50.0, 9.0, 60.0, 9.0, 50.0, -9.0])
+  expect reports(center, sea, [ends_hidden]) == [:never_came_back(1)]
+  expect reports(center, sea, [ends_visible, closed, ends_hidden]) == [:never_came_back(3)]
+}
+
+test "an unclosed ring that ends on the horizon hasn't gone behind it" {
+  start = places([0.0, 30.0, 0.0, -30.0])
+  expect reports(at(0.0, 90.0), start + [at(40.0, 0.0)]) == []
+  expect reports(at(0.0, 90.0), start + [at(40.0, -1e-9)]) == [:never_came_back(0)]
+}
