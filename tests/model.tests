@@ -1,7 +1,8 @@
 // Checks the rules on generated polygons, without any of the package's own geometry.
-import horizon { ClippedPolygon, Place, Point, Polygon, View }
+import horizon { Place, Polygon, View }
 import random { Rng }
-import ./helpers { Spot, at, is_at, is_opposite, places, textbook }
+import ./helpers { Spot, at, is_opposite, places, textbook }
+import ./rules { expect_rules, winding }
 
 // A shape on the flat map, where it's plain what's inside. It's a row of columns that are 30
 // degrees wide, and each reaches from a south to a north latitude. It may have a long hole between
@@ -77,21 +78,6 @@ fn Comb.holes(self) -> List<List<Place>> {
   }
 }
 
-// How many times the rings go counterclockwise around a point of the screen.
-fn winding(clipped: ClippedPolygon, x: F64, y: F64) -> Int {
-  var count = 0
-  for ring in clipped.rings {
-    for i in 1..ring.points.size {
-      (a, b) = (ring.points[i - 1], ring.points[i])
-      if (a.y > y) != (b.y > y) and a.x + (b.x - a.x) * (y - a.y) / (b.y - a.y) > x {
-        count += if a.y > y { 1 } else { -1 }
-      }
-    }
-  }
-
-  count
-}
-
 // Half of the centers are on the combs' grid, which puts whole sides on the horizon.
 fn random_center(edit rng: Rng) -> Place {
   if rng.chance(0.5) { return at(360.0 * rng.float(), 180.0 * rng.float() - 90.0) }
@@ -112,7 +98,7 @@ test "just the visible interior is filled, and each part of it once" (seed: u32)
     (x, y, height) = textbook(center, comb.on_globe(flat))
     if height < 0.1 { continue }
     is_inside = comb.contains(flat) != is_reversed
-    expect winding(clipped, x, y) == if is_inside { 1 } else { 0 }
+    expect winding(clipped.rings.map(ring => ring.points), x, y) == if is_inside { 1 } else { 0 }
     expect is_inside or not clipped.reports.has(:covers_disk)
   }
 
@@ -141,44 +127,4 @@ test "any ring is closed and paired, even one that crosses itself" (center: Spot
 
   clipped = horizon.clip_polygon(View.new(center.place()), Polygon.new(ring))
   expect_rules(center.place(), [ring], clipped)
-}
-
-fn radius(point: Point) -> F64 { point.x.hypot(point.y) }
-
-fn expect_rules(center: Place, given: [List<Place>], clipped: ClippedPolygon) {
-  for ring in clipped.rings {
-    expect ring.points.size >= 2 and ring.points.first() == ring.points.last()
-    expect ring.points.all(point => radius(point) <= 1.0 + 1e-12)
-    for arc in ring.arcs {
-      expect ring.points[arc.exit..=arc.entry].all(point => radius(point).is_near(1.0, 1e-12))
-      (exit, entry) = (ring.points[arc.exit], ring.points[arc.entry])
-      angle = (-exit.y).atan2(exit.x) + arc.sweep
-      expect is_at(entry, angle.cos(), -angle.sin())
-    }
-  }
-
-  for source, ring in given {
-    heights = ring.map(place => textbook(center, place).2)
-    is_cut = heights.any(height => height < -1e-14)
-    var exits = 0
-    for i, height in heights {
-      if is_cut and height > 1e-14 and heights[(i + 1) % heights.size] <= 1e-14 { exits += 1 }
-    }
-
-    own = clipped.rings.filter(each => each.source == source)
-    expect own.sum(each => each.arcs.size) == exits
-    expect clipped.reports.has(:hidden(source)) == heights.all(height => height <= 1e-14)
-
-    // Each visible place is drawn once, and an arc adds only points on the horizon.
-    if exits > 0 {
-      drawn = own.sum(each => each.points.size - 1 - each.arcs.sum(arc => arc.entry - arc.exit + 1))
-      repeats = if is_closed(center, ring) and heights[0] > 1e-14 { 1 } else { 0 }
-      expect drawn == heights.count(height => height > 1e-14) - repeats
-    }
-  }
-}
-
-fn is_closed(center: Place, ring: [Place]) -> Bool {
-  (a, b) = (textbook(center, ring[0]), textbook(center, ring[ring.size - 1]))
-  (a.0 - b.0).abs() + (a.1 - b.1).abs() + (a.2 - b.2).abs() < 1e-9
 }
