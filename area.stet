@@ -51,12 +51,20 @@ internal fn count_globes(area: F64) -> Int {
   (area / whole_globe).round().to_int() else panic("each edge adds at most a few globes")
 }
 
-// How far rounding may put off the area of a path.
-internal fn area_error(path: [Vector]) -> F64 { 1e-12 + 1e-15 * F64(path.size) }
+// How far rounding may put off the area of a path. If an edge's ends are nearly opposite, a slight
+// move of either one swings it a long way, by the tangent of half its length.
+internal fn area_error(path: [Vector]) -> F64 {
+  var swing = 0.0
+  for at in 1..path.size {
+    (from, to) = (path[at - 1], path[at])
+    swing += ((to - from).length_squared() / (to + from).length_squared()).sqrt()
+  }
+
+  1e-12 + 1e-15 * F64(path.size) + 2e-14 * swing
+}
 
 // Returns the area to the left of a closed path. A path that encloses nothing has both nothing and
 // everything to its left, and rounding mustn't choose between them, so it gets an area near 0.
-internal fn area_to_left(path: [Vector]) -> F64 {
-  error = area_error(path)
+internal fn area_to_left(path: [Vector], error: F64) -> F64 {
   (unwrapped_area(path) + error).floor_mod(whole_globe) - error
 }

@@ -1,5 +1,5 @@
 // Clips polygons to the visible hemisphere.
-import ./area { area_error, whole_globe }
+import ./area { whole_globe }
 import ./clipping { ClippedRing, clip_ring, exits_of, is_in_front }
 import ./globe { Place, Problem }
 import ./outline { whole_horizon }
@@ -94,7 +94,7 @@ internal fn clip(view: View, polygon: Polygon) -> ClippedPolygon {
     }
 
     visible_area += seen.area
-    error += area_error(ring.path)
+    error += ring.area_error
     disks += seen.disks
     if seen.disks < 0 { surrounding_hole = source }
     rings.append(take seen.rings)

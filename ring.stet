@@ -6,6 +6,7 @@ import ./globe { Place, Problem, Vector }
 internal type Ring {
   internal readonly path: List<Vector>,
   internal readonly area: F64,
+  internal readonly area_error: F64,
   internal readonly was_closed: Bool,
 }
   claim @path.size >= 2 and identical(@path[@path.size - 1], @path[0])
@@ -29,20 +30,27 @@ internal fn Ring.new(places: [Place]) -> Ring {
   is_closed = places.size >= 2 and places[places.size - 1].vector() == first.vector()
   corners = if is_closed { places[..places.size - 1] } else { places }
   path = globe.path_through(corners + [first])
-  left = area_to_left(path)
-  is_whole = left <= area_error(path) and is_border_of_flat_map(places)
-  Ring { path, area: if is_whole { whole_globe } else { left }, was_closed: is_closed }
+  error = area_error(path)
+  left = area_to_left(path, error)
+  is_whole = left <= error and is_border_of_flat_map(places)
+  Ring {
+    path,
+    area: if is_whole { whole_globe } else { left },
+    area_error: error,
+    was_closed: is_closed,
+  }
 }
 
 // A hole takes away what's to its right, so that the polygon's interior is still to its left.
 internal fn Ring.hole(places: [Place]) -> Ring {
-  Ring { path, area, was_closed } = Ring.new(places)
-  encloses_nothing = area <= area_error(path)
-  Ring { path, area: if encloses_nothing { area } else { area - whole_globe }, was_closed }
+  var ring = Ring.new(places)
+  encloses_nothing = ring.area <= ring.area_error
+  if not encloses_nothing { ring.area -= whole_globe }
+  ring
 }
 
 internal fn Ring.has_room_for(self, hole: Ring) -> Bool {
-  @area + hole.area >= -(area_error(@path) + area_error(hole.path))
+  @area + hole.area >= -(@area_error + hole.area_error)
 }
 
 // Map data gives the whole globe as a ring around the border of the flat map. On the globe, that

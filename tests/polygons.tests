@@ -101,3 +101,29 @@ test "the whole globe fills the disk from anywhere" (center: Spot) {
   clipped = horizon.clip_polygon(View.new(center.place()), Polygon.new(east_side + west_side))
   expect filled_area(clipped).is_near(pi, 1e-3) and clipped.reports.has(:covers_disk)
 }
+
+test "the whole globe covers the disk even if a side is nearly one edge" (center: Spot) {
+  for latitude in [89.99, 89.999, 89.99999] {
+    east_side = places([180.0, -90.0, 180.0, latitude, 180.0, 90.0])
+    west_side = places([-180.0, 90.0, -180.0, 0.0, -180.0, -90.0])
+    clipped = horizon.clip_polygon(View.new(center.place()), Polygon.new(east_side + west_side))
+    expect clipped.reports.has(:covers_disk)
+  }
+}
+
+test "a ring that encloses nothing doesn't flood the disk, however long its edge" (center: Spot) {
+  for gap in [0.1, 0.01, 1e-4, 1e-6] {
+    // This goes over the north pole to a place that's nearly opposite, and back the same way.
+    (east, north) = (F64(center.latitude) * 1.7, 1.0 + F64(center.longitude.abs()) * 0.4)
+    ring = places([east, north, east + 180.0, gap - north, east, 90.0])
+    clipped = horizon.clip_polygon(View.new(center.place()), Polygon.new(ring))
+    expect clipped.reports.all(report => report is :hidden(0) | :never_came_back(0))
+    expect clipped.rings.all(each => each.arcs.all(arc => arc.sweep.abs() < 3.15))
+  }
+}
+
+test "a thin lens with a very long edge still has an outside" (center: Spot) {
+  lens = places([0.0, 89.99999, 0.0, -89.99999, 0.001, 0.0])
+  clipped = horizon.clip_polygon(View.new(center.place()), Polygon.new(lens.reversed()))
+  expect clipped.reports.has(:pole_inside(:north)) and clipped.reports.has(:pole_inside(:south))
+}
