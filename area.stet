@@ -5,6 +5,10 @@ import ./globe { Vector, crossing }
 
 internal const whole_globe = 2.0 * tau
 
+// Each edge adds at most a few globes to an area, and a list holds at most 2^48 of them.
+const max_globes = 1 << 52
+internal type Globes = Int where -max_globes <= it <= max_globes
+
 // Returns the area to the left of a closed path, give or take some whole globes.
 //
 // The circle z = 0 cuts that area in two. Each half is a fan of triangles about the middle of its
@@ -36,6 +40,8 @@ internal fn uncut_area(path: [Vector]) -> F64 {
 }
 
 fn area_going_down(above: Vector, below: Vector) -> F64 {
+  require above.z > 0.0, not (below.z > 0.0)
+
   middle = crossing(above, below)
   triangle(above, middle) - triangle(middle, below) - 2.0 * space.angle_of(middle.xy())
 }
@@ -47,8 +53,9 @@ fn triangle(a: Vector, b: Vector) -> F64 {
 }
 
 // Returns the number of whole globes that's nearest to an area.
-internal fn count_globes(area: F64) -> Int {
-  (area / whole_globe).round().to_int() else panic("each edge adds at most a few globes")
+internal fn count_globes(area: F64) -> Globes {
+  (area / whole_globe).round().to_int(-max_globes, max_globes)
+    else panic("each edge adds at most a few globes")
 }
 
 // How far rounding may put off the area of a path. If an edge's ends are nearly opposite, a slight

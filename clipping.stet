@@ -1,6 +1,6 @@
 // Clips one ring to the visible hemisphere.
 import extra/space
-import ./area { count_globes, uncut_area, unwrapped_area }
+import ./area { Globes, count_globes, uncut_area, unwrapped_area }
 import ./globe { Vector }
 import ./outline { Arc, Outline }
 import ./pairing { Link }
@@ -21,7 +21,7 @@ internal data RingInView {
   area: F64,
   // If the interior takes in the whole horizon, there may be no arc to show that. Then this says to
   // add the disk to the rings, or for a hole, to take it away.
-  disks: Int,
+  disks: Globes,
   // Whether the ring wasn't given closed, and its last place is behind the horizon.
   has_open_end: Bool,
 }
@@ -98,7 +98,7 @@ fn area_within(stretches: [Stretch], rings: [ClippedRing]) -> F64 {
 }
 
 // Joins the stretches of one ring with arcs.
-fn join(view: View, stretches: [Stretch], wraps: Int, source: Size) -> List<ClippedRing> {
+fn join(view: View, stretches: [Stretch], wraps: Globes, source: Size) -> List<ClippedRing> {
   claim every each in result {
     each.source == source and each.is_closed() and view.contains_all(each.points)
   }

@@ -71,7 +71,7 @@ fn are_opposite(a: Vector, b: Vector) -> Bool { (a + b).length() < 1e-9 }
 // Returns where the edge between two points meets the circle z = 0. It's the same whichever way the
 // edge runs, so shapes that share a border leave the view at the same point.
 internal fn crossing(above: Vector, below: Vector) -> Vector {
-  require above.z > 0.0, below.z <= 0.0
+  require above.z > 0.0, not (below.z > 0.0)
 
   if below.z == 0.0 { return below }
   on_chord = above.xy().mix(below.xy(), above.z / (above.z - below.z))

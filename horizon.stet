@@ -2,6 +2,10 @@
 
 pub module
 
+// A panic would stop the caller's renderer, so every index, sum and `require` has to be proved.
+must only panic explicitly
+must terminate
+
 import ./clipping
 import ./globe
 import ./lines

@@ -17,6 +17,7 @@ internal spec fn is_closed(points: [Point]) -> Bool {
 
 // A ring that's being drawn.
 internal type Outline { internal readonly points: List<Point>, internal readonly arcs: List<Arc> }
+  where points.size > 0
 
 // An outline whose last point is an exit, at this angle around the horizon.
 internal unique type OpenExit { outline: Outline, angle: F64 } must finish

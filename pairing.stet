@@ -2,6 +2,7 @@
 //
 // The ring's visible stretches are numbered, and each begins with an entry and ends with an exit.
 import math { tau }
+import ./area { Globes }
 
 // The way from an exit to the stretch whose entry closes it. The sweep is the arc's angle in
 // radians, and is positive if it goes counterclockwise.
@@ -30,7 +31,7 @@ spec fn is_chain(links: [Link], chain: [Size]) -> Bool {
 // Exits and entries take turns around the horizon, so the two are sorted apart and matched in
 // order. Searching for the nearest entry ahead would be fragile: if rounding put an entry a hair
 // behind its exit, the arc would go all the way around. Here it just goes a hair backward.
-internal fn pair(exits: [F64], entries: [F64], wraps: Int) -> List<Link> {
+internal fn pair(exits: [F64], entries: [F64], wraps: Globes) -> List<Link> {
   require exits.size == entries.size
 
   claim result.size == exits.size and is_one_to_one(result)
@@ -82,7 +83,8 @@ internal fn cycles(links: [Link]) -> List<List<Size>> {
     var cycle = List<Size>(), at: Size = start
 
     // No two links lead to the same stretch, so the only used one that this can reach is its start.
-    while not is_used[at] {
+    for step in 0..links.size {
+      invariant cycle.size == step
       invariant is_used.size == links.size and at < links.size and is_chain(links, cycle)
       invariant if cycle.size == 0 {
         at == start and is_used == before
@@ -111,11 +113,16 @@ internal fn cycles(links: [Link]) -> List<List<Size>> {
       }
 
       invariant cycle.size == 0 or at == start or not is_used[at]
-      decreases is_used.count(used => not used)
 
+      if is_used[at] { break }
       is_used[at] = true
       cycle.push(at)
       at = links[at].next
+    }
+
+    // If the loop ran its full length, it has used every stretch.
+    prove is_used[at] by {
+      prove is_used.count(used => used) < links.size or is_used.all(used => used)
     }
 
     if not cycle.is_empty() { found.push(cycle) }

@@ -76,7 +76,7 @@ internal fn clip(view: View, polygon: Polygon) -> ClippedPolygon {
   claim keeps_visible_rings(view, polygon, result.rings)
   claim every ring in result.rings { ring.is_closed() and view.contains_all(ring.points) }
 
-  var rings = List<ClippedRing>(), reports = List<Report>(), disks = 0
+  var rings = List<ClippedRing>(), reports = List<Report>(), disks: i128 = 0
   var surrounding_hole: Size = 0, visible_area = 0.0, error = 0.0
   for source, ring in polygon.rings {
     invariant every i in 0..polygon.rings.size {

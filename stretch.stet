@@ -42,6 +42,7 @@ internal fn stretches_of(path: [Vector]) -> List<Stretch> {
   var stretches = List<Stretch>(), first = 1
   for at in 1..walk.size {
     invariant 1 <= first <= at and (first < at) == (walk[at - 1].z > 0.0)
+    invariant not (walk[first - 1].z > 0.0) and (first == at or walk[first].z > 0.0)
     invariant stretches.size == count_exits(walk[..at])
 
     if walk[at].z > 0.0 { continue }

@@ -16,7 +16,7 @@ pub data Point { x: F64, y: F64 }
 // Where the globe is drawn. Arcs follow a regular polygon with `sides` sides in the horizon circle.
 pub data Screen { center: Point = Point { x: 0.0, y: 0.0 }, radius: F64 = 1.0, sides: u16 = 360 }
 
-pub type View { rotation: space.Mat3<F64>, pub readonly screen: Screen }
+pub type View { rotation: space.Mat3<F64>, pub readonly screen: Screen } where screen.sides >= 3
 
 // Returns the view from straight above `center`, with north at the top.
 pub fn View.new(center: Place, screen: Screen = Screen {}) -> View fails Problem {
