@@ -1,9 +1,17 @@
 // Places on the globe, and the checks on what callers pass in.
-import vectors
-import extra/space
+import vectors { Vec2, Vec3 }
+import ./trigonometry { Direction, direction }
 
-// A point on the unit sphere.
-pub type Vector = vectors.Vec3<F64>
+// A point on the unit sphere. However it has been turned or cut, rounding has taken it no further
+// from the z axis than this, which is what keeps it inside the horizon on the screen.
+pub type Vector = Vec3<F64> where is_within(it, 1.1) and it.x * it.x + it.y * it.y <= 1.0 + 5e-13
+
+internal fn is_within(point: Vec3<F64>, limit: F64) -> Bool {
+  point.x.abs() <= limit and point.y.abs() <= limit and point.z.abs() <= limit
+}
+
+// A point as it was given, which has little enough rounding in it to leave room for a turn.
+internal type UnitVector = Vector where (it.dot(it) - 1.0).abs() <= 2e-14
 
 // A place in degrees east and north. Any finite longitude will do, so 190 is the same as -170.
 pub data Place { longitude: F64, latitude: F64 }
@@ -30,30 +38,50 @@ Problem is Shown {
 
 fn Place.pair(self) -> Text { "({@longitude}, {@latitude})" }
 
+pub spec fn Place.is_on_globe(self) -> Bool {
+  @longitude.is_finite() and -90.0 <= @latitude <= 90.0
+}
+
 // Returns the cosine and sine of the longitude, and then those of the latitude. They're exact at
 // quarter turns, so that 180 and -180 are one meridian, and a pole is one point.
-internal fn Place.directions(self) -> (vectors.Vec2<F64>, vectors.Vec2<F64>) {
-  claim succeeds == (@longitude.is_finite() and -90.0 <= @latitude <= 90.0)
+internal fn Place.directions(self) -> (Direction, Direction) {
+  claim succeeds == @is_on_globe()
 
   if not (@longitude.is_finite() and -90.0 <= @latitude <= 90.0) { fail Problem.bad_place(self) }
   longitude = if @longitude.abs() <= 360.0 { @longitude } else { @longitude.floor_mod(360.0) }
-  (space.direction_from_degrees(longitude), space.direction_from_degrees(@latitude))
+  (direction(longitude), direction(@latitude))
 }
 
 // The north pole is at z = 1, and longitude 0 on the equator is at x = 1.
-internal fn Place.vector(self) -> Vector {
+internal fn Place.vector(self) -> UnitVector {
+  claim never panics except [trigonometry.broken_trigonometry]
+  claim succeeds == @is_on_globe()
+
   (east, north) = @directions()
-  vectors.Vec3.of(east * north.x, north.y)
+  vector_toward(east, north)
+}
+
+fn vector_toward(east: Direction, north: Direction) -> UnitVector {
+  claim never panics
+
+  point = Vec3.of(east * north.x, north.y)
+  prove is_within(point, 1.0)
+  prove (point.dot(point) - 1.0).abs() <= 2e-14
+  prove point.x * point.x + point.y * point.y <= 1.0 + 5e-13
+  point
 }
 
 // Returns the points of a path. Each edge is the shorter arc of a great circle.
-internal fn path_through(places: [Place]) -> List<Vector> {
-  claim if succeeds { result.size == places.size }
+internal fn path_through(places: [Place]) -> List<UnitVector> {
+  claim if succeeds {
+    result.size == places.size and every place in places { place.is_on_globe() }
+  }
+
   claim if succeeds {
     every at in 0..places.size { identical(result[at], places[at].vector()) }
   }
 
-  var path = List<Vector>()
+  var path = List<UnitVector>()
   for at, place in places {
     path.push(place.vector())
     if at > 0 and are_opposite(path[at - 1], path[at]) {
@@ -73,7 +101,27 @@ fn are_opposite(a: Vector, b: Vector) -> Bool { (a + b).length() < 1e-9 }
 internal fn crossing(above: Vector, below: Vector) -> Vector {
   require above.z > 0.0, not (below.z > 0.0)
 
+  claim never panics
+  claim result.z == 0.0
+
   if below.z == 0.0 { return below }
-  on_chord = above.xy().mix(below.xy(), above.z / (above.z - below.z))
-  vectors.Vec3.of(on_chord.normalize() else panic("an edge's ends aren't opposite"), 0.0)
+  share = above.z / (above.z - below.z)
+  prove 0.0 <= share <= 1.0
+  onto_circle(above.xy().mix(below.xy(), share))
+}
+
+fn onto_circle(on_chord: Vec2<F64>) -> Vector {
+  proved require on_chord.x.abs() <= 4.0 and on_chord.y.abs() <= 4.0
+
+  claim never panics
+  claim result.z == 0.0
+
+  // Only a chord between opposite points passes the middle. Those are refused, but any point of the
+  // circle would lie on an edge between them.
+  if on_chord.length_squared() < 1e-20 { return Vec3 { x: 1.0, y: 0.0, z: 0.0 } }
+  unit = on_chord.normalize() else never
+  prove unit.x.abs() <= 1e11 and unit.y.abs() <= 1e11
+  prove (unit.dot(unit) - 1.0).abs() <= 1e-14
+  prove unit.x.abs() <= 1.1 and unit.y.abs() <= 1.1
+  Vec3.of(unit, 0.0)
 }

@@ -1,9 +1,9 @@
 // Breaks lines where they cross the horizon.
-import ./globe { Place, Problem, Vector, crossing }
+import ./globe { Place, Problem, UnitVector, crossing }
 import ./view as viewing { Point, View }
 
 // A line that has been checked, and can be clipped to any number of views.
-pub type Line { path: List<Vector> }
+pub type Line { path: List<UnitVector> }
 
 pub fn Line.new(places: [Place]) -> Line fails Problem { Line { path: globe.path_through(places) } }
 

@@ -5,6 +5,7 @@ import vectors { Vec3 }
 import extra/space
 import ./globe { Vector }
 import ./stretch { Stretch }
+import ./trigonometry { direction }
 import ./view as viewing { Point, View }
 
 // A part of a ring that runs along the horizon. `exit` and `entry` are the positions of its ends in
@@ -92,5 +93,5 @@ fn corner(view: View, index: Int) -> Point {
 
   sides = Int(view.screen.sides)
   degrees = 360.0 * F64(index.floor_mod(sides)) / F64(sides)
-  view.to_screen(Vec3.of(space.direction_from_degrees(degrees), 0.0))
+  view.to_screen(Vec3.of(direction(degrees), 0.0))
 }

@@ -1,4 +1,5 @@
 // Finds the poles that a polygon surrounds.
+import vectors { vec3 }
 import ./area { whole_globe }
 import ./globe { Vector }
 import ./ring { Ring }
@@ -32,7 +33,7 @@ fn share_of_turn(pole: Pole, ring: Ring) -> F64 {
 fn with_south_at(pole: Pole, point: Vector) -> Vector {
   match pole {
     :south => point
-    :north => Vector { x: point.x, y: -point.y, z: -point.z }
+    :north => vec3(point.x, -point.y, -point.z)
   }
 }
 

@@ -1,10 +1,10 @@
 // A polygon's ring, with what's known about it whatever the view.
 import ./area { area_error, area_to_left, whole_globe }
-import ./globe { Place, Problem, Vector }
+import ./globe { Place, Problem, UnitVector }
 
 // The area is what the ring adds to its polygon, so a hole's is negative.
 internal type Ring {
-  internal readonly path: List<Vector>,
+  internal readonly path: List<UnitVector>,
   internal readonly area: F64,
   internal readonly area_error: F64,
   internal readonly was_closed: Bool,
@@ -23,13 +23,17 @@ internal fn Ring.new(places: [Place]) -> Ring {
   }
 
   claim if succeeds {
-    every at in 0..result.path.size - 1 { identical(result.path[at], places[at].vector()) }
+    every at in 0..result.path.size - 1 {
+      if places[at].vector() returns point { identical(result.path[at], point) }
+    }
   }
 
   first = places.first() else fail Problem.empty_ring
-  is_closed = places.size >= 2 and places[places.size - 1].vector() == first.vector()
+  start = first.vector()
+  is_closed = places.size >= 2 and places[places.size - 1].vector() == start
   corners = if is_closed { places[..places.size - 1] } else { places }
   path = globe.path_through(corners + [first])
+  prove every at in 0..corners.size { identical((corners + [first])[at], places[at]) }
   error = area_error(path)
   left = area_to_left(path, error)
   is_whole = left <= error and is_border_of_flat_map(places)

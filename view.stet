@@ -2,9 +2,12 @@
 //
 // In view space, x is to the right, y is up and z is toward the viewer. So the horizon is the unit
 // circle at z = 0, and the far side has z < 0.
-import vectors { Vec2, vec2, vec3 }
+part proofs/view
+
+import vectors { vec3 }
 import extra/space
-import ./globe { Place, Problem, Vector }
+import ./globe { Place, Problem, UnitVector, Vector, is_within }
+import ./trigonometry { Direction }
 
 // Rotating a place that's exactly on the horizon leaves a z of a few rounding errors, with either
 // sign. A z this small is taken as 0, so that such places are all treated alike.
@@ -17,20 +20,39 @@ pub data Point { x: F64, y: F64 }
 pub data Screen { center: Point = Point { x: 0.0, y: 0.0 }, radius: F64 = 1.0, sides: u16 = 360 }
 
 pub type View { rotation: space.Mat3<F64>, pub readonly screen: Screen } where screen.sides >= 3
+  claim keeps_lengths(@rotation)
+
+// The columns have a length of 1 and are at right angles, apart from rounding.
+spec fn keeps_lengths(rotation: space.Mat3<F64>) -> Bool {
+  opaque
+
+  space.Mat3 { x, y, z } = rotation
+  is_within(x, 1.0)
+    and is_within(y, 1.0)
+    and is_within(z, 1.0)
+    and (x.dot(x) - 1.0).abs() <= 2e-14
+    and x.dot(y).abs() <= 2e-14
+    and (y.dot(y) - 1.0).abs() <= 2e-14
+    and y.dot(z).abs() <= 2e-14
+    and (z.dot(z) - 1.0).abs() <= 2e-14
+    and z.dot(x).abs() <= 2e-14
+}
 
 // Returns the view from straight above `center`, with north at the top.
 pub fn View.new(center: Place, screen: Screen = Screen {}) -> View fails Problem {
   if not screen.is_usable() { fail Problem.bad_screen }
   (east, north) = center.directions()
-
-  // The spin brings the center's meridian to the bottom, and the tilt lifts the center to z = 1.
-  spin = rotation_about(vec3(0.0, 0.0, 1.0), vec2(-east.y, -east.x))
-  tilt = rotation_about(vec3(1.0, 0.0, 0.0), vec2(north.y, -north.x))
-  View { rotation: tilt.times(spin), screen }
+  View { rotation: rotation_to(east, north), screen }
 }
 
-fn rotation_about(axis: Vector, cos_sin: Vec2<F64>) -> space.Mat3<F64> {
-  space.Mat3.from_axis_cos_sin(axis, cos_sin) else panic("a coordinate axis has a length of 1")
+// The rows are the directions on the globe that come to point right, up and toward the viewer.
+fn rotation_to(east: Direction, north: Direction) -> space.Mat3<F64> {
+  claim keeps_lengths(result)
+
+  right = vec3(-east.y, east.x, 0.0)
+  up = vec3(-north.y * east.x, -north.y * east.y, north.x)
+  toward = vec3(north.x * east.x, north.x * east.y, north.y)
+  space.Mat3 { x: right, y: up, z: toward }.transpose()
 }
 
 // The size of the numbers that screen coordinates are rounded to.
@@ -63,18 +85,35 @@ pub fn View.project(self, place: Place) -> Point? fails Problem {
 }
 
 // Takes a point of the globe to view space.
-internal fn View.rotate(self, point: Vector) -> Vector {
+internal fn View.rotate(self, point: UnitVector) -> Vector {
+  claim never panics
+
   seen = @rotation.apply(point)
+  proof turn_keeps_length(@rotation, point)
   if seen.z.abs() <= horizon_thickness { vec3(seen.x, seen.y, 0.0) } else { seen }
 }
 
 // Takes a point in view space to the screen. Every point that a caller gets comes from here.
 internal fn View.to_screen(self, seen: Vector) -> Point {
   claim @contains(result) and identical(result, @scaled(seen))
+  claim not result.x.is_nan() and not result.y.is_nan()
 
-  point = @scaled(seen)
-  if not @contains(point) { panic("a point on the globe is drawn inside the horizon") }
-  point
+  if @screen.is_ordinary() {
+    proof stays_inside(self, seen)
+  } else {
+    @check_on_extreme_screen(seen)
+  }
+
+  @scaled(seen)
+}
+
+// The prover only follows rounding in numbers up to 1e60, so other screens have each point checked.
+fn Screen.is_ordinary(self) -> Bool { @radius >= 1e-25 and @extent() <= 1e25 }
+
+internal fn View.check_on_extreme_screen(self, seen: Vector) {
+  claim @contains(@scaled(seen))
+
+  if not @contains(@scaled(seen)) { panic("a point on the globe is drawn inside the horizon") }
 }
 
 internal fn View.scaled(self, seen: Vector) -> Point {
