@@ -1,11 +1,11 @@
 // Clips one ring to the visible hemisphere.
-import extra/space
 import ./area { Globes, count_globes, uncut_area, unwrapped_area }
 import ./globe { Vector }
 import ./outline { Arc, Outline }
 import ./pairing { Link }
 import ./ring { Ring }
 import ./stretch { Stretch, count_exits, is_entirely_visible, stretches_of }
+import ./trigonometry { angle_of }
 import ./view as viewing { Point, View }
 
 // A closed ring on the screen. Its source is the ring that it came from, which is 0 for the outer
@@ -105,8 +105,8 @@ fn join(view: View, stretches: [Stretch], wraps: Globes, source: Size) -> List<C
 
   claim result.sum(each => each.arcs.size) == stretches.size
 
-  exits = stretches.map(stretch => space.angle_of(stretch.exit.xy()))
-  entries = stretches.map(stretch => space.angle_of(stretch.entry.xy()))
+  exits = stretches.map(stretch => angle_of(stretch.exit.xy()))
+  entries = stretches.map(stretch => angle_of(stretch.entry.xy()))
   links = pairing.pair(exits, entries, wraps)
   cycles = pairing.cycles(links)
   var rings = List<ClippedRing>()

@@ -1,6 +1,6 @@
 // Places on the globe, and the checks on what callers pass in.
 import vectors { Vec2, Vec3 }
-import ./trigonometry { Direction, direction }
+import ./trigonometry { Direction, broken_trigonometry, direction, wrapped }
 
 // A point on the unit sphere. However it has been turned or cut, rounding has taken it no further
 // from the z axis than this, which is what keeps it inside the horizon on the screen.
@@ -48,13 +48,13 @@ internal fn Place.directions(self) -> (Direction, Direction) {
   claim succeeds == @is_on_globe()
 
   if not (@longitude.is_finite() and -90.0 <= @latitude <= 90.0) { fail Problem.bad_place(self) }
-  longitude = if @longitude.abs() <= 360.0 { @longitude } else { @longitude.floor_mod(360.0) }
+  longitude = if @longitude.abs() <= 360.0 { @longitude } else { wrapped(@longitude, 360.0) }
   (direction(longitude), direction(@latitude))
 }
 
 // The north pole is at z = 1, and longitude 0 on the equator is at x = 1.
 internal fn Place.vector(self) -> UnitVector {
-  claim never panics except [trigonometry.broken_trigonometry]
+  claim never panics except [broken_trigonometry]
   claim succeeds == @is_on_globe()
 
   (east, north) = @directions()

@@ -12,6 +12,7 @@ import ./lines
 import ./outline
 import ./poles
 import ./polygons
+import ./trigonometry { broken_trigonometry }
 import ./view as viewing
 
 pub type Place = globe.Place
@@ -29,6 +30,7 @@ pub type Pole = poles.Pole
 
 // Returns the visible parts of a line, in order. Each has at least two points.
 pub fn clip_line(view: View, line: Line) -> List<List<Point>> {
+  claim never panics except [View.check_on_extreme_screen]
   claim every part in result { part.size >= 2 and view.contains_all(part) }
 
   lines.clip(view, line)
@@ -36,6 +38,7 @@ pub fn clip_line(view: View, line: Line) -> List<List<Point>> {
 
 // Returns closed rings that, filled as one path, cover the visible part of a polygon.
 pub fn clip_polygon(view: View, polygon: Polygon) -> ClippedPolygon {
+  claim never panics except [broken_trigonometry, View.check_on_extreme_screen]
   claim every ring in result.rings { ring.is_closed() and view.contains_all(ring.points) }
   claim polygons.closes_every_exit(view, polygon, result.rings)
   claim polygons.keeps_visible_rings(view, polygon, result.rings)

@@ -1,11 +1,16 @@
 // Breaks lines where they cross the horizon.
 import ./globe { Place, Problem, UnitVector, crossing }
+import ./trigonometry { broken_trigonometry }
 import ./view as viewing { Point, View }
 
 // A line that has been checked, and can be clipped to any number of views.
 pub type Line { path: List<UnitVector> }
 
-pub fn Line.new(places: [Place]) -> Line fails Problem { Line { path: globe.path_through(places) } }
+pub fn Line.new(places: [Place]) -> Line fails Problem {
+  claim never panics except [broken_trigonometry]
+
+  Line { path: globe.path_through(places) }
+}
 
 internal fn clip(view: View, line: Line) -> List<List<Point>> {
   claim every part in result { part.size >= 2 and view.contains_all(part) }

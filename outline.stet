@@ -2,10 +2,10 @@
 // the only way to get it back is to close the gap with an arc to an entry.
 import math { tau }
 import vectors { Vec3 }
-import extra/space
 import ./globe { Vector }
+import ./pairing { Sweep }
 import ./stretch { Stretch }
-import ./trigonometry { direction }
+import ./trigonometry { Angle, angle_of, direction }
 import ./view as viewing { Point, View }
 
 // A part of a ring that runs along the horizon. `exit` and `entry` are the positions of its ends in
@@ -21,7 +21,7 @@ internal type Outline { internal readonly points: List<Point>, internal readonly
   where points.size > 0
 
 // An outline whose last point is an exit, at this angle around the horizon.
-internal unique type OpenExit { outline: Outline, angle: F64 } must finish
+internal unique type OpenExit { outline: Outline, angle: Angle } must finish
 
 internal fn Outline.new(view: View, entry: Vector) -> Outline {
   Outline { points: [view.to_screen(entry)], arcs: [] }
@@ -42,11 +42,11 @@ internal fn Outline.follow(take self, view: View, stretch: Stretch) -> OpenExit 
   var outline = self
   outline.points.append(stretch.points.map(point => view.to_screen(point)))
   outline.points.push(view.to_screen(stretch.exit))
-  OpenExit { outline, angle: space.angle_of(stretch.exit.xy()) }
+  OpenExit { outline, angle: angle_of(stretch.exit.xy()) }
 }
 
 // Goes along the horizon to an entry that's `sweep` radians away.
-internal fn OpenExit.close(take self, view: View, entry: Vector, sweep: F64) -> Outline {
+internal fn OpenExit.close(take self, view: View, entry: Vector, sweep: Sweep) -> Outline {
   claim result.continues(view, (old self).outline)
     and result.arcs.size == (old self).outline.arcs.size + 1
   claim result.points[result.points.size - 1] == view.to_screen(entry)
@@ -70,12 +70,16 @@ internal fn whole_horizon(view: View) -> List<Point> {
 
 // Returns the corners of the horizon's polygon that lie between two angles. All arcs use the same
 // corners, so two that overlap lie exactly on one another.
-fn corners_between(view: View, from: F64, to: F64) -> List<Point> {
+fn corners_between(view: View, from: Angle, to: F64) -> List<Point> {
+  proved require to.is_finite()
+
   claim view.contains_all(result)
 
+  // An arc that reached this limit would have far more corners than fit in memory.
+  limit = 1 << 62
   side = tau / F64(view.screen.sides)
-  first = (min(from, to) / side).floor().to_int() else panic("an arc's angle is finite")
-  end = (max(from, to) / side).ceil().to_int() else panic("an arc's angle is finite")
+  first = (min(from, to) / side).floor().to_int_clamped(-limit, limit)
+  end = (max(from, to) / side).ceil().to_int_clamped(-limit, limit)
   between = corners(view, first + 1, end)
   if from <= to { between } else { between.reversed() }
 }

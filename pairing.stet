@@ -3,10 +3,14 @@
 // The ring's visible stretches are numbered, and each begins with an entry and ends with an exit.
 import math { tau }
 import ./area { Globes }
+import ./trigonometry { Angle }
+
+// A ring that crosses itself can make an arc of many turns.
+internal type Sweep = F64 where it.abs() <= 1e17
 
 // The way from an exit to the stretch whose entry closes it. The sweep is the arc's angle in
 // radians, and is positive if it goes counterclockwise.
-internal data Link { next: Size, sweep: F64 }
+internal data Link { next: Size, sweep: Sweep }
 
 // Each exit leads to an entry, and no two lead to the same one. So every entry is used once.
 internal spec fn is_one_to_one(links: [Link]) -> Bool {
@@ -25,13 +29,13 @@ spec fn is_chain(links: [Link], chain: [Size]) -> Bool {
     and every i in 1..chain.size { links[chain[i - 1]].next == chain[i] }
 }
 
-// Returns a link for each exit, given the angles of the exits and the entries, from -pi to pi.
+// Returns a link for each exit, given the angles of the exits and the entries.
 // `wraps` is the number of arcs that pass the angle pi, and is negative if they go clockwise.
 //
 // Exits and entries take turns around the horizon, so the two are sorted apart and matched in
 // order. Searching for the nearest entry ahead would be fragile: if rounding put an entry a hair
 // behind its exit, the arc would go all the way around. Here it just goes a hair backward.
-internal fn pair(exits: [F64], entries: [F64], wraps: Globes) -> List<Link> {
+internal fn pair(exits: [Angle], entries: [Angle], wraps: Globes) -> List<Link> {
   require exits.size == entries.size
 
   claim result.size == exits.size and is_one_to_one(result)
@@ -47,14 +51,22 @@ internal fn pair(exits: [F64], entries: [F64], wraps: Globes) -> List<Link> {
 
     next = entry_order[(rank + wraps).floor_mod(count)]
     turns = (rank + wraps).floor_div(count)
-    links[exit] = Link { next, sweep: entries[next] - exits[exit] + tau * F64(turns) }
+    links[exit] = Link { next, sweep: sweep_between(exits[exit], entries[next], turns) }
   }
 
   links
 }
 
+fn sweep_between(exit: Angle, entry: Angle, turns: Int) -> Sweep {
+  require -(1 << 53) <= turns <= 1 << 53
+
+  claim never panics
+
+  entry - exit + tau * F64(turns)
+}
+
 // Returns the positions of the angles, from the least angle to the greatest.
-fn order_of(angles: [F64]) -> List<Size> {
+fn order_of(angles: [Angle]) -> List<Size> {
   claim result.size == angles.size and every at in result { at < angles.size }
   claim every at in 0..angles.size { result.has(at) }
   claim result.all_distinct(at => at)

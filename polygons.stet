@@ -5,6 +5,7 @@ import ./globe { Place, Problem }
 import ./outline { whole_horizon }
 import ./poles { Pole }
 import ./ring { Ring }
+import ./trigonometry { broken_trigonometry }
 import ./view as viewing { View }
 
 // A polygon that has been checked and measured, and can be clipped to any number of views.
@@ -13,6 +14,7 @@ pub type Polygon { rings: List<Ring>, poles_inside: List<Pole> }
 // The interior is to the left of every ring. So as in GeoJSON, the outer ring runs counterclockwise
 // and the holes run clockwise.
 pub fn Polygon.new(outer: [Place], holes: [List<Place>] = []) -> Polygon fails Problem {
+  claim never panics except [broken_trigonometry]
   claim if succeeds {
     result.rings.size == 1 + holes.size and identical(result.rings[0], Ring.new(outer))
   }

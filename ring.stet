@@ -10,6 +10,7 @@ internal type Ring {
   internal readonly was_closed: Bool,
 }
   claim @path.size >= 2 and identical(@path[@path.size - 1], @path[0])
+  claim @area.abs() <= 2e13 and @area_error > 0.0
 
 // Closes the ring if it isn't closed already. Its interior is to its left.
 internal fn Ring.new(places: [Place]) -> Ring {

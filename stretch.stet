@@ -29,11 +29,12 @@ internal spec fn count_exits(path: [Vector]) -> Int {
 // nothing, and an edge that runs along it is drawn as an arc.
 internal fn stretches_of(path: [Vector]) -> List<Stretch> {
   proved require path.size >= 2 and identical(path[path.size - 1], path[0])
+  proved require any point in path { point.z <= 0.0 }
 
   claim result.size == count_exits(path)
 
   // Starting out of view keeps a stretch from being split by the ends of the path.
-  start = path.find_where(point => point.z <= 0.0) else panic("the ring isn't entirely visible")
+  start = path.find_where(point => point.z <= 0.0) else never
   walk = path[start..] + path[1..=start]
 
   // A closed path has the same edges wherever it starts.

@@ -7,7 +7,7 @@ part proofs/view
 import vectors { vec3 }
 import extra/space
 import ./globe { Place, Problem, UnitVector, Vector, is_within }
-import ./trigonometry { Direction }
+import ./trigonometry { Direction, broken_trigonometry }
 
 // Rotating a place that's exactly on the horizon leaves a z of a few rounding errors, with either
 // sign. A z this small is taken as 0, so that such places are all treated alike.
@@ -40,6 +40,8 @@ spec fn keeps_lengths(rotation: space.Mat3<F64>) -> Bool {
 
 // Returns the view from straight above `center`, with north at the top.
 pub fn View.new(center: Place, screen: Screen = Screen {}) -> View fails Problem {
+  claim never panics except [broken_trigonometry]
+
   if not screen.is_usable() { fail Problem.bad_screen }
   (east, north) = center.directions()
   View { rotation: rotation_to(east, north), screen }
@@ -60,6 +62,8 @@ fn Screen.extent(self) -> F64 { @radius + @center.x.abs() + @center.y.abs() }
 
 // Outside these bounds, coordinates would overflow or lose their digits.
 fn Screen.is_usable(self) -> Bool {
+  claim if result { @sides >= 3 }
+
   @radius >= F64.smallest_normal() and (2.0 * @extent()).is_finite() and @sides >= 3
 }
 
@@ -80,6 +84,8 @@ pub spec fn View.contains_all(self, points: [Point]) -> Bool {
 
 // Returns where a place is drawn, or none if it's behind the horizon.
 pub fn View.project(self, place: Place) -> Point? fails Problem {
+  claim never panics except [broken_trigonometry, View.check_on_extreme_screen]
+
   seen = @rotate(place.vector())
   if seen.z >= 0.0 { @to_screen(seen) } else { none }
 }
