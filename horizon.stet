@@ -31,6 +31,8 @@ pub type Pole = poles.Pole
 // Returns the visible parts of a line, in order. Each has at least two points.
 pub fn clip_line(view: View, line: Line) -> List<List<Point>> {
   claim never panics except [View.check_on_extreme_screen]
+  claim identical(result, lines.visible_parts(view, line))
+  claim identical(lines.strokes(result), lines.visible_edges(view, line))
   claim every part in result { part.size >= 2 and view.contains_all(part) }
 
   lines.clip(view, line)

@@ -1,5 +1,7 @@
 // Breaks lines where they cross the horizon.
-import ./globe { Place, Problem, UnitVector, crossing }
+part proofs/lines
+
+import ./globe { Place, Problem, UnitVector, Vector, crossing }
 import ./trigonometry { broken_trigonometry }
 import ./view as viewing { Point, View }
 
@@ -12,12 +14,93 @@ pub fn Line.new(places: [Place]) -> Line fails Problem {
   Line { path: globe.path_through(places) }
 }
 
+// The line's points in view space.
+spec fn rotated(view: View, line: Line) -> [Vector] { line.path.map(point => view.rotate(point)) }
+
+spec fn is_visible(path: [Vector], at: Int) -> Bool { 0 <= at < path.size and path[at].z >= 0.0 }
+
+// A part for each run of visible points, in order, unless the run has no length to draw.
+pub spec fn visible_parts(view: View, line: Line) -> [[Point]] {
+  parts_up_to(view, rotated(view, line), line.path.size)
+}
+
+spec fn parts_up_to(view: View, path: [Vector], end: Int) -> [[Point]] {
+  if end <= 0 { return [] }
+  earlier = parts_up_to(view, path, end - 1)
+  if is_visible(path, end - 1) and not is_visible(path, end) {
+    part = run_up_to(view, path, end) + crossing_on(view, path, end - 1, end)
+    if part.size >= 2 { return earlier + [part] }
+  }
+
+  earlier
+}
+
+// The run of visible points that stops before `end`, from where it came over the horizon.
+spec fn run_up_to(view: View, path: [Vector], end: Int) -> [Point] {
+  if not is_visible(path, end - 1) { return [] }
+  run_up_to(view, path, end - 1)
+    + crossing_on(view, path, end - 1, end - 2)
+    + [view.scaled(path[end - 1])]
+}
+
+// Where the edge between two points is cut, if one is in front of the horizon and the other behind.
+spec fn crossing_on(view: View, path: [Vector], front: Int, back: Int) -> [Point] {
+  if 0 <= front < path.size
+      and 0 <= back < path.size
+      and path[front].z > 0.0
+      and path[back].z < 0.0 {
+    [view.scaled(crossing(path[front], path[back]))]
+  } else {
+    []
+  }
+}
+
+// The strokes that a pen makes when it draws these parts.
+pub spec fn strokes(parts: [[Point]]) -> [(Point, Point)] {
+  parts.flat_map(part => strokes_of(part))
+}
+
+spec fn strokes_of(part: [Point]) -> [(Point, Point)] {
+  if part.size < 2 { return [] }
+  strokes_of(part[..part.size - 1]) + [(part[part.size - 2], part[part.size - 1])]
+}
+
+// A stroke for the visible piece of each edge, so none is lost and none goes across the far side.
+pub spec fn visible_edges(view: View, line: Line) -> [(Point, Point)] {
+  edges_up_to(view, rotated(view, line), line.path.size)
+}
+
+spec fn edges_up_to(view: View, path: [Vector], end: Int) -> [(Point, Point)] {
+  if end < 2 { return [] }
+  earlier = edges_up_to(view, path, end - 1)
+  if end > path.size { return earlier }
+  (from, to) = (path[end - 2], path[end - 1])
+  if from.z >= 0.0 and to.z >= 0.0 {
+    earlier + [(view.scaled(from), view.scaled(to))]
+  } else if from.z > 0.0 {
+    earlier + [(view.scaled(from), view.scaled(crossing(from, to)))]
+  } else if to.z > 0.0 {
+    earlier + [(view.scaled(crossing(to, from)), view.scaled(to))]
+  } else {
+    earlier
+  }
+}
+
 internal fn clip(view: View, line: Line) -> List<List<Point>> {
+  claim identical(result, visible_parts(view, line))
+  claim identical(strokes(result), visible_edges(view, line)) by {
+    parts_draw_edges(view, rotated(view, line), line.path.size)
+  }
+
   claim every part in result { part.size >= 2 and view.contains_all(part) }
 
   path = line.path.map(point => view.rotate(point))
+  prove identical(path, rotated(view, line))
   var parts = List<List<Point>>(), part = List<Point>()
   for at, point in path {
+    invariant identical(parts, parts_up_to(view, path, at))
+    invariant identical(part, if is_visible(path, at) { run_up_to(view, path, at) } else { [] })
+
     if point.z < 0.0 { continue }
     has_hidden_before = at > 0 and path[at - 1].z < 0.0
     has_hidden_after = at + 1 < path.size and path[at + 1].z < 0.0
