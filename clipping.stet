@@ -1,10 +1,14 @@
 // Clips one ring to the visible hemisphere.
+part proofs/clipping
+
 import ./area { Globes, count_globes, uncut_area, unwrapped_area }
 import ./globe { Vector }
 import ./outline { Arc, Outline }
 import ./pairing { Link }
 import ./ring { Ring }
-import ./stretch { Stretch, count_exits, is_entirely_visible, stretches_of }
+import ./stretch {
+  Crossing, Stretch, count_crossings, count_exits, is_entirely_visible, stretches_of,
+}
 import ./trigonometry { angle_of }
 import ./view as viewing { Point, View }
 
@@ -13,6 +17,13 @@ import ./view as viewing { Point, View }
 pub data ClippedRing { source: Size, points: List<Point>, arcs: List<Arc> }
 
 pub spec fn ClippedRing.is_closed(self) -> Bool { outline.is_closed(@points) }
+
+// Each arc goes from one of the ring's points to a later one.
+pub spec fn ClippedRing.has_arcs_within(self) -> Bool { outline.has_arcs_within(@points, @arcs) }
+
+internal spec fn ClippedRing.count_arc_ends(self, wanted: Crossing) -> Int {
+  outline.count_arc_ends(@points, @arcs, wanted)
+}
 
 // What's visible of one ring's interior.
 internal data RingInView {
@@ -42,6 +53,11 @@ internal spec fn exits_of(view: View, ring: Ring) -> Int {
   if is_in_front(view, ring) { 0 } else { count_exits(rotated(view, ring)) }
 }
 
+// How many times a ring makes this exit or this entry.
+internal spec fn crossings_of(view: View, ring: Ring, wanted: Crossing) -> Int {
+  if is_in_front(view, ring) { 0 } else { count_crossings(view, rotated(view, ring), wanted) }
+}
+
 // Whether this has a ring's points in order, each of them just rotated and scaled to the screen.
 internal spec fn ClippedRing.is_projection_of(self, view: View, ring: Ring) -> Bool {
   @points.size == ring.path.size and every at in 0..@points.size {
@@ -51,6 +67,11 @@ internal spec fn ClippedRing.is_projection_of(self, view: View, ring: Ring) -> B
 
 internal fn clip_ring(view: View, ring: Ring, source: Size) -> RingInView {
   claim result.rings.sum(each => each.arcs.size) == exits_of(view, ring)
+  claim every wanted: Crossing {
+    result.rings.sum(each => each.count_arc_ends(wanted)) == crossings_of(view, ring, wanted)
+  }
+
+  claim every each in result.rings { each.has_arcs_within() }
   claim if is_in_front(view, ring) {
     result.rings.size == 1 and result.rings[0].is_projection_of(view, ring)
   }
@@ -104,15 +125,32 @@ fn join(view: View, stretches: [Stretch], wraps: Globes, source: Size) -> List<C
   }
 
   claim result.sum(each => each.arcs.size) == stretches.size
+  claim every each in result { each.has_arcs_within() }
+  claim every wanted: Crossing {
+    result.sum(each => each.count_arc_ends(wanted))
+      == stretches.sum(stretch => stretch.count_ends(view, wanted))
+  }
 
   exits = stretches.map(stretch => angle_of(stretch.exit.xy()))
   entries = stretches.map(stretch => angle_of(stretch.entry.xy()))
   links = pairing.pair(exits, entries, wraps)
   cycles = pairing.cycles(links)
   var rings = List<ClippedRing>()
-  for cycle in cycles {
+  for done, cycle in cycles {
+    invariant every wanted: Crossing {
+      rings.sum(each => each.count_arc_ends(wanted))
+        == cycles[..done].sum(each => count_in_cycle(view, stretches, each, wanted))
+    }
+
     drawn = draw_cycle(view, stretches, links, cycle)
     rings.push(ClippedRing { source, points: drawn.points, arcs: drawn.arcs })
+  }
+
+  prove every wanted: Crossing {
+    cycles.sum(each => count_in_cycle(view, stretches, each, wanted))
+      == stretches.sum(stretch => stretch.count_ends(view, wanted))
+  } by {
+    cycles_use_each_stretch(view, stretches, cycles, wanted)
   }
 
   rings
@@ -122,12 +160,21 @@ fn draw_cycle(view: View, stretches: [Stretch], links: [Link], cycle: [Size]) ->
   proved require pairing.is_cycle(links, cycle) and links.size == stretches.size
 
   claim outline.is_closed(result.points) and view.contains_all(result.points)
-  claim result.arcs.size == cycle.size
+  claim result.arcs.size == cycle.size and outline.has_arcs_within(result.points, result.arcs)
+  claim every wanted: Crossing {
+    outline.count_arc_ends(result.points, result.arcs, wanted)
+      == count_in_cycle(view, stretches, cycle, wanted)
+  } by {
+    arcs_use_each_end(view, stretches, links, cycle, result, wanted)
+  }
 
   var drawn = Outline.new(view, stretches[cycle[0]].entry)
   spec start = drawn.points[0]
-  for at in cycle {
-    invariant view.contains_all(drawn.points) and drawn.points[0] == start
+  for done, at in cycle {
+    invariant view.contains_all(drawn.points) and identical(drawn.points[0], start)
+    invariant drawn.arcs.size == done and follows_links(view, stretches, links, cycle, drawn)
+    invariant done == 0
+      or identical(drawn.last(), view.scaled(stretches[links[cycle[done - 1]].next].entry))
 
     exit = drawn.follow(view, stretches[at])
     drawn = exit.close(view, stretches[links[at].next].entry, links[at].sweep)

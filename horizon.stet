@@ -43,6 +43,8 @@ pub fn clip_polygon(view: View, polygon: Polygon) -> ClippedPolygon {
   claim never panics except [broken_trigonometry, View.check_on_extreme_screen]
   claim every ring in result.rings { ring.is_closed() and view.contains_all(ring.points) }
   claim polygons.closes_every_exit(view, polygon, result.rings)
+  claim polygons.uses_each_crossing_once(view, polygon, result.rings)
+  claim every ring in result.rings { ring.has_arcs_within() }
   claim polygons.keeps_visible_rings(view, polygon, result.rings)
 
   polygons.clip(view, polygon)

@@ -4,7 +4,7 @@ import math { tau }
 import vectors { Vec3 }
 import ./globe { Vector }
 import ./pairing { Sweep }
-import ./stretch { Stretch }
+import ./stretch { Crossing, Stretch, count_if_entry, count_if_exit }
 import ./trigonometry { Angle, angle_of, direction }
 import ./view as viewing { Point, View }
 
@@ -14,6 +14,21 @@ pub data Arc { exit: Size, entry: Size, sweep: F64 }
 
 internal spec fn is_closed(points: [Point]) -> Bool {
   points.size >= 2 and points[points.size - 1] == points[0]
+}
+
+// Each arc goes from one of the points to a later one.
+internal spec fn has_arcs_within(points: [Point], arcs: [Arc]) -> Bool {
+  every arc in arcs { arc.exit < arc.entry < points.size }
+}
+
+// How many arcs begin at this exit, or end at this entry.
+internal spec fn count_arc_ends(points: [Point], arcs: [Arc], wanted: Crossing) -> Int {
+  arcs.sum(arc => count_ends(points, arc, wanted))
+}
+
+internal spec fn count_ends(points: [Point], arc: Arc, wanted: Crossing) -> Int {
+  if not (arc.exit < arc.entry < points.size) { return 0 }
+  count_if_exit(points[arc.exit], wanted) + count_if_entry(points[arc.entry], wanted)
 }
 
 // A ring that's being drawn.
@@ -27,6 +42,8 @@ internal fn Outline.new(view: View, entry: Vector) -> Outline {
   Outline { points: [view.to_screen(entry)], arcs: [] }
 }
 
+internal spec fn Outline.last(self) -> Point { @points[@points.size - 1] }
+
 // The outline has grown from an earlier one, and has gained no points outside the horizon.
 spec fn Outline.continues(self, view: View, earlier: Outline) -> Bool {
   @points.size > earlier.points.size
@@ -36,8 +53,8 @@ spec fn Outline.continues(self, view: View, earlier: Outline) -> Bool {
 
 // Goes on from a stretch's entry, where the outline now ends, to its exit.
 internal fn Outline.follow(take self, view: View, stretch: Stretch) -> OpenExit {
-  claim result.outline.continues(view, old self)
-    and result.outline.arcs.size == (old self).arcs.size
+  claim result.outline.continues(view, old self) and identical(result.outline.arcs, (old self).arcs)
+  claim identical(result.outline.last(), view.scaled(stretch.exit))
 
   var outline = self
   outline.points.append(stretch.points.map(point => view.to_screen(point)))
@@ -47,9 +64,13 @@ internal fn Outline.follow(take self, view: View, stretch: Stretch) -> OpenExit 
 
 // Goes along the horizon to an entry that's `sweep` radians away.
 internal fn OpenExit.close(take self, view: View, entry: Vector, sweep: Sweep) -> Outline {
-  claim result.continues(view, (old self).outline)
-    and result.arcs.size == (old self).outline.arcs.size + 1
-  claim result.points[result.points.size - 1] == view.to_screen(entry)
+  spec before = (old self).outline
+
+  claim result.continues(view, before) and identical(result.last(), view.scaled(entry))
+  claim result.arcs.size == before.arcs.size + 1
+    and identical(result.arcs[..before.arcs.size], before.arcs)
+  claim result.arcs[before.arcs.size].exit == before.points.size - 1
+    and result.arcs[before.arcs.size].entry == result.points.size - 1
 
   OpenExit { outline: open, angle } = take self
   var outline = open

@@ -1,10 +1,11 @@
 // Clips polygons to the visible hemisphere.
 import ./area { whole_globe }
-import ./clipping { ClippedRing, clip_ring, exits_of, is_in_front }
+import ./clipping { ClippedRing, clip_ring, crossings_of, exits_of, is_in_front }
 import ./globe { Place, Problem }
 import ./outline { whole_horizon }
 import ./poles { Pole }
 import ./ring { Ring }
+import ./stretch { Crossing }
 import ./trigonometry { broken_trigonometry }
 import ./view as viewing { View }
 
@@ -61,6 +62,20 @@ spec fn count_arcs(clipped: [ClippedRing], source: Int) -> Int {
   clipped.sum(each => if each.source == source { each.arcs.size } else { 0 })
 }
 
+// One arc begins at each exit of each ring, one ends at each of its entries, and there are no
+// others.
+pub spec fn uses_each_crossing_once(view: View, polygon: Polygon, clipped: [ClippedRing]) -> Bool {
+  every source in 0..polygon.rings.size {
+    every wanted: Crossing {
+      count_arc_ends(clipped, source, wanted) == crossings_of(view, polygon.rings[source], wanted)
+    }
+  }
+}
+
+spec fn count_arc_ends(clipped: [ClippedRing], source: Int, wanted: Crossing) -> Int {
+  clipped.sum(each => if each.source == source { each.count_arc_ends(wanted) } else { 0 })
+}
+
 // Each of the polygon's rings that's entirely visible has come back, only projected.
 pub spec fn keeps_visible_rings(view: View, polygon: Polygon, clipped: [ClippedRing]) -> Bool {
   every source in 0..polygon.rings.size {
@@ -75,6 +90,8 @@ spec fn keeps_if_visible(view: View, ring: Ring, source: Int, clipped: [ClippedR
 
 internal fn clip(view: View, polygon: Polygon) -> ClippedPolygon {
   claim closes_every_exit(view, polygon, result.rings)
+  claim uses_each_crossing_once(view, polygon, result.rings)
+  claim every ring in result.rings { ring.has_arcs_within() }
   claim keeps_visible_rings(view, polygon, result.rings)
   claim every ring in result.rings { ring.is_closed() and view.contains_all(ring.points) }
 
@@ -83,6 +100,13 @@ internal fn clip(view: View, polygon: Polygon) -> ClippedPolygon {
   for source, ring in polygon.rings {
     invariant every i in 0..polygon.rings.size {
       count_arcs(rings, i) == if i < source { exits_of(view, polygon.rings[i]) } else { 0 }
+    }
+
+    invariant every i in 0..polygon.rings.size {
+      every wanted: Crossing {
+        count_arc_ends(rings, i, wanted)
+          == if i < source { crossings_of(view, polygon.rings[i], wanted) } else { 0 }
+      }
     }
 
     // Later rings only add to the output, so a visible ring stays in it.

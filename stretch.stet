@@ -1,6 +1,9 @@
 // Cuts a ring, in view space, into the stretches that are in front of the horizon.
+part proofs/stretch
+
 import ./area { uncut_area }
 import ./globe { Vector, crossing }
+import ./view as viewing { Point, View }
 
 // The ring comes over the horizon at `entry`, passes through `points`, and leaves at `exit`.
 internal data Stretch { entry: Vector, points: List<Vector>, exit: Vector }
@@ -23,6 +26,38 @@ internal spec fn count_exits(path: [Vector]) -> Int {
   count_exits(path[..path.size - 1]) + if is_exit { 1 } else { 0 }
 }
 
+// An exit or an entry, by where it's drawn. Claims count how often each one occurs.
+pub type Crossing = exit(Point) | entry(Point)
+
+// How many times the edges of a path make this crossing.
+internal spec fn count_crossings(view: View, path: [Vector], wanted: Crossing) -> Int {
+  if path.size < 2 { return 0 }
+  count_crossings(view, path[..path.size - 1], wanted)
+    + count_on_edge(view, path[path.size - 2], path[path.size - 1], wanted)
+}
+
+spec fn count_on_edge(view: View, from: Vector, to: Vector, wanted: Crossing) -> Int {
+  if from.z > 0.0 and not (to.z > 0.0) {
+    count_if_exit(view.scaled(crossing(from, to)), wanted)
+  } else if to.z > 0.0 and not (from.z > 0.0) {
+    count_if_entry(view.scaled(crossing(to, from)), wanted)
+  } else {
+    0
+  }
+}
+
+internal spec fn count_if_exit(point: Point, wanted: Crossing) -> Int {
+  if wanted is :exit(at) and identical(at, point) { 1 } else { 0 }
+}
+
+internal spec fn count_if_entry(point: Point, wanted: Crossing) -> Int {
+  if wanted is :entry(at) and identical(at, point) { 1 } else { 0 }
+}
+
+internal spec fn Stretch.count_ends(self, view: View, wanted: Crossing) -> Int {
+  count_if_entry(view.scaled(@entry), wanted) + count_if_exit(view.scaled(@exit), wanted)
+}
+
 // Returns the visible stretches of a closed path that isn't entirely visible.
 //
 // A point on the horizon counts as hidden here. So a ring that only touches it from behind leaves
@@ -32,6 +67,11 @@ internal fn stretches_of(path: [Vector]) -> List<Stretch> {
   proved require any point in path { point.z <= 0.0 }
 
   claim result.size == count_exits(path)
+  claim every view: View {
+    every wanted: Crossing {
+      result.sum(stretch => stretch.count_ends(view, wanted)) == count_crossings(view, path, wanted)
+    }
+  }
 
   // Starting out of view keeps a stretch from being split by the ends of the path.
   start = path.find_where(point => point.z <= 0.0) else never
@@ -39,12 +79,26 @@ internal fn stretches_of(path: [Vector]) -> List<Stretch> {
 
   // A closed path has the same edges wherever it starts.
   prove count_exits(walk) == count_exits(path)
+  prove every view: View {
+    every wanted: Crossing {
+      count_crossings(view, walk, wanted) == count_crossings(view, path, wanted)
+    }
+  } by {
+    start_is_ignored(view, path, start, wanted)
+  }
 
   var stretches = List<Stretch>(), first = 1
   for at in 1..walk.size {
     invariant 1 <= first <= at and (first < at) == (walk[at - 1].z > 0.0)
     invariant not (walk[first - 1].z > 0.0) and (first == at or walk[first].z > 0.0)
     invariant stretches.size == count_exits(walk[..at])
+    invariant every view: View {
+      every wanted: Crossing {
+        count_crossings(view, walk[..at], wanted)
+          == stretches.sum(stretch => stretch.count_ends(view, wanted))
+            + if first < at { count_on_edge(view, walk[first - 1], walk[first], wanted) } else { 0 }
+      }
+    }
 
     if walk[at].z > 0.0 { continue }
     if first < at {
