@@ -48,6 +48,16 @@ internal spec fn is_in_front(view: View, ring: Ring) -> Bool {
     and any point in rotated(view, ring) { point.z > 0.0 }
 }
 
+// Whether a ring has no point in front of the horizon.
+internal spec fn is_hidden(view: View, ring: Ring) -> Bool {
+  every point in rotated(view, ring) { point.z <= 0.0 }
+}
+
+// Whether a ring was given unclosed, and the last place that was given is behind the horizon.
+internal spec fn ends_behind(view: View, ring: Ring) -> Bool {
+  not ring.was_closed and view.rotate(ring.path[ring.path.size - 2]).z < 0.0
+}
+
 // How many times a ring leaves the view.
 internal spec fn exits_of(view: View, ring: Ring) -> Int {
   if is_in_front(view, ring) { 0 } else { count_exits(rotated(view, ring)) }
@@ -72,6 +82,8 @@ internal fn clip_ring(view: View, ring: Ring, source: Size) -> RingInView {
   }
 
   claim every each in result.rings { each.has_arcs_within() }
+  claim result.rings.is_empty() == is_hidden(view, ring)
+  claim result.has_open_end == ends_behind(view, ring)
   claim if is_in_front(view, ring) {
     result.rings.size == 1 and result.rings[0].is_projection_of(view, ring)
   }

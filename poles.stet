@@ -9,6 +9,8 @@ pub type Pole = north | south
 // A pole is inside if the polygon takes up the full turn around it. So a wedge with its tip there
 // doesn't count, but a cap with a slit that runs to it does, which is how maps store Antarctica.
 internal fn is_inside(pole: Pole, rings: [Ring]) -> Bool {
+  claim never panics
+
   var share = 0.0
   for ring in rings { share += share_of_turn(pole, ring) }
   share > 1.0 - 1e-6

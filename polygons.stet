@@ -1,6 +1,8 @@
 // Clips polygons to the visible hemisphere.
 import ./area { whole_globe }
-import ./clipping { ClippedRing, clip_ring, crossings_of, exits_of, is_in_front }
+import ./clipping {
+  ClippedRing, clip_ring, crossings_of, ends_behind, exits_of, is_hidden, is_in_front,
+}
 import ./globe { Place, Problem }
 import ./outline { whole_horizon }
 import ./poles { Pole }
@@ -11,6 +13,9 @@ import ./view as viewing { View }
 
 // A polygon that has been checked and measured, and can be clipped to any number of views.
 pub type Polygon { rings: List<Ring>, poles_inside: List<Pole> }
+  claim every pole: Pole {
+    @poles_inside.count_of(pole) == if poles.is_inside(pole, @rings) { 1 } else { 0 }
+  }
 
 // The interior is to the left of every ring. So as in GeoJSON, the outer ring runs counterclockwise
 // and the holes run clockwise.
@@ -88,11 +93,32 @@ spec fn keeps_if_visible(view: View, ring: Ring, source: Int, clipped: [ClippedR
     or any each in clipped { each.source == source and each.is_projection_of(view, ring) }
 }
 
+// Each report that's due is made once, and no other is made. Whether the disk is covered goes by
+// a sum of areas, and is left to tests.
+pub spec fn has_right_reports(view: View, polygon: Polygon, reports: [Report]) -> Bool {
+  every report: Report {
+    report is :covers_disk
+      or reports.count_of(report) == if is_due(view, polygon, report) { 1 } else { 0 }
+  }
+}
+
+spec fn is_due(view: View, polygon: Polygon, report: Report) -> Bool {
+  match report {
+    :hidden(source) => source < polygon.rings.size and is_hidden(view, polygon.rings[source])
+    :never_came_back(source) => source < polygon.rings.size
+      and ends_behind(view, polygon.rings[source])
+      and not is_hidden(view, polygon.rings[source])
+    :pole_inside(pole) => poles.is_inside(pole, polygon.rings)
+    :covers_disk => false
+  }
+}
+
 internal fn clip(view: View, polygon: Polygon) -> ClippedPolygon {
   claim closes_every_exit(view, polygon, result.rings)
   claim uses_each_crossing_once(view, polygon, result.rings)
   claim every ring in result.rings { ring.has_arcs_within() }
   claim keeps_visible_rings(view, polygon, result.rings)
+  claim has_right_reports(view, polygon, result.reports)
   claim every ring in result.rings { ring.is_closed() and view.contains_all(ring.points) }
 
   var rings = List<ClippedRing>(), reports = List<Report>(), disks: i128 = 0
@@ -112,6 +138,17 @@ internal fn clip(view: View, polygon: Polygon) -> ClippedPolygon {
     // Later rings only add to the output, so a visible ring stays in it.
     invariant every i in 0..source { keeps_if_visible(view, polygon.rings[i], i, rings) }
 
+    invariant every report: Report {
+      reports.count_of(report) == match report {
+        :hidden(i) | :never_came_back(i) => if i < source and is_due(view, polygon, report) {
+          1
+        } else {
+          0
+        }
+        :pole_inside(_) | :covers_disk => 0
+      }
+    }
+
     seen = clip_ring(view, ring, source)
     if seen.rings.is_empty() {
       reports.push(:hidden(source))
@@ -126,7 +163,20 @@ internal fn clip(view: View, polygon: Polygon) -> ClippedPolygon {
     rings.append(take seen.rings)
   }
 
-  for pole in polygon.poles_inside { reports.push(:pole_inside(pole)) }
+  spec of_rings = reports
+  for done, pole in polygon.poles_inside {
+    invariant every report: Report {
+      reports.count_of(report)
+        == if report is :pole_inside(each) {
+          polygon.poles_inside[..done].count_of(each)
+        } else {
+          of_rings.count_of(report)
+        }
+    }
+
+    reports.push(:pole_inside(pole))
+  }
+
   if disks > 0 {
     visible_area += whole_globe / 2.0
     rings.insert(0, ClippedRing { source: 0, points: whole_horizon(view), arcs: [] })

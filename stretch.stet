@@ -67,6 +67,7 @@ internal fn stretches_of(path: [Vector]) -> List<Stretch> {
   proved require any point in path { point.z <= 0.0 }
 
   claim result.size == count_exits(path)
+  claim result.is_empty() == every point in path { point.z <= 0.0 }
   claim every view: View {
     every wanted: Crossing {
       result.sum(stretch => stretch.count_ends(view, wanted)) == count_crossings(view, path, wanted)
@@ -77,7 +78,11 @@ internal fn stretches_of(path: [Vector]) -> List<Stretch> {
   start = path.find_where(point => point.z <= 0.0) else never
   walk = path[start..] + path[1..=start]
 
-  // A closed path has the same edges wherever it starts.
+  // A closed path has the same points and edges wherever it starts.
+  prove every i in 0..path.size {
+    identical(path[i], walk[if i >= start { i - start } else { i + path.size - 1 - start }])
+  }
+
   prove count_exits(walk) == count_exits(path)
   prove every view: View {
     every wanted: Crossing {
@@ -92,6 +97,7 @@ internal fn stretches_of(path: [Vector]) -> List<Stretch> {
     invariant 1 <= first <= at and (first < at) == (walk[at - 1].z > 0.0)
     invariant not (walk[first - 1].z > 0.0) and (first == at or walk[first].z > 0.0)
     invariant stretches.size == count_exits(walk[..at])
+    invariant (stretches.is_empty() and first == at) == every i in 0..at { walk[i].z <= 0.0 }
     invariant every view: View {
       every wanted: Crossing {
         count_crossings(view, walk[..at], wanted)
