@@ -84,6 +84,8 @@ internal fn clip_ring(view: View, ring: Ring, source: Size) -> RingInView {
   claim every each in result.rings { each.has_arcs_within() }
   claim result.rings.is_empty() == is_hidden(view, ring)
   claim result.has_open_end == ends_behind(view, ring)
+  claim result.disks == 0 or exits_of(view, ring) == 0
+  claim is_in_front(view, ring) or every each in result.rings { each.arcs.size > 0 }
   claim if is_in_front(view, ring) {
     result.rings.size == 1 and result.rings[0].is_projection_of(view, ring)
   }
@@ -137,7 +139,7 @@ fn join(view: View, stretches: [Stretch], wraps: Globes, source: Size) -> List<C
   }
 
   claim result.sum(each => each.arcs.size) == stretches.size
-  claim every each in result { each.has_arcs_within() }
+  claim every each in result { each.arcs.size > 0 and each.has_arcs_within() }
   claim every wanted: Crossing {
     result.sum(each => each.count_arc_ends(wanted))
       == stretches.sum(stretch => stretch.count_ends(view, wanted))

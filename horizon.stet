@@ -46,6 +46,7 @@ pub fn clip_polygon(view: View, polygon: Polygon) -> ClippedPolygon {
   claim polygons.uses_each_crossing_once(view, polygon, result.rings)
   claim every ring in result.rings { ring.has_arcs_within() }
   claim polygons.keeps_visible_rings(view, polygon, result.rings)
+  claim polygons.has_right_sources(view, polygon, result.rings)
   claim polygons.has_right_reports(view, polygon, result.reports)
 
   polygons.clip(view, polygon)

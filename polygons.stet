@@ -9,10 +9,11 @@ import ./poles { Pole }
 import ./ring { Ring }
 import ./stretch { Crossing }
 import ./trigonometry { broken_trigonometry }
-import ./view as viewing { View }
+import ./view as viewing { Point, View }
 
 // A polygon that has been checked and measured, and can be clipped to any number of views.
 pub type Polygon { rings: List<Ring>, poles_inside: List<Pole> }
+  claim @rings.size > 0
   claim every pole: Pole {
     @poles_inside.count_of(pole) == if poles.is_inside(pole, @rings) { 1 } else { 0 }
   }
@@ -93,6 +94,30 @@ spec fn keeps_if_visible(view: View, ring: Ring, source: Int, clipped: [ClippedR
     or any each in clipped { each.source == source and each.is_projection_of(view, ring) }
 }
 
+// Nothing else comes back. A ring with arcs is tied to its source by its exits and entries.
+pub spec fn has_right_sources(view: View, polygon: Polygon, clipped: [ClippedRing]) -> Bool {
+  every each in clipped { has_right_source(view, polygon, each) }
+}
+
+spec fn has_right_source(view: View, polygon: Polygon, each: ClippedRing) -> Bool {
+  if each.source >= polygon.rings.size { return false }
+  ring = polygon.rings[each.source]
+  each.arcs.size > 0
+    or (is_in_front(view, ring) and each.is_projection_of(view, ring))
+    or (each.source == 0 and is_horizon(view, each.points))
+    or (takes_disk_away(view, ring, each.source) and is_horizon(view, each.points.reversed()))
+}
+
+spec fn is_horizon(view: View, points: [Point]) -> Bool {
+  whole_horizon(view) returns _ and identical(points, whole_horizon(view))
+}
+
+spec fn takes_disk_away(view: View, ring: Ring, source: Size) -> Bool {
+  exits_of(view, ring) == 0
+    and clip_ring(view, ring, source) returns _
+    and clip_ring(view, ring, source).disks < 0
+}
+
 // Each report that's due is made once, and no other is made. Whether the disk is covered goes by
 // a sum of areas, and is left to tests.
 pub spec fn has_right_reports(view: View, polygon: Polygon, reports: [Report]) -> Bool {
@@ -118,6 +143,7 @@ internal fn clip(view: View, polygon: Polygon) -> ClippedPolygon {
   claim uses_each_crossing_once(view, polygon, result.rings)
   claim every ring in result.rings { ring.has_arcs_within() }
   claim keeps_visible_rings(view, polygon, result.rings)
+  claim has_right_sources(view, polygon, result.rings)
   claim has_right_reports(view, polygon, result.reports)
   claim every ring in result.rings { ring.is_closed() and view.contains_all(ring.points) }
 
@@ -138,6 +164,10 @@ internal fn clip(view: View, polygon: Polygon) -> ClippedPolygon {
     // Later rings only add to the output, so a visible ring stays in it.
     invariant every i in 0..source { keeps_if_visible(view, polygon.rings[i], i, rings) }
 
+    invariant has_right_sources(view, polygon, rings)
+    invariant disks >= 0
+      or (surrounding_hole < source
+        and takes_disk_away(view, polygon.rings[surrounding_hole], surrounding_hole))
     invariant every report: Report {
       reports.count_of(report) == match report {
         :hidden(i) | :never_came_back(i) => if i < source and is_due(view, polygon, report) {
