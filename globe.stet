@@ -71,12 +71,22 @@ fn vector_toward(east: Direction, north: Direction) -> UnitVector {
   point
 }
 
+// Every place is on the globe, and no edge joins opposite places.
+internal spec fn is_path(places: [Place]) -> Bool {
+  (every place in places { place.is_on_globe() })
+    and every at in 1..places.size { is_edge(places[at - 1], places[at]) }
+}
+
+spec fn is_edge(from: Place, to: Place) -> Bool {
+  if from.vector() returns a {
+    if to.vector() returns b { not are_opposite(a, b) }
+  }
+}
+
 // Returns the points of a path. Each edge is the shorter arc of a great circle.
 internal fn path_through(places: [Place]) -> List<UnitVector> {
-  claim if succeeds {
-    result.size == places.size and every place in places { place.is_on_globe() }
-  }
-
+  claim succeeds == is_path(places)
+  claim if succeeds { result.size == places.size }
   claim if succeeds {
     every at in 0..places.size { identical(result[at], places[at].vector()) }
   }

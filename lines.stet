@@ -10,6 +10,13 @@ pub type Line { path: List<UnitVector> }
 
 pub fn Line.new(places: [Place]) -> Line fails Problem {
   claim never panics except [broken_trigonometry]
+  claim succeeds == globe.is_path(places)
+  claim if succeeds { result.path.size == places.size }
+  claim if succeeds {
+    every at in 0..places.size {
+      if places[at].vector() returns point { identical(result.path[at], point) }
+    }
+  }
 
   Line { path: globe.path_through(places) }
 }

@@ -27,12 +27,12 @@ pub fn Polygon.new(outer: [Place], holes: [List<Place>] = []) -> Polygon fails P
   }
 
   claim if succeeds {
-    every i in 0..holes.size { identical(result.rings[i + 1].path, Ring.new(holes[i]).path) }
+    every i in 0..holes.size { identical(result.rings[i + 1], Ring.hole(holes[i])) }
   }
 
   var rings: List<Ring> = [Ring.new(outer)]
   for done, places in holes {
-    invariant every i in 0..done { identical(rings[i + 1].path, Ring.new(holes[i]).path) }
+    invariant every i in 0..done { identical(rings[i + 1], Ring.hole(holes[i])) }
 
     // A hole that runs the wrong way would take away the rest of the globe.
     hole = Ring.hole(places)

@@ -48,6 +48,11 @@ internal fn Ring.new(places: [Place]) -> Ring {
 
 // A hole takes away what's to its right, so that the polygon's interior is still to its left.
 internal fn Ring.hole(places: [Place]) -> Ring {
+  claim if succeeds {
+    identical(result.path, Ring.new(places).path)
+      and result.was_closed == Ring.new(places).was_closed
+  }
+
   var ring = Ring.new(places)
   encloses_nothing = ring.area <= ring.area_error
   if not encloses_nothing { ring.area -= whole_globe }

@@ -41,6 +41,8 @@ spec fn keeps_lengths(rotation: space.Mat3<F64>) -> Bool {
 // Returns the view from straight above `center`, with north at the top.
 pub fn View.new(center: Place, screen: Screen = Screen {}) -> View fails Problem {
   claim never panics except [broken_trigonometry]
+  claim succeeds == (center.is_on_globe() and screen.is_usable())
+  claim if succeeds { identical(result.screen, screen) }
 
   if not screen.is_usable() { fail Problem.bad_screen }
   (east, north) = center.directions()
@@ -85,6 +87,8 @@ pub spec fn View.contains_all(self, points: [Point]) -> Bool {
 // Returns where a place is drawn, or none if it's behind the horizon.
 pub fn View.project(self, place: Place) -> Point? fails Problem {
   claim never panics except [broken_trigonometry, View.check_on_extreme_screen]
+  claim succeeds == place.is_on_globe()
+  claim if succeeds and result is some(point) { @contains(point) }
 
   seen = @rotate(place.vector())
   if seen.z >= 0.0 { @to_screen(seen) } else { none }
