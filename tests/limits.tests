@@ -1,0 +1,90 @@
+// Tries each side of the limits that NOTES.md gives.
+import horizon { ClippedPolygon, Line, Place, Polygon, Screen, View }
+import math { pi }
+import ./helpers { Spot, at, box, filled_area, parallel, places }
+
+fn clip(center: Place, outer: [Place], holes: [List<Place>] = []) -> ClippedPolygon {
+  horizon.clip_polygon(View.new(center), Polygon.new(outer, holes))
+}
+
+// The border of the flat map, from one latitude to its opposite.
+fn border(north: F64 = 90.0) -> List<Place> {
+  east_side = places([180.0, -north, 180.0, 0.0, 180.0, north])
+  east_side + places([-180.0, north, -180.0, 0.0, -180.0, -north])
+}
+
+// A counterclockwise square on the equator, with about this area on Earth.
+fn plot(square_meters: F64) -> List<Place> {
+  side = square_meters.sqrt() / 111_195.0
+  box(10.0, 10.0 + side, side / 2.0)
+}
+
+test "a clockwise ring means the rest of the globe if it's 100 m², but not if it's 10" {
+  expect clip(at(-170.0, 0.0), plot(100.0).reversed()).reports.has(:covers_disk)
+  expect clip(at(-170.0, 0.0), plot(10.0).reversed()).rings.is_empty()
+}
+
+test "a gap of 200 m² uncovers the disk, and one of 10 doesn't" {
+  (center, sea) = (at(10.0, 0.0), box(-160.0, -150.0).reversed())
+  expect not clip(center, sea, [plot(200.0).reversed()]).reports.has(:covers_disk)
+  expect clip(center, sea, [plot(10.0).reversed()]).reports.has(:covers_disk)
+}
+
+test "a lens that's a centimeter wide has an outside, even with an edge of 179.98 degrees" {
+  lens = places([0.0, 89.99, 0.0, -89.99, 1e-7, 0.0])
+  expect clip(at(180.0, 0.0), lens.reversed()).reports.has(:covers_disk)
+}
+
+test "a slit of thousands of places encloses nothing" {
+  (east, center) = (each(0.0, 33.3, 151.0), at(each(0.0, 80.0), each(-50.0, 10.0)))
+  out = List.filled_by(5000, i => at(east + 0.37 * F64(i), 80.0 * (F64(i) / 700.0).sin()))
+  slit = out + out.reversed()
+  expect not clip(center, slit).reports.has(:covers_disk)
+  expect clip(center, border(), [slit, plot(10.0).reversed()]).reports.has(:covers_disk)
+}
+
+test "the rounding in every ring is allowed for, and not just the last one's" (center: Spot) {
+  sides =
+    places([180.0, -90.0, 180.0, 89.99999, 180.0, 90.0, -180.0, 90.0, -180.0, 0.0, -180.0, -90.0])
+  expect clip(center.place(), sides, [[at(0.0, 0.0)]]).reports.has(:covers_disk)
+}
+
+test "the border of the flat map is the whole globe either way, and a lesser one isn't" {
+  center = at(each(0.0, 180.0), 20.0)
+  expect clip(center, each(border(), border().reversed())).reports.has(:covers_disk)
+  expect filled_area(clip(center, border(89.0))).abs() < 1e-9
+}
+
+test "a visible hole that takes in the horizon uncovers the disk, even with a slit in view" {
+  clipped = clip(at(0.0, 90.0), border(), [parallel(5.0)])
+  expect clipped.reports == [:pole_inside(:north)]
+  expect filled_area(clipped).is_near(pi * 5.0.to_radians().cos().powi(2), 1e-3)
+}
+
+test "a hole may be as large as its polygon, and no larger" {
+  west = F64(each(0..36)) * 10.1
+  land = box(west, west + 60.0)
+  expect filled_area(clip(at(west, 0.0), land, [land.reversed()])).abs() < 1e-9
+  expect Polygon.new(land, [box(west, west + 60.000001).reversed()]) fails :hole_too_large(1)
+}
+
+test "an edge that passes close by a pole leaves it on the right side" {
+  (west, gap) = (each(0.0, 100.1, -170.0), each(0.01, 1e-6))
+  rim = places([west, 20.0, west + 90.0, 20.0])
+  expect clip(at(0.0, 90.0), rim + [at(west + 180.0 + gap, 20.0)]).reports == [:pole_inside(:north)]
+  expect clip(at(0.0, 90.0), rim + [at(west + 180.0 - gap, 20.0)]).reports == []
+}
+
+test "places are opposite within 1e-9 radii, and the refusal names both" {
+  (start, near) = (at(30.0, 0.0), at(-150.0, 0.9e-9.to_degrees()))
+  expect Line.new([start, near]) fails :opposite_places(a, b) and a == start and b == near
+  expect Line.new([start, at(-150.0, 1.1e-9.to_degrees())]) succeeds
+}
+
+test "the horizon has as many sides as the screen asks for" {
+  sides: u16 = each(3, 7, 65535)
+  view = View.new(at(0.0, 90.0), Screen { sides })
+  clipped = horizon.clip_polygon(view, Polygon.new(parallel(-40.0)))
+  expect clipped.rings.map(ring => ring.points.size) == [Int(sides) + 1]
+  expect filled_area(clipped).is_near(F64(sides) / 2.0 * (2.0 * pi / F64(sides)).sin(), 1e-9)
+}
