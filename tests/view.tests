@@ -1,5 +1,5 @@
-import horizon { Point, Screen, View }
-import ./helpers { Spot, at, is_at, textbook }
+import horizon { Point, Polygon, Screen, View }
+import ./helpers { Spot, at, is_at, places, textbook }
 
 test "north is up and east is to the right" {
   view = View.new(at(0.0, 0.0), Screen { center: Point { x: 400.0, y: 300.0 }, radius: 200.0 })
@@ -63,6 +63,21 @@ test "the horizon is within the tolerance on screens of any size" (center: Spot)
       view = View.new(center.place(), Screen { center: Point { x, y: 0.0 }, radius })
       edge = at(F64(center.longitude + 90), 0.0)
       expect view.project(edge) is some(point) and view.contains(point)
+    }
+  }
+}
+
+test "a clipped polygon is within the tolerance on screens of any size" (center: Spot) {
+  wedge = Polygon.new(places([0.0, 80.0, 10.0, -80.0, 150.0, 5.0]))
+
+  // The proof covers those from 1e-25 to 1e25, and these lie on both sides of each bound.
+  for radius in [3e-308, 0.9e-25, 1e-25, 240.0, 1e25, 1.1e25, 1e300] {
+    for x in [0.0, -0.1, 1e300] {
+      view = View.new(center.place(), Screen { center: Point { x, y: 0.0 }, radius, sides: 24 })
+      reach = radius + 1e-12 * (radius + x.abs())
+      for ring in horizon.clip_polygon(view, wedge).rings {
+        expect ring.points.all(point => (point.x - x).hypot(point.y) <= reach)
+      }
     }
   }
 }
