@@ -24,6 +24,7 @@ internal fn unwrapped_area(path: [Vector]) -> F64 {
 
   var total = 0.0
   for at in 1..path.size {
+    // Each edge adds at most a globe and a half, so the number of globes fits in an Int.
     invariant is_small_sum(total, at)
 
     (from, to) = (path[at - 1], path[at])
@@ -48,8 +49,6 @@ internal fn uncut_area(path: [Vector]) -> F64 {
 
   var total = 0.0
   for at in 1..path.size {
-    invariant is_small_sum(total, at)
-
     area = triangle(path[at - 1], path[at])
     proof sum_stays_small(total, area, at)
     total += area

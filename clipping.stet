@@ -187,8 +187,6 @@ fn draw_cycle(view: View, stretches: [Stretch], links: [Link], cycle: [Size]) ->
   for done, at in cycle {
     invariant view.contains_all(drawn.points) and identical(drawn.points[0], start)
     invariant drawn.arcs.size == done and follows_links(view, stretches, links, cycle, drawn)
-    invariant done == 0
-      or identical(drawn.last(), view.scaled(stretches[links[cycle[done - 1]].next].entry))
 
     exit = drawn.follow(view, stretches[at])
     drawn = exit.close(view, stretches[links[at].next].entry, links[at].sweep)

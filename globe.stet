@@ -130,8 +130,5 @@ fn onto_circle(on_chord: Vec2<F64>) -> Vector {
   // circle would lie on an edge between them.
   if on_chord.length_squared() < 1e-20 { return Vec3 { x: 1.0, y: 0.0, z: 0.0 } }
   unit = on_chord.normalize() else never
-  prove unit.x.abs() <= 1e11 and unit.y.abs() <= 1e11
-  prove (unit.dot(unit) - 1.0).abs() <= 1e-14
-  prove unit.x.abs() <= 1.1 and unit.y.abs() <= 1.1
   Vec3.of(unit, 0.0)
 }

@@ -105,6 +105,10 @@ internal fn clip(view: View, line: Line) -> List<List<Point>> {
   prove identical(path, rotated(view, line))
   var parts = List<List<Point>>(), part = List<Point>()
   for at, point in path {
+    // These two keep the proof that every point is inside the horizon quick.
+    invariant view.contains_all(part)
+    invariant every each in parts { each.size >= 2 and view.contains_all(each) }
+
     invariant identical(parts, parts_up_to(view, path, at))
     invariant identical(part, if is_visible(path, at) { run_up_to(view, path, at) } else { [] })
 

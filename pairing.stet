@@ -133,9 +133,7 @@ internal fn cycles(links: [Link]) -> List<List<Size>> {
     }
 
     // If the loop ran its full length, it has used every stretch.
-    prove is_used[at] by {
-      prove is_used.count(used => used) < links.size or is_used.all(used => used)
-    }
+    prove is_used[at]
 
     if not cycle.is_empty() { found.push(cycle) }
   }

@@ -34,7 +34,6 @@ internal fn Ring.new(places: [Place]) -> Ring {
   is_closed = places.size >= 2 and places[places.size - 1].vector() == start
   corners = if is_closed { places[..places.size - 1] } else { places }
   path = globe.path_through(corners + [first])
-  prove every at in 0..corners.size { identical((corners + [first])[at], places[at]) }
   error = area_error(path)
   left = area_to_left(path, error)
   is_whole = left <= error and is_border_of_flat_map(places)

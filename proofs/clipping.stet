@@ -69,7 +69,6 @@ proof fn arcs_so_far(
 
   if done > 0 {
     arcs_so_far(view, stretches, links, cycle, drawn, wanted, done - 1)
-    prove links[cycle[done - 1]].next == next
   }
 }
 
@@ -92,15 +91,11 @@ proof fn cycles_use_each_stretch(
   all = range_list(0, stretches.size)
   sum_by_pieces(order, cycles, at => count_in_stretch(view, stretches, at, wanted))
   prove every at in 0..stretches.size { order.count_of(at) == 1 } by { counts_add_up(cycles, at) }
-  prove every at in order { 0 <= at < stretches.size }
   is_range_reordered(order, stretches.size)
-  permutation_sum(order, all, at => count_in_stretch(view, stretches, at, wanted))
   prove identical(
     all.map(at => count_in_stretch(view, stretches, at, wanted)),
     stretches.map(stretch => stretch.count_ends(view, wanted)),
   )
-  prove all.sum(at => count_in_stretch(view, stretches, at, wanted))
-    == stretches.sum(stretch => stretch.count_ends(view, wanted))
 }
 
 proof fn is_range_reordered(order: [Int], size: Int) {
@@ -111,8 +106,6 @@ proof fn is_range_reordered(order: [Int], size: Int) {
 
   all = range_list(0, size)
   prove every at in 0..size { all.count_of(at) == 1 }
-  prove every at in order + all { 0 <= at < size }
-  prove every at in order + all { order.count_of(at) == all.count_of(at) }
 }
 
 proof fn counts_add_up(cycles: [List<Size>], at: Size) {

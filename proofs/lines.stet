@@ -19,18 +19,12 @@ proof fn parts_draw_edges(view: View, path: [Vector], end: Int) {
     (before, run) = (run_up_to(view, path, end - 1), run_up_to(view, path, end))
     point = view.scaled(path[end - 1])
     earlier = strokes(parts_up_to(view, path, end - 1))
-    prove identical(run[run.size - 1], point)
     if is_visible(path, end - 2) {
       prove identical(before[before.size - 1], view.scaled(path[end - 2]))
       one_more_stroke(before, point)
     }
 
     prove identical(earlier + strokes_of(run), edges_up_to(view, path, end))
-    if not is_visible(path, end) {
-      cut = crossing_on(view, path, end - 1, end)
-      if cut.size > 0 { one_more_stroke(run, cut[0]) }
-      prove identical(finished, earlier + strokes_of(run + cut))
-    }
   }
 }
 

@@ -22,7 +22,6 @@ proof fn stays_inside(view: View, seen: Vector) {
 
   Screen { center, radius, .. } = view.screen
   extent = view.screen.extent()
-  prove center.x.abs() <= extent and center.y.abs() <= extent and radius <= extent
   axis_fits(center.x, radius, extent, seen.x)
   axis_fits(center.y, radius, extent, seen.y)
 
@@ -62,11 +61,7 @@ proof fn square_is_near(offset: F64, seen: F64, shrink: F64) {
   claim is_near_in_square(offset, seen, shrink) and is_near_in_square(offset, -seen, shrink)
 
   exact = seen * shrink
-  prove (offset + exact).abs() <= 3.2
   prove (offset - exact) * (offset + exact) <= 0.02 * (1.0 - shrink)
-  prove offset * offset <= exact * exact + 0.03 * (1.0 - shrink)
-  prove exact * exact <= seen * seen * shrink + 1e-14
-  prove offset * offset <= seen * seen * shrink + 0.1 * (1.0 - shrink)
 }
 
 proof fn squares_fit(x: F64, y: F64, seen_x: F64, seen_y: F64, shrink: F64) {
