@@ -121,6 +121,10 @@ internal fn View.to_screen(self, seen: Vector) -> Point {
 fn Screen.is_ordinary(self) -> Bool { @radius >= 1e-25 and @extent() <= 1e25 }
 
 internal fn View.check_on_extreme_screen(self, seen: Vector) {
+  // This may panic, so it has to be kept to the screens that README.md names.
+  proved require not (@screen.radius >= 1e-25
+    and @screen.radius + @screen.center.x.abs() + @screen.center.y.abs() <= 1e25)
+
   claim @contains(@scaled(seen))
 
   if not @contains(@scaled(seen)) { panic("a point on the globe is drawn inside the horizon") }
