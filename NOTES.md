@@ -2,7 +2,7 @@
 
 ## Open questions about the spec
 - **Which later entry closes an exit?** We take the next one along the horizon, which isn't always the next one along the ring. Joining the two tips of a U in ring order would draw an arc across the gap between them, with no interior on either side. So one ring can come back as several.
-- **What is "a ring that never comes back"?** A closed ring that leaves always returns, so we report both things that it could mean. A ring with nothing in view is `hidden`. A ring that was given unclosed, and whose last place is out of view, `never_came_back`, and is closed by an edge to its first place.
+- **What is "a ring that never comes back"?** A closed ring that leaves always returns, so we report both things that it could mean. A ring with nothing in view is `hidden`. Any other ring that was given unclosed, and whose last place is behind the horizon, `never_came_back`, and is closed by an edge to its first place.
 - **Which side of a ring is the interior?** We take the left, as GeoJSON does. A small outer ring that runs clockwise therefore means the rest of the globe.
 - **What about a hole that crosses the horizon?** An exit has to pair with an entry of the same ring, so the hole isn't merged with the outer ring. It stays a hole, and both run along the same stretch of horizon.
 
@@ -23,6 +23,6 @@
 - Any finite longitude is accepted. Places within 1e-9 radii of being opposite count as opposite.
 - A ring whose area is within rounding of nothing (about 40 m² on Earth, and more for a ring of thousands of places or with an edge of nearly half a turn) never means the rest of the globe, whichever way it runs. A gap that small doesn't stop `covers_disk`.
 - A ring around the border of the flat map is the whole globe, whichever way it runs. Its sides need a place between the poles.
-- A pole on a polygon's edge or corner isn't inside it, unless that edge is a slit with interior on both sides.
-- A visible ring whose interior is outside it comes back with the horizon as an extra ring.
+- A pole on a polygon's edge or corner isn't inside it, unless that edge is a slit with interior on both sides. A corner that leaves out less than a millionth of the turn counts as a slit.
+- A visible ring whose interior is outside it comes back with the horizon as an extra ring, whose source is 0. If a hole takes the horizon away, that ring runs clockwise and has the hole as its source.
 - Holes aren't checked to lie inside the outer ring or apart from each other.

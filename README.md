@@ -33,7 +33,7 @@ demo/main.stet draws a world map. Build it with `stet build demo/main.stet -o tm
 - **The interior is to the left of every ring.** As in GeoJSON, the outer ring runs counterclockwise and the holes, in `Polygon.new(outer, holes)`, run clockwise. A clockwise outer ring means the rest of the globe, so reverse rings that come from a shapefile or from D3.
 - A ring may be closed or not, and may cross the 180th meridian or go around a pole. It shouldn't cross itself, since it then has no one interior.
 - An edge is the shorter arc of a great circle, and is cut where that arc meets the horizon. No points are added along it, so give a long edge a place every few degrees if it should look curved.
-- The `new` functions fail with a `Problem` for a place that isn't on the globe, an edge between opposite places (such as pole to pole), an empty ring, a hole that's larger than its polygon, or a screen that can't be drawn on. Clipping doesn't fail.
+- The `new` functions fail with a `Problem` for a place that isn't on the globe, an edge between opposite places (such as pole to pole), an empty ring, a hole that's larger than its polygon, or a screen that can't be drawn on. Clipping has no failures to handle.
 
 ## What comes out
 On the screen, north is up and y grows downward. No point is outside the horizon circle by more than `view.tolerance()`, which is 1e-12 × (radius + |center.x| + |center.y|). `view.project(place)` gives a single point, or none if it's hidden.
@@ -43,17 +43,33 @@ Fill all of a polygon's `rings` as one path, with either the nonzero or the even
 | Report | What it means | What you get |
 |-|-|-|
 | `hidden(ring)` | No part of the ring is in view. | Nothing, or the horizon if the ring surrounds the view. |
-| `never_came_back(ring)` | The ring was given unclosed, and ends behind the horizon. | The ring, closed by an edge to its first place and then clipped. |
+| `never_came_back(ring)` | The ring is partly in view, but was given unclosed and ends behind the horizon. | The ring, closed by an edge to its first place and then clipped. |
 | `pole_inside(pole)` | The polygon surrounds that pole, in view or not. | The cap, filled with no seam added. |
 | `covers_disk` | All that's in view is inside the polygon. | Rings that fill the disk, usually just the horizon. |
 
 A ring of a million points takes about 0.3 s to make, and about 0.2 s to clip.
 
 ## What's proved
-- Every output ring is closed.
-- Each input ring gets exactly one arc for each time that it leaves the view. The pairing of a ring's exits with its own entries is one to one.
-- A ring that's entirely visible comes back with the same points in the same order, each just rotated and scaled, plus its first point again if it was given unclosed. That the rotation and scale are the right ones is only tested, against the textbook formulas.
+- **Rings are closed.** Every output ring ends on its first point.
+- **Exits and entries are paired.** One arc begins at each exit of an input ring, one ends at each of its entries, and there are no other arcs. Each arc runs from an exit to a later entry in an output ring with that `source`.
+- **Points are inside the horizon,** within the tolerance, whatever the rounding. That's for a screen whose radius is at least 1e-25, and whose radius + |center.x| + |center.y| is at most 1e25.
+- **A ring that's entirely visible** comes back with the same points in the same order, each just rotated and scaled, plus its first point again if it was given unclosed.
+- **Lines break only at the horizon.** There's a part for each run of visible places that gives two or more points, and the parts draw the visible piece of each edge, in order, and nothing else.
+- **Sources.** Each output ring has arcs from its `source`, or is that ring projected, or is the whole horizon. An added horizon has the source 0, and one that's taken away has the ring that was measured to surround it.
+- **Reports.** `hidden` and `never_came_back` are each reported once for just the rings that they apply to, holes included. So is `pole_inside`, for just the poles that `Polygon.new` found inside.
+- **Every call ends, and none panics,** apart from the two checks below and running out of memory.
 
-**Checked on every call:** each output point is within the tolerance of the disk, and the call panics if one isn't. It's proved that no point skips this check.
+The proofs take the package's own rotation, scaling and crossing of an edge as given, so they don't show that those are the right ones.
 
-**Only tested:** that each exit gets the *right* entry, and an arc to it in the right direction, so that just the visible interior is filled; where edges cross the horizon; that lines keep their visible points; the reports; and that nothing panics. The fill is compared with a flat model on generated combs and spirals, with holes, poles and edges that lie on the horizon.
+## What's checked on every call
+These are the two calls of `panic` that `stet add` mentions.
+- The prover can't follow Stet's sine, cosine, arctangent and remainder. So the results that the proofs rely on are checked to be in range, and a sine and cosine to lie on the unit circle. Only a bug in Stet could fail that.
+- On a screen outside the bounds above, each output point is checked to be within the tolerance.
+
+## What's only tested
+- That each exit gets the *right* entry, and an arc to it in the right direction, so that just the visible interior is filled. That includes when the whole horizon is added or taken away, and that a ring which is cut keeps its visible points.
+- The projection, against the textbook formulas, and where an edge crosses the horizon.
+- Finding which poles are inside, and all of `covers_disk`.
+- Which polygons are refused, and the limits for rounding in NOTES.md.
+
+The fill and the reports are compared with two models. One generates combs and spirals on the flat map, and the other stars with many holes and edges of up to nearly half a turn. Both often put corners and whole edges on the horizon.
