@@ -30,6 +30,18 @@ test "a gap of 200 m² uncovers the disk, and one of 10 doesn't" {
   expect clip(center, sea, [plot(10.0).reversed()]).reports.has(:covers_disk)
 }
 
+test "an island in view uncovers the disk, however many are out of view" {
+  hidden = List.filled_by(2000, i => box(150.0 + F64(i) / 100.0, 150.005 + F64(i) / 100.0, 1.0))
+  islands = [plot(10_000.0)] + hidden
+  clipped = clip(at(10.0, 0.0), border(), islands.map(island => island.reversed()))
+  expect not clipped.reports.has(:covers_disk)
+}
+
+test "an island in view uncovers the disk, even if the sea has edges of nearly half a turn" {
+  sea = box(-180.0, 180.0, 89.99999)
+  expect not clip(at(10.0, 0.0), sea, [plot(1e6).reversed()]).reports.has(:covers_disk)
+}
+
 test "a lens that's a centimeter wide has an outside, even with an edge of 179.98 degrees" {
   lens = places([0.0, 89.99, 0.0, -89.99, 1e-7, 0.0])
   expect clip(at(180.0, 0.0), lens.reversed()).reports.has(:covers_disk)
