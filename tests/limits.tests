@@ -1,6 +1,7 @@
 // Tries each side of the limits that NOTES.md gives.
 import horizon { ClippedPolygon, Line, Place, Polygon, Screen, View }
 import math { pi }
+import random { Rng }
 import ./helpers { Spot, at, box, filled_area, parallel, places }
 
 fn clip(center: Place, outer: [Place], holes: [List<Place>] = []) -> ClippedPolygon {
@@ -40,6 +41,33 @@ test "an island in view uncovers the disk, however many are out of view" {
 test "an island in view uncovers the disk, even if the sea has edges of nearly half a turn" {
   sea = box(-180.0, 180.0, 89.99999)
   expect not clip(at(10.0, 0.0), sea, [plot(1e6).reversed()]).reports.has(:covers_disk)
+}
+
+// A hole that takes nothing from the view above (10, 0), since it's hidden or is only a slit. Each
+// kind comes with its own amount of rounding.
+fn harmless_hole(edit rng: Rng, east: F64) -> List<Place> {
+  tip = 90.0 - 10.0.powi(-rng.between(0, 6))
+  match rng.below(4) {
+    0 => box(east, east + 1.0, 1.0).reversed()
+    1 => List.filled_by(500, i => at(east + (F64(i) / 80.0).sin(), (F64(i) / 80.0).cos()))
+    2 => places([east, tip, east + 1.0, 0.0, east, -tip])
+    else => places([east - 220.0, tip, east - 220.0, -tip])
+  }
+}
+
+test "a gap in view uncovers the disk, whatever other rings the polygon has" (seed: u32) {
+  var rng = random.new(seed)
+  center = at(10.0, 0.0)
+  sea = if rng.chance(0.5) { border() } else { box(-180.0, 180.0, 89.99999) }
+  var holes = List<List<Place>>()
+  for i in 0..rng.below(12) { holes.push(harmless_hole(edit rng, 150.0 + 4.0 * F64(i))) }
+  expect clip(center, sea, holes).reports.has(:covers_disk)
+
+  // The gap may be outside the outer ring, or be any of the holes.
+  gap = plot(200.0 * 10.0.powi(rng.below(10))).reversed()
+  expect not clip(center, gap, holes).reports.has(:covers_disk)
+  holes.insert(rng.below(holes.size + 1), gap)
+  expect not clip(center, sea, holes).reports.has(:covers_disk)
 }
 
 test "a lens that's a centimeter wide has an outside, even with an edge of 179.98 degrees" {
