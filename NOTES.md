@@ -21,7 +21,7 @@
 - A part of a line has at least two points, so a single visible place gives nothing.
 - A ring is closed if its first and last places are the same point of the globe, as 180 and -180 are at one latitude.
 - Any finite longitude is accepted. Places within 1e-9 radii of being opposite count as opposite.
-- A ring whose area is within rounding of nothing (about 40 m² on Earth, and more for a ring of thousands of places or with an edge of nearly half a turn) never means the rest of the globe, whichever way it runs. A gap that small doesn't stop `covers_disk`.
+- A ring whose area is within rounding of nothing (about 40 m² on Earth, and more for a ring of thousands of places or with an edge of nearly half a turn) never means the rest of the globe, whichever way it runs. A gap that's within its own ring's rounding doesn't stop `covers_disk`.
 - A ring around the border of the flat map is the whole globe, whichever way it runs. Its sides need a place between the poles.
 - A pole on a polygon's edge or corner isn't inside it, unless that edge is a slit with interior on both sides. A corner that leaves out less than a millionth of the turn counts as a slit.
 - A visible ring whose interior is outside it comes back with the horizon as an extra ring, whose source is 0. If a hole takes the horizon away, that ring runs clockwise and has the hole as its source.

@@ -1,7 +1,7 @@
 // Clips polygons to the visible hemisphere.
 import ./area { whole_globe }
 import ./clipping {
-  ClippedRing, clip_ring, crossings_of, ends_behind, exits_of, is_hidden, is_in_front,
+  ClippedRing, RingInView, clip_ring, crossings_of, ends_behind, exits_of, is_hidden, is_in_front,
 }
 import ./globe { Place, Problem }
 import ./outline { whole_horizon }
@@ -119,7 +119,7 @@ spec fn takes_disk_away(view: View, ring: Ring, source: Size) -> Bool {
 }
 
 // Each report that's due is made once, and no other is made. Whether the disk is covered goes by
-// a sum of areas, and is left to tests.
+// areas, and is left to tests.
 pub spec fn has_right_reports(view: View, polygon: Polygon, reports: [Report]) -> Bool {
   every report: Report {
     report is :covers_disk
@@ -148,7 +148,7 @@ internal fn clip(view: View, polygon: Polygon) -> ClippedPolygon {
   claim every ring in result.rings { ring.is_closed() and view.contains_all(ring.points) }
 
   var rings = List<ClippedRing>(), reports = List<Report>(), disks: i128 = 0
-  var surrounding_hole: Size = 0, visible_area = 0.0, error = 0.0
+  var surrounding_hole: Size = 0, is_covered = true
   for source, ring in polygon.rings {
     invariant every i in 0..polygon.rings.size {
       count_arcs(rings, i) == if i < source { exits_of(view, polygon.rings[i]) } else { 0 }
@@ -186,8 +186,7 @@ internal fn clip(view: View, polygon: Polygon) -> ClippedPolygon {
       reports.push(:never_came_back(source))
     }
 
-    visible_area += seen.area
-    error += ring.area_error
+    if leaves_gap(ring, source, seen) { is_covered = false }
     disks += seen.disks
     if seen.disks < 0 { surrounding_hole = source }
     rings.append(take seen.rings)
@@ -208,16 +207,22 @@ internal fn clip(view: View, polygon: Polygon) -> ClippedPolygon {
   }
 
   if disks > 0 {
-    visible_area += whole_globe / 2.0
     rings.insert(0, ClippedRing { source: 0, points: whole_horizon(view), arcs: [] })
   } else if disks < 0 {
     // The outer ring took in the horizon with arcs, as it does if it has a slit in view.
-    visible_area -= whole_globe / 2.0
     clockwise = whole_horizon(view).reversed()
     rings.push(ClippedRing { source: surrounding_hole, points: clockwise, arcs: [] })
   }
 
-  // This goes by area, since a slit that runs to a pole may be in view and yet uncover nothing.
-  if visible_area >= whole_globe / 2.0 - error { reports.push(:covers_disk) }
+  if is_covered { reports.push(:covers_disk) }
   ClippedPolygon { rings, reports }
+}
+
+// Whether the outer ring leaves some of the disk unfilled, or a hole takes some away. This goes by
+// area, since a slit that runs to a pole may be in view and yet uncover nothing. Each ring is
+// judged alone, so that the rounding in one can't hide the gap in another.
+fn leaves_gap(ring: Ring, source: Size, seen: RingInView) -> Bool {
+  disk = whole_globe / 2.0
+  without_gap = if source == 0 { disk } else { 0.0 }
+  seen.area + F64(seen.disks) * disk < without_gap - ring.area_error
 }
