@@ -29,6 +29,13 @@ test "an unclosed ring that ends on the far side is closed and reported" {
   expect reports(at(0.0, -90.0), ring) == []
 }
 
+test "a ring that ends a full turn from its start is closed, even at a fraction of a degree" {
+  cap = places([-0.1, 60.0, 120.0, 60.0, 240.0, 60.0, 359.9, 60.0])
+  expect reports(at(179.9, 0.0), cap) == [:pole_inside(:north)]
+  from_north = horizon.clip_polygon(View.new(at(0.0, 90.0)), Polygon.new(cap))
+  expect from_north.rings[0].points.size == 4
+}
+
 test "a pole inside the polygon is reported" {
   center = at(0.0, 0.0)
   expect reports(center, parallel(70.0)) == [:pole_inside(:north)]
