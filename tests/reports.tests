@@ -1,4 +1,5 @@
 import horizon { Place, Polygon, Report, View }
+import random
 import ./helpers { at, box, parallel, places, sweeps }
 
 fn reports(center: Place, outer: [Place], holes: [List<Place>] = []) -> List<Report> {
@@ -34,6 +35,21 @@ test "a ring that ends a full turn from its start is closed, even at a fraction 
   expect reports(at(179.9, 0.0), cap) == [:pole_inside(:north)]
   from_north = horizon.clip_polygon(View.new(at(0.0, 90.0)), Polygon.new(cap))
   expect from_north.rings[0].points.size == 4
+}
+
+test "a ring is closed just if it ends on its start, however that's written" (seed: u32) {
+  var rng = random.new(seed)
+  (west, latitude) = (360.0 * rng.float() - 180.0, 10.0 + 70.0 * rng.float())
+  start = places([west, latitude, west + 120.0, latitude, west + 240.0, latitude])
+  (behind, above) = (View.new(at(west + 180.0, 0.0)), View.new(at(0.0, 90.0)))
+
+  // The gap is nothing, or about a hundredth of a millimeter on Earth.
+  for gap in [0.0, 1e-10] {
+    end = at(west + 360.0 * F64(rng.between(-3, 3)) - gap, latitude.to_radians().to_degrees())
+    cap = Polygon.new(start + [end])
+    expect horizon.clip_polygon(behind, cap).reports.has(:never_came_back(0)) == (gap > 0.0)
+    expect horizon.clip_polygon(above, cap).rings[0].points.size == if gap > 0.0 { 5 } else { 4 }
+  }
 }
 
 test "a pole inside the polygon is reported" {
