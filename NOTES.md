@@ -19,7 +19,7 @@
 - A place within 1e-14 radii of the horizon's plane is on the horizon, and counts as visible for `project` and for lines. So a line that touches the horizon or runs along it doesn't break.
 - A ring is entirely visible if it has no place behind the horizon and some place in front. In any other ring, places on the horizon count as hidden, so a ring that's all on the horizon gives the disk or nothing.
 - A part of a line has at least two points, so a single visible place gives nothing.
-- A ring is closed if its first and last places are the same point of the globe, as 180 and -180 are at one latitude.
+- A ring is closed if its first and last places are the same point of the globe, within 1e-14 radii, as -0.1 and 359.9 are at one latitude. Its last point is then drawn exactly on its first.
 - Any finite longitude is accepted. Places within 1e-9 radii of being opposite count as opposite.
 - A ring whose area is within rounding of nothing (about 40 m² on Earth, and more for a ring of thousands of places or with an edge of nearly half a turn) never means the rest of the globe, whichever way it runs. A gap that's within its own ring's rounding doesn't stop `covers_disk`.
 - A ring around the border of the flat map is the whole globe, whichever way it runs. Its sides need a place between the poles.

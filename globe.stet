@@ -102,6 +102,9 @@ internal fn path_through(places: [Place]) -> List<UnitVector> {
   path
 }
 
+// Two ways to write one place, such as -0.1 and 359.9 degrees east, may round differently.
+internal fn are_same(a: Vector, b: Vector) -> Bool { (a - b).length() <= 1e-14 }
+
 // Every great circle through a point also goes through its opposite, so an edge between them could
 // be drawn anywhere. That goes for points so nearly opposite that rounding would choose the circle.
 fn are_opposite(a: Vector, b: Vector) -> Bool { (a + b).length() < 1e-9 }

@@ -1,6 +1,6 @@
 // A polygon's ring, with what's known about it whatever the view.
 import ./area { area_error, area_to_left, whole_globe }
-import ./globe { Place, Problem, UnitVector }
+import ./globe { Place, Problem, UnitVector, are_same }
 
 // The area is what the ring adds to its polygon, so a hole's is negative.
 internal type Ring {
@@ -16,7 +16,7 @@ internal type Ring {
 internal fn Ring.new(places: [Place]) -> Ring {
   claim if succeeds {
     result.was_closed
-      == (places.size >= 2 and places[places.size - 1].vector() == places[0].vector())
+      == (places.size >= 2 and are_same(places[places.size - 1].vector(), places[0].vector()))
   }
 
   claim if succeeds {
@@ -31,7 +31,7 @@ internal fn Ring.new(places: [Place]) -> Ring {
 
   first = places.first() else fail Problem.empty_ring
   start = first.vector()
-  is_closed = places.size >= 2 and places[places.size - 1].vector() == start
+  is_closed = places.size >= 2 and are_same(places[places.size - 1].vector(), start)
   corners = if is_closed { places[..places.size - 1] } else { places }
   path = globe.path_through(corners + [first])
   error = area_error(path)
