@@ -40,6 +40,14 @@ test "a hole that runs the wrong way is refused" {
   expect Polygon.new(box(0.0, 60.0).reversed(), [lake]) fails :hole_too_large(1)
 }
 
+test "a hole that's the whole globe is too large for anything less, and leaves nothing" {
+  world = places([180.0, -90.0, 180.0, 0.0, 180.0, 90.0, -180.0, 90.0, -180.0, 0.0, -180.0, -90.0])
+  hole = each(world, world.reversed())
+  expect Polygon.new(box(0.0, 60.0), [hole]) fails :hole_too_large(1)
+  clipped = from_north(world, hole)
+  expect filled_area(clipped).abs() < 1e-9 and clipped.reports == []
+}
+
 test "a hole that takes in the whole view leaves nothing, even with a slit in view" {
   sea = parallel(-40.0) + places([360.0, -40.0, 360.0, 90.0, 0.0, 90.0, 0.0, -40.0])
   clipped = from_north(sea, parallel(-20.0).reversed())
