@@ -1,6 +1,6 @@
 import horizon { ClippedPolygon, Place, Polygon, View }
 import math { pi }
-import ./helpers { at, box, filled_area, parallel, places, sweeps }
+import ./helpers { Longitude, Spot, at, box, filled_area, parallel, places, sweeps }
 
 fn from_north(outer: [Place], hole: [Place]) -> ClippedPolygon {
   horizon.clip_polygon(View.new(at(0.0, 90.0)), Polygon.new(outer, [copy hole]))
@@ -46,6 +46,36 @@ test "a hole that's the whole globe is too large for anything less, and leaves n
   expect Polygon.new(box(0.0, 60.0), [hole]) fails :hole_too_large(1)
   clipped = from_north(world, hole)
   expect filled_area(clipped).abs() < 1e-9 and clipped.reports == []
+}
+
+fn area_seen(view: View, outer: [Place], holes: [List<Place>] = []) -> F64 {
+  filled_area(horizon.clip_polygon(view, Polygon.new(outer, holes)))
+}
+
+// All that's between two meridians, from pole to pole. At a width of 360 it's the whole globe.
+fn slice(west: F64, width: F64) -> List<Place> {
+  east = west + width
+  places([east, -90.0, east, 0.0, east, 90.0, west, 90.0, west, 0.0, west, -90.0])
+}
+
+test "a hole of any size takes away what it would fill, if there's room for it" (
+  center: Spot,
+  west: Longitude,
+) {
+  view = View.new(center.place())
+  widths = [0.0, 1.0, 90.0, 180.0, 270.0, 359.0, 360.0]
+  for outer_width in widths {
+    for hole_width in widths {
+      (outer, lake) = (slice(F64(west), outer_width), slice(F64(west), hole_width))
+      if hole_width > outer_width {
+        expect Polygon.new(outer, [lake.reversed()]) fails :hole_too_large(1)
+        continue
+      }
+
+      left = area_seen(view, outer) - area_seen(view, lake)
+      expect area_seen(view, outer, [lake.reversed()]).is_near(left, 1e-3)
+    }
+  }
 }
 
 test "a hole that takes in the whole view leaves nothing, even with a slit in view" {
