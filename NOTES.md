@@ -22,7 +22,7 @@
 - A ring is closed if its first and last places are the same point of the globe, within 1e-14 radii, as -0.1 and 359.9 are at one latitude. Its last point is then drawn exactly on its first.
 - Any finite longitude is accepted. Places within 1e-9 radii of being opposite count as opposite.
 - A ring whose area is within rounding of nothing (about 40 m² on Earth, and more for a ring of thousands of places or with an edge of nearly half a turn) never means the rest of the globe, whichever way it runs. A gap that's within its own ring's rounding doesn't stop `covers_disk`.
-- A ring around the border of the flat map is the whole globe, whichever way it runs. Its sides need a place between the poles.
+- A ring around the border of the flat map is the whole globe, whichever way it runs, and as a hole it takes the whole globe away. Its sides need a place between the poles.
 - A pole on a polygon's edge or corner isn't inside it, unless that edge is a slit with interior on both sides. A corner that leaves out less than a millionth of the turn counts as a slit.
 - A visible ring whose interior is outside it comes back with the horizon as an extra ring, whose source is 0. If a hole takes the horizon away, that ring runs clockwise and has the hole as its source.
 - Holes aren't checked to lie inside the outer ring or apart from each other.

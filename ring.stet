@@ -54,7 +54,13 @@ internal fn Ring.hole(places: [Place]) -> Ring {
 
   var ring = Ring.new(places)
   encloses_nothing = ring.area <= ring.area_error
-  if not encloses_nothing { ring.area -= whole_globe }
+  if ring.area == whole_globe {
+    // Only the border of the flat map has this area, and it's the whole globe either way around.
+    ring.area = -whole_globe
+  } else if not encloses_nothing {
+    ring.area -= whole_globe
+  }
+
   ring
 }
 
