@@ -107,6 +107,11 @@ test "a pole that's barely inside is reported, and one that's barely outside isn
   expect reports(at(0.0, 90.0), rim + [at(west + 50.0, 90.0 - gap)]) == []
 }
 
+test "both poles are found beside an edge that runs nearly from one to the other" {
+  outside_lens = places([0.0, -89.99999, -60.0, 0.0, 30.0, 89.99999])
+  expect reports(at(0.0, 0.0), outside_lens) == [:pole_inside(:north), :pole_inside(:south)]
+}
+
 test "each unclosed hole that ends on the far side is reported by its own number" {
   (center, sea) = (at(0.0, 90.0), box(0.0, 90.0))
   ends_hidden = box(10.0, 20.0, 9.0).reversed()
