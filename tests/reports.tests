@@ -1,5 +1,5 @@
 import horizon { Place, Polygon, Report, View }
-import random
+import random { Rng }
 import ./helpers { at, box, parallel, places, sweeps }
 
 fn reports(center: Place, outer: [Place], holes: [List<Place>] = []) -> List<Report> {
@@ -110,6 +110,34 @@ test "a pole that's barely inside is reported, and one that's barely outside isn
 test "both poles are found beside an edge that runs nearly from one to the other" {
   outside_lens = places([0.0, -89.99999, -60.0, 0.0, 30.0, 89.99999])
   expect reports(at(0.0, 0.0), outside_lens) == [:pole_inside(:north), :pole_inside(:south)]
+}
+
+// From 30 degrees to a few centimeters away from either pole.
+fn near_a_pole(edit rng: Rng) -> F64 {
+  latitude = 90.0 - 10.0.pow(1.5 - 8.0 * rng.float())
+  if rng.chance(0.5) { latitude } else { -latitude }
+}
+
+fn poles_inside(ring: [Place]) -> List<Report> {
+  reports(at(0.0, 0.0), ring).filter(report => report is :pole_inside(_))
+}
+
+test "the poles inside a triangle are found, however near its corners are to them" (seed: u32) {
+  var rng = random.new(seed)
+  for _ in 0..50 {
+    start = at(360.0 * rng.float() - 180.0, near_a_pole(edit rng))
+    step = 30.0 + 110.0 * rng.float()
+    next = at(start.longitude + step, near_a_pole(edit rng))
+
+    // A ring that goes east all the way around has just the north pole to its left.
+    around = [start, next, at(start.longitude + step / 2.0 + 180.0, 0.0)]
+    expect poles_inside(around) == [:pole_inside(:north)]
+    expect poles_inside(around.reversed()) == [:pole_inside(:south)]
+
+    // One that stays within half a turn of longitude has both poles on the same side.
+    aside = [start, next, at(start.longitude - 30.0, 0.0)]
+    expect [poles_inside(aside).size, poles_inside(aside.reversed()).size].sorted() == [0, 2]
+  }
 }
 
 test "each unclosed hole that ends on the far side is reported by its own number" {
