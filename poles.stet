@@ -42,7 +42,12 @@ fn with_south_at(pole: Pole, point: Vector) -> Vector {
 // An edge that touches the south pole runs along meridians, so it sweeps no area.
 fn triangle_from_north(a: Vector, b: Vector) -> F64 {
   (cross, dot) = (a.xy().cross(b.xy()), a.xy().dot(b.xy()))
-  divisor = (1.0 + a.z) * (1.0 + b.z) + dot
+  divisor = height_above_south(a) * height_above_south(b) + dot
   touches_south = divisor <= 0.0 and cross.abs() <= 1e-12 * dot.abs()
   if touches_south { 0.0 } else { 2.0 * cross.atan2(divisor) }
+}
+
+// This is 1 + z. Near the south pole that sum would lose its digits, so it's found from x and y.
+fn height_above_south(point: Vector) -> F64 {
+  if point.z >= 0.0 { 1.0 + point.z } else { point.xy().length_squared() / (1.0 - point.z) }
 }
