@@ -83,6 +83,14 @@ test "a slit of thousands of places encloses nothing" {
   expect clip(center, border(), [slit, plot(10.0).reversed()]).reports.has(:covers_disk)
 }
 
+test "a slit of a hundred thousand even steps encloses nothing" {
+  // Even steps all round the same way, so their errors add up.
+  span = each(170.0, 250.0, 333.0)
+  out = List.filled_by(100_001, i => at(span * F64(i) / 100_000.0, 0.0))
+  slit = out + places([span * 0.75, 0.0, span * 0.5, 0.0, span * 0.25, 0.0])
+  expect clip(at(0.0, 90.0), each(slit, slit.reversed())).reports == [:hidden(0)]
+}
+
 test "the rounding in every ring is allowed for, and not just the last one's" (center: Spot) {
   sides =
     places([180.0, -90.0, 180.0, 89.99999, 180.0, 90.0, -180.0, 90.0, -180.0, 0.0, -180.0, -90.0])
@@ -93,6 +101,12 @@ test "the border of the flat map is the whole globe either way, and a lesser one
   center = at(each(0.0, 180.0), 20.0)
   expect clip(center, each(border(), border().reversed())).reports.has(:covers_disk)
   expect filled_area(clip(center, border(89.0))).abs() < 1e-9
+}
+
+test "a ring just inside the border of the flat map goes by the way it runs" {
+  ring = border().map(place => at(place.longitude * 0.999999, place.latitude))
+  expect filled_area(clip(at(0.0, 0.0), ring)).is_near(pi, 1e-3)
+  expect filled_area(clip(at(0.0, 0.0), ring.reversed())).abs() < 1e-9
 }
 
 test "a visible hole that takes in the horizon uncovers the disk, even with a slit in view" {
