@@ -31,8 +31,8 @@ demo/main.stet draws a world map. Build it with `stet build demo/main.stet -o tm
 
 ## What goes in
 - **The interior is to the left of every ring.** As in GeoJSON, the outer ring runs counterclockwise and the holes, in `Polygon.new(outer, holes)`, run clockwise. A clockwise outer ring means the rest of the globe, so reverse rings that come from a shapefile or from D3.
-- A ring may be closed or not, and may cross the 180th meridian or go around a pole. It shouldn't cross itself, since it then has no one interior.
-- An edge is the shorter arc of a great circle, and is cut where that arc meets the horizon. No points are added along it, so give a long edge a place every few degrees if it should look curved.
+- A ring may be closed or not, and may cross the 180th meridian or go around a pole. It shouldn't cross itself, and holes should lie apart and inside the outer ring. Neither is checked.
+- An edge is the shorter arc of a great circle, and is cut where that arc meets the horizon. No points are added along it, so it's drawn straight. **Give a long edge a place every few degrees,** or the fill beside it will be wrong. That goes above all for boxes from the flat map, since an edge from -180 to 180 has no length.
 - The `new` functions fail with a `Problem` for a place that isn't on the globe, an edge between opposite places (such as pole to pole), an empty ring, a hole that's larger than its polygon, or a screen that can't be drawn on. Clipping has no failures to handle.
 
 ## What comes out
@@ -45,7 +45,7 @@ Fill all of a polygon's `rings` as one path, with either the nonzero or the even
 | `hidden(ring)` | No part of the ring is in view. | Nothing, or the horizon if the ring surrounds the view. |
 | `never_came_back(ring)` | The ring is partly in view, but was given unclosed and ends behind the horizon. | The ring, closed by an edge to its first place and then clipped. |
 | `pole_inside(pole)` | The polygon surrounds that pole, in view or not. | The cap, filled with no seam added. |
-| `covers_disk` | All that's in view is inside the polygon. | Rings that fill the disk, usually just the horizon. |
+| `covers_disk` | All that's in view is inside the polygon. | Rings that fill the disk, usually just the horizon. Long edges in view can still leave gaps. |
 
 A ring of a million points takes about 0.3 s to make, and about 0.2 s to clip.
 
@@ -59,7 +59,7 @@ A ring of a million points takes about 0.3 s to make, and about 0.2 s to clip.
 - **Reports.** `hidden` and `never_came_back` are each reported once for just the rings that they apply to, holes included. So is `pole_inside`, for just the poles that `Polygon.new` found inside.
 - **Every call ends, and none panics,** apart from the two checks below and running out of memory.
 
-The proofs take the package's own rotation, scaling and crossing of an edge as given, so they don't show that those are the right ones.
+The proofs take some of the package's own arithmetic as given: where a place is drawn, where an edge crosses the horizon, whether two places are the same, and the size of the tolerance. Those are only tested. They also trust what Stet's libraries say of themselves.
 
 ## What's checked on every call
 These are the two calls of `panic` that `stet add` mentions.
@@ -67,7 +67,7 @@ These are the two calls of `panic` that `stet add` mentions.
 - On a screen outside the bounds above, each output point is checked to be within the tolerance.
 
 ## What's only tested
-- That each exit gets the *right* entry, and an arc to it in the right direction, so that just the visible interior is filled. That includes when the whole horizon is added or taken away, and that a ring which is cut keeps its visible points.
+- That each exit gets the *right* entry, and an arc to it in the right direction, so that just the visible interior is filled. That includes when the whole horizon is added or taken away, that an arc's points follow the horizon, that a ring which is cut keeps its visible points, and that no ring comes back twice.
 - The projection, against the textbook formulas, and where an edge crosses the horizon.
 - Finding which poles are inside, and all of `covers_disk`.
 - Which polygons are refused, and the limits for rounding in NOTES.md.
