@@ -39,7 +39,7 @@ Problem is Shown {
 fn Place.pair(self) -> Text { "({@longitude}, {@latitude})" }
 
 pub spec fn Place.is_on_globe(self) -> Bool {
-  @longitude.is_finite() and -90.0 <= @latitude <= 90.0
+  @longitude.is_finite() and -90.0000005 <= @latitude <= 90.0000005
 }
 
 // Returns the cosine and sine of the longitude, and then those of the latitude. They're exact at
