@@ -22,6 +22,7 @@
 - A ring is entirely visible if it has no place behind the horizon and some place in front. In any other ring, places on the horizon count as hidden, so a ring that's all on the horizon gives the disk or nothing.
 - A part of a line has at least two points, so a single visible place gives nothing.
 - A ring is closed if its first and last places are the same point of the globe, within 1e-14 radii, as -0.1 and 359.9 are at one latitude. Its last point is then drawn exactly on its first.
+- A latitude that's past a pole by less than the margin of 0.0000005 degrees is that pole. Every other place goes by where it was given: for drawing, for the horizon, for whether a ring is closed, and for whether two places are opposite.
 - Any finite longitude is accepted. Places within 1e-9 radii of being opposite count as opposite.
 - A ring whose area is within rounding of nothing (about 40 m² on Earth, but 40,000 m² for a ring of a million places, and 5 km² for each edge of 179.99998 degrees) never means the rest of the globe, whichever way it runs. A gap that's within its own ring's rounding doesn't stop `covers_disk`.
 - A ring around the border of the flat map is the whole globe, whichever way it runs, and as a hole it takes the whole globe away. Its sides need a place between the poles. A box of four corners from -180 to 180 counts if it reaches ±89.999, but one that only reaches ±89.99 encloses nothing.
