@@ -1,7 +1,7 @@
 // Tries world data that's a hair off the edge of the flat map.
 import horizon { ClippedPolygon, Line, Place, Point, Polygon, View }
 import random { Rng }
-import ./helpers { Spot, at }
+import ./helpers { Spot, at, places }
 
 const margin = 0.0000005
 
@@ -51,4 +51,24 @@ test "every call takes a place just past a pole as that pole, and no other place
   expect View.new(bad) fails :bad_place(_)
   expect Line.new(base + [bad]) fails :bad_place(_)
   expect Polygon.new(base + [bad]) fails :bad_place(_)
+}
+
+// Antarctica as maps store it, with its bottom at this latitude.
+fn antarctica(south: F64) -> List<Place> {
+  bottom = List.filled_by(37, i => at(10.0 * F64(i) - 180.0, south))
+  bottom + bottom.reversed().map(place => at(place.longitude, -70.0)) + [bottom[0]]
+}
+
+test "Antarctica has the pole inside if its bottom is within the margin of it" {
+  center = at(0.0, -90.0)
+  near = clip(center, antarctica(each(-89.99999999999994, -89.9999996, -90.00000000000003)))
+  expect near.rings.map(ring => ring.points.size) == [75] and near.reports == [:pole_inside(:south)]
+  far = clip(center, antarctica(-89.99999))
+  expect far.rings.map(ring => ring.points.size) == [75] and far.reports == []
+}
+
+test "a corner that's within the margin of a pole is on it" {
+  (center, base) = (at(0.0, 90.0), places([0.0, 60.0, 90.0, 60.0]))
+  expect clip(center, base + [at(225.0, 89.9999996)]).reports == []
+  expect clip(center, base + [at(225.0, 89.99999)]).reports == [:pole_inside(:north)]
 }
