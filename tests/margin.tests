@@ -1,7 +1,7 @@
 // Tries world data that's a hair off the edge of the flat map.
-import horizon { ClippedPolygon, Line, Place, Point, Polygon, View }
+import horizon { ClippedPolygon, Line, Place, Point, Polygon, Report, View }
 import random { Rng }
-import ./helpers { Spot, at, places }
+import ./helpers { Spot, at, box, places }
 
 const margin = 0.0000005
 
@@ -71,4 +71,76 @@ test "a corner that's within the margin of a pole is on it" {
   (center, base) = (at(0.0, 90.0), places([0.0, 60.0, 90.0, 60.0]))
   expect clip(center, base + [at(225.0, 89.9999996)]).reports == []
   expect clip(center, base + [at(225.0, 89.99999)]).reports == [:pole_inside(:north)]
+}
+
+fn poles_inside(outer: [Place], holes: [List<Place>] = []) -> List<Report> {
+  clip(at(0.0, 0.0), outer, holes).reports.filter(report => report is :pole_inside(_))
+}
+
+// Turns the globe over, which swaps the poles and keeps the interior on the left.
+fn turned_over(ring: [Place]) -> List<Place> {
+  ring.map(place => at(-place.longitude, -place.latitude))
+}
+
+// A few places within the margin of the south pole, where a longitude makes no difference.
+fn south_tip(edit rng: Rng) -> List<Place> {
+  var tip = List<Place>()
+  for _ in 0..rng.between(1, 5) { tip.push(at(360.0 * rng.float(), hair(edit rng) - 90.0)) }
+  tip
+}
+
+test "a slice with its tip within the margin has the pole inside just if it's a full turn" (
+  seed: u32,
+) {
+  var rng = random.new(seed)
+  for width in [0.01, 30.0, 180.0, 270.0, 359.99, 360.0] {
+    (west, north) = (360.0 * rng.float() - 180.0, 178.0 * rng.float() - 89.0)
+    rim = List.filled_by(5, i => at(west + width * F64(4 - i) / 4.0, north))
+    (slice, is_slit) = (rim + south_tip(edit rng), width == 360.0)
+    expect poles_inside(slice) == if is_slit { [:pole_inside(:south)] } else { [] }
+    expect poles_inside(turned_over(slice)) == if is_slit { [:pole_inside(:north)] } else { [] }
+  }
+}
+
+test "a slit that ends within the margin has the pole inside, however long it is" (seed: u32) {
+  var rng = random.new(seed)
+
+  // It runs from the top of an island, which may be within 11 meters of the other pole.
+  top = at(360.0 * rng.float(), 90.0 - 10.0.pow(1.0 - 5.0 * rng.float()))
+  island = [top, at(top.longitude + 60.0, 0.0), at(top.longitude + 30.0, 0.0), top]
+  sea = island + south_tip(edit rng)
+  expect poles_inside(each(sea, turned_over(sea))) == [:pole_inside(:north), :pole_inside(:south)]
+}
+
+test "a pole that's in a hole, or on its corner, isn't inside" (seed: u32) {
+  var rng = random.new(seed)
+  (sea, south) = (box(0.0, 10.0).reversed(), hair(edit rng) - 90.0)
+  wedge = [at(0.0, -70.0), at(90.0, -70.0)] + south_tip(edit rng)
+  expect poles_inside(sea, [antarctica(south).reversed()]) == [:pole_inside(:north)]
+  expect poles_inside(sea, [wedge]) == [:pole_inside(:north)]
+}
+
+test "a slice from pole to pole has neither inside, even if each side is one edge" (seed: u32) {
+  var rng = random.new(seed)
+  (west, width) = (360.0 * rng.float() - 180.0, 1.0 + 178.0 * rng.float())
+  (south, north) = (margin * (0.1 + 0.9 * rng.float()) - 90.0, 90.0 - hair(edit rng))
+
+  // The sides may share a corner, and still be far apart at the equator.
+  tip = at(west + width / 2.0, north)
+  for slice in [box(west, west + width, -south), [at(west, south), at(west + width, south), tip]] {
+    expect poles_inside(slice) == [] and poles_inside(slice.reversed()) == []
+  }
+}
+
+test "a pole is inside or outside as drawn, if no place is within the margin" (seed: u32) {
+  var rng = random.new(seed)
+  gap = beyond_margin(edit rng)
+  expect poles_inside(antarctica(gap - 90.0)) == []
+  expect poles_inside(places([0.0, 60.0, 90.0, 60.0, 225.0, 90.0 - gap])) == [:pole_inside(:north)]
+}
+
+test "a box that stops within the margin of both poles is accepted, and is the whole globe" {
+  clipped = clip(at(0.0, 0.0), box(-180.0, 180.0, 89.9999999))
+  expect clipped.rings.map(ring => ring.points.size) == [361]
+  expect clipped.reports == [:hidden(0), :pole_inside(:north), :pole_inside(:south), :covers_disk]
 }
