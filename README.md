@@ -35,6 +35,7 @@ demo/main.stet draws a world map. Build it with `stet build demo/main.stet -o tm
 - An edge is the shorter arc of a great circle, and is cut where that arc meets the horizon. No points are added along it, so it's drawn straight. **Give a long edge a place every few degrees,** or the fill beside it will be wrong. That goes above all for boxes from the flat map, since an edge from -180 to 180 has no length.
 - **Data may be off the edge of the flat map by a margin of 0.0000005 degrees,** about 5 cm.
   - A latitude that's past a pole by less than the margin is that pole. No other place is moved.
+  - For `pole_inside`, a place within the margin of a pole counts as being on that pole.
 - The `new` functions fail with a `Problem` for a place that isn't on the globe, an edge between opposite places (such as pole to pole), an empty ring, a hole that's larger than its polygon, or a screen that can't be drawn on. Clipping has no failures to handle.
 
 ## What comes out

@@ -1,7 +1,7 @@
 // Finds the poles that a polygon surrounds.
 import vectors { vec3 }
 import ./area { whole_globe }
-import ./globe { Vector }
+import ./globe { Vector, margin }
 import ./ring { Ring }
 
 pub type Pole = north | south
@@ -20,23 +20,44 @@ internal fn is_inside(pole: Pole, rings: [Ring]) -> Bool {
 // A fan of triangles from the other pole measures the ring's area, but is short by that much of the
 // globe.
 fn share_of_turn(pole: Pole, ring: Ring) -> F64 {
-  var fan = 0.0
+  var area = ring.area, fan = 0.0
   for at in 1..ring.path.size {
-    fan += triangle_from_north(
-      with_south_at(pole, ring.path[at - 1]),
-      with_south_at(pole, ring.path[at]),
-    )
+    (from, to) = (with_south_at(pole, ring.path[at - 1]), with_south_at(pole, ring.path[at]))
+    if is_at_south(from) or is_at_south(to) {
+      area -= sliver_to_south(from, to)
+    } else {
+      fan += triangle_from_north(from, to)
+    }
   }
 
-  (ring.area - fan) / whole_globe
+  // Moving a corner to the pole can turn a very thin ring inside out, so that it seems to add the
+  // angle that it leaves out.
+  share = (area - fan) / whole_globe
+  most = if ring.area > 0.0 { 1.0 } else { 0.0 }
+  is_inside_out = area > most * whole_globe + ring.area_error
+  if is_inside_out { most - (share - most).abs() } else { share }
 }
 
 // Turns the globe over if that's needed to put the pole at the bottom.
 fn with_south_at(pole: Pole, point: Vector) -> Vector {
   match pole {
     :south => point
-    :north => vec3(point.x, -point.y, -point.z)
+    :north => turned_over(point)
   }
+}
+
+fn turned_over(point: Vector) -> Vector { vec3(point.x, -point.y, -point.z) }
+
+// A point that's within the margin of a pole counts as being on it.
+fn is_at_south(point: Vector) -> Bool {
+  point.z < 0.0 and point.xy().length() <= margin.to_radians()
+}
+
+// Returns the area that a ring loses when one end of this edge is moved to the south pole. An edge
+// from pole to pole could then run anywhere, so it keeps the course that it was given.
+fn sliver_to_south(from: Vector, to: Vector) -> F64 {
+  (a, b) = (turned_over(from), turned_over(to))
+  if is_at_south(a) or is_at_south(b) { 0.0 } else { triangle_from_north(a, b) }
 }
 
 // An edge that touches the south pole runs along meridians, so it sweeps no area.

@@ -123,13 +123,22 @@ test "a pole that's in a hole, or on its corner, isn't inside" (seed: u32) {
 test "a slice from pole to pole has neither inside, even if each side is one edge" (seed: u32) {
   var rng = random.new(seed)
   (west, width) = (360.0 * rng.float() - 180.0, 1.0 + 178.0 * rng.float())
-  (south, north) = (margin * (0.1 + 0.9 * rng.float()) - 90.0, 90.0 - hair(edit rng))
+  (south, north) = (margin * (0.2 + 0.8 * rng.float()) - 90.0, 90.0 - hair(edit rng))
 
   // The sides may share a corner, and still be far apart at the equator.
   tip = at(west + width / 2.0, north)
   for slice in [box(west, west + width, -south), [at(west, south), at(west + width, south), tip]] {
     expect poles_inside(slice) == [] and poles_inside(slice.reversed()) == []
   }
+}
+
+test "a corner is on the pole even if moving it there would turn a thin ring inside out" {
+  sea = box(0.0, 10.0).reversed()
+  island = places([-30.0, 0.0, 60.0, 89.9999996, 0.0, 89.9999994])
+  expect clip(at(150.0, -10.0), island).rings.is_empty()
+  expect poles_inside(island) == []
+  expect poles_inside(island.reversed()) == [:pole_inside(:south)]
+  expect poles_inside(sea, [island.reversed()]) == [:pole_inside(:south)]
 }
 
 test "a pole is inside or outside as drawn, if no place is within the margin" (seed: u32) {

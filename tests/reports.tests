@@ -101,9 +101,10 @@ test "a pole on a corner isn't inside, however little of the turn around it is m
 }
 
 test "a pole that's barely inside is reported, and one that's barely outside isn't" {
-  (west, gap) = (each(0.0, 100.1, -170.0), each(1.0, 1e-3, 1e-7))
+  (west, gap) = (each(0.0, 100.1, -170.0), each(1.0, 1e-3, 6e-7, 1e-7))
   rim = places([west, 70.0, west + 50.0, 70.0, west + 100.0, 70.0])
-  expect reports(at(0.0, 90.0), rim + [at(west + 230.0, 90.0 - gap)]) == [:pole_inside(:north)]
+  expect reports(at(0.0, 90.0), rim + [at(west + 230.0, 90.0 - gap)])
+    == if gap > 5e-7 { [:pole_inside(:north)] } else { [] }
   expect reports(at(0.0, 90.0), rim + [at(west + 50.0, 90.0 - gap)]) == []
 }
 
@@ -129,14 +130,23 @@ test "the poles inside a triangle are found, however near its corners are to the
     step = 30.0 + 110.0 * rng.float()
     next = at(start.longitude + step, near_a_pole(edit rng))
 
+    // A pole with one corner on it is never inside. With two, the triangle is only a slit, and both
+    // poles are on the same side of it.
+    on_north = [start, next].count(place => place.latitude > 89.9999995)
+    on_south = [start, next].count(place => place.latitude < -89.9999995)
+
     // A ring that goes east all the way around has just the north pole to its left.
     around = [start, next, at(start.longitude + step / 2.0 + 180.0, 0.0)]
-    expect poles_inside(around) == [:pole_inside(:north)]
-    expect poles_inside(around.reversed()) == [:pole_inside(:south)]
+    both: List<Report> = [:pole_inside(:north), :pole_inside(:south)]
+    expect poles_inside(around)
+      == if on_south == 2 { both } else if on_north == 0 { [:pole_inside(:north)] } else { [] }
+    expect poles_inside(around.reversed())
+      == if on_north == 2 { both } else if on_south == 0 { [:pole_inside(:south)] } else { [] }
 
     // One that stays within half a turn of longitude has both poles on the same side.
     aside = [start, next, at(start.longitude - 30.0, 0.0)]
-    expect [poles_inside(aside).size, poles_inside(aside.reversed()).size].sorted() == [0, 2]
+    expect [poles_inside(aside).size, poles_inside(aside.reversed()).size].sorted()
+      == [0, [on_north, on_south].count(corners => corners != 1)]
   }
 }
 
