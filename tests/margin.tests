@@ -1,7 +1,8 @@
 // Tries world data that's a hair off the edge of the flat map.
-import horizon { ClippedPolygon, Line, Place, Point, Polygon, Report, View }
+import horizon { ClippedPolygon, Line, Place, Point, Polygon, Report, Screen, View }
+import math { pi }
 import random { Rng }
-import ./helpers { Spot, at, box, places }
+import ./helpers { Spot, at, box, filled_area, places }
 
 const margin = 0.0000005
 
@@ -152,4 +153,45 @@ test "a box that stops within the margin of both poles is accepted, and is the w
   clipped = clip(at(0.0, 0.0), box(-180.0, 180.0, 89.9999999))
   expect clipped.rings.map(ring => ring.points.size) == [361]
   expect clipped.reports == [:hidden(0), :pole_inside(:north), :pole_inside(:south), :covers_disk]
+}
+
+// The border of the flat map, with its east side at this longitude.
+fn border(east: F64) -> List<Place> {
+  east_side = places([east, -90.0, east, 0.0, east, 90.0])
+  [at(-180.0, -90.0)] + east_side + places([-180.0, 90.0, -180.0, 0.0, -180.0, -90.0])
+}
+
+test "a border that's within the margin is the whole globe, whichever way it runs" {
+  ring = border(each(180.0000004, 179.9999996))
+  clipped = clip(at(0.0, 0.0), each(ring, ring.reversed()))
+  expect clipped.rings == clip(at(0.0, 0.0), border(180.0)).rings and clipped.rings.size == 1
+  expect clipped.reports == [:hidden(0), :pole_inside(:north), :pole_inside(:south), :covers_disk]
+}
+
+test "a border that's further off than the margin goes by the way it runs" {
+  clipped = clip(at(0.0, 0.0), border(180.00001))
+  expect clipped.rings.is_empty() and clipped.reports == [:hidden(0)]
+}
+
+test "a border that's within the margin has room for an island" {
+  clipped = clip(at(0.0, 0.0), border(180.0000004), [box(-10.0, 10.0, 10.0).reversed()])
+  expect clipped.rings.map(ring => ring.points.size) == [361, 5]
+  expect (filled_area(clipped) / pi).is_near(0.962, 5e-4)
+  expect clipped.reports == [:hidden(0), :pole_inside(:north), :pole_inside(:south)]
+}
+
+test "a border's seam is drawn where it was given, and doesn't uncover the disk" {
+  (east, x) = each((180.0000004, 6.98), (179.9999996, -6.98))
+  view = View.new(at(180.0, 0.0), Screen { radius: 1e9 })
+  clipped = horizon.clip_polygon(view, Polygon.new(border(east)))
+  expect clipped.rings.map(ring => ring.points.size) == [361, 7]
+  expect clipped.rings[1].points[2].x.is_near(x, 0.005)
+  expect clipped.reports == [:pole_inside(:north), :pole_inside(:south), :covers_disk]
+}
+
+test "a hole that's within the margin of the border takes the whole globe away" {
+  hole = each(border(180.0000004), border(180.0000004).reversed())
+  clipped = clip(at(0.0, 0.0), border(180.0), [hole])
+  expect clipped.rings.is_empty() and clipped.reports == [:hidden(0), :hidden(1)]
+  expect Polygon.new(box(-10.0, 10.0, 10.0), [hole]) fails :hole_too_large(1)
 }
