@@ -2,7 +2,7 @@
 import horizon { ClippedPolygon, Line, Place, Point, Polygon, Report, Screen, View }
 import math { pi }
 import random { Rng }
-import ./helpers { Spot, at, box, filled_area, places }
+import ./helpers { Spot, at, box, filled_area, places, textbook }
 
 const margin = 0.0000005
 
@@ -194,4 +194,94 @@ test "a hole that's within the margin of the border takes the whole globe away" 
   clipped = clip(at(0.0, 0.0), border(180.0), [hole])
   expect clipped.rings.is_empty() and clipped.reports == [:hidden(0), :hidden(1)]
   expect Polygon.new(box(-10.0, 10.0, 10.0), [hole]) fails :hole_too_large(1)
+}
+
+// The outline of a band of a flat map that begins at `west`, with `up` edges along each side.
+fn outline(edit rng: Rng, west: F64, south: F64, north: F64, up: Int) -> List<Place> {
+  across = rng.between(if north - south == 180.0 { 1 } else { 3 }, 12)
+  bottom = List.filled_by(across, i => at(west + 360.0 * F64(i) / F64(across), south))
+  east_side = List.filled_by(up, i => at(west + 360.0, south + (north - south) * F64(i) / F64(up)))
+  half = bottom + east_side
+  half + half.map(place => at(2.0 * west + 360.0 - place.longitude, south + north - place.latitude))
+}
+
+fn either_way(edit rng: Rng) -> F64 { hair(edit rng) * F64(rng.between(-1, 1)) }
+
+// Moves each place by its own amount, starts anywhere, and may give the ring closed.
+fn roughened(edit rng: Rng, ring: [Place]) -> List<Place> {
+  start = rng.below(ring.size)
+  var rough = List<Place>()
+  for place in ring[start..] + ring[..start] {
+    rough.push(at(place.longitude + either_way(edit rng), place.latitude + either_way(edit rng)))
+  }
+
+  if rng.chance(0.5) { rough.push(rough[0]) }
+  rough
+}
+
+// Half of the centers put the seam in the middle, out of sight, or along the horizon.
+fn center_for(edit rng: Rng, west: F64) -> Place {
+  if rng.chance(0.5) { return at(360.0 * rng.float(), 180.0 * rng.float() - 90.0) }
+  at(west + 90.0 * F64(rng.below(4)), 45.0 * F64(rng.between(-2, 2)))
+}
+
+fn random_west(edit rng: Rng) -> F64 {
+  if rng.chance(0.7) { -180.0 } else { F64(rng.between(-12, 0)) * 30.0 }
+}
+
+test "any ring within the margin of the border is the whole globe, or takes it away" (seed: u32) {
+  var rng = random.new(seed)
+  (west, up) = (random_west(edit rng), if rng.chance(0.5) { 90 } else { rng.between(2, 6) })
+  exact = outline(edit rng, west, -90.0, 90.0, up)
+  rough = roughened(edit rng, exact)
+  center = center_for(edit rng, west)
+
+  // A side that runs along the horizon is drawn as chords of it, if it's a hair in front.
+  is_along_horizon = textbook(center, at(west, 0.0)).2.abs() < 1e-9 and center.latitude == 0.0
+  beside_chords = if is_along_horizon { (pi - F64(up) * (pi / F64(up)).sin()) / 2.0 } else { 0.0 }
+
+  for ring in [rough, rough.reversed()] {
+    whole = clip(center, ring)
+    expect filled_area(whole).is_near(pi, beside_chords + 1e-3) and whole.reports.has(:covers_disk)
+    expect poles_inside(ring) == [:pole_inside(:north), :pole_inside(:south)]
+
+    nothing = clip(center, exact, [ring])
+    expect filled_area(nothing).abs() < beside_chords + 1e-3
+      and not nothing.reports.has(:covers_disk)
+    expect poles_inside(exact, [ring]) == []
+
+    // The margin doesn't let off a real gap, even one of 200 m².
+    islet = box(10.0, 10.00013, 0.000065).reversed()
+    expect not clip(at(10.0, 0.0), ring, [islet]).reports.has(:covers_disk)
+    expect Polygon.new(islet, [ring]) fails :hole_too_large(1)
+  }
+}
+
+test "a world outline within the margin has the exact one's land, sea and poles" (seed: u32) {
+  var rng = random.new(seed)
+  (west, coast) = (random_west(edit rng), 160.0 * rng.float() - 80.0)
+  center = center_for(edit rng, west)
+  for (south, north) in [(-90.0, coast), (coast, 90.0), (-90.0, 90.0)] {
+    exact = outline(edit rng, west, south, north, 90)
+    rough = roughened(edit rng, exact)
+    expect filled_area(clip(center, rough)).is_near(filled_area(clip(center, exact)), 1e-3)
+    expect poles_inside(rough) == poles_inside(exact)
+  }
+}
+
+test "a border with a place beyond the margin isn't the whole globe both ways" (seed: u32) {
+  var rng = random.new(seed)
+  var ring = border(180.0)
+  ring[if rng.chance(0.5) { 2 } else { 5 }].longitude += beyond_margin(edit rng)
+    * if rng.chance(0.5) { 1.0 } else { -1.0 }
+
+  expect clip(at(0.0, 0.0), ring).rings.size + clip(at(0.0, 0.0), ring.reversed()).rings.size == 1
+}
+
+test "a box whose corners are on the border is the whole globe only if its sides are too" {
+  center = at(180.0, 0.0)
+  near = box(-180.0, each(180.0000004, 179.9999996), each(89.999, 89.99999, 89.9999999))
+  expect clip(center, each(near, near.reversed())).reports
+    == [:pole_inside(:north), :pole_inside(:south), :covers_disk]
+  expect clip(center, box(-180.0, 179.999, 89.9999996)).reports == []
 }
