@@ -34,6 +34,7 @@ demo/main.stet draws a world map. Build it with `stet build demo/main.stet -o tm
 - A ring may be closed or not, and may cross the 180th meridian or go around a pole. It shouldn't cross itself, and holes should lie apart and inside the outer ring. Neither is checked.
 - An edge is the shorter arc of a great circle, and is cut where that arc meets the horizon. No points are added along it, so it's drawn straight. **Give a long edge a place every few degrees,** or the fill beside it will be wrong. That goes above all for boxes from the flat map, since an edge from -180 to 180 has no length.
 - **Data may be off the edge of the flat map by a margin of 0.0000005 degrees,** about 5 cm.
+  - A ring around the map's border is the whole globe, whichever way it runs, if every place is within the margin of that border. Both poles are inside it, and its seam doesn't stop `covers_disk`.
   - A latitude that's past a pole by less than the margin is that pole. No other place is moved.
   - For `pole_inside`, a place within the margin of a pole counts as being on that pole.
 - The `new` functions fail with a `Problem` for a place that isn't on the globe, an edge between opposite places (such as pole to pole), an empty ring, a hole that's larger than its polygon, or a screen that can't be drawn on. Clipping has no failures to handle.
@@ -74,5 +75,6 @@ These are the two calls of `panic` that `stet add` mentions.
 - The projection, against the textbook formulas, and where an edge crosses the horizon.
 - Finding which poles are inside, and all of `covers_disk`.
 - Which polygons are refused, and the limits for rounding in NOTES.md.
+- What the margin does: which rings are the whole globe, which places count as on a pole, and that a latitude past a pole is drawn on it.
 
 The fill and the reports are compared with two models. One generates combs and spirals on the flat map, and the other stars with many holes and edges of up to nearly half a turn. Both often put corners and whole edges on the horizon.

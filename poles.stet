@@ -20,6 +20,8 @@ internal fn is_inside(pole: Pole, rings: [Ring]) -> Bool {
 // A fan of triangles from the other pole measures the ring's area, but is short by that much of the
 // globe.
 fn share_of_turn(pole: Pole, ring: Ring) -> F64 {
+  if ring.is_border { return ring.area / whole_globe }
+
   var area = ring.area, fan = 0.0
   for at in 1..ring.path.size {
     (from, to) = (with_south_at(pole, ring.path[at - 1]), with_south_at(pole, ring.path[at]))
@@ -50,7 +52,8 @@ fn turned_over(point: Vector) -> Vector { vec3(point.x, -point.y, -point.z) }
 
 // A point that's within the margin of a pole counts as being on it.
 fn is_at_south(point: Vector) -> Bool {
-  point.z < 0.0 and point.xy().length() <= margin.to_radians()
+  reach = margin.to_radians()
+  point.z < 0.0 and point.xy().length_squared() <= reach * reach
 }
 
 // Returns the area that a ring loses when one end of this edge is moved to the south pole. An edge

@@ -222,6 +222,7 @@ internal fn clip(view: View, polygon: Polygon) -> ClippedPolygon {
 // area, since a slit that runs to a pole may be in view and yet uncover nothing. Each ring is
 // judged alone, so that the rounding in one can't hide the gap in another.
 fn leaves_gap(ring: Ring, source: Size, seen: RingInView) -> Bool {
+  if source == 0 and ring.is_border { return false }
   disk = whole_globe / 2.0
   without_gap = if source == 0 { disk } else { 0.0 }
   seen.area + F64(seen.disks) * disk < without_gap - ring.area_error

@@ -199,10 +199,12 @@ test "a hole that's within the margin of the border takes the whole globe away" 
 // The outline of a band of a flat map that begins at `west`, with `up` edges along each side.
 fn outline(edit rng: Rng, west: F64, south: F64, north: F64, up: Int) -> List<Place> {
   across = rng.between(if north - south == 180.0 { 1 } else { 3 }, 12)
-  bottom = List.filled_by(across, i => at(west + 360.0 * F64(i) / F64(across), south))
-  east_side = List.filled_by(up, i => at(west + 360.0, south + (north - south) * F64(i) / F64(up)))
-  half = bottom + east_side
-  half + half.map(place => at(2.0 * west + 360.0 - place.longitude, south + north - place.latitude))
+  longitudes = List.filled_by(across + 1, i => west + 360.0 * F64(i) / F64(across))
+  latitudes = List.filled_by(up - 1, i => south + (north - south) * F64(i + 1) / F64(up))
+  longitudes.map(longitude => at(longitude, south))
+    + latitudes.map(latitude => at(west + 360.0, latitude))
+    + longitudes.reversed().map(longitude => at(longitude, north))
+    + latitudes.reversed().map(latitude => at(west, latitude))
 }
 
 fn either_way(edit rng: Rng) -> F64 { hair(edit rng) * F64(rng.between(-1, 1)) }
@@ -284,4 +286,24 @@ test "a box whose corners are on the border is the whole globe only if its sides
   expect clip(center, each(near, near.reversed())).reports
     == [:pole_inside(:north), :pole_inside(:south), :covers_disk]
   expect clip(center, box(-180.0, 179.999, 89.9999996)).reports == []
+}
+
+test "a border has both poles inside, even if a long edge swings wide of its seam" {
+  // The first place is within the margin of the pole, but the edge from it is very long.
+  east_side = places([179.99, -89.9999996, 180.0, 89.999999, 180.0, 90.0])
+  ring = east_side + places([-180.0, 90.0, -180.0, 0.0, -180.0, -90.0])
+  expect clip(at(180.0, 0.0), each(ring, ring.reversed())).reports
+    == [:pole_inside(:north), :pole_inside(:south), :covers_disk]
+}
+
+test "a map whose sides match exactly is the whole globe, wherever its seam runs" (center: Spot) {
+  for (west, bend) in [(-179.5, 0.0), (-180.0, 5.0)] {
+    east = west + 360.0
+    east_side = places([east, -90.0, east + bend, 89.99, east, 90.0])
+    ring = east_side + places([west, 90.0, west + bend, 89.99, west, -90.0])
+    for given in [ring, ring.reversed()] {
+      expect clip(center.place(), given).reports.has(:covers_disk)
+      expect poles_inside(given) == [:pole_inside(:north), :pole_inside(:south)]
+    }
+  }
 }
