@@ -1,6 +1,7 @@
 # Notes
 
 ## Open questions about the spec
+- **What about an outline whose sides are within the margin, but whose bottom isn't?** It's further off than the margin, so it goes by its area. If it leaves out less than its sides overlap, about 1 km² at most, the ocean still vanishes. One with a bottom of several places along -89.999 and its east side at 180.0000004 does, and one along -89.99 doesn't. The alternative is to measure every ring as if the places near a side were on it.
 - **Does the margin also go for a map that doesn't begin at -180?** An exact border from 0 to 360 is the whole globe, so we allow the margin on any map that begins at a whole degree. One that begins elsewhere has to be exact. The alternative is to allow it only at -180 and 180.
 - **Should a seam that's a hair open stop `covers_disk` in a ring that isn't the whole border?** Only the border's seam is let off. So an ocean that follows the coast of Antarctica, with its east side at 179.9999996, has the right fill and poles, but loses `covers_disk` while its seam is in view. The alternative is to let off every gap that's narrower than the margin.
 
