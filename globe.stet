@@ -41,6 +41,7 @@ Problem is Shown {
 
 fn Place.pair(self) -> Text { "({@longitude}, {@latitude})" }
 
+// The margin is written out here, so that a slip in the code's constant can't change the claims.
 pub spec fn Place.is_on_globe(self) -> Bool {
   @longitude.is_finite() and -90.0000005 <= @latitude <= 90.0000005
 }
