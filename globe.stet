@@ -26,6 +26,8 @@ pub type Problem =
   | empty_ring
   | hole_too_large(Size)
   | bad_screen
+  | bad_accuracy(F64)
+  | too_many_points
 
 Problem is Shown {
   fn text(self) -> Text {
@@ -35,6 +37,8 @@ Problem is Shown {
       :empty_ring => "a ring needs at least one place"
       :hole_too_large(ring) => "ring {ring} is a hole that's too large, or isn't clockwise"
       :bad_screen => "the screen needs a finite center, a finite radius over 0 and 3 or more sides"
+      :bad_accuracy(accuracy) => "the accuracy is {accuracy}, but has to be from 1e-9 to 0.1"
+      :too_many_points => "the shape needs more than 10 million added points at this accuracy"
     }
   }
 }
@@ -70,7 +74,7 @@ internal fn Place.vector(self) -> UnitVector {
   vector_toward(east, north)
 }
 
-fn vector_toward(east: Direction, north: Direction) -> UnitVector {
+internal fn vector_toward(east: Direction, north: Direction) -> UnitVector {
   claim never panics
 
   point = Vec3.of(east * north.x, north.y)

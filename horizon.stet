@@ -7,6 +7,7 @@ must only panic explicitly
 must terminate
 
 import ./clipping
+import ./course
 import ./globe
 import ./lines
 import ./outline
@@ -17,6 +18,7 @@ import ./view as viewing
 
 pub type Place = globe.Place
 pub type Problem = globe.Problem
+pub type Course = course.Course
 pub type Point = viewing.Point
 pub type Screen = viewing.Screen
 pub type View = viewing.View

@@ -1,6 +1,7 @@
 // Breaks lines where they cross the horizon.
 part proofs/lines
 
+import ./course as courses { Course, checked_accuracy, default_accuracy, full_budget }
 import ./globe { Place, Problem, UnitVector, Vector, crossing }
 import ./trigonometry { broken_trigonometry }
 import ./view as viewing { Point, View }
@@ -8,17 +9,26 @@ import ./view as viewing { Point, View }
 // A line that has been checked, and can be clipped to any number of views.
 pub type Line { path: List<UnitVector> }
 
-pub fn Line.new(places: [Place]) -> Line fails Problem {
+// With a course, points are added so that each edge is drawn within `accuracy` radii of it. Without
+// one, an edge is drawn straight.
+pub fn Line.new(places: [Place], course: Course? = none, accuracy: F64 = default_accuracy) -> Line
+    fails Problem {
   claim never panics except [broken_trigonometry]
-  claim succeeds == globe.is_path(places)
-  claim if succeeds { result.path.size == places.size }
-  claim if succeeds {
+  claim if course is none {
+    succeeds == (globe.is_path(places) and 1e-9 <= accuracy <= 0.1)
+  }
+
+  claim if succeeds and course is none { result.path.size == places.size }
+  claim if succeeds and course is none {
     every at in 0..places.size {
       if places[at].vector() returns point { identical(result.path[at], point) }
     }
   }
 
-  Line { path: globe.path_through(places) }
+  within = checked_accuracy(accuracy)
+  chosen = course else return Line { path: globe.path_through(places) }
+  _ = courses.spend(full_budget, places, chosen, within)
+  Line { path: courses.path_along(places, chosen, within) }
 }
 
 // The line's points in view space.

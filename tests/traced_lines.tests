@@ -1,0 +1,161 @@
+// Tries lines that have a course.
+import horizon { Course, Line, Place, Point, Problem, View }
+import random { Rng }
+import vectors { vec3 }
+import ./helpers { Spot, at, is_at, is_opposite, places }
+import ./true_course { Edge, flattened, has_in_order, is_beside, on_screen, seen_from }
+
+fn clip(center: Place, path: [Place], course: Course?, accuracy: F64 = 0.001) -> List<List<Point>> {
+  horizon.clip_line(View.new(center), Line.new(path, course, accuracy))
+}
+
+const origin = Place { longitude: 0.0, latitude: 0.0 }
+
+test "a great circle bends toward the pole, and is straight without a course" {
+  path = places([-45.0, 45.0, 45.0, 45.0])
+  parts = horizon.clip_line(View.new(origin), Line.new(path, :great_circle))
+  expect parts.size == 1 and parts[0].size <= 40 and parts == clip(origin, path, :great_circle)
+  (part, height) = (parts[0], 0.5.sqrt())
+  expect is_at(part[0], -0.5, -height) and is_at(part[part.size - 1], 0.5, -height)
+  expect is_beside(vec3(0.0, -0.8165, 0.0), on_screen(part), 0.001)
+  expect clip(origin, path.reversed(), :great_circle) == [part.reversed()]
+  expect clip(origin, path, none) == [[part[0], part[part.size - 1]]]
+}
+
+test "a short edge gets no points" {
+  path = places([10.0, 50.0, 11.0, 50.0])
+  expect clip(origin, path, each(Course.all)).map(part => part.size) == [2]
+}
+
+test "a great circle between opposite places is refused, and the refusal names them" {
+  path = places([90.0, 0.0, 0.0, -90.0, 0.0, 90.0])
+  expect Line.new(path, :great_circle) fails :opposite_places(a, b) and [a, b] == path[1..]
+}
+
+test "a great circle is the same however its ends are written" {
+  far = at(100.0, -20.0)
+  (one, other) = each((at(180.0, 10.0), at(-180.0, 10.0)), (at(0.0, 90.0), at(170.0, 90.0000004)))
+  center = at(140.0, 30.0)
+  expect clip(center, [one, far], :great_circle)[0].reversed()
+    == clip(center, [far, other], :great_circle)[0]
+}
+
+test "a great circle between nearly opposite places keeps to one plane" {
+  path = [at(30.0, 40.0), at(-150.0, -39.9999999)]
+  parts = clip(at(30.0, 80.0), path, :great_circle, 1e-9)
+  expect parts.size == 1 and parts[0].size > 10_000
+  expect parts[0].all(point => point.x.abs() < 1e-6)
+
+  // Rounding in each point would make the line jagged.
+  xs = parts[0].map(point => point.x)
+  for i in 2..xs.size - 1 { expect (xs[i - 2] + xs[i]).is_near(2.0 * xs[i - 1], 1e-12) }
+}
+
+test "an accuracy has to be from 1e-9 to 0.1" {
+  (path, course) = (places([0.0, 0.0, 1.0, 1.0]), each(Course.all))
+  bad = each(0.0, 0.2, F64.nan(), -0.001, 0.99e-9, 0.101, F64.infinity())
+  expect Line.new(path, course, bad) fails :bad_accuracy(_)
+  expect Line.new(path, accuracy: bad) fails :bad_accuracy(_)
+  expect Line.new(path, course, each(1e-9, 0.1)) succeeds
+  expect "{Problem.bad_accuracy(0.2)}" == "the accuracy is 0.2, but has to be from 1e-9 to 0.1"
+}
+
+test "a line is refused if its edges need too many points between them" {
+  zigzag = List.filled_by(400, i => at(170.0 * F64(i % 2), 0.0))
+  expect Line.new(zigzag, :great_circle, 1e-9) fails :too_many_points
+  expect Line.new(zigzag, :great_circle) succeeds
+}
+
+test "a bad place is named, whatever the course" {
+  bad = each(at(10.0, 91.0), at(1e12, -91.0), at(F64.infinity(), 0.0))
+  expect Line.new([origin, bad], each(Course.all)) fails :bad_place(place) and place == bad
+}
+
+// From a tiny edge to a very long one, with an accuracy that gives it up to some hundred points.
+// Some are close to a pole.
+fn random_edge(edit rng: Rng, course: Course) -> (Edge, F64) {
+  accuracy = 10.0.pow(-1.0 - 8.0 * rng.float().powi(2))
+  reach = min(5000.0 * accuracy.sqrt(), 1000.0) * rng.float().powi(2)
+  start = if rng.chance(0.3) {
+    90.0 - 10.0.pow(1.0 - 5.0 * rng.float())
+  } else {
+    90.0 * rng.float()
+  }
+
+  from = at(720.0 * rng.float() - 360.0, if rng.chance(0.5) { start } else { -start })
+  east = reach * (2.0 * rng.float() - 1.0) / from.latitude.to_radians().cos().sqrt().clamp(0.1, 1.0)
+  north = if rng.chance(0.2) { 0.0 } else { min(reach, 180.0) * (2.0 * rng.float() - 1.0) }
+  to = at(from.longitude + east, (from.latitude + north).clamp(-90.0, 90.0))
+  (Edge { from, to, course }, accuracy)
+}
+
+// Half of the centers put the start of the edge near the horizon.
+fn center_for(edit rng: Rng, edge: Edge) -> Place {
+  if rng.chance(0.5) { return at(360.0 * rng.float(), 180.0 * rng.float() - 90.0) }
+  off = (edge.to.latitude - edge.from.latitude) * (2.0 * rng.float() - 1.0)
+  latitude = edge.from.latitude - 90.0.copysign(edge.from.latitude) + off
+  at(edge.from.longitude, latitude.clamp(-90.0, 90.0))
+}
+
+// Counts the steps that an edge is drawn in, on both sides of the globe.
+fn count_steps(edge: Edge, accuracy: F64) -> Int {
+  path = [edge.from, edge.to]
+  parts = clip(at(11.1, 22.2), path, edge.course, accuracy)
+    + clip(at(191.1, -22.2), path, edge.course, accuracy)
+
+  // Each crossing cuts a step in two.
+  parts.sum(part => part.size - 1) - (parts.size - 1)
+}
+
+test "an edge is drawn within the accuracy of its visible course, in any view" (
+  course: Course,
+  seed: u32,
+) {
+  var rng = random.new(seed)
+  (edge, accuracy) = random_edge(edit rng, course)
+  center = center_for(edit rng, edge)
+  drawn = clip(center, [edge.from, edge.to], course, accuracy).map(part => on_screen(part))
+  truth = edge.walk(center, 5 * count_steps(edge, accuracy) + 100)
+  for point in truth.filter(each => each.z > accuracy) {
+    expect drawn.any(part => is_beside(flattened(point), part, accuracy))
+  }
+
+  runs = truth.split_where(point => point.z < -5.0 * accuracy).map(run => run.map(flattened))
+  for part in drawn {
+    for i in 1..part.size {
+      expect runs.any(run => is_beside(part[i - 1].mix(part[i], rng.float()), run, accuracy))
+    }
+  }
+}
+
+test "an edge gets about as many points as it needs" (course: Course, seed: u32) {
+  var rng = random.new(seed)
+  for _ in 0..10 {
+    (edge, accuracy) = random_edge(edit rng, course)
+    steps = count_steps(edge, accuracy)
+    expect edge.stray(steps) <= accuracy
+    expect steps == 1 or edge.stray(steps / 2) > accuracy / 4.0
+  }
+}
+
+test "a line has exactly the same points whichever way it runs, and keeps its own" (
+  course: Course,
+  center: Spot,
+  spots: [Spot],
+) {
+  (view, path) = (View.new(center.place()), spots.map(spot => spot.place()))
+  for i in 1..spots.size {
+    if course == :great_circle and is_opposite(spots[i - 1], spots[i]) {
+      expect Line.new(path, course) fails :opposite_places(_, _)
+      return
+    }
+  }
+
+  parts = clip(center.place(), path, course)
+  expect clip(center.place(), path.reversed(), course)
+    == parts.reversed().map(part => part.reversed())
+
+  if path.size < 2 { return }
+  own = path.filter(place => seen_from(center.place(), place).z > 1e-9)
+  expect has_in_order(parts.flat_map(part => part), own.filter_map(place => view.project(place)))
+}
