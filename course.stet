@@ -1,4 +1,5 @@
 // Adds points to edges, so that they're drawn along their true course.
+import ./flat_edge { FlatEdge }
 import ./globe { Place, Problem, UnitVector }
 import ./great_edge { GreatEdge }
 
@@ -6,6 +7,9 @@ import ./great_edge { GreatEdge }
 pub type Course =
   // The shorter arc of a great circle.
   | great_circle
+  // Longitude and latitude both change evenly, as in GeoJSON. Longitudes count as written, so 170
+  // to 190 goes 20 degrees east, and 170 to -170 goes 340 west.
+  | flat_map
 
 // How far a drawn edge may be from its course, as a share of the globe's radius.
 internal type Accuracy = F64 where 1e-9 <= it <= 0.1
@@ -22,15 +26,23 @@ internal fn checked_accuracy(accuracy: F64) -> Accuracy {
   Accuracy.of(accuracy) else fail Problem.bad_accuracy(accuracy)
 }
 
-// Halving the steps leaves a quarter of the sag. Some of the accuracy is kept back, since cutting a
-// step at the horizon moves its end out to the globe.
-internal fn steps_for(sag: F64, accuracy: Accuracy) -> Steps {
-  (sag / (0.75 * accuracy)).sqrt().ceil().to_int_clamped(1, max_added + 2)
+// Some of the accuracy is kept back, since cutting a step at the horizon moves its end out to the
+// globe.
+fn allowed_sag(accuracy: Accuracy) -> F64 { 0.75 * accuracy }
+
+// Halving the steps leaves a quarter of the sag.
+fn steps_for(sag: F64, accuracy: Accuracy) -> Steps {
+  (sag / allowed_sag(accuracy)).sqrt().ceil().to_int_clamped(1, max_added + 2)
+}
+
+internal fn flat_steps(edge: FlatEdge, accuracy: Accuracy) -> Steps {
+  if edge.cap_width() <= allowed_sag(accuracy) { 1 } else { steps_for(edge.sag(), accuracy) }
 }
 
 fn count_steps(from: Place, to: Place, course: Course, accuracy: Accuracy) -> Steps {
   match course {
     :great_circle => steps_for(GreatEdge.new(from, to).sag(), accuracy)
+    :flat_map => flat_steps(FlatEdge.new(from.on_map(), to.on_map()), accuracy)
   }
 }
 
@@ -41,6 +53,10 @@ fn added_points(from: Place, to: Place, course: Course, accuracy: Accuracy) -> L
   match course {
     :great_circle => {
       edge = GreatEdge.new(from, to)
+      spaced(steps, edge.is_reversed, share => edge.point(share))
+    }
+    :flat_map => {
+      edge = FlatEdge.new(from.on_map(), to.on_map())
       spaced(steps, edge.is_reversed, share => edge.point(share))
     }
   }
@@ -72,8 +88,13 @@ internal fn spend(budget: Budget, places: [Place], course: Course, accuracy: Acc
 
 // Returns the points of a path, with enough between its places to draw it accurately.
 internal fn path_along(places: [Place], course: Course, accuracy: Accuracy) -> List<UnitVector> {
+  corners = match course {
+    :great_circle => globe.path_through(places)
+    :flat_map => places.map(place => place.vector())  // Opposite places may be joined.
+  }
+
   var path = List<UnitVector>()
-  for at, corner in globe.path_through(places) {
+  for at, corner in corners {
     if at > 0 {
       path.append(added_points(places[at - 1], places[at], course, accuracy))
     }

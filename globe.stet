@@ -16,6 +16,8 @@ internal type UnitVector = Vector where (it.dot(it) - 1.0).abs() <= 2e-14
 // A place in degrees east and north. Any finite longitude will do, so 190 is the same as -170.
 pub data Place { longitude: F64, latitude: F64 }
 
+internal type MapPlace = Place where it.longitude.is_finite() and it.latitude.abs() <= 90.0
+
 // How many degrees data may be off the edge of the flat map. That's about 5 cm on Earth.
 internal const margin = 0.0000005
 
@@ -55,14 +57,28 @@ pub spec fn Place.is_on_globe(self) -> Bool {
 internal fn Place.directions(self) -> (Direction, Direction) {
   claim succeeds == @is_on_globe()
 
+  Place { longitude, latitude } = @on_map()
+  (direction(within_turn(longitude)), direction(latitude))
+}
+
+// Checks a place. A latitude that's just past a pole is that pole.
+internal fn Place.on_map(self) -> MapPlace {
+  claim succeeds == @is_on_globe()
+
   if not (@longitude.is_finite() and @latitude.abs() <= 90.0 + margin) {
     fail Problem.bad_place(self)
   }
 
-  longitude = if @longitude.abs() <= 360.0 { @longitude } else { wrapped(@longitude, 360.0) }
+  Place { longitude: @longitude, latitude: @latitude.clamp(-90.0, 90.0) }
+}
 
-  // A latitude that's just past a pole is that pole.
-  (direction(longitude), direction(@latitude.clamp(-90.0, 90.0)))
+// Takes whole turns off a longitude that has more than one.
+internal fn within_turn(longitude: F64) -> F64 {
+  proved require longitude.is_finite()
+
+  claim result.abs() <= 360.0
+
+  if longitude.abs() <= 360.0 { longitude } else { wrapped(longitude, 360.0) }
 }
 
 // The north pole is at z = 1, and longitude 0 on the equator is at x = 1.

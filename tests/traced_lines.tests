@@ -22,6 +22,52 @@ test "a great circle bends toward the pole, and is straight without a course" {
   expect clip(origin, path, none) == [[part[0], part[part.size - 1]]]
 }
 
+test "a flat-map edge keeps to its parallel" {
+  path = places([-45.0, 45.0, 45.0, 45.0])
+  (parts, height) = (clip(origin, path, :flat_map), 0.5.sqrt())
+  expect parts.size == 1 and parts[0].all(point => point.y.is_near(-height, 1e-15))
+  expect is_at(parts[0][0], -0.5, -height) and is_at(parts[0][parts[0].size - 1], 0.5, -height)
+  expect clip(origin, path.reversed(), :flat_map) == [parts[0].reversed()]
+}
+
+// The x and y of each part's first point, and then of its last, to four places.
+fn ends(parts: [List<Point>]) -> List<List<F64>> {
+  parts.map(
+    part => [part[0], part[part.size - 1]].flat_map(end => [end.x, end.y].map(n => n.round_to(4)))
+  )
+}
+
+test "longitudes count as written on the flat map, and the horizon cuts the course" {
+  long_way = places([170.0, 0.0, -170.0, 0.0])
+  expect ends(clip(origin, long_way, :flat_map)) == [[1.0, 0.0, -1.0, 0.0]]
+  expect ends(clip(at(180.0, 0.0), long_way, :flat_map))
+    == [[-0.1736, 0.0, -1.0, 0.0], [1.0, 0.0, 0.1736, 0.0]]
+  expect clip(origin, places([170.0, 0.0, 190.0, 0.0]), :flat_map).is_empty()
+}
+
+test "opposite places may be joined on the flat map" {
+  path = places([0.0, -90.0, 0.0, 90.0])
+  expect ends(clip(origin, path, :flat_map, each(0.1, 0.001))) == [[0.0, 1.0, 0.0, -1.0]]
+  expect Line.new(path, :great_circle) fails :opposite_places(_, _)
+}
+
+test "an edge that stays on a pole or beside it gets no points, however many turns it makes" {
+  (latitude, east) = (each(90.0, 90.0000004, 89.99), each(180.0, 1e12, F64.max_value()))
+  path = places([-east, latitude, east, latitude])
+  expect clip(at(0.0, 90.0), path, :flat_map).map(part => part.size) == [2]
+}
+
+test "a flat-map edge at a huge longitude is drawn like one near 0" {
+  west = 360.0 * 2.0.powi(48)
+  expect clip(origin, places([west, 0.0, west + 64.0, 40.0]), :flat_map)
+    == clip(origin, places([0.0, 0.0, 64.0, 40.0]), :flat_map)
+}
+
+test "a flat-map edge of too many turns is refused at once" {
+  (east, north) = (each(1e12, 1e200, F64.max_value()), each(0.0, 50.0, 90.0))
+  expect Line.new(places([each(0.0, -east), 0.0, east, north]), :flat_map) fails :too_many_points
+}
+
 test "a short edge gets no points" {
   path = places([10.0, 50.0, 11.0, 50.0])
   expect clip(origin, path, each(Course.all)).map(part => part.size) == [2]

@@ -16,6 +16,11 @@ pub data Edge { from: Place, to: Place, course: Course }
 
 // Returns the point that's this share of the way along.
 pub fn Edge.seen(self, center: Place, share: F64) -> Vector {
+  if @course == :flat_map {
+    (east, north) = (@to.longitude - @from.longitude, @to.latitude - @from.latitude)
+    return seen_from(center, at(@from.longitude + east * share, @from.latitude + north * share))
+  }
+
   (a, b) = (seen_from(center, @from), seen_from(center, @to))
   angle = a.cross(b).length().atan2(a.dot(b))
   if angle < 1e-12 { return a }

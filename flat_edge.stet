@@ -1,0 +1,54 @@
+// Follows an edge that's straight on the flat map.
+import ./globe { MapPlace, UnitVector, vector_toward, within_turn }
+import ./trigonometry { direction }
+
+// It's held from west to east, or else from south to north, whichever end came first. So it gives
+// exactly the same points either way. The longitudes are as written, and the latitudes stop at the
+// poles.
+internal type FlatEdge { start: MapPlace, end: MapPlace, internal readonly is_reversed: Bool }
+
+internal fn FlatEdge.new(from: MapPlace, to: MapPlace) -> FlatEdge {
+  is_reversed = (to.longitude, to.latitude) < (from.longitude, from.latitude)
+  (start, end) = if is_reversed { (to, from) } else { (from, to) }
+  FlatEdge { start, end, is_reversed }
+}
+
+// Half of the degrees that it goes east. The whole might overflow.
+fn FlatEdge.half_width(self) -> F64 { @end.longitude / 2.0 - @start.longitude / 2.0 }
+
+// The radians that it goes east, and then north.
+fn FlatEdge.span(self) -> (F64, F64) {
+  (2.0 * @half_width().to_radians(), (@end.latitude - @start.latitude).to_radians())
+}
+
+// The most radians that it gets from the nearer pole.
+fn FlatEdge.reach_from_pole(self) -> F64 {
+  crosses_equator = @start.latitude * @end.latitude < 0.0
+  lowest = if crosses_equator { 0.0 } else { min(@start.latitude.abs(), @end.latitude.abs()) }
+  (90.0 - lowest).to_radians()
+}
+
+// The furthest that a straight line between the ends can be from the course, in radii. That's an
+// eighth of the greatest acceleration along it.
+internal fn FlatEdge.sag(self) -> F64 {
+  (east, north) = @span()
+  cosine = @reach_from_pole().sin()
+  sine = max(@start.latitude.abs(), @end.latitude.abs()).to_radians().sin()
+  toward_axis = (east * cosine) * east + north * north * cosine
+  toward_axis.hypot(north * sine * north.hypot(2.0 * east)) / 8.0
+}
+
+// How wide a cap around a pole holds the whole edge. It can't stray further than that, however many
+// turns it makes.
+internal fn FlatEdge.cap_width(self) -> F64 { 2.0 * @reach_from_pole() }
+
+fn FlatEdge.latitude(self, share: F64) -> F64 {
+  @start.latitude + (@end.latitude - @start.latitude) * share
+}
+
+// Returns the point that's this share of the way along.
+internal fn FlatEdge.point(self, share: F64) -> UnitVector {
+  // Whole turns come off before the sum, or a large longitude would round the step away.
+  longitude = within_turn(@start.longitude) + 2.0 * within_turn(@half_width() * share)
+  vector_toward(direction(within_turn(longitude)), direction(@latitude(share)))
+}
