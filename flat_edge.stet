@@ -1,5 +1,6 @@
 // Follows an edge that's straight on the flat map.
-import ./globe { MapPlace, UnitVector, vector_toward, within_turn }
+import ./globe { MapPlace, UnitVector, margin, vector_toward, within_turn }
+import ./poles { Pole }
 import ./trigonometry { direction }
 
 // It's held from west to east, or else from south to north, whichever end came first. So it gives
@@ -51,4 +52,37 @@ internal fn FlatEdge.point(self, share: F64) -> UnitVector {
   // Whole turns come off before the sum, or a large longitude would round the step away.
   longitude = within_turn(@start.longitude) + 2.0 * within_turn(@half_width() * share)
   vector_toward(direction(within_turn(longitude)), direction(@latitude(share)))
+}
+
+// This is 1 if the edge was given the way that it's held, and -1 if it wasn't.
+fn FlatEdge.sign(self) -> F64 {
+  if @is_reversed { -1.0 } else { 1.0 }
+}
+
+// How many turns it goes east, the way that it was given.
+internal fn FlatEdge.turns_east(self) -> F64 { @sign() * @half_width() / 180.0 }
+
+// Whether both ends are within the margin of a pole.
+internal fn FlatEdge.is_along(self, pole: Pole) -> Bool {
+  match pole {
+    :south => max(@start.latitude, @end.latitude) <= margin - 90.0
+    :north => min(@start.latitude, @end.latitude) >= 90.0 - margin
+  }
+}
+
+// The mean sine of the latitude, between two shares of the way along.
+fn FlatEdge.mean_height(self, from: F64, to: F64) -> F64 {
+  half_rise = @span().1 * (to - from) / 2.0
+  shrink = if half_rise == 0.0 { 1.0 } else { half_rise.sin() / half_rise }
+  @latitude((from + to) / 2.0).to_radians().sin() * shrink
+}
+
+// The area between the edge and the equator, which is positive if the equator is to its left.
+internal fn FlatEdge.area_to_equator(self) -> F64 { -@sign() * @span().0 * @mean_height(0.0, 1.0) }
+
+// How far rounding may put that off, including the rounding of the ends as they were written.
+internal fn FlatEdge.area_error(self) -> F64 {
+  (east, north) = @span()
+  longitude = max(@start.longitude.abs(), @end.longitude.abs()).to_radians()
+  1e-14 * (east + north.abs()) + F64.epsilon() * longitude * north.abs()
 }

@@ -21,6 +21,10 @@ internal type MapPlace = Place where it.longitude.is_finite() and it.latitude.ab
 // How many degrees data may be off the edge of the flat map. That's about 5 cm on Earth.
 internal const margin = 0.0000005
 
+internal fn is_by_meridian(place: Place, longitude: F64) -> Bool {
+  longitude - margin <= place.longitude <= longitude + margin
+}
+
 // Why an input was refused.
 pub type Problem =
   | bad_place(Place)

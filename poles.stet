@@ -6,6 +6,9 @@ import ./ring { Ring }
 
 pub type Pole = north | south
 
+// A corner that leaves out less than this share of the turn counts as a slit.
+internal const slit_width = 1e-6
+
 // A pole is inside if the polygon takes up the full turn around it. So a wedge with its tip there
 // doesn't count, but a cap with a slit that runs to it does, which is how maps store Antarctica.
 internal fn is_inside(pole: Pole, rings: [Ring]) -> Bool {
@@ -13,7 +16,7 @@ internal fn is_inside(pole: Pole, rings: [Ring]) -> Bool {
 
   var share = 0.0
   for ring in rings { share += share_of_turn(pole, ring) }
-  share > 1.0 - 1e-6
+  share > 1.0 - slit_width
 }
 
 // Returns how much of the turn around a pole is in a ring's interior, which is negative for a hole.

@@ -1,6 +1,6 @@
 // A polygon's ring, with what's known about it whatever the view.
 import ./area { area_error, area_to_left, whole_globe }
-import ./globe { Place, Problem, UnitVector, are_same, margin }
+import ./globe { Place, Problem, UnitVector, are_same, is_by_meridian, margin }
 
 // The area is what the ring adds to its polygon, so a hole's is negative.
 internal type Ring {
@@ -107,5 +107,5 @@ fn keeps_to_border(places: [Place]) -> Bool {
 }
 
 fn is_on_side(place: Place, west: F64) -> Bool {
-  [west, west + 360.0].any(side => side - margin <= place.longitude <= side + margin)
+  [west, west + 360.0].any(side => is_by_meridian(place, side))
 }
