@@ -55,7 +55,7 @@ internal spec fn is_hidden(view: View, ring: Ring) -> Bool {
 
 // Whether a ring was given unclosed, and the last place that was given is behind the horizon.
 internal spec fn ends_behind(view: View, ring: Ring) -> Bool {
-  not ring.was_closed and view.rotate(ring.path[ring.path.size - 2]).z < 0.0
+  ring.open_end is some(end) and view.rotate(end).z < 0.0
 }
 
 // How many times a ring leaves the view.
@@ -96,13 +96,13 @@ internal fn clip_ring(view: View, ring: Ring, source: Size) -> RingInView {
 
   path = ring.path.map(point => view.rotate(point))
   prove identical(path, rotated(view, ring))
-  has_open_end = not ring.was_closed and path[path.size - 2].z < 0.0
+  has_open_end = ring.open_end is some(end) and view.rotate(end).z < 0.0
 
   // Turning the globe doesn't change the ring's area. If it now measures a globe less, then the
   // interior reaches the horizon at the angle pi.
   is_uncut = is_entirely_visible(path)
   measured = if is_uncut { uncut_area(path) } else { unwrapped_area(path) }
-  wraps = count_globes(ring.area - measured)
+  wraps = count_globes(ring.drawn_area - measured)
 
   if is_uncut {
     whole = ClippedRing { source, points: path.map(point => view.to_screen(point)), arcs: [] }

@@ -86,6 +86,18 @@ internal fn spend(budget: Budget, places: [Place], course: Course, accuracy: Acc
   left
 }
 
+// A ring has a closing edge too, which needs no points if it was given closed.
+internal fn spend_on_ring(
+  budget: Budget,
+  places: [Place],
+  course: Course,
+  accuracy: Accuracy,
+) -> Budget {
+  first = places.first() else return budget
+  left = spend(budget, places, course, accuracy)
+  spend(left, [places[places.size - 1], first], course, accuracy)
+}
+
 // Returns the points of a path, with enough between its places to draw it accurately.
 internal fn path_along(places: [Place], course: Course, accuracy: Accuracy) -> List<UnitVector> {
   corners = match course {

@@ -1,6 +1,6 @@
 // Follows an edge that's straight on the flat map.
 import ./globe { MapPlace, UnitVector, margin, vector_toward, within_turn }
-import ./poles { Pole }
+import ./poles { Pole, triangle_from_north, with_south_at }
 import ./trigonometry { direction }
 
 // It's held from west to east, or else from south to north, whichever end came first. So it gives
@@ -85,4 +85,14 @@ internal fn FlatEdge.area_error(self) -> F64 {
   (east, north) = @span()
   longitude = max(@start.longitude.abs(), @end.longitude.abs()).to_radians()
   1e-14 * (east + north.abs()) + F64.epsilon() * longitude * north.abs()
+}
+
+// The area that's gained by following the course between two shares of the way along, and not the
+// great circle. Each is measured from the nearer pole, which a step may go around.
+internal fn FlatEdge.bulge(self, from: F64, to: F64) -> F64 {
+  height = @mean_height(from, to)
+  (far_pole, side) = if height >= 0.0 { (Pole.south, 1.0) } else { (Pole.north, -1.0) }
+  on_course = @span().0 * (to - from) * (side - height)
+  (a, b) = (with_south_at(far_pole, @point(from)), with_south_at(far_pole, @point(to)))
+  @sign() * (on_course - triangle_from_north(a, b))
 }

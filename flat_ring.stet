@@ -1,19 +1,21 @@
 // Measures a ring whose edges are straight on the flat map. This goes by their true course, since
 // what's drawn may be inside out, or empty, wherever the ring is thinner than the accuracy.
 import ./area { whole_globe }
+import ./course { Accuracy, flat_steps }
 import ./flat_edge { FlatEdge }
 import ./globe { MapPlace, is_by_meridian }
 import ./poles { Pole, slit_width }
 
 internal type FlatRing {
   edges: List<FlatEdge>,
+  accuracy: Accuracy,
   // What it encloses on the globe, which is negative if it runs clockwise on the map.
   internal readonly area: F64,
   internal readonly area_error: F64,
 }
 
 // The last corner is the first one again.
-internal fn FlatRing.new(corners: [MapPlace]) -> FlatRing {
+internal fn FlatRing.new(corners: [MapPlace], accuracy: Accuracy) -> FlatRing {
   moved = with_exact_sides(corners)
   var edges = List<FlatEdge>(), area = 0.0, area_error = 1e-12
   for at in 1..moved.size {
@@ -23,7 +25,7 @@ internal fn FlatRing.new(corners: [MapPlace]) -> FlatRing {
     edges.push(edge)
   }
 
-  FlatRing { edges, area, area_error }
+  FlatRing { edges, accuracy, area, area_error }
 }
 
 // If a ring reaches both sides of the map, it's measured as if the places within the margin of a
@@ -62,4 +64,18 @@ internal fn FlatRing.share_of_turn(self, pole: Pole) -> F64 {
 internal fn FlatRing.is_border(self) -> Bool {
   @area.abs().is_near(whole_globe, @area_error)
     and Pole.all.all(pole => @share_of_turn(pole).abs().is_near(1.0, slit_width))
+}
+
+// Returns the area of the drawn path, given that of the ring. A long ring that's drawn coarsely can
+// be off by more than a globe, so the two can't be taken as the same.
+internal fn FlatRing.drawn_area(self, area: F64) -> F64 {
+  var drawn = area
+  for edge in @edges {
+    steps = flat_steps(edge, @accuracy)
+    for step in 0..steps {
+      drawn -= edge.bulge(F64(step) / F64(steps), F64(step + 1) / F64(steps))
+    }
+  }
+
+  drawn
 }

@@ -4,7 +4,7 @@ import ./globe { Place }
 
 fn ring_of(degrees: [F64]) -> FlatRing {
   corners = degrees.chunks(2).map(pair => Place { longitude: pair[0], latitude: pair[1] }.on_map())
-  FlatRing.new(corners + [corners[0]])
+  FlatRing.new(corners + [corners[0]], 0.001)
 }
 
 fn box(west: F64, south: F64, east: F64, north: F64) -> FlatRing {

@@ -1,7 +1,7 @@
 // Finds the poles that a polygon surrounds.
 import vectors { vec3 }
 import ./area { whole_globe }
-import ./globe { Vector, margin }
+import ./globe { UnitVector, Vector, margin }
 import ./ring { Ring }
 
 pub type Pole = north | south
@@ -20,14 +20,22 @@ internal fn is_inside(pole: Pole, rings: [Ring]) -> Bool {
 }
 
 // Returns how much of the turn around a pole is in a ring's interior, which is negative for a hole.
-// A fan of triangles from the other pole measures the ring's area, but is short by that much of the
-// globe.
 fn share_of_turn(pole: Pole, ring: Ring) -> F64 {
   if ring.is_border { return ring.area / whole_globe }
+  match ring.shape {
+    :as_drawn => share_by_fan(pole, ring, ring.path)
+    :great_circles(corners) => share_by_fan(pole, ring, corners)
+    // The areas differ by a whole globe if the ring stands for what it doesn't enclose.
+    :flat_map(flat) => flat.share_of_turn(pole) + (ring.area - flat.area) / whole_globe
+  }
+}
 
+// A fan of triangles from the other pole measures the ring's area, but is short by that share of
+// the globe.
+fn share_by_fan(pole: Pole, ring: Ring, corners: [UnitVector]) -> F64 {
   var area = ring.area, fan = 0.0
-  for at in 1..ring.path.size {
-    (from, to) = (with_south_at(pole, ring.path[at - 1]), with_south_at(pole, ring.path[at]))
+  for at in 1..corners.size {
+    (from, to) = (with_south_at(pole, corners[at - 1]), with_south_at(pole, corners[at]))
     if is_at_south(from) or is_at_south(to) {
       area -= sliver_to_south(from, to)
     } else {
@@ -44,7 +52,7 @@ fn share_of_turn(pole: Pole, ring: Ring) -> F64 {
 }
 
 // Turns the globe over if that's needed to put the pole at the bottom.
-fn with_south_at(pole: Pole, point: Vector) -> Vector {
+internal fn with_south_at(pole: Pole, point: Vector) -> Vector {
   match pole {
     :south => point
     :north => turned_over(point)
@@ -67,7 +75,7 @@ fn sliver_to_south(from: Vector, to: Vector) -> F64 {
 }
 
 // An edge that touches the south pole runs along meridians, so it sweeps no area.
-fn triangle_from_north(a: Vector, b: Vector) -> F64 {
+internal fn triangle_from_north(a: Vector, b: Vector) -> F64 {
   (cross, dot) = (a.xy().cross(b.xy()), a.xy().dot(b.xy()))
   divisor = height_above_south(a) * height_above_south(b) + dot
   touches_south = divisor <= 0.0 and cross.abs() <= 1e-12 * dot.abs()

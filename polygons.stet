@@ -3,6 +3,7 @@ import ./area { whole_globe }
 import ./clipping {
   ClippedRing, RingInView, clip_ring, crossings_of, ends_behind, exits_of, is_hidden, is_in_front,
 }
+import ./course as courses { Budget, Course, checked_accuracy, default_accuracy, full_budget }
 import ./globe { Place, Problem }
 import ./outline { whole_horizon }
 import ./poles { Pole }
@@ -19,23 +20,39 @@ pub type Polygon { rings: List<Ring>, poles_inside: List<Pole> }
   }
 
 // The interior is to the left of every ring. So as in GeoJSON, the outer ring runs counterclockwise
-// and the holes run clockwise.
-pub fn Polygon.new(outer: [Place], holes: [List<Place>] = []) -> Polygon fails Problem {
+// and the holes run clockwise. The course and the accuracy go for every edge, as in `Line.new`.
+pub fn Polygon.new(
+  outer: [Place],
+  holes: [List<Place>] = [],
+  course: Course? = none,
+  accuracy: F64 = default_accuracy,
+) -> Polygon fails Problem {
   claim never panics except [broken_trigonometry]
   claim if succeeds {
-    result.rings.size == 1 + holes.size and identical(result.rings[0], Ring.new(outer))
+    result.rings.size == 1 + holes.size
+      and identical(result.rings[0], Ring.new(outer, course, accuracy))
   }
 
   claim if succeeds {
-    every i in 0..holes.size { identical(result.rings[i + 1], Ring.hole(holes[i])) }
+    every i in 0..holes.size {
+      identical(result.rings[i + 1], Ring.hole(holes[i], course, accuracy))
+    }
   }
 
-  var rings: List<Ring> = [Ring.new(outer)]
+  within = checked_accuracy(accuracy)
+  if course is some(chosen) {
+    var budget: Budget = courses.spend_on_ring(full_budget, outer, chosen, within)
+    for places in holes {
+      budget = courses.spend_on_ring(budget, places, chosen, within)
+    }
+  }
+
+  var rings: List<Ring> = [Ring.new(outer, course, within)]
   for done, places in holes {
-    invariant every i in 0..done { identical(rings[i + 1], Ring.hole(holes[i])) }
+    invariant every i in 0..done { identical(rings[i + 1], Ring.hole(holes[i], course, within)) }
 
     // A hole that runs the wrong way would take away the rest of the globe.
-    hole = Ring.hole(places)
+    hole = Ring.hole(places, course, within)
     if not rings[0].has_room_for(hole) { fail Problem.hole_too_large(rings.size) }
     rings.push(hole)
   }

@@ -1,29 +1,50 @@
 // A polygon's ring, with what's known about it whatever the view.
 import ./area { area_error, area_to_left, whole_globe }
+import ./course as courses { Accuracy, Course, default_accuracy }
+import ./flat_ring { FlatRing }
 import ./globe { Place, Problem, UnitVector, are_same, is_by_meridian, margin }
+
+// What a ring is measured by. Added points are only for drawing, so they don't change its reports.
+internal type Shape = as_drawn | great_circles(List<UnitVector>) | flat_map(FlatRing)
 
 // The area is what the ring adds to its polygon, so a hole's is negative.
 internal type Ring {
   internal readonly path: List<UnitVector>,
+  internal readonly shape: Shape,
   internal readonly area: F64,
+  // The same for its path, if each step of that is taken as a great circle.
+  internal readonly drawn_area: F64,
   internal readonly area_error: F64,
-  internal readonly was_closed: Bool,
+  // The last place that was given, unless the ring was given closed.
+  internal readonly open_end: UnitVector?,
   // Whether it goes around the border of the flat map, within the margin. It's then the whole
   // globe, though its two sides may overlap or leave a sliver between them.
   internal readonly is_border: Bool,
 }
   claim @path.size >= 2 and identical(@path[@path.size - 1], @path[0])
-  claim @area.abs() <= 2e13 and @area_error > 0.0
+  claim @drawn_area.abs() <= 2e13 and @area_error > 0.0
 
 // Closes the ring if it isn't closed already. Its interior is to its left.
-internal fn Ring.new(places: [Place]) -> Ring {
+internal fn Ring.new(
+  places: [Place],
+  course: Course? = none,
+  accuracy: Accuracy = default_accuracy,
+) -> Ring {
+  match course {
+    none => Ring.straight(places)
+    some(:great_circle) => Ring.along_great_circles(places, accuracy)
+    some(:flat_map) => Ring.along_flat_map(places, accuracy)
+  }
+}
+
+fn Ring.straight(places: [Place]) -> Ring {
   claim if succeeds {
-    result.was_closed
+    (result.open_end is none)
       == (places.size >= 2 and are_same(places[places.size - 1].vector(), places[0].vector()))
   }
 
   claim if succeeds {
-    result.path.size == places.size + if result.was_closed { 0 } else { 1 }
+    result.path.size == places.size + if result.open_end is none { 0 } else { 1 }
   }
 
   claim if succeeds {
@@ -33,8 +54,8 @@ internal fn Ring.new(places: [Place]) -> Ring {
   }
 
   first = places.first() else fail Problem.empty_ring
-  start = first.vector()
-  is_closed = places.size >= 2 and are_same(places[places.size - 1].vector(), start)
+  (start, end) = (first.vector(), places[places.size - 1].vector())
+  is_closed = places.size >= 2 and are_same(end, start)
   corners = if is_closed { places[..places.size - 1] } else { places }
   path = globe.path_through(corners + [first])
   error = area_error(path)
@@ -44,31 +65,88 @@ internal fn Ring.new(places: [Place]) -> Ring {
 
   // A seam that's further off the border will do too, if its two sides match exactly.
   is_whole = is_border or (spans_map and left <= error)
+  area = if is_whole { whole_globe } else { left }
   Ring {
     path,
-    area: if is_whole { whole_globe } else { left },
+    shape: :as_drawn,
+    area,
+    drawn_area: area,
     area_error: error,
-    was_closed: is_closed,
+    open_end: if is_closed { none } else { end },
     is_border,
   }
 }
 
+fn Ring.along_great_circles(places: [Place], accuracy: Accuracy) -> Ring {
+  var ring = Ring.straight(places)
+  path = closed_path(places, ring.open_end is none, :great_circle, accuracy)
+  ring.shape = :great_circles(replace(edit ring.path, path))
+  ring
+}
+
+fn Ring.along_flat_map(places: [Place], accuracy: Accuracy) -> Ring {
+  corners = places.map(place => place.on_map())
+  first = corners.first() else fail Problem.empty_ring
+  last = corners[corners.size - 1]
+  is_turn_apart = (last.longitude - first.longitude).abs() >= 360.0 - 2.0 * margin
+  is_closed = places.size >= 2 and are_same(last.vector(), first.vector()) and not is_turn_apart
+
+  flat = FlatRing.new(corners + [first], accuracy)
+  is_border = flat.is_border()
+  is_clockwise = flat.area < -flat.area_error
+  area = if is_border {
+    whole_globe
+  } else if is_clockwise {
+    whole_globe + flat.area
+  } else {
+    flat.area
+  }
+
+  Ring {
+    path: closed_path(places, is_closed, :flat_map, accuracy),
+    area,
+    drawn_area: flat.drawn_area(area),
+    area_error: flat.area_error,
+    shape: :flat_map(flat),
+    open_end: if is_closed { none } else { last.vector() },
+    is_border,
+  }
+}
+
+// A closed ring's last edge runs to its last place as that was written, so that it gets the same
+// points as in a line. Only the end itself is moved.
+fn closed_path(
+  places: [Place],
+  is_closed: Bool,
+  course: Course,
+  accuracy: Accuracy,
+) -> List<UnitVector> {
+  proved require places.size >= if is_closed { 2 } else { 1 }
+
+  var path =
+    courses.path_along(if is_closed { places } else { places + [places[0]] }, course, accuracy)
+  path[path.size - 1] = path[0]
+  path
+}
+
 // A hole takes away what's to its right, so that the polygon's interior is still to its left.
-internal fn Ring.hole(places: [Place]) -> Ring {
+internal fn Ring.hole(places: [Place], course: Course?, accuracy: Accuracy) -> Ring {
   claim if succeeds {
-    identical(result.path, Ring.new(places).path)
-      and result.was_closed == Ring.new(places).was_closed
+    identical(result.path, Ring.new(places, course, accuracy).path)
+      and identical(result.open_end, Ring.new(places, course, accuracy).open_end)
   }
 
-  var ring = Ring.new(places)
-  encloses_nothing = ring.area <= ring.area_error
-  if ring.area == whole_globe {
-    // Only the border of the flat map has this area, and it's the whole globe either way around.
-    ring.area = -whole_globe
-  } else if not encloses_nothing {
-    ring.area -= whole_globe
+  var ring = Ring.new(places, course, accuracy)
+  (is_whole, encloses_nothing) = match ring.shape {
+    // Only the border of the flat map has this area.
+    :as_drawn | :great_circles(_) => (ring.area == whole_globe, ring.area <= ring.area_error)
+    :flat_map(flat) => (ring.is_border, flat.area.abs() <= flat.area_error)
   }
 
+  // The border is the whole globe either way around.
+  globes = if is_whole { 2.0 } else if encloses_nothing { 0.0 } else { 1.0 }
+  ring.area -= globes * whole_globe
+  ring.drawn_area -= globes * whole_globe
   ring
 }
 

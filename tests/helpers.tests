@@ -53,3 +53,8 @@ pub fn parallel(latitude: F64) -> List<Place> { List.filled_by(360, i => at(F64(
 pub fn box(west: F64, east: F64, north: F64 = 30.0) -> List<Place> {
   places([west, -north, east, -north, east, north, west, north])
 }
+
+// A closed counterclockwise box on the flat map.
+pub fn flat_box(west: F64, south: F64, east: F64, north: F64) -> List<Place> {
+  places([west, south, east, south, east, north, west, north, west, south])
+}

@@ -19,7 +19,8 @@ pub fn winding(rings: [List<Point>], x: F64, y: F64) -> Int {
 
 fn radius(point: Point) -> F64 { point.x.hypot(point.y) }
 
-pub fn expect_rules(center: Place, given: [List<Place>], clipped: ClippedPolygon) {
+// The rules that can be checked without knowing what was given.
+pub fn expect_closed_and_inside(clipped: ClippedPolygon) {
   for ring in clipped.rings {
     expect ring.points.size >= 2 and ring.points.first() == ring.points.last()
     expect ring.points.all(point => radius(point) <= 1.0 + 1e-12)
@@ -30,7 +31,10 @@ pub fn expect_rules(center: Place, given: [List<Place>], clipped: ClippedPolygon
       expect is_at(entry, angle.cos(), -angle.sin())
     }
   }
+}
 
+pub fn expect_rules(center: Place, given: [List<Place>], clipped: ClippedPolygon) {
+  expect_closed_and_inside(clipped)
   for source, ring in given {
     heights = ring.map(place => textbook(center, place).2)
     is_cut = heights.any(height => height < -1e-14)

@@ -1,0 +1,170 @@
+// Tries polygons that have a course.
+import horizon { ClippedPolygon, Course, Line, Place, Polygon, Report, View }
+import math { pi }
+import ./helpers { at, filled_area, flat_box, places }
+import ./rules { expect_closed_and_inside, winding }
+import ./true_course { has_in_order }
+
+const origin = Place { longitude: 0.0, latitude: 0.0 }
+const both_poles: List<Report> = [:pole_inside(:north), :pole_inside(:south)]
+
+fn clip(center: Place, polygon: Polygon) -> ClippedPolygon {
+  clipped = horizon.clip_polygon(View.new(center), polygon)
+  expect_closed_and_inside(clipped)
+  clipped
+}
+
+fn flat(outer: [Place], holes: [List<Place>] = [], accuracy: F64 = 0.001) -> Polygon {
+  Polygon.new(outer, holes, :flat_map, accuracy)
+}
+
+fn fills(clipped: ClippedPolygon, percent: F64) -> Bool {
+  (100.0 * filled_area(clipped) / pi).is_near(percent, 0.3)
+}
+
+fn poles(clipped: ClippedPolygon) -> List<Report> {
+  clipped.reports.filter(report => report is :pole_inside(_))
+}
+
+fn winding_at(center: Place, clipped: ClippedPolygon, place: Place) -> Int {
+  point = View.new(center).project(place) else panic("the place is in view")
+  winding(clipped.rings.map(ring => ring.points), point.x, point.y)
+}
+
+test "an eighth of the globe fills its true share of the disk, and keeps its corners" {
+  (center, corners) = (at(45.0, 35.0), places([0.0, 0.0, 90.0, 0.0, 0.0, 90.0]))
+  clipped = clip(center, Polygon.new(corners, course: :great_circle))
+  expect fills(clipped, 43.3) and clipped.rings.map(ring => ring.arcs.size) == [0]
+  own = corners.filter_map(place => View.new(center).project(place))
+  expect own.size == 3 and clipped.rings[0].points[0] == own[0]
+  expect has_in_order(clipped.rings[0].points, own)
+
+  lake = places([44.0, 2.0, 44.0, 4.0, 46.0, 4.0, 46.0, 2.0])
+  with_lake = clip(center, Polygon.new(corners, [lake], :great_circle))
+  expect winding_at(center, with_lake, at(45.0, 1.0)) == 1
+  expect winding_at(center, with_lake, at(45.0, 3.0)) == 0
+}
+
+test "the tropics are a band around the globe, whether or not they're given closed" {
+  tropics = flat(flat_box(-180.0, -23.5, 180.0, 23.5))
+  clipped = clip(origin, tropics)
+  expect clipped.rings.map(ring => ring.arcs.size) == [2] and clipped.reports == []
+  expect fills(clipped, 49.4) and fills(clip(at(0.0, 90.0), tropics), 15.9)
+
+  unclosed = clip(origin, flat(places([180.0, -23.5, 180.0, 23.5, -180.0, 23.5, -180.0, -23.5])))
+  expect fills(unclosed, 49.4) and unclosed.reports == [:never_came_back(0)]
+}
+
+test "a cap, a time zone and a box of more than half a turn are what they enclose" {
+  cap = clip(at(0.0, 90.0), flat(flat_box(-180.0, 66.5, 180.0, 90.0)))
+  expect fills(cap, 15.9) and cap.reports == [:pole_inside(:north)]
+  zone = clip(origin, flat(flat_box(-7.5, -90.0, 7.5, 90.0)))
+  expect fills(zone, 13.1) and zone.reports == []
+
+  wide = flat(flat_box(-100.0, -30.0, 100.0, 30.0))
+  (front, back) = (clip(origin, wide), clip(at(180.0, 0.0), wide))
+  expect fills(front, 60.9) and front.reports == []
+  expect fills(back, 0.9) and back.rings.size == 2 and back.reports == []
+}
+
+test "the map's four corners are the whole globe, either way around and within the margin" {
+  ring = flat_box(-180.0, -90.0, each(180.0, 180.0000004, 179.9999996), 90.0)
+  (center, given) = (each(origin, at(180.0, 0.0), at(0.0, -90.0)), each(ring, ring.reversed()))
+  clipped = clip(center, flat(given))
+  expect fills(clipped, 100.0) and poles(clipped) == both_poles
+  expect clipped.reports.has(:covers_disk)
+
+  emptied = clip(center, flat(ring, [given]))
+  expect fills(emptied, 0.0) and poles(emptied) == [] and not emptied.reports.has(:covers_disk)
+}
+
+test "an outline that stops short of a pole leaves out just that pole" {
+  clipped = clip(origin, flat(flat_box(-180.0, -89.999, 180.0000004, 90.0)))
+  expect fills(clipped, 100.0) and poles(clipped) == [:pole_inside(:north)]
+}
+
+test "the border is still the whole globe with great circles" {
+  ring = places([-180.0, -90.0, 180.0, -90.0, 180.0, 0.0, 180.0, 90.0, -180.0, 90.0, -180.0, 0.0])
+  clipped = clip(each(origin, at(180.0, 0.0)), Polygon.new(ring, course: :great_circle))
+  expect fills(clipped, 100.0) and poles(clipped) == both_poles
+  expect clipped.reports.has(:covers_disk)
+}
+
+fn sliver(top: F64) -> List<Place> { places([0.0, 50.0, 2.0, 50.0, 1.0, top]) }
+
+test "a sliver is next to nothing at any accuracy, and the rest of the globe if it's reversed" {
+  (ring, accuracy) = (sliver(each(50.002, 50.000001)), each(0.1, 0.001, 1e-6))
+  center = each(at(0.0, 50.0), at(1.0, -40.0), at(91.0, 0.0))
+  thin = clip(center, flat(ring, [], accuracy))
+  expect filled_area(thin).abs() < 1e-4 * pi and poles(thin) == []
+  rest = clip(center, flat(ring.reversed(), [], accuracy))
+  expect fills(rest, 100.0) and poles(rest) == both_poles
+}
+
+test "a flat-map ring that encloses nothing is never the rest of the globe" {
+  ring =
+    each(places([0.1, 0.1, 70.7, 70.7, 20.2, 20.2]), places([-180.0, 70.0, 180.0, 70.0]), [origin])
+  clipped = clip(at(30.0, -50.0), flat(each(ring, ring.reversed()), [], each(0.1, 1e-5)))
+  expect filled_area(clipped).abs() < 0.1 and poles(clipped) == []
+}
+
+test "a thin spiral isn't the whole globe, even if its sides are drawn globes apart" {
+  // One side is a single edge, and the other has a place every ten degrees.
+  fine = List.filled_by(3601, i => at(10.0 * F64(i), 30.0 + F64(i) / 180.0))
+  ring = fine + [at(36000.0, 50.001), at(0.0, 30.001)]
+  center = at(0.0, each(-90.0, 0.0))
+  below = at(1.0, -20.0)
+  expect winding_at(center, clip(center, flat(ring, [], 0.1)), below) == 0
+  expect winding_at(center, clip(center, flat(ring.reversed(), [], 0.1)), below) == 1
+}
+
+test "a hole is too large just if its true area is" {
+  (thin, thinner, accuracy) = (sliver(50.002), sliver(50.001), each(0.1, 1e-6))
+  expect Polygon.new(thin, [thinner.reversed()], :flat_map, accuracy) succeeds
+  expect flat(thinner, [thin.reversed()], accuracy) fails :hole_too_large(1)
+  expect flat(thin, [thinner], accuracy) fails :hole_too_large(1)
+  expect flat(thin, [flat_box(180.0, -89.99999, -180.0, 89.99999)]) fails :hole_too_large(1)
+}
+
+test "never_came_back goes by the last place that was given, and not by an added one" {
+  course = each(Course.all)
+  ends_behind = places([0.0, 0.0, 0.0, -30.0, 120.0, 0.0])
+  expect clip(origin, Polygon.new(ends_behind, [], course)).reports == [:never_came_back(0)]
+  expect clip(origin, Polygon.new(ends_behind + [origin], [], course)).reports == []
+  expect clip(origin, Polygon.new(ends_behind[2..] + ends_behind[..2], [], course)).reports == []
+}
+
+test "a flat-map ring that ends on its first pole is closed, unless it's a whole turn away" {
+  east = each(50.0, 179.9999996, 180.0)
+  ring = places([-180.0, 90.0, -180.0, -10.0, east, -10.0, east, 90.0])
+  (center, closed) = (at(0.0, -90.0), flat(ring + [ring[0]]))
+  expect clip(center, flat(ring)).rings == clip(center, closed).rings
+  expect clip(center, flat(ring)).reports.has(:never_came_back(0)) == (east > 50.0)
+  expect poles(clip(center, flat(ring))) == if east > 50.0 { [:pole_inside(:north)] } else { [] }
+}
+
+test "an edge gets the same points in a line, a ring and a hole" {
+  (course, view) = (each(Course.all), View.new(at(20.0, 20.0)))
+  ring = places([-10.1, 0.3, 50.7, -9.9, 33.3, 60.2])
+  line = horizon.clip_line(view, Line.new(ring + [ring[0]], course))
+  given = each(ring, ring + [ring[0]])
+  expect horizon.clip_polygon(view, Polygon.new(given, [], course)).rings.map(each => each.points)
+    == line
+
+  sea = flat_box(-170.0, 10.0, -160.0, 20.0).reversed()
+  island = horizon.clip_polygon(view, Polygon.new(sea, [[ring[0]] + ring.reversed()], course))
+  expect island.rings[1].points == line[0].reversed()
+}
+
+test "a polygon is refused for its accuracy, its points or its places" {
+  (course, land) = (each(Course.all), flat_box(0.0, 0.0, 80.0, 80.0))
+  expect Polygon.new(land, [], course, each(0.0, 0.2, F64.nan())) fails :bad_accuracy(_)
+  expect Polygon.new(land, [[]], course) fails :empty_ring
+  expect Polygon.new(land, [[origin, at(10.0, 91.0)]], course) fails :bad_place(bad)
+    and bad == at(10.0, 91.0)
+
+  // Each of these holes is well within the limit, and half of its points are on its closing edge.
+  slits = List.filled(400, places([1.0, 1.0, 1.0, 79.0]))
+  expect Polygon.new(land, slits, course, 1e-9) fails :too_many_points
+  expect Polygon.new(land, slits, course) succeeds
+}
