@@ -94,8 +94,11 @@ internal fn area_error(path: [Vector]) -> F64 {
     swing += tangent_of_half(path[at - 1], path[at])
   }
 
-  1e-12 + 1e-15 * F64(path.size) + 2e-14 * swing
+  1e-12 + rounding_of_sum(path.size) + 2e-14 * swing
 }
+
+// How far rounding may put off a sum of this many small areas.
+internal fn rounding_of_sum(count: Size) -> F64 { 1e-15 * F64(count) }
 
 // Ends that are opposite have been refused, and the tiny term only shows that to the prover.
 fn tangent_of_half(from: Vector, to: Vector) -> F64 {

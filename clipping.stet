@@ -1,7 +1,7 @@
 // Clips one ring to the visible hemisphere.
 part proofs/clipping
 
-import ./area { Globes, count_globes, uncut_area, unwrapped_area }
+import ./area { Globes, count_globes, uncut_area, unwrapped_area, whole_globe }
 import ./globe { Vector }
 import ./outline { Arc, Outline }
 import ./pairing { Link }
@@ -36,6 +36,8 @@ internal data RingInView {
   // Whether the ring wasn't given closed, and its last place is behind the horizon.
   has_open_end: Bool,
 }
+
+internal fn RingInView.filled_area(self) -> F64 { @area + F64(@disks) * (whole_globe / 2.0) }
 
 // The ring's points in view space.
 internal spec fn rotated(view: View, ring: Ring) -> [Vector] {

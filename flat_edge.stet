@@ -43,19 +43,30 @@ internal fn FlatEdge.sag(self) -> F64 {
 // turns it makes.
 internal fn FlatEdge.cap_width(self) -> F64 { 2.0 * @reach_from_pole() }
 
+// This is no less than its length on the globe.
+internal fn FlatEdge.length(self) -> F64 {
+  (east, north) = @span()
+  north.hypot(east * @reach_from_pole().sin())
+}
+
 fn FlatEdge.latitude(self, share: F64) -> F64 {
   @start.latitude + (@end.latitude - @start.latitude) * share
 }
 
 // Returns the point that's this share of the way along.
 internal fn FlatEdge.point(self, share: F64) -> UnitVector {
+  // An edge has to end on exactly the point where the next one begins.
+  if share == 1.0 {
+    return vector_toward(direction(within_turn(@end.longitude)), direction(@end.latitude))
+  }
+
   // Whole turns come off before the sum, or a large longitude would round the step away.
   longitude = within_turn(@start.longitude) + 2.0 * within_turn(@half_width() * share)
   vector_toward(direction(within_turn(longitude)), direction(@latitude(share)))
 }
 
 // This is 1 if the edge was given the way that it's held, and -1 if it wasn't.
-fn FlatEdge.sign(self) -> F64 {
+internal fn FlatEdge.sign(self) -> F64 {
   if @is_reversed { -1.0 } else { 1.0 }
 }
 

@@ -1,10 +1,12 @@
 // Measures a ring whose edges are straight on the flat map. This goes by their true course, since
 // what's drawn may be inside out, or empty, wherever the ring is thinner than the accuracy.
-import ./area { whole_globe }
+import ./area { rounding_of_sum, uncut_area, whole_globe }
 import ./course { Accuracy, flat_steps }
 import ./flat_edge { FlatEdge }
-import ./globe { MapPlace, is_by_meridian }
+import ./globe { MapPlace, is_by_meridian, margin }
 import ./poles { Pole, slit_width }
+import ./trigonometry { angle_of }
+import ./view as viewing { View }
 
 internal type FlatRing {
   edges: List<FlatEdge>,
@@ -17,11 +19,11 @@ internal type FlatRing {
 // The last corner is the first one again.
 internal fn FlatRing.new(corners: [MapPlace], accuracy: Accuracy) -> FlatRing {
   moved = with_exact_sides(corners)
-  var edges = List<FlatEdge>(), area = 0.0, area_error = 1e-12
+  var edges = List<FlatEdge>(), area = 0.0, area_error = 1e-12 + rounding_of_sum(moved.size)
   for at in 1..moved.size {
     edge = FlatEdge.new(moved[at - 1], moved[at])
     area += edge.area_to_equator()
-    area_error += edge.area_error() + 1e-15 + F64.epsilon() * area.abs()
+    area_error += edge.area_error() + F64.epsilon() * area.abs()
     edges.push(edge)
   }
 
@@ -78,4 +80,56 @@ internal fn FlatRing.drawn_area(self, area: F64) -> F64 {
   }
 
   drawn
+}
+
+// The most area that can lie between the ring and its drawn path.
+internal fn FlatRing.drawn_error(self) -> F64 {
+  var total = 0.0
+  for edge in @edges {
+    total += 2.0 * edge.length() * (min(edge.sag(), @accuracy) + margin.to_radians())
+  }
+
+  total
+}
+
+// Returns how much of a view the true course encloses, given how much the drawn path does.
+internal fn FlatRing.area_in_view(self, view: View, drawn: F64) -> F64 {
+  var straight = 0.0, bulges = 0.0
+  for edge in @edges {
+    steps = flat_steps(edge, @accuracy)
+    for step in 0..steps {
+      (start, end) = (F64(step) / F64(steps), F64(step + 1) / F64(steps))
+      (sees_start, sees_end) = (is_in_front(view, edge, start), is_in_front(view, edge, end))
+      if not (sees_start or sees_end) { continue }
+      from = if sees_start { start } else { horizon_between(view, edge, end, start) }
+      to = if sees_end { end } else { horizon_between(view, edge, start, end) }
+
+      // An arc's sector has its angle as its area.
+      (a, b) = (view.rotate(edge.point(from)), view.rotate(edge.point(to)))
+      entry = if sees_start { 0.0 } else { angle_of(a.xy()) }
+      exit = if sees_end { 0.0 } else { angle_of(b.xy()) }
+      straight += edge.sign() * (uncut_area([a, b]) + entry - exit)
+      bulges += edge.bulge(from, to)
+    }
+  }
+
+  // The angles don't show how many whole turns the arcs make, but the drawn path does.
+  disk = whole_globe / 2.0
+  straight + disk * ((drawn - straight) / disk).round() + bulges
+}
+
+fn is_in_front(view: View, edge: FlatEdge, share: F64) -> Bool {
+  view.rotate(edge.point(share)).z > 0.0
+}
+
+// Returns where an edge meets the horizon, between a share of the way that's in front of it and one
+// that isn't. Each halving finds one more of a float's 53 binary digits.
+fn horizon_between(view: View, edge: FlatEdge, in_front: F64, behind: F64) -> F64 {
+  var near = in_front, far = behind
+  for _ in 0..53 {
+    middle = (near + far) / 2.0
+    if is_in_front(view, edge, middle) { near = middle } else { far = middle }
+  }
+
+  far
 }

@@ -1,5 +1,5 @@
 // Clips polygons to the visible hemisphere.
-import ./area { whole_globe }
+import ./area { rounding_of_sum, whole_globe }
 import ./clipping {
   ClippedRing, RingInView, clip_ring, crossings_of, ends_behind, exits_of, is_hidden, is_in_front,
 }
@@ -203,7 +203,7 @@ internal fn clip(view: View, polygon: Polygon) -> ClippedPolygon {
       reports.push(:never_came_back(source))
     }
 
-    if leaves_gap(ring, source, seen) { is_covered = false }
+    if is_covered and leaves_gap(view, ring, source, seen) { is_covered = false }
     disks += seen.disks
     if seen.disks < 0 { surrounding_hole = source }
     rings.append(take seen.rings)
@@ -238,9 +238,16 @@ internal fn clip(view: View, polygon: Polygon) -> ClippedPolygon {
 // Whether the outer ring leaves some of the disk unfilled, or a hole takes some away. This goes by
 // area, since a slit that runs to a pole may be in view and yet uncover nothing. Each ring is
 // judged alone, so that the rounding in one can't hide the gap in another.
-fn leaves_gap(ring: Ring, source: Size, seen: RingInView) -> Bool {
+fn leaves_gap(view: View, ring: Ring, source: Size, seen: RingInView) -> Bool {
   if source == 0 and ring.is_border { return false }
-  disk = whole_globe / 2.0
-  without_gap = if source == 0 { disk } else { 0.0 }
-  seen.area + F64(seen.disks) * disk < without_gap - ring.area_error
+  without_gap = if source == 0 { whole_globe / 2.0 } else { 0.0 }
+  (drawn, least) = (seen.filled_area(), without_gap - ring.area_error)
+  if seen.rings.is_empty() or not drawn.is_near(least, ring.drawn_error) { return drawn < least }
+
+  // Added points can open a slit or close a thin gap, so a close call goes by the true course.
+  match ring.shape {
+    :as_drawn => drawn < least
+    :great_circles(_) => clip_ring(view, ring.without_added_points(), source).filled_area() < least
+    :flat_map(flat) => flat.area_in_view(view, drawn) < least - rounding_of_sum(ring.path.size)
+  }
 }

@@ -15,14 +15,21 @@ internal type Ring {
   // The same for its path, if each step of that is taken as a great circle.
   internal readonly drawn_area: F64,
   internal readonly area_error: F64,
+  // How far the area that its path encloses in any view may be from what its shape does.
+  internal readonly drawn_error: F64,
   // The last place that was given, unless the ring was given closed.
   internal readonly open_end: UnitVector?,
   // Whether it goes around the border of the flat map, within the margin. It's then the whole
   // globe, though its two sides may overlap or leave a sliver between them.
   internal readonly is_border: Bool,
 }
-  claim @path.size >= 2 and identical(@path[@path.size - 1], @path[0])
+  claim is_closed_path(@path)
+  claim if @shape is :great_circles(corners) { is_closed_path(corners) }
   claim @drawn_area.abs() <= 2e13 and @area_error > 0.0
+
+spec fn is_closed_path(path: [UnitVector]) -> Bool {
+  path.size >= 2 and identical(path[path.size - 1], path[0])
+}
 
 // Closes the ring if it isn't closed already. Its interior is to its left.
 internal fn Ring.new(
@@ -72,6 +79,7 @@ fn Ring.straight(places: [Place]) -> Ring {
     area,
     drawn_area: area,
     area_error: error,
+    drawn_error: 0.0,
     open_end: if is_closed { none } else { end },
     is_border,
   }
@@ -80,6 +88,7 @@ fn Ring.straight(places: [Place]) -> Ring {
 fn Ring.along_great_circles(places: [Place], accuracy: Accuracy) -> Ring {
   var ring = Ring.straight(places)
   path = closed_path(places, ring.open_end is none, :great_circle, accuracy)
+  ring.drawn_error = ring.area_error + area_error(path)
   ring.shape = :great_circles(replace(edit ring.path, path))
   ring
 }
@@ -102,8 +111,10 @@ fn Ring.along_flat_map(places: [Place], accuracy: Accuracy) -> Ring {
     flat.area
   }
 
+  path = closed_path(places, is_closed, :flat_map, accuracy)
   Ring {
-    path: closed_path(places, is_closed, :flat_map, accuracy),
+    drawn_error: flat.drawn_error() + flat.area_error + area_error(path),
+    path,
     area,
     drawn_area: flat.drawn_area(area),
     area_error: flat.area_error,
@@ -148,6 +159,23 @@ internal fn Ring.hole(places: [Place], course: Course?, accuracy: Accuracy) -> R
   ring.area -= globes * whole_globe
   ring.drawn_area -= globes * whole_globe
   ring
+}
+
+// Returns a ring of great circles as it would be without a course.
+internal fn Ring.without_added_points(self) -> Ring {
+  proved require @shape is :great_circles(_)
+
+  :great_circles(corners) = @shape else never
+  Ring {
+    path: corners,
+    shape: :as_drawn,
+    area: @area,
+    drawn_area: @drawn_area,
+    area_error: @area_error,
+    drawn_error: 0.0,
+    open_end: @open_end,
+    is_border: @is_border,
+  }
 }
 
 internal fn Ring.has_room_for(self, hole: Ring) -> Bool {
