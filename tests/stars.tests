@@ -3,7 +3,7 @@ import horizon { Place, Point, Polygon, View }
 import random { Rng }
 import vectors { Vec3, vec3 }
 import ./helpers { at, textbook }
-import ./rules { expect_rules, winding }
+import ./rules { expect_closed_and_inside, expect_rules, winding }
 
 type Vector = Vec3<F64>
 
@@ -154,5 +154,27 @@ test "a star with long edges and many holes is filled just where it's visible" (
   } else if heights.all(height => height <= 1e-14) {
     is_inside = star.contains(vector_of(center), 1e-9) else return
     expect clipped.reports.has(:covers_disk) == is_inside
+  }
+}
+
+test "a star with a course is filled as it's drawn, and keeps its reports" (seed: u32) {
+  var rng = random.new(seed)
+  is_on_grid = rng.chance(0.5)
+  star = random_star(edit rng, is_on_grid)
+  rings = random_rings(edit rng, star)
+  (center, accuracy) = (random_place(edit rng, is_on_grid), 10.0.powi(-rng.between(1, 4)))
+  view = View.new(center)
+  clipped = horizon.clip_polygon(view, Polygon.new(rings[0], rings[1..], :great_circle, accuracy))
+  expect_closed_and_inside(clipped)
+  expect clipped.reports == horizon.clip_polygon(view, Polygon.new(rings[0], rings[1..])).reports
+
+  drawn = clipped.rings.map(ring => ring.points)
+  var samples = (star.fan + star.holes).map(each => place_of(each.a + each.b + each.c))
+  for _ in 0..60 { samples.push(random_place(edit rng, false)) }
+  for sample in samples {
+    (x, y, height) = textbook(center, sample)
+    if height < 0.05 or x.hypot(y) > 1.0 - accuracy { continue }
+    is_inside = star.contains(vector_of(sample), accuracy / height) else continue
+    expect winding(drawn, x, y) == if is_inside { 1 } else { 0 }
   }
 }

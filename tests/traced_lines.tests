@@ -3,7 +3,7 @@ import horizon { Course, Line, Place, Point, Problem, View }
 import random { Rng }
 import vectors { vec3 }
 import ./helpers { Spot, at, is_at, is_opposite, places }
-import ./true_course { Edge, flattened, has_in_order, is_beside, on_screen, seen_from }
+import ./true_course { Edge, Vector, flattened, has_in_order, is_beside, on_screen, seen_from }
 
 fn clip(center: Place, path: [Place], course: Course?, accuracy: F64 = 0.001) -> List<List<Point>> {
   horizon.clip_line(View.new(center), Line.new(path, course, accuracy))
@@ -166,10 +166,16 @@ test "an edge is drawn within the accuracy of its visible course, in any view" (
     expect drawn.any(part => is_beside(flattened(point), part, accuracy))
   }
 
-  runs = truth.split_where(point => point.z < -5.0 * accuracy).map(run => run.map(flattened))
+  var strokes = List<[Vector; 2]>()
+  for i in 1..truth.size {
+    (a, b) = (truth[i - 1], truth[i])
+    if max(a.z, b.z) >= -accuracy { strokes.push([flattened(a), flattened(b)]) }
+  }
+
   for part in drawn {
     for i in 1..part.size {
-      expect runs.any(run => is_beside(part[i - 1].mix(part[i], rng.float()), run, accuracy))
+      point = part[i - 1].mix(part[i], rng.float())
+      expect strokes.any(stroke => is_beside(point, stroke, accuracy))
     }
   }
 }
