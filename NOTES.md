@@ -37,6 +37,7 @@
 - Any finite longitude is accepted. Places within 1e-9 radii of being opposite count as opposite, which only matters off the flat-map course.
 - A ring whose area is within rounding of nothing (about 40 m² on Earth, but 40,000 m² for a ring of a million places, and 5 km² for each edge of 179.99998 degrees) never means the rest of the globe, whichever way it runs. A gap that's within its own ring's rounding doesn't stop `covers_disk`.
 - A flat-map ring's area, its poles and `covers_disk` go by its true course, and not by what's drawn. So a gap that's too thin to draw still stops `covers_disk`, and a hole is too large just if its true area is. Added points count as places in the rounding for `covers_disk` alone.
+- If a flat-map slit has different places on its two sides, and turns back within the accuracy of the horizon, one side may count as in view and the other not. That stops `covers_disk`.
 - A ring around the border of the flat map is the whole globe, whichever way it runs, and as a hole it takes the whole globe away. Each of its places may be off by up to the margin, to either side. Both poles are inside it, and its seam doesn't stop `covers_disk`. The margin goes for any map that begins at a whole degree, such as -180 or 0, and one that begins elsewhere has to be exact.
 - With great-circle edges, the border's sides need a place between the poles. A box of four corners from -180 to 180 counts if it reaches ±89.999, but one that only reaches ±89.99 encloses nothing.
 - With great-circle edges, an outline whose sides are within the margin, but whose bottom isn't, goes by its area. If it leaves out less than its sides overlap, about 1 km² at most, the ocean vanishes. One with a bottom of several places along -89.999 and its east side at 180.0000004 does, and one along -89.99 doesn't.

@@ -2,6 +2,7 @@
 import horizon { Place, Polygon, View }
 import random { Rng }
 import ./helpers { at, box, flat_box, places }
+import ./true_course { Edge }
 
 fn covers(center: Place, polygon: Polygon) -> Bool {
   horizon.clip_polygon(View.new(center), polygon).reports.has(:covers_disk)
@@ -44,6 +45,18 @@ test "a hemisphere covers the disk from above, and not from a little aside" {
   expect covers(at(each(0.0, 33.3), 90.0), north) and not covers(at(0.0, 89.8), north)
 }
 
+// Whether an edge turns back within the accuracy of the horizon. One side of a slit may then count
+// as in view and the other not.
+fn grazes(center: Place, from: Place, to: Place, accuracy: F64) -> Bool {
+  heights = Edge { from, to, course: :flat_map }.walk(center, 5000).map(point => point.z)
+  for i in 1..heights.size - 1 {
+    turns_back = (heights[i] - heights[i - 1]) * (heights[i + 1] - heights[i]) <= 0.0
+    if turns_back and heights[i].abs() <= accuracy { return true }
+  }
+
+  false
+}
+
 test "a flat-map slit doesn't uncover the disk, even if its sides have different places" (
   seed: u32,
 ) {
@@ -63,10 +76,11 @@ test "a flat-map slit doesn't uncover the disk, even if its sides have different
   center = at(360.0 * rng.float(), 10.0 + 80.0 * rng.float())
   sea = places([-180.0, 90.0, -180.0, -86.0, 180.0, -86.0, 180.0, 90.0]) + slit + [start]
   expect covers(center, Polygon.new(sea, [], :flat_map, accuracy))
-  expect covers(
-    random_center(edit rng),
-    Polygon.new(globe(), [slit + [start]], :flat_map, accuracy),
-  )
+    or grazes(center, start, end, accuracy)
+
+  anywhere = random_center(edit rng)
+  expect covers(anywhere, Polygon.new(globe(), [slit + [start]], :flat_map, accuracy))
+    or grazes(anywhere, start, end, accuracy)
 }
 
 test "a great-circle ring has the same rounding for covers_disk at any accuracy" {
