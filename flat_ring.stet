@@ -70,16 +70,22 @@ internal fn FlatRing.is_border(self) -> Bool {
 
 // Returns the area of the drawn path, given that of the ring. A long ring that's drawn coarsely can
 // be off by more than a globe, so the two can't be taken as the same.
-internal fn FlatRing.drawn_area(self, area: F64) -> F64 {
-  var drawn = area
+internal fn FlatRing.drawn_area(self, area: F64, points: Size) -> F64 {
+  var drawn = area, layers = 0.0
   for edge in @edges {
     steps = flat_steps(edge, @accuracy)
     for step in 0..steps {
       drawn -= edge.bulge(F64(step) / F64(steps), F64(step + 1) / F64(steps))
     }
+
+    layers += 1.0 + min(F64(steps), edge.turns_east().abs())
   }
 
-  drawn
+  // Edges along the poles can wrap the globe any number of times for no added points, and arcs
+  // would go around as often. But the depth only changes by `layers` from one place to another, so
+  // a ring that's any deeper fills the globe all the same.
+  most = min(layers, F64(points)) * whole_globe
+  if drawn.abs() <= most { drawn } else { most.copysign(drawn) }
 }
 
 // The most area that can lie between the ring and its drawn path.

@@ -224,7 +224,12 @@ internal fn clip(view: View, polygon: Polygon) -> ClippedPolygon {
   }
 
   if disks > 0 {
-    rings.insert(0, ClippedRing { source: 0, points: whole_horizon(view), arcs: [] })
+    // A flat-map ring that's more than a turn wide can cover the disk several times. Its own edges
+    // may then take one of those away.
+    layers = if polygon.rings[0].shape is :flat_map(_) { disks } else { 1 }
+    for _ in 0..layers {
+      rings.insert(0, ClippedRing { source: 0, points: whole_horizon(view), arcs: [] })
+    }
   } else if disks < 0 {
     // The outer ring took in the horizon with arcs, as it does if it has a slit in view.
     clockwise = whole_horizon(view).reversed()

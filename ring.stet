@@ -25,7 +25,7 @@ internal type Ring {
 }
   claim is_closed_path(@path)
   claim if @shape is :great_circles(corners) { is_closed_path(corners) }
-  claim @drawn_area.abs() <= 2e13 and @area_error > 0.0
+  claim @drawn_area.abs() <= 1e16 and @area_error > 0.0
 
 spec fn is_closed_path(path: [UnitVector]) -> Bool {
   path.size >= 2 and identical(path[path.size - 1], path[0])
@@ -116,7 +116,7 @@ fn Ring.along_flat_map(places: [Place], accuracy: Accuracy) -> Ring {
     drawn_error: flat.drawn_error() + flat.area_error + area_error(path),
     path,
     area,
-    drawn_area: flat.drawn_area(area),
+    drawn_area: flat.drawn_area(area, path.size),
     area_error: flat.area_error,
     shape: :flat_map(flat),
     open_end: if is_closed { none } else { last.vector() },

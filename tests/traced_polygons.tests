@@ -118,6 +118,22 @@ test "a thin spiral isn't the whole globe, even if its sides are drawn globes ap
   expect winding_at(center, clip(center, flat(ring.reversed(), [], 0.1)), below) == 1
 }
 
+test "a box that's more than a turn wide fills what it encloses, by the nonzero rule" {
+  (east, south) = (each(400.0, 700.0, 1000.0), each(-90.0, -30.0))
+  center = each(origin, at(-20.0, 10.0), at(-10.0, -50.0))
+  clipped = clip(center, flat(flat_box(0.0, south, east, 90.0)))
+  expect winding_at(center, clipped, at(each(-50.0, -10.0, 10.0), 0.0)) > 0
+  expect (winding_at(center, clipped, at(-10.0, -60.0)) > 0) == (south == -90.0)
+}
+
+test "a box that runs along the poles for any number of turns is drawn with few points" {
+  east = each(1e9, 1e100, F64.max_value())
+  center = each(origin, at(100.0, 30.0))
+  clipped = clip(center, flat(flat_box(each(10.0, -east), -90.0, east, 90.0)))
+  expect clipped.rings.sum(ring => ring.points.size) < 5000 and poles(clipped) == both_poles
+  expect winding_at(center, clipped, at(each(15.0, 80.0), 0.0)) > 0
+}
+
 test "a hole is too large just if its true area is" {
   (thin, thinner, accuracy) = (sliver(50.002), sliver(50.001), each(0.1, 1e-6))
   expect Polygon.new(thin, [thinner.reversed()], :flat_map, accuracy) succeeds
