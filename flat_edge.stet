@@ -1,25 +1,32 @@
 // Follows an edge that's straight on the flat map.
-import ./globe { MapPlace, UnitVector, margin, vector_toward, within_turn }
-import ./poles { Pole, triangle_from_north, with_south_at }
-import ./trigonometry { direction }
+import ./globe { MapPlace, Share, UnitVector, margin, vector_toward, within_turn }
+import ./poles { Pole }
+import ./trigonometry { broken_trigonometry, direction }
+
+// Only an edge that stays by a pole can be this many degrees wide and not be refused. Its ends have
+// then long since rounded away whole turns, so a wider one is no different, but might overflow.
+const max_width = 1e50
+type Width = F64 where it.abs() <= max_width
 
 // It's held from west to east, or else from south to north, whichever end came first. So it gives
-// exactly the same points either way. The longitudes are as written, and the latitudes stop at the
-// poles.
-internal type FlatEdge { start: MapPlace, end: MapPlace, internal readonly is_reversed: Bool }
+// exactly the same points either way. The longitudes are as written.
+internal type FlatEdge {
+  start: MapPlace,
+  end: MapPlace,
+  width: Width,
+  internal readonly is_reversed: Bool,
+}
 
 internal fn FlatEdge.new(from: MapPlace, to: MapPlace) -> FlatEdge {
   is_reversed = (to.longitude, to.latitude) < (from.longitude, from.latitude)
   (start, end) = if is_reversed { (to, from) } else { (from, to) }
-  FlatEdge { start, end, is_reversed }
+  width = Width.of(end.longitude - start.longitude) else max_width
+  FlatEdge { start, end, width, is_reversed }
 }
-
-// Half of the degrees that it goes east. The whole might overflow.
-fn FlatEdge.half_width(self) -> F64 { @end.longitude / 2.0 - @start.longitude / 2.0 }
 
 // The radians that it goes east, and then north.
 fn FlatEdge.span(self) -> (F64, F64) {
-  (2.0 * @half_width().to_radians(), (@end.latitude - @start.latitude).to_radians())
+  (@width.to_radians(), (@end.latitude - @start.latitude).to_radians())
 }
 
 // The most radians that it gets from the nearer pole.
@@ -35,7 +42,7 @@ internal fn FlatEdge.sag(self) -> F64 {
   (east, north) = @span()
   cosine = @reach_from_pole().sin()
   sine = max(@start.latitude.abs(), @end.latitude.abs()).to_radians().sin()
-  toward_axis = (east * cosine) * east + north * north * cosine
+  toward_axis = (east * east + north * north) * cosine
   toward_axis.hypot(north * sine * north.hypot(2.0 * east)) / 8.0
 }
 
@@ -54,14 +61,16 @@ fn FlatEdge.latitude(self, share: F64) -> F64 {
 }
 
 // Returns the point that's this share of the way along.
-internal fn FlatEdge.point(self, share: F64) -> UnitVector {
+internal fn FlatEdge.point(self, share: Share) -> UnitVector {
+  claim never panics except [broken_trigonometry]
+
   // An edge has to end on exactly the point where the next one begins.
   if share == 1.0 {
     return vector_toward(direction(within_turn(@end.longitude)), direction(@end.latitude))
   }
 
-  // Whole turns come off before the sum, or a large longitude would round the step away.
-  longitude = within_turn(@start.longitude) + 2.0 * within_turn(@half_width() * share)
+  // Whole turns come off before the sum, or a large start would round the step away.
+  longitude = within_turn(@start.longitude) + @width * share
   vector_toward(direction(within_turn(longitude)), direction(@latitude(share)))
 }
 
@@ -71,7 +80,7 @@ internal fn FlatEdge.sign(self) -> F64 {
 }
 
 // How many turns it goes east, the way that it was given.
-internal fn FlatEdge.turns_east(self) -> F64 { @sign() * @half_width() / 180.0 }
+internal fn FlatEdge.turns_east(self) -> F64 { @sign() * @width / 360.0 }
 
 // Whether both ends are within the margin of a pole.
 internal fn FlatEdge.is_along(self, pole: Pole) -> Bool {
@@ -82,7 +91,7 @@ internal fn FlatEdge.is_along(self, pole: Pole) -> Bool {
 }
 
 // The mean sine of the latitude, between two shares of the way along.
-fn FlatEdge.mean_height(self, from: F64, to: F64) -> F64 {
+fn FlatEdge.mean_height(self, from: Share, to: Share) -> F64 {
   half_rise = @span().1 * (to - from) / 2.0
   shrink = if half_rise == 0.0 { 1.0 } else { half_rise.sin() / half_rise }
   @latitude((from + to) / 2.0).to_radians().sin() * shrink
@@ -100,10 +109,11 @@ internal fn FlatEdge.area_error(self) -> F64 {
 
 // The area that's gained by following the course between two shares of the way along, and not the
 // great circle. Each is measured from the nearer pole, which a step may go around.
-internal fn FlatEdge.bulge(self, from: F64, to: F64) -> F64 {
+internal fn FlatEdge.bulge(self, from: Share, to: Share) -> F64 {
   height = @mean_height(from, to)
-  (far_pole, side) = if height >= 0.0 { (Pole.south, 1.0) } else { (Pole.north, -1.0) }
-  on_course = @span().0 * (to - from) * (side - height)
-  (a, b) = (with_south_at(far_pole, @point(from)), with_south_at(far_pole, @point(to)))
-  @sign() * (on_course - triangle_from_north(a, b))
+  pole = if height >= 0.0 { 1.0 } else { -1.0 }
+  on_course = @span().0 * (to - from) * (pole - height)
+  (a, b) = (@point(from), @point(to))
+  divisor = (1.0 + pole * a.z) * (1.0 + pole * b.z) + a.xy().dot(b.xy())
+  @sign() * (on_course - 2.0 * pole * a.xy().cross(b.xy()).atan2(divisor))
 }

@@ -3,7 +3,7 @@
 import ./area { rounding_of_sum, uncut_area, whole_globe }
 import ./course { Accuracy, flat_steps }
 import ./flat_edge { FlatEdge }
-import ./globe { MapPlace, is_by_meridian, margin }
+import ./globe { MapPlace, Share, is_by_meridian, margin, share_of }
 import ./poles { Pole, slit_width }
 import ./trigonometry { angle_of }
 import ./view as viewing { View }
@@ -15,11 +15,12 @@ internal type FlatRing {
   internal readonly area: F64,
   internal readonly area_error: F64,
 }
+  claim @area_error > 0.0
 
 // The last corner is the first one again.
 internal fn FlatRing.new(corners: [MapPlace], accuracy: Accuracy) -> FlatRing {
   moved = with_exact_sides(corners)
-  var edges = List<FlatEdge>(), area = 0.0, area_error = 1e-12 + rounding_of_sum(moved.size)
+  var edges = List<FlatEdge>(), area = 0.0, area_error = rounding_of_sum(moved.size)
   for at in 1..moved.size {
     edge = FlatEdge.new(moved[at - 1], moved[at])
     area += edge.area_to_equator()
@@ -27,7 +28,8 @@ internal fn FlatRing.new(corners: [MapPlace], accuracy: Accuracy) -> FlatRing {
     edges.push(edge)
   }
 
-  FlatRing { edges, accuracy, area, area_error }
+  // As with great circles, there's always room for about 40 m² on Earth.
+  FlatRing { edges, accuracy, area, area_error: area_error.max_ignoring_nan(1e-12) }
 }
 
 // If a ring reaches both sides of the map, it's measured as if the places within the margin of a
@@ -71,21 +73,26 @@ internal fn FlatRing.is_border(self) -> Bool {
 // Returns the area of the drawn path, given that of the ring. A long ring that's drawn coarsely can
 // be off by more than a globe, so the two can't be taken as the same.
 internal fn FlatRing.drawn_area(self, area: F64, points: Size) -> F64 {
-  var drawn = area, layers = 0.0
+  proved require points <= 1 << 48
+
+  claim result.abs() <= 4e15
+
+  var drawn = area, layers: Size = 0
   for edge in @edges {
     steps = flat_steps(edge, @accuracy)
     for step in 0..steps {
-      drawn -= edge.bulge(F64(step) / F64(steps), F64(step + 1) / F64(steps))
+      drawn -= edge.bulge(share_of(step, steps), share_of(step + 1, steps))
     }
 
-    layers += 1.0 + min(F64(steps), edge.turns_east().abs())
+    turns = edge.turns_east().abs().ceil().to_int_clamped(0, steps)
+    layers = min(layers + 1 + turns, points)
   }
 
   // Edges along the poles can wrap the globe any number of times for no added points, and arcs
   // would go around as often. But the depth only changes by `layers` from one place to another, so
   // a ring that's any deeper fills the globe all the same.
-  most = min(layers, F64(points)) * whole_globe
-  if drawn.abs() <= most { drawn } else { most.copysign(drawn) }
+  most = F64(layers) * whole_globe
+  if drawn.abs() <= most { drawn } else if drawn > 0.0 { most } else { -most }
 }
 
 // The most area that can lie between the ring and its drawn path.
@@ -104,7 +111,7 @@ internal fn FlatRing.area_in_view(self, view: View, drawn: F64) -> F64 {
   for edge in @edges {
     steps = flat_steps(edge, @accuracy)
     for step in 0..steps {
-      (start, end) = (F64(step) / F64(steps), F64(step + 1) / F64(steps))
+      (start, end) = (share_of(step, steps), share_of(step + 1, steps))
       (sees_start, sees_end) = (is_in_front(view, edge, start), is_in_front(view, edge, end))
       if not (sees_start or sees_end) { continue }
       from = if sees_start { start } else { horizon_between(view, edge, end, start) }
@@ -124,14 +131,14 @@ internal fn FlatRing.area_in_view(self, view: View, drawn: F64) -> F64 {
   straight + disk * ((drawn - straight) / disk).round() + bulges
 }
 
-fn is_in_front(view: View, edge: FlatEdge, share: F64) -> Bool {
+fn is_in_front(view: View, edge: FlatEdge, share: Share) -> Bool {
   view.rotate(edge.point(share)).z > 0.0
 }
 
 // Returns where an edge meets the horizon, between a share of the way that's in front of it and one
 // that isn't. Each halving finds one more of a float's 53 binary digits.
-fn horizon_between(view: View, edge: FlatEdge, in_front: F64, behind: F64) -> F64 {
-  var near = in_front, far = behind
+fn horizon_between(view: View, edge: FlatEdge, in_front: Share, behind: Share) -> Share {
+  var near: Share = in_front, far: Share = behind
   for _ in 0..53 {
     middle = (near + far) / 2.0
     if is_in_front(view, edge, middle) { near = middle } else { far = middle }

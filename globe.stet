@@ -18,6 +18,15 @@ pub data Place { longitude: F64, latitude: F64 }
 
 internal type MapPlace = Place where it.longitude.is_finite() and it.latitude.abs() <= 90.0
 
+// How far along an edge a point is.
+internal type Share = F64 where 0.0 <= it <= 1.0
+
+internal fn share_of(step: Int, steps: Int) -> Share {
+  proved require 0 <= step <= steps and steps > 0
+
+  F64(step) / F64(steps)
+}
+
 // How many degrees data may be off the edge of the flat map. That's about 5 cm on Earth.
 internal const margin = 0.0000005
 
@@ -47,6 +56,19 @@ Problem is Shown {
       :too_many_points => "the shape needs more than 10 million added points at this accuracy"
     }
   }
+}
+
+// Any place that it names is one of these.
+internal spec fn Problem.names_only(self, places: [Place]) -> Bool {
+  match self {
+    :bad_place(place) => is_among(place, places)
+    :opposite_places(a, b) => is_among(a, places) and is_among(b, places)
+    :empty_ring | :hole_too_large(_) | :bad_screen | :bad_accuracy(_) | :too_many_points => true
+  }
+}
+
+spec fn is_among(place: Place, places: [Place]) -> Bool {
+  any each in places { identical(each, place) }
 }
 
 fn Place.pair(self) -> Text { "({@longitude}, {@latitude})" }
@@ -119,6 +141,7 @@ spec fn is_edge(from: Place, to: Place) -> Bool {
 // Returns the points of a path. Each edge is the shorter arc of a great circle.
 internal fn path_through(places: [Place]) -> List<UnitVector> {
   claim succeeds == is_path(places)
+  claim if fails Problem(problem) { problem.names_only(places) }
   claim if succeeds { result.size == places.size }
   claim if succeeds {
     every at in 0..places.size { identical(result[at], places[at].vector()) }

@@ -25,6 +25,21 @@ pub fn Line.new(places: [Place], course: Course? = none, accuracy: F64 = default
     }
   }
 
+  claim if course is some(chosen) {
+    succeeds
+      == (1e-9 <= accuracy <= 0.1
+        and courses.is_course(places, chosen)
+        and courses.total_added(places, chosen, accuracy) <= 10_000_000)
+  }
+
+  claim if succeeds and course is some(chosen) {
+    courses.passes_through(result.path, places, chosen, accuracy)
+  }
+
+  // Whatever is added, a caller's memory is safe, and a refusal is about what they gave.
+  claim if succeeds { result.path.size <= places.size + 10_000_000 }
+  claim if fails Problem(problem) { problem.names_only(places) }
+
   within = checked_accuracy(accuracy)
   chosen = course else return Line { path: globe.path_through(places) }
   _ = courses.spend(full_budget, places, chosen, within)

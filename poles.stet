@@ -52,7 +52,7 @@ fn share_by_fan(pole: Pole, ring: Ring, corners: [UnitVector]) -> F64 {
 }
 
 // Turns the globe over if that's needed to put the pole at the bottom.
-internal fn with_south_at(pole: Pole, point: Vector) -> Vector {
+fn with_south_at(pole: Pole, point: Vector) -> Vector {
   match pole {
     :south => point
     :north => turned_over(point)
@@ -75,7 +75,7 @@ fn sliver_to_south(from: Vector, to: Vector) -> F64 {
 }
 
 // An edge that touches the south pole runs along meridians, so it sweeps no area.
-internal fn triangle_from_north(a: Vector, b: Vector) -> F64 {
+fn triangle_from_north(a: Vector, b: Vector) -> F64 {
   (cross, dot) = (a.xy().cross(b.xy()), a.xy().dot(b.xy()))
   divisor = height_above_south(a) * height_above_south(b) + dot
   touches_south = divisor <= 0.0 and cross.abs() <= 1e-12 * dot.abs()

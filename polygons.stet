@@ -39,10 +39,22 @@ pub fn Polygon.new(
     }
   }
 
+  claim if succeeds { 1e-9 <= accuracy <= 0.1 }
+  claim if succeeds and course is some(chosen) {
+    courses.added_to_ring(outer, chosen, accuracy)
+        + holes.sum(hole => courses.added_to_ring(hole, chosen, accuracy))
+      <= 10_000_000
+  }
+
   within = checked_accuracy(accuracy)
   if course is some(chosen) {
     var budget: Budget = courses.spend_on_ring(full_budget, outer, chosen, within)
-    for places in holes {
+    for done, places in holes {
+      invariant budget
+        == full_budget
+          - courses.added_to_ring(outer, chosen, within)
+          - holes[..done].sum(hole => courses.added_to_ring(hole, chosen, within))
+
       budget = courses.spend_on_ring(budget, places, chosen, within)
     }
   }

@@ -31,12 +31,37 @@ spec fn is_closed_path(path: [UnitVector]) -> Bool {
   path.size >= 2 and identical(path[path.size - 1], path[0])
 }
 
+// The path has each of the given places in order, with just the added points between them. If the
+// last place closed the ring, it's moved onto the first, and otherwise it's the open end.
+spec fn Ring.follows(self, places: [Place], course: Course, accuracy: Accuracy) -> Bool {
+  places.size > 0 and match @open_end {
+    none => closes_through(@path, places, course, accuracy)
+    some(end) => closes_through(@path, places + [places[0]], course, accuracy)
+      and if places[places.size - 1].vector() returns point { identical(end, point) }
+  }
+}
+
+spec fn closes_through(
+  path: [UnitVector],
+  places: [Place],
+  course: Course,
+  accuracy: Accuracy,
+) -> Bool {
+  path.size == places.size + courses.total_added(places, course, accuracy)
+    and courses.has_places(path, places, places.size - 1, course, accuracy)
+}
+
 // Closes the ring if it isn't closed already. Its interior is to its left.
 internal fn Ring.new(
   places: [Place],
   course: Course? = none,
   accuracy: Accuracy = default_accuracy,
 ) -> Ring {
+  claim if succeeds { result.drawn_area.abs() <= 4e15 }
+  claim if succeeds and course is none { identical(result, Ring.straight(places)) }
+  claim if succeeds and course is some(chosen) { result.follows(places, chosen, accuracy) }
+  claim if fails Problem(problem) { problem.names_only(places) }
+
   match course {
     none => Ring.straight(places)
     some(:great_circle) => Ring.along_great_circles(places, accuracy)
@@ -86,6 +111,8 @@ fn Ring.straight(places: [Place]) -> Ring {
 }
 
 fn Ring.along_great_circles(places: [Place], accuracy: Accuracy) -> Ring {
+  claim if succeeds { result.follows(places, :great_circle, accuracy) }
+
   var ring = Ring.straight(places)
   path = closed_path(places, ring.open_end is none, :great_circle, accuracy)
   ring.drawn_error = ring.area_error + area_error(path)
@@ -94,9 +121,11 @@ fn Ring.along_great_circles(places: [Place], accuracy: Accuracy) -> Ring {
 }
 
 fn Ring.along_flat_map(places: [Place], accuracy: Accuracy) -> Ring {
+  claim if succeeds { result.follows(places, :flat_map, accuracy) }
+
   corners = places.map(place => place.on_map())
   first = corners.first() else fail Problem.empty_ring
-  last = corners[corners.size - 1]
+  last = places[places.size - 1]
   is_turn_apart = (last.longitude - first.longitude).abs() >= 360.0 - 2.0 * margin
   is_closed = places.size >= 2 and are_same(last.vector(), first.vector()) and not is_turn_apart
 
@@ -132,7 +161,12 @@ fn closed_path(
   course: Course,
   accuracy: Accuracy,
 ) -> List<UnitVector> {
-  proved require places.size >= if is_closed { 2 } else { 1 }
+  require places.size >= if is_closed { 2 } else { 1 }
+
+  claim if succeeds { is_closed_path(result) }
+  claim if succeeds {
+    closes_through(result, if is_closed { places } else { places + [places[0]] }, course, accuracy)
+  }
 
   var path =
     courses.path_along(if is_closed { places } else { places + [places[0]] }, course, accuracy)
