@@ -307,3 +307,28 @@ test "a map whose sides match exactly is the whole globe, wherever its seam runs
     }
   }
 }
+
+fn clip_flat(center: Place, outer: [Place], accuracy: F64) -> ClippedPolygon {
+  horizon.clip_polygon(View.new(center), Polygon.new(outer, [], :flat_map, accuracy))
+}
+
+test "a flat-map outline within the margin has the exact one's land, sea and reports" (seed: u32) {
+  var rng = random.new(seed)
+  (west, coast) = (random_west(edit rng), 160.0 * rng.float() - 80.0)
+  (center, accuracy) = (center_for(edit rng, west), if rng.chance(0.5) { 1e-3 } else { 1e-4 })
+  for (south, north) in [(-90.0, coast), (coast, 90.0), (-89.999, 90.0), (-90.0, 90.0)] {
+    exact = outline(edit rng, west, south, north, rng.between(1, 5))
+    rough = roughened(edit rng, exact)
+    for (given, wanted) in [(rough, exact), (rough.reversed(), exact.reversed())] {
+      (clipped, expected) =
+        (clip_flat(center, given, accuracy), clip_flat(center, wanted, accuracy))
+      expect filled_area(clipped).is_near(filled_area(expected), 4.0 * accuracy)
+      for report in [Report.pole_inside(:north), :pole_inside(:south), :covers_disk] {
+        // From the equator, a small cap around a pole stays by the horizon, and may count either
+        // way.
+        if report == :covers_disk and south == -89.999 and center.latitude == 0.0 { continue }
+        expect clipped.reports.has(report) == expected.reports.has(report)
+      }
+    }
+  }
+}
