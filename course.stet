@@ -36,7 +36,7 @@ fn steps_for(sag: F64, accuracy: Accuracy) -> Steps {
 }
 
 internal fn flat_steps(edge: FlatEdge, accuracy: Accuracy) -> Steps {
-  if edge.cap_width() <= allowed_sag(accuracy) { 1 } else { steps_for(edge.sag(), accuracy) }
+  if edge.reach_from_end() <= allowed_sag(accuracy) { 1 } else { steps_for(edge.sag(), accuracy) }
 }
 
 fn count_steps(from: Place, to: Place, course: Course, accuracy: Accuracy) -> Steps {

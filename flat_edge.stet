@@ -29,6 +29,8 @@ fn FlatEdge.span(self) -> (F64, F64) {
   (@width.to_radians(), (@end.latitude - @start.latitude).to_radians())
 }
 
+fn FlatEdge.highest_latitude(self) -> F64 { max(@start.latitude.abs(), @end.latitude.abs()) }
+
 // The most radians that it gets from the nearer pole.
 fn FlatEdge.reach_from_pole(self) -> F64 {
   crosses_equator = @start.latitude * @end.latitude < 0.0
@@ -41,14 +43,15 @@ fn FlatEdge.reach_from_pole(self) -> F64 {
 internal fn FlatEdge.sag(self) -> F64 {
   (east, north) = @span()
   cosine = @reach_from_pole().sin()
-  sine = max(@start.latitude.abs(), @end.latitude.abs()).to_radians().sin()
+  sine = @highest_latitude().to_radians().sin()
   toward_axis = (east * east + north * north) * cosine
   toward_axis.hypot(north * sine * north.hypot(2.0 * east)) / 8.0
 }
 
-// How wide a cap around a pole holds the whole edge. It can't stray further than that, however many
-// turns it makes.
-internal fn FlatEdge.cap_width(self) -> F64 { 2.0 * @reach_from_pole() }
+// However many turns it makes, it can't get further than this from the end that's nearer to a pole.
+internal fn FlatEdge.reach_from_end(self) -> F64 {
+  @reach_from_pole() + (90.0 - @highest_latitude()).to_radians()
+}
 
 // This is no less than its length on the globe.
 internal fn FlatEdge.length(self) -> F64 {

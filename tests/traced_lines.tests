@@ -57,6 +57,11 @@ test "an edge that stays on a pole or beside it gets no points, however many tur
   expect clip(at(0.0, 90.0), path, :flat_map).map(part => part.size) == [2]
 }
 
+test "a curl that ends on a pole gets no points, if it's well within the accuracy" {
+  curl = places([195.6, 89.9656, -20.4, 90.0])
+  expect clip(at(0.0, 90.0), curl, :flat_map, 0.0015).map(part => part.size) == [2]
+}
+
 test "a flat-map edge at a huge longitude is drawn like one near 0" {
   west = 360.0 * 2.0.powi(48)
   expect clip(origin, places([west, 0.0, west + 64.0, 40.0]), :flat_map)
