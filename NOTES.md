@@ -3,7 +3,7 @@
 ## Open questions about the spec
 - **Is a pole inside if the polygon leaves out only a flat-map spike that ends on it?** Two flat-map edges that meet at one longitude on a pole come in side by side, so they leave out none of the turn around it. That counts as a slit, so the clockwise ring (0, 60), (45, 90), (90, 60) has the north pole inside. The alternative is to count it as a corner.
 - **Is a flat-map ring closed if its ends are on one pole, less than a whole turn apart?** They're the same point of the globe, so we call it closed, and it gets no `never_came_back`. The alternative is to call it unclosed, as it is on the flat map.
-- **Should a flat-map ring that's more than a whole turn wide be merged with itself?** It overlaps itself on the globe. A counterclockwise one is filled by the nonzero rule, but the even-odd rule leaves out what's covered twice, and a clockwise one is wrong there by both rules. The alternative is to refuse it.
+- **Should a flat-map ring that's more than a whole turn wide be merged with itself?** It overlaps itself on the globe. A counterclockwise one is filled by the nonzero rule, but the even-odd rule leaves out what's covered twice, and a clockwise one is wrong there by both rules. The overlap can also hide a gap from `covers_disk`. The alternative is to refuse it.
 - **Should a seam that's a hair open stop `covers_disk` in a flat-map ring?** It does with great circles. On the flat map we let it off, if the ring reaches both sides within the margin. The alternative is to treat both courses alike.
 
 ## Rules that must always hold

@@ -29,15 +29,46 @@ fn main() {
 
 demo/main.stet draws a world map. Build it with `stet build demo/main.stet -o tmp/demo`, and run `tmp/demo 20 25 > tmp/globe.svg` to see the globe from above 20° east, 25° north.
 
+## Choosing a course
+Give a line or a polygon a **course**, and points are added so that its long edges are drawn along it. **For GeoJSON, choose `:flat_map`,** since that's what its edges mean.
+
+```stet
+import local/horizon { Line, Place, Polygon, View }
+
+fn at(longitude: F64, latitude: F64) -> Place { Place { longitude, latitude } }
+
+fn main() {
+  // From GeoJSON: [[[-180, -23.5], [180, -23.5], [180, 23.5], [-180, 23.5], [-180, -23.5]]]
+  band = [at(-180.0, -23.5), at(180.0, -23.5), at(180.0, 23.5), at(-180.0, 23.5), at(-180.0, -23.5)]
+  tropics = Polygon.new(band, course: :flat_map)
+  flight = Line.new([at(-74.0, 40.7), at(2.4, 48.9)], course: :great_circle, accuracy: 0.0001)
+
+  view = View.new(at(0.0, 0.0))
+  Console.print("{horizon.clip_polygon(view, tropics).rings.map(ring => ring.arcs.size)}")  // [2]
+  Console.print("{horizon.clip_line(view, flight).map(part => part.size)}")  // [39]
+}
+```
+
+| Course | An edge is | Use it for |
+|-|-|-|
+| `:flat_map` | Straight on the flat map: longitude and latitude both change evenly. Opposite places may be joined. | GeoJSON, boxes, parallels and time zones. |
+| `:great_circle` | The shorter arc of a great circle. | Routes, and data from D3 or S2. |
+| none | A great circle too, but it gets no points and is drawn straight. | Data with a place every few degrees. Beside a longer edge the fill is wrong. |
+
+- **The accuracy** is how far an edge may be drawn from its course, as a share of the radius, from 1e-9 to 0.1. The default is 0.001, which is half a pixel at a radius of 500. A stretch that stays that close to the horizon may count as on either side of it. Arcs along the horizon go by `Screen.sides` instead.
+- The course and the accuracy go for all of a shape's edges, holes and closing edges included. Give neighbors the same ones, and an edge that they share gets exactly the same points.
+- **On the flat map, longitudes count as written.** So 170 to 190 goes 20 degrees east, 170 to -170 goes 340 west, and -180 to 180 goes right around.
+- A counterclockwise flat-map ring is what it encloses on the map. So a cap has to run along its pole, as the box from (-180, 66.5) to (180, 90) does, and a ring whose ends are a whole turn apart is unclosed. The map's four corners are the whole globe.
+
 ## What goes in
 - **The interior is to the left of every ring.** As in GeoJSON, the outer ring runs counterclockwise and the holes, in `Polygon.new(outer, holes)`, run clockwise. A clockwise outer ring means the rest of the globe, so reverse rings that come from a shapefile or from D3.
-- A ring may be closed or not, and may cross the 180th meridian or go around a pole. It shouldn't cross itself, and holes should lie apart and inside the outer ring. Neither is checked.
-- An edge is the shorter arc of a great circle, and is cut where that arc meets the horizon. No points are added along it, so it's drawn straight. **Give a long edge a place every few degrees,** or the fill beside it will be wrong. That goes above all for boxes from the flat map, since an edge from -180 to 180 has no length.
+- A ring may be closed or not, and may cross the 180th meridian or go around a pole. It shouldn't cross or overlap itself, and holes should lie apart and inside the outer ring. Neither is checked.
+- An edge is cut where its course meets the horizon. So a flat-map edge with both ends hidden can come into view, and one with both ends visible can leave it.
 - **Data may be off the edge of the flat map by a margin of 0.0000005 degrees,** about 5 cm.
-  - A ring around the map's border is the whole globe, whichever way it runs, if every place is within the margin of that border. Both poles are inside it, and its seam doesn't stop `covers_disk`.
+  - A ring around the map's border is the whole globe, whichever way it runs, if it keeps within the margin of that border. Both poles are inside it, and its seam doesn't stop `covers_disk`.
   - A latitude that's past a pole by less than the margin is that pole. No other place is moved.
   - For `pole_inside`, a place within the margin of a pole counts as being on that pole.
-- The `new` functions fail with a `Problem` for a place that isn't on the globe, an edge between opposite places (such as pole to pole), an empty ring, a hole that's larger than its polygon, or a screen that can't be drawn on. Clipping has no failures to handle.
+- The `new` functions fail with a `Problem` for a place that isn't on the globe, a great circle between opposite places (such as pole to pole), an empty ring, a hole that's larger than its polygon, an accuracy that's out of range, a shape that needs more than 10 million added points, or a screen that can't be drawn on. Clipping has no failures to handle.
 
 ## What comes out
 On the screen, north is up and y grows downward. No point is outside the horizon circle by more than `view.tolerance()`, which is 1e-12 × (radius + |center.x| + |center.y|). `view.project(place)` gives a single point, or none if it's hidden.
@@ -49,21 +80,22 @@ Fill all of a polygon's `rings` as one path, with either the nonzero or the even
 | `hidden(ring)` | No part of the ring is in view. | Nothing, or the horizon if the ring surrounds the view. |
 | `never_came_back(ring)` | The ring is partly in view, but was given unclosed and ends behind the horizon. | The ring, closed by an edge to its first place and then clipped. |
 | `pole_inside(pole)` | The polygon surrounds that pole, in view or not. | The cap, filled with no seam added. |
-| `covers_disk` | All that's in view is inside the polygon. | Rings that fill the disk, usually just the horizon. Long edges in view can still leave gaps. |
+| `covers_disk` | All that's in view is inside the polygon. | Rings that fill the disk, usually just the horizon. Without a course, long edges in view can still leave gaps. |
 
-A ring of a million points takes about 0.3 s to make, and about 0.2 s to clip.
+A ring of a million points takes about 0.3 s to make, and about 0.2 s to clip. One with 10 million added points takes 2 to 4 s and about 600 MB to make, and 0.3 s to clip.
 
 ## What's proved
 - **Rings are closed.** Every output ring ends on its first point.
 - **Exits and entries are paired.** One arc begins at each exit of an input ring, one ends at each of its entries, and there are no other arcs. Each arc runs from an exit to a later entry in an output ring with that `source`.
 - **Points are inside the horizon,** within the tolerance, whatever the rounding. That's for a screen whose radius is at least 1e-25, and whose radius + |center.x| + |center.y| is at most 1e25.
-- **A ring that's entirely visible** comes back with the same points in the same order, each just rotated and scaled, plus its first point again if it was given unclosed.
-- **Lines break only at the horizon.** There's a part for each run of visible places that gives two or more points, and the parts draw the visible piece of each edge, in order, and nothing else.
+- **A ring that's entirely visible** comes back with the same points in the same order, each just rotated and scaled, plus its first point again if it was given unclosed. With a course, that goes for a ring whose own and added points are all visible, and the added ones lie between its own.
+- **Lines break only at the horizon.** There's a part for each run of visible points, given or added, that gives two or more points, and the parts draw the visible piece of each step between them, in order, and nothing else.
 - **Sources.** Each output ring has arcs from its `source`, or is that ring projected, or is the whole horizon. An added horizon has the source 0, and one that's taken away has the ring that was measured to surround it.
-- **Reports.** `hidden` and `never_came_back` are each reported once for just the rings that they apply to, holes included. So is `pole_inside`, for just the poles that `Polygon.new` found inside.
+- **Reports.** `hidden` and `never_came_back` are each reported once for just the rings that they apply to, holes included. `hidden` goes by a ring's own and added points, and `never_came_back` by the last place that was given. `pole_inside` is reported once for just the poles that `Polygon.new` found inside.
+- **Limits.** A shape that's made has an accuracy in range, and at most 10 million added points. A line is refused just if it breaks one of those or has a bad place or edge. A refused line or ring only names places that were given.
 - **Every call ends, and none panics,** apart from the two checks below and running out of memory.
 
-The proofs take some of the package's own arithmetic as given: where a place is drawn, where an edge crosses the horizon, whether two places are the same, and the size of the tolerance. Those are only tested. They also trust what Stet's libraries say of themselves.
+The proofs take some of the package's own arithmetic as given: where a place is drawn, where an edge crosses the horizon, whether two places are the same, how many points an edge needs, and the size of the tolerance. Those are only tested. They also trust what Stet's libraries say of themselves.
 
 ## What's checked on every call
 These are the two calls of `panic` that `stet add` mentions.
@@ -72,9 +104,11 @@ These are the two calls of `panic` that `stet add` mentions.
 
 ## What's only tested
 - That each exit gets the *right* entry, and an arc to it in the right direction, so that just the visible interior is filled. That includes when the whole horizon is added or taken away, that an arc's points follow the horizon, that a ring which is cut keeps its visible points, and that no ring comes back twice.
+- That added points lie on the course, are enough for the accuracy and not many times more, and are the same whichever way an edge runs.
+- Whether a ring with a course counts as closed.
 - The projection, against the textbook formulas, and where an edge crosses the horizon.
 - Finding which poles are inside, and all of `covers_disk`.
 - Which polygons are refused, and the limits for rounding in NOTES.md.
 - What the margin does: which rings are the whole globe, which places count as on a pole, and that a latitude past a pole is drawn on it.
 
-The fill and the reports are compared with two models. One generates combs and spirals on the flat map, and the other stars with many holes and edges of up to nearly half a turn. Both often put corners and whole edges on the horizon.
+The fill and the reports are compared with three models. One generates combs and spirals with many places. One generates stars with many holes and edges of up to nearly half a turn, with and without the great-circle course. One generates bands and slivers with the flat-map course. All often put corners and whole edges on the horizon.
