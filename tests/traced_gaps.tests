@@ -92,3 +92,11 @@ test "a great-circle ring has the same rounding for covers_disk at any accuracy"
   expect expected == (side < 1e-4)
   expect covers(at(10.0, 0.0), Polygon.new(sea, [island], :great_circle, accuracy)) == expected
 }
+
+test "the rounding in a great-circle ring's added points doesn't uncover the disk" {
+  // The equator's even steps all round the same way. The slit keeps the ring from being hidden.
+  slit = places([360.0, 0.0, 0.0, 90.0])
+  north = places([0.0, 0.0, 120.0, 0.0, 240.0, 0.0]) + slit
+  accuracy = 1e-9 * F64(each(1..=6))
+  expect covers(at(0.0, 90.0), Polygon.new(north, [], :great_circle, accuracy))
+}
