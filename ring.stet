@@ -75,6 +75,10 @@ fn Ring.straight(places: [Place]) -> Ring {
       == (places.size >= 2 and are_same(places[places.size - 1].vector(), places[0].vector()))
   }
 
+  claim if succeeds and result.open_end is some(end) {
+    identical(end, places[places.size - 1].vector())
+  }
+
   claim if succeeds {
     result.path.size == places.size + if result.open_end is none { 0 } else { 1 }
   }
