@@ -28,7 +28,7 @@ internal spec fn ClippedRing.count_arc_ends(self, wanted: Crossing) -> Int {
 // What's visible of one ring's interior.
 internal data RingInView {
   rings: List<ClippedRing>,
-  // What those rings enclose on the globe.
+  // What those rings add to the polygon on the globe, whichever way they run.
   area: F64,
   // If the interior takes in the whole horizon, there may be no arc to show that. Then this says to
   // add the disk to the rings, or for a hole, to take it away.
@@ -105,21 +105,22 @@ internal fn clip_ring(view: View, ring: Ring, source: Size) -> RingInView {
   is_uncut = is_entirely_visible(path)
   measured = if is_uncut { uncut_area(path) } else { unwrapped_area(path) }
   wraps = count_globes(ring.drawn_area - measured)
+  (sign, disks) = (F64(ring.sign), ring.sign * wraps)
 
   if is_uncut {
     whole = ClippedRing { source, points: path.map(point => view.to_screen(point)), arcs: [] }
     prove identical(whole.points[whole.points.size - 1], whole.points[0])
     prove whole.is_closed() and view.contains_all(whole.points)
-    return RingInView { rings: [whole], area: measured, disks: wraps, has_open_end }
+    return RingInView { rings: [whole], area: sign * measured, disks, has_open_end }
   }
 
   stretches = stretches_of(path)
   if stretches.is_empty() {
-    return RingInView { rings: [], area: 0.0, disks: wraps, has_open_end }
+    return RingInView { rings: [], area: 0.0, disks, has_open_end }
   }
 
   rings = join(view, stretches, wraps, source)
-  RingInView { area: area_within(stretches, rings), rings, disks: 0, has_open_end }
+  RingInView { area: sign * area_within(stretches, rings), rings, disks: 0, has_open_end }
 }
 
 // Returns the area on the globe that joined stretches enclose. An arc's sector has its angle as its

@@ -15,10 +15,12 @@ import ./poles
 import ./polygons
 import ./trigonometry { broken_trigonometry }
 import ./view as viewing
+import ./winding
 
 pub type Place = globe.Place
 pub type Problem = globe.Problem
 pub type Course = course.Course
+pub type Winding = winding.Winding
 pub type Point = viewing.Point
 pub type Screen = viewing.Screen
 pub type View = viewing.View
@@ -40,7 +42,8 @@ pub fn clip_line(view: View, line: Line) -> List<List<Point>> {
   lines.clip(view, line)
 }
 
-// Returns closed rings that, filled as one path, cover the visible part of a polygon.
+// Returns closed rings that, filled as one path, cover the visible part of a polygon. If its rings
+// may run either way, that's by the even-odd rule.
 pub fn clip_polygon(view: View, polygon: Polygon) -> ClippedPolygon {
   claim never panics except [broken_trigonometry, View.check_on_extreme_screen]
   claim every ring in result.rings { ring.is_closed() and view.contains_all(ring.points) }

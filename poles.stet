@@ -26,7 +26,8 @@ fn share_of_turn(pole: Pole, ring: Ring) -> F64 {
     :as_drawn => share_by_fan(pole, ring, ring.path)
     :great_circles(corners) => share_by_fan(pole, ring, corners)
     // The areas differ by a whole globe if the ring stands for what it doesn't enclose.
-    :flat_map(flat) => flat.share_of_turn(pole) + (ring.area - flat.area) / whole_globe
+    :flat_map(flat) => F64(ring.sign) * flat.share_of_turn(pole)
+      + (ring.area - F64(ring.sign) * flat.area) / whole_globe
   }
 }
 
@@ -37,7 +38,7 @@ fn share_by_fan(pole: Pole, ring: Ring, corners: [UnitVector]) -> F64 {
   for at in 1..corners.size {
     (from, to) = (with_south_at(pole, corners[at - 1]), with_south_at(pole, corners[at]))
     if is_at_south(from) or is_at_south(to) {
-      area -= sliver_to_south(from, to)
+      area -= F64(ring.sign) * sliver_to_south(from, to)
     } else {
       fan += triangle_from_north(from, to)
     }
@@ -45,7 +46,7 @@ fn share_by_fan(pole: Pole, ring: Ring, corners: [UnitVector]) -> F64 {
 
   // Moving a corner to the pole can turn a very thin ring inside out, so that it seems to add the
   // angle that it leaves out.
-  share = (area - fan) / whole_globe
+  share = (area - F64(ring.sign) * fan) / whole_globe
   most = if ring.area > 0.0 { 1.0 } else { 0.0 }
   is_inside_out = area > most * whole_globe + ring.area_error
   if is_inside_out { most - (share - most).abs() } else { share }

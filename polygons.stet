@@ -11,6 +11,7 @@ import ./ring { Ring }
 import ./stretch { Crossing }
 import ./trigonometry { broken_trigonometry }
 import ./view as viewing { Point, View }
+import ./winding as windings { Winding }
 
 // A polygon that has been checked and measured, and can be clipped to any number of views.
 pub type Polygon { rings: List<Ring>, poles_inside: List<Pole> }
@@ -19,23 +20,25 @@ pub type Polygon { rings: List<Ring>, poles_inside: List<Pole> }
     @poles_inside.count_of(pole) == if poles.is_inside(pole, @rings) { 1 } else { 0 }
   }
 
-// The interior is to the left of every ring. So as in GeoJSON, the outer ring runs counterclockwise
-// and the holes run clockwise. The course and the accuracy go for every edge, as in `Line.new`.
+// By default the interior is to the left of every ring. So as in GeoJSON, the outer ring runs
+// counterclockwise and the holes run clockwise. For other data, pass `winding: :either_way`, and
+// fill by the even-odd rule. The course and the accuracy go for every edge, as in `Line.new`.
 pub fn Polygon.new(
   outer: [Place],
   holes: [List<Place>] = [],
   course: Course? = none,
   accuracy: F64 = default_accuracy,
+  winding: Winding = :interior_on_left,
 ) -> Polygon fails Problem {
   claim never panics except [broken_trigonometry]
   claim if succeeds {
     result.rings.size == 1 + holes.size
-      and identical(result.rings[0], Ring.new(outer, course, accuracy))
+      and identical(result.rings[0], Ring.in_polygon(outer, :outer, course, accuracy, winding))
   }
 
   claim if succeeds {
     every i in 0..holes.size {
-      identical(result.rings[i + 1], Ring.hole(holes[i], course, accuracy))
+      identical(result.rings[i + 1], Ring.in_polygon(holes[i], :hole, course, accuracy, winding))
     }
   }
 
@@ -59,12 +62,14 @@ pub fn Polygon.new(
     }
   }
 
-  var rings: List<Ring> = [Ring.new(outer, course, within)]
+  var rings: List<Ring> = [Ring.in_polygon(outer, :outer, course, within, winding)]
   for done, places in holes {
-    invariant every i in 0..done { identical(rings[i + 1], Ring.hole(holes[i], course, within)) }
+    invariant every i in 0..done {
+      identical(rings[i + 1], Ring.in_polygon(holes[i], :hole, course, within, winding))
+    }
 
-    // A hole that runs the wrong way would take away the rest of the globe.
-    hole = Ring.hole(places, course, within)
+    // By default, a hole that runs the wrong way would take away the rest of the globe.
+    hole = Ring.in_polygon(places, :hole, course, within, winding)
     if not rings[0].has_room_for(hole) { fail Problem.hole_too_large(rings.size) }
     rings.push(hole)
   }
@@ -265,6 +270,9 @@ fn leaves_gap(view: View, ring: Ring, source: Size, seen: RingInView) -> Bool {
   match ring.shape {
     :as_drawn => drawn < least
     :great_circles(_) => clip_ring(view, ring.without_added_points(), source).filled_area() < least
-    :flat_map(flat) => flat.area_in_view(view, drawn) < least - rounding_of_sum(ring.path.size)
+    :flat_map(flat) => {
+      sign = F64(ring.sign)
+      sign * flat.area_in_view(view, sign * drawn) < least - rounding_of_sum(ring.path.size)
+    }
   }
 }

@@ -3,6 +3,7 @@ import ./area { area_error, area_to_left, whole_globe }
 import ./course as courses { Accuracy, Course, default_accuracy }
 import ./flat_ring { FlatRing }
 import ./globe { Place, Problem, UnitVector, are_same, is_by_meridian, margin }
+import ./winding as windings { Enclosed, Meaning, Role, Sign, Winding, meaning_of }
 
 // What a ring is measured by. Added points are only for drawing, so they don't change its reports.
 internal type Shape = as_drawn | great_circles(List<UnitVector>) | flat_map(FlatRing)
@@ -12,7 +13,9 @@ internal type Ring {
   internal readonly path: List<UnitVector>,
   internal readonly shape: Shape,
   internal readonly area: F64,
-  // The same for its path, if each step of that is taken as a great circle.
+  // The path keeps the order that was given, so this multiplies whatever is measured along it.
+  internal readonly sign: Sign,
+  // The area before that, if each step of the path is taken as a great circle.
   internal readonly drawn_area: F64,
   internal readonly area_error: F64,
   // How far the area that its path encloses in any view may be from what its shape does.
@@ -106,6 +109,7 @@ fn Ring.straight(places: [Place]) -> Ring {
     path,
     shape: :as_drawn,
     area,
+    sign: 1,
     drawn_area: area,
     area_error: error,
     drawn_error: 0.0,
@@ -149,6 +153,7 @@ fn Ring.along_flat_map(places: [Place], accuracy: Accuracy) -> Ring {
     drawn_error: flat.drawn_error() + flat.area_error + area_error(path),
     path,
     area,
+    sign: 1,
     drawn_area: flat.drawn_area(area, path.size),
     area_error: flat.area_error,
     shape: :flat_map(flat),
@@ -178,25 +183,44 @@ fn closed_path(
   path
 }
 
-// A hole takes away what's to its right, so that the polygon's interior is still to its left.
-internal fn Ring.hole(places: [Place], course: Course?, accuracy: Accuracy) -> Ring {
+// Makes a ring, and measures what it adds to a polygon or takes away.
+internal fn Ring.in_polygon(
+  places: [Place],
+  role: Role,
+  course: Course?,
+  accuracy: Accuracy,
+  winding: Winding,
+) -> Ring {
   claim if succeeds {
     identical(result.path, Ring.new(places, course, accuracy).path)
       and identical(result.open_end, Ring.new(places, course, accuracy).open_end)
   }
 
-  var ring = Ring.new(places, course, accuracy)
-  (is_whole, encloses_nothing) = match ring.shape {
-    // Only the border of the flat map has this area.
-    :as_drawn | :great_circles(_) => (ring.area == whole_globe, ring.area <= ring.area_error)
-    :flat_map(flat) => (ring.is_border, flat.area.abs() <= flat.area_error)
+  claim if succeeds and role == :outer and winding == :interior_on_left {
+    identical(result, Ring.new(places, course, accuracy))
   }
 
-  // The border is the whole globe either way around.
-  globes = if is_whole { 2.0 } else if encloses_nothing { 0.0 } else { 1.0 }
-  ring.area -= globes * whole_globe
-  ring.drawn_area -= globes * whole_globe
+  var ring = Ring.new(places, course, accuracy)
+  Meaning { globes, sign } = meaning_of(winding, role, ring.enclosed())
+  ring.area = F64(sign) * (ring.area - F64(globes) * whole_globe)
+  ring.drawn_area -= F64(globes) * whole_globe
+  ring.sign = sign
   ring
+}
+
+// This is for a new ring, whose area is still the one to its left.
+fn Ring.enclosed(self) -> Enclosed {
+  if @shape is :flat_map(flat) {
+    if @is_border { return :everything }
+    if flat.area.abs() <= flat.area_error { return :nothing }
+    return if flat.area > 0.0 { :left } else { :right }
+  }
+
+  // Only the border of the flat map has this area.
+  if @area == whole_globe { return :everything }
+  if @area <= @area_error { return :nothing }
+  if @area.is_near(whole_globe / 2.0, @area_error) { return :either_half }
+  if @area < whole_globe / 2.0 { :left } else { :right }
 }
 
 // Returns a ring of great circles as it would be without a course.
@@ -208,6 +232,7 @@ internal fn Ring.without_added_points(self) -> Ring {
     path: corners,
     shape: :as_drawn,
     area: @area,
+    sign: @sign,
     drawn_area: @drawn_area,
     area_error: @area_error,
     drawn_error: 0.0,

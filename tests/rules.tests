@@ -17,6 +17,9 @@ pub fn winding(rings: [List<Point>], x: F64, y: F64) -> Int {
   count
 }
 
+// Whether the even-odd rule fills a point of the screen.
+pub fn is_odd(rings: [List<Point>], x: F64, y: F64) -> Bool { winding(rings, x, y) % 2 != 0 }
+
 fn radius(point: Point) -> F64 { point.x.hypot(point.y) }
 
 // The rules that can be checked without knowing what was given.

@@ -1,0 +1,188 @@
+// Tries polygons whose rings may run either way.
+import horizon { ClippedPolygon, Course, Place, Polygon, Report, View }
+import math { pi }
+import ./helpers { at, flat_box, places }
+import ./rules { expect_closed_and_inside, is_odd }
+
+const origin = Place { longitude: 0.0, latitude: 0.0 }
+const both_poles: List<Report> = [:pole_inside(:north), :pole_inside(:south)]
+
+fn polygon(outer: [Place], holes: [List<Place>] = [], course: Course? = none) -> Polygon {
+  Polygon.new(outer, holes, course, winding: :either_way)
+}
+
+fn clip(center: Place, polygon: Polygon) -> ClippedPolygon {
+  clipped = horizon.clip_polygon(View.new(center), polygon)
+  expect_closed_and_inside(clipped)
+  clipped
+}
+
+fn each_way(ring: [Place]) -> List<Place> { each(copy ring, ring.reversed()) }
+
+fn each_course() -> Course? { each(none, some(:great_circle), some(:flat_map)) }
+
+// How much of the disk the even-odd rule fills, measured along rows of the screen.
+fn percent_filled(clipped: ClippedPolygon) -> F64 {
+  rows = 1000
+  var area = 0.0
+  for row in 0..rows {
+    y = (2.0 * F64(row) + 1.0) / F64(rows) - 1.0
+    var crossings = List<F64>()
+    for ring in clipped.rings {
+      for i in 1..ring.points.size {
+        (a, b) = (ring.points[i - 1], ring.points[i])
+        if (a.y > y) != (b.y > y) { crossings.push(a.x + (b.x - a.x) * (y - a.y) / (b.y - a.y)) }
+      }
+    }
+
+    area += crossings.sorted().chunks(2).map(pair => pair[1] - pair[0]).sum() * 2.0 / F64(rows)
+  }
+
+  100.0 * area / pi
+}
+
+fn fills(clipped: ClippedPolygon, percent: F64) -> Bool {
+  percent_filled(clipped).is_near(percent, 0.3)
+}
+
+fn is_filled_at(center: Place, clipped: ClippedPolygon, place: Place) -> Bool {
+  point = View.new(center).project(place) else panic("the place is in view")
+  is_odd(clipped.rings.map(ring => ring.points), point.x, point.y)
+}
+
+fn poles(clipped: ClippedPolygon) -> List<Report> {
+  clipped.reports.filter(report => report is :pole_inside(_))
+}
+
+test "an island is an island either way, and floods the globe only without the choice" {
+  island = flat_box(60.0, -20.0, 120.0, 20.0)
+  clipped = clip(origin, polygon(each_way(island), [], :flat_map))
+  expect clipped.rings.map(ring => ring.arcs.size) == [1]
+  expect fills(clipped, 2.9) and clipped.reports == []
+
+  flooded = clip(origin, Polygon.new(island.reversed(), [], :flat_map))
+  expect fills(flooded, 97.1) and poles(flooded) == both_poles
+}
+
+test "a hidden island with a lake gives no rings" {
+  (island, lake) = (each_way(flat_box(1.0, 1.0, 5.0, 5.0)), each_way(flat_box(2.0, 2.0, 3.0, 3.0)))
+  clipped = clip(at(180.0, 0.0), polygon(island, [lake], each_course()))
+  expect clipped.rings.is_empty() and clipped.reports == [:hidden(0), :hidden(1)]
+}
+
+test "a hole is taken away whichever way it runs, and is refused only for its size" {
+  land = each_way(flat_box(30.0, -40.0, 150.0, 40.0))
+  lake = each_way(flat_box(60.0, -20.0, 120.0, 20.0))
+  clipped = clip(origin, polygon(land, [lake], :flat_map))
+  expect fills(clipped, 16.1) and clipped.reports == []
+  expect is_filled_at(origin, clipped, at(45.0, 0.0))
+  expect not is_filled_at(origin, clipped, at(75.0, 0.0))
+  expect polygon(lake, [land], each_course()) fails :hole_too_large(1)
+  expect polygon(land, [each_way(land)], each_course()) succeeds
+}
+
+test "a flat-map ring is what it encloses, even if that's most of the globe" {
+  clipped = clip(origin, polygon(each_way(flat_box(-180.0, -60.0, 180.0, 90.0)), [], :flat_map))
+  expect fills(clipped, 97.1) and clipped.reports == [:pole_inside(:north)]
+}
+
+test "any other ring is the smaller of its two parts" {
+  coast = each_way(List.filled_by(361, i => at(F64(i - 180), -60.0)))
+  clipped = clip(origin, polygon(coast, [], each(none, some(:great_circle))))
+  expect fills(clipped, 2.9) and clipped.reports == [:pole_inside(:south)]
+}
+
+fn equator() -> List<Place> {
+  places([0.0, 0.0, 90.0, 0.0, 180.0, 0.0, -90.0, 0.0, 0.0, 0.0])
+}
+
+test "a ring that halves the globe goes by its direction" {
+  north = clip(at(0.0, 30.0), polygon(equator(), [], :great_circle))
+  expect fills(north, 75.0) and north.reports == [:pole_inside(:north)]
+  south = clip(at(0.0, 30.0), polygon(equator().reversed(), [], :great_circle))
+  expect fills(south, 25.0) and south.reports == [:pole_inside(:south)]
+}
+
+fn border() -> List<Place> {
+  east_side = places([180.0, -90.0, 180.0, 0.0, 180.0, 90.0])
+  [at(-180.0, -90.0)] + east_side + places([-180.0, 90.0, -180.0, 0.0, -180.0, -90.0])
+}
+
+test "a hole that halves the globe takes away what's to its right" {
+  (center, world) = (at(0.0, 30.0), each_way(border()))
+  north = clip(center, polygon(world, [equator()], :great_circle))
+  expect fills(north, 75.0) and north.reports == [:pole_inside(:north)]
+  south = clip(center, polygon(world, [equator().reversed()], :great_circle))
+  expect fills(south, 25.0) and south.reports == [:pole_inside(:south)]
+}
+
+test "a ring that's barely off the equator doesn't halve the globe" {
+  latitude = each(1e-9, -1e-9)
+  ring = each_way(equator().map(place => at(place.longitude, latitude)))
+  clipped = clip(at(0.0, 30.0), polygon(ring, [], :great_circle))
+  expect fills(clipped, if latitude > 0.0 { 75.0 } else { 25.0 })
+  expect clipped.reports == [:pole_inside(if latitude > 0.0 { :north } else { :south })]
+}
+
+test "the border is the whole globe, and has room for a hole" {
+  world = each_way(flat_box(-180.0, -90.0, 180.0, 90.0))
+  sea = polygon(world, [each_way(flat_box(60.0, -20.0, 120.0, 20.0))], :flat_map)
+  (front, aside) = (clip(origin, sea), clip(at(-90.0, 0.0), sea))
+  expect fills(front, 97.1) and poles(front) == both_poles and not front.reports.has(:covers_disk)
+  expect fills(aside, 100.0) and poles(aside) == both_poles and aside.reports.has(:covers_disk)
+}
+
+test "the border is the whole globe with any course, and takes it all away as a hole" {
+  (world, course) = (each_way(border()), each_course())
+  expect fills(clip(origin, polygon(world, [], course)), 100.0)
+  emptied = clip(origin, polygon(world, [each_way(border())], course))
+  expect fills(emptied, 0.0) and poles(emptied) == [] and not emptied.reports.has(:covers_disk)
+  expect polygon(flat_box(0.0, 0.0, 80.0, 80.0), [world], course) fails :hole_too_large(1)
+}
+
+test "a sliver is next to nothing, even if it's drawn inside out" {
+  sliver = each_way(places([0.0, 50.0, 2.0, 50.0, 1.0, 50.000001, 0.0, 50.0]))
+  clipped = clip(at(91.0, 0.0), polygon(sliver, [], :flat_map))
+  expect percent_filled(clipped) < 0.01 and clipped.reports == []
+
+  // As a hole, it's still a gap.
+  sea = polygon(border(), [sliver], :flat_map)
+  expect not clip(at(each(0.0, 91.0), 0.0), sea).reports.has(:covers_disk)
+  expect clip(at(180.0, -50.0), sea).reports.has(:covers_disk)
+}
+
+test "a visible ring keeps its points in the order that they were given" {
+  (island, lake) = (each_way(flat_box(1.0, 1.0, 5.0, 5.0)), each_way(flat_box(2.0, 2.0, 3.0, 3.0)))
+  clipped = clip(origin, polygon(island, [lake]))
+  expect clipped.rings.map(ring => ring.points)
+    == [island, lake].map(ring => ring.filter_map(place => View.new(origin).project(place)))
+}
+
+test "a ring never came back by the last place that was given" {
+  (ends_behind, course) = (places([0.0, 0.0, 0.0, each(-30.0, 30.0), 120.0, 0.0]), each_course())
+  expect clip(origin, polygon(ends_behind, [], course)).reports == [:never_came_back(0)]
+  expect clip(origin, polygon(ends_behind.reversed(), [], course)).reports == []
+}
+
+// A cap around the north pole, with about this area on Earth.
+fn cap(square_meters: F64) -> List<Place> {
+  south = 90.0 - (square_meters / pi).sqrt() / 111_195.0
+  List.filled_by(13, i => at(30.0 * F64(i), south)) + places([360.0, 90.0, 0.0, 90.0])
+}
+
+test "a ring of 100 m² encloses a pole, and one of 10 encloses nothing" {
+  (square_meters, course) = (each(100.0, 10.0), each_course())
+  (ring, is_nothing) = (each_way(cap(square_meters)), square_meters < 40.0)
+  island = clip(at(0.0, -90.0), polygon(ring, [], course))
+  expect island.rings.is_empty() and poles(island) == if is_nothing { [] } else { both_poles[..1] }
+
+  sea = clip(at(0.0, 90.0), polygon(border(), [ring], course))
+  expect poles(sea) == if is_nothing { both_poles[..] } else { both_poles[1..] }
+  expect sea.reports.has(:covers_disk) == is_nothing
+}
+
+test "a corner is on the pole even if moving it there would turn a thin hole inside out" {
+  island = each_way(places([-30.0, 0.0, 60.0, 89.9999996, 0.0, 89.9999994]))
+  expect poles(clip(origin, polygon(island))) == []
+  expect poles(clip(origin, polygon(border(), [island]))) == [:pole_inside(:south)]
+}
