@@ -1,8 +1,8 @@
 // Checks the fill and the reports of generated flat-map polygons, where it's plain what's inside.
-import horizon { Place, Point, Polygon, View }
+import horizon { Place, Point, Polygon, View, Winding }
 import random { Rng }
-import ./helpers { at }
-import ./rules { expect_closed_and_inside, winding }
+import ./helpers { at, reverse_some }
+import ./rules { expect_closed_and_inside, is_odd, winding }
 import ./true_course { Edge, Vector, has_in_order, is_beside, seen_from }
 
 // A row of columns, each with a sloping bottom and top. The row may lean, go all the way around,
@@ -86,11 +86,24 @@ fn course_of(center: Place, ring: [Place]) -> List<Vector> {
 test "just a flat-map polygon's interior is filled, away from its edges and the horizon" (
   seed: u32,
 ) {
+  expect_band(seed, :interior_on_left)
+}
+
+test "a flat-map polygon whose rings run either way is what they enclose" (seed: u32) {
+  expect_band(seed, :either_way)
+}
+
+fn expect_band(seed: u32, choice: Winding) {
   var rng = random.new(seed)
   (band, accuracy) = (random_band(edit rng), 10.0.powi(-rng.between(1, 3)))
-  is_reversed = band.hole.is_empty() and not band.is_whole_map() and rng.chance(0.5)
-  outer = if is_reversed { band.outer().reversed() } else { band.outer() }
-  holes: List<List<Place>> = if band.hole.is_empty() { [] } else { [band.hole] }
+  is_reversed = choice == :interior_on_left
+    and band.hole.is_empty()
+    and not band.is_whole_map()
+    and rng.chance(0.5)
+  var rings: List<List<Place>> = [if is_reversed { band.outer().reversed() } else { band.outer() }]
+  if not band.hole.is_empty() { rings.push(band.hole) }
+  if choice == :either_way { rings = reverse_some(edit rng, rings) }
+  (outer, holes) = (rings[0], rings[1..])
   center = if rng.chance(0.5) {
     at(90.0 * F64(rng.below(4)), 45.0 * F64(rng.between(-2, 2)))
   } else {
@@ -98,11 +111,11 @@ test "just a flat-map polygon's interior is filled, away from its edges and the 
   }
 
   view = View.new(center)
-  clipped = horizon.clip_polygon(view, Polygon.new(outer, holes, :flat_map, accuracy))
+  clipped = horizon.clip_polygon(view, Polygon.new(outer, holes, :flat_map, accuracy, choice))
   expect_closed_and_inside(clipped)
 
   // Half of the samples are close beside a corner or an edge.
-  courses = ([outer] + holes).map(ring => course_of(center, ring))
+  courses = rings.map(ring => course_of(center, ring))
   drawn = clipped.rings.map(ring => ring.points)
   for i in 0..60 {
     on_edge = between(outer[i % outer.size], outer[(i + 1) % outer.size], rng.float())
@@ -119,11 +132,15 @@ test "just a flat-map polygon's interior is filled, away from its edges and the 
     if seen.z < 0.05 or seen.xy().length() > 1.0 - accuracy { continue }
     if courses.any(course => is_beside(seen, course, 1.05 * accuracy / seen.z)) { continue }
     is_inside = (encloses(outer, sample) and not encloses(band.hole, sample)) != is_reversed
-    expect winding(drawn, seen.x, seen.y) == if is_inside { 1 } else { 0 }
+    match choice {
+      :interior_on_left => expect winding(drawn, seen.x, seen.y) == if is_inside { 1 } else { 0 }
+      :either_way => expect is_odd(drawn, seen.x, seen.y) == is_inside
+    }
+
     expect is_inside or not clipped.reports.has(:covers_disk)
   }
 
-  for source, ring in [outer] + holes {
+  for source, ring in rings {
     heights = courses[source].map(point => point.z)
     if heights.any(height => height > accuracy) { expect not clipped.reports.has(:hidden(source)) }
     if heights.all(height => height < -1e-4) { expect clipped.reports.has(:hidden(source)) }
@@ -138,5 +155,17 @@ test "just a flat-map polygon's interior is filled, away from its edges and the 
     around = List.filled_by(360, i => at(F64(i) + 0.123, latitude))
     expect clipped.reports.has(:pole_inside(pole))
       == around.all(place => encloses(outer, place) != is_reversed)
+  }
+
+  // The disk is covered just as it is by the same rings with the interior on their left.
+  if choice == :either_way {
+    on_left = Polygon.new(
+      band.outer(),
+      if holes.is_empty() { [] } else { [band.hole] },
+      :flat_map,
+      accuracy,
+    )
+    expect clipped.reports.has(:covers_disk)
+      == horizon.clip_polygon(view, on_left).reports.has(:covers_disk)
   }
 }

@@ -1,4 +1,5 @@
 import horizon { ClippedPolygon, Place, Point }
+import random { Rng }
 
 // Whole degrees often land exactly on the horizon, on a pole or on one another.
 pub type Longitude = Int where -180 <= it <= 180
@@ -15,6 +16,15 @@ pub fn at(longitude: F64, latitude: F64) -> Place { Place { longitude, latitude 
 
 // Makes places from longitudes and latitudes in turn.
 pub fn places(degrees: [F64]) -> List<Place> { degrees.chunks(2).map(pair => at(pair[0], pair[1])) }
+
+pub fn reverse_some(edit rng: Rng, rings: [List<Place>]) -> List<List<Place>> {
+  var given = copy rings
+  for edit ring in given {
+    if rng.chance(0.5) { ring.reverse() }
+  }
+
+  given
+}
 
 pub fn is_at(point: Point, x: F64, y: F64) -> Bool { (point.x - x).hypot(point.y - y) < 1e-9 }
 

@@ -1,9 +1,10 @@
 // Checks the fill and the reports of generated polygons that have long edges and many holes.
-import horizon { Place, Point, Polygon, View }
+import horizon { Course, Place, Point, Polygon, View }
+import math { tau }
 import random { Rng }
 import vectors { Vec3, vec3 }
-import ./helpers { at, textbook }
-import ./rules { expect_closed_and_inside, expect_rules, winding }
+import ./helpers { at, reverse_some, textbook }
+import ./rules { expect_closed_and_inside, expect_rules, is_odd, winding }
 
 type Vector = Vec3<F64>
 
@@ -30,6 +31,10 @@ fn left_of(a: Vector, b: Vector, point: Vector) -> F64 { unit(a.cross(b)).dot(po
 // This is positive inside the triangle, and negative outside it.
 fn Triangle.depth(self, point: Vector) -> F64 {
   min(left_of(@a, @b, point), min(left_of(@b, @c, point), left_of(@c, @a, point)))
+}
+
+fn Triangle.area(self) -> F64 {
+  2.0 * @a.dot(@b.cross(@c)).atan2(1.0 + @a.dot(@b) + @b.dot(@c) + @c.dot(@a))
 }
 
 // Returns none for a point that's within `margin` radians of one of the triangles' sides.
@@ -176,5 +181,53 @@ test "a star with a course is filled as it's drawn, and keeps its reports" (seed
     if height < 0.05 or x.hypot(y) > 1.0 - accuracy { continue }
     is_inside = star.contains(vector_of(sample), accuracy / height) else continue
     expect winding(drawn, x, y) == if is_inside { 1 } else { 0 }
+  }
+}
+
+test "a star that may run either way is its smaller part, less its holes" (seed: u32) {
+  var rng = random.new(seed)
+  is_on_grid = rng.chance(0.5)
+  star = random_star(edit rng, is_on_grid)
+  area = star.fan.sum(each => each.area())
+
+  // The holes are inside the star, so they're left out if it means the rest of the globe.
+  is_half = area.is_near(tau, 1e-9)
+  means_rest = area > tau and not is_half
+  holes = if means_rest { [] } else { star.holes }
+  var rings = reverse_some(
+    edit rng,
+    [star.corners.map(place_of)] + holes.map(hole => [hole.a, hole.b, hole.c].map(place_of)),
+  )
+  if is_half { rings[0] = star.corners.map(place_of) }
+
+  course: Course? = if rng.chance(0.5) { :great_circle } else { none }
+  center = random_place(edit rng, is_on_grid)
+  polygon = Polygon.new(rings[0], rings[1..], course, 1e-4, :either_way)
+  clipped = horizon.clip_polygon(View.new(center), polygon)
+  if course is none { expect_rules(center, rings, clipped) }
+
+  model = Star { ..star, holes }
+  drawn = clipped.rings.map(ring => curved(ring.points))
+  var samples = (star.fan + holes).map(each => place_of(each.a + each.b + each.c))
+  for _ in 0..60 { samples.push(random_place(edit rng, false)) }
+  for sample in samples {
+    (x, y, height) = textbook(center, sample)
+    if height < 0.1 { continue }
+    is_in_star = model.contains(vector_of(sample), 0.01) else continue
+    expect is_odd(drawn, x, y) == (is_in_star != means_rest)
+  }
+
+  for (pole, z) in [(horizon.Pole.north, 1.0), (:south, -1.0)] {
+    if model.contains(vec3(0.0, 0.0, z), 1e-9) is some(is_in_star) {
+      expect clipped.reports.has(:pole_inside(pole)) == (is_in_star != means_rest)
+    }
+  }
+
+  // Even with a pole or the horizon on an edge, it's reported as if the interior were on the left.
+  outer = if means_rest { star.corners.reversed() } else { star.corners }
+  clockwise = holes.map(hole => [hole.c, hole.b, hole.a].map(place_of))
+  on_left = horizon.clip_polygon(View.new(center), Polygon.new(outer.map(place_of), clockwise))
+  for report in [horizon.Report.pole_inside(:north), :pole_inside(:south), :covers_disk] {
+    expect clipped.reports.has(report) == on_left.reports.has(report)
   }
 }
