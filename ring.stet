@@ -23,7 +23,8 @@ internal type Ring {
   // The last place that was given, unless the ring was given closed.
   internal readonly open_end: UnitVector?,
   // Whether it goes around the border of the flat map, within the margin. It's then the whole
-  // globe, though its two sides may overlap or leave a sliver between them.
+  // globe, though its two sides may overlap or leave a sliver between them. If it may run either
+  // way, that goes for any ring that counts as the whole globe.
   internal readonly is_border: Bool,
 }
   claim is_closed_path(@path)
@@ -201,7 +202,12 @@ internal fn Ring.in_polygon(
   }
 
   var ring = Ring.new(places, course, accuracy)
-  Meaning { globes, sign } = meaning_of(winding, role, ring.enclosed())
+  enclosed = ring.enclosed()
+
+  // If it's only the border by its area, a gap at a pole would count one way and not the other.
+  if winding == :either_way and enclosed == :everything { ring.is_border = true }
+
+  Meaning { globes, sign } = meaning_of(winding, role, enclosed)
   ring.area = F64(sign) * (ring.area - F64(globes) * whole_globe)
   ring.drawn_area -= F64(globes) * whole_globe
   ring.sign = sign

@@ -186,3 +186,13 @@ test "a corner is on the pole even if moving it there would turn a thin hole ins
   expect poles(clip(origin, polygon(island))) == []
   expect poles(clip(origin, polygon(border(), [island]))) == [:pole_inside(:south)]
 }
+
+test "an outline that counts as the border has both poles, even if it stops a meter short" {
+  bottom = List.filled_by(5, i => at(90.0 * F64(i) - 180.0, -89.99999))
+  ring = each_way(bottom + places([180.0, 0.0, 180.0, 90.0, -180.0, 90.0, -180.0, 0.0]))
+  (center, course) = (at(0.0, each(-90.0, 0.0, 90.0)), each(none, some(Course.great_circle)))
+  whole = clip(center, polygon(ring, [], course))
+  expect fills(whole, 100.0) and poles(whole) == both_poles and whole.reports.has(:covers_disk)
+  emptied = clip(center, polygon(border(), [ring], course))
+  expect fills(emptied, 0.0) and poles(emptied) == []
+}
