@@ -19,7 +19,7 @@ internal type FlatRing {
 
 // The last corner is the first one again.
 internal fn FlatRing.new(corners: [MapPlace], accuracy: Accuracy) -> FlatRing {
-  moved = with_exact_sides(corners)
+  moved = with_exact_sides(corners) else copy corners
   var edges = List<FlatEdge>(), area = 0.0, area_error = rounding_of_sum(moved.size)
   for at in 1..moved.size {
     edge = FlatEdge.new(moved[at - 1], moved[at])
@@ -34,16 +34,16 @@ internal fn FlatRing.new(corners: [MapPlace], accuracy: Accuracy) -> FlatRing {
 
 // If a ring reaches both sides of the map, it's measured as if the places within the margin of a
 // side were on it. The map may begin at any whole degree, such as -180 or 0.
-fn with_exact_sides(corners: [MapPlace]) -> List<MapPlace> {
-  westmost = corners.min_by(place => place.longitude) else return []
+internal fn with_exact_sides(corners: [MapPlace]) -> List<MapPlace>? {
+  westmost = try corners.min_by(place => place.longitude)
   west = westmost.longitude.round()
   sides = [west, west + 360.0]
+  if not sides.all(side => corners.any(place => is_by_meridian(place, side))) { return none }
+
   var moved = copy corners
-  if sides.all(side => corners.any(place => is_by_meridian(place, side))) {
-    for side in sides {
-      for edit place in moved {
-        if is_by_meridian(place, side) { place.longitude = side }
-      }
+  for side in sides {
+    for edit place in moved {
+      if is_by_meridian(place, side) { place.longitude = side }
     }
   }
 

@@ -1,7 +1,7 @@
 // A polygon's ring, with what's known about it whatever the view.
 import ./area { area_error, area_to_left, whole_globe }
 import ./course as courses { Accuracy, Course, default_accuracy }
-import ./flat_ring { FlatRing }
+import ./flat_ring { FlatRing, with_exact_sides }
 import ./globe { Place, Problem, UnitVector, are_same, is_by_meridian, margin }
 import ./winding as windings { Enclosed, Meaning, Role, Sign, Winding, meaning_of }
 
@@ -202,7 +202,10 @@ internal fn Ring.in_polygon(
   }
 
   var ring = Ring.new(places, course, accuracy)
-  enclosed = ring.enclosed()
+  enclosed = match winding {
+    :interior_on_left => ring.enclosed()
+    :either_way => ring.side_of_exact_outline(places) else ring.enclosed()
+  }
 
   // If it's only the border by its area, a gap at a pole would count one way and not the other.
   if winding == :either_way and enclosed == :everything { ring.is_border = true }
@@ -225,8 +228,27 @@ fn Ring.enclosed(self) -> Enclosed {
   // Only the border of the flat map has this area.
   if @area == whole_globe { return :everything }
   if @area <= @area_error { return :nothing }
+  @smaller_side()
+}
+
+fn Ring.smaller_side(self) -> Enclosed {
   if @area.is_near(whole_globe / 2.0, @area_error) { return :either_half }
   if @area < whole_globe / 2.0 { :left } else { :right }
+}
+
+// The margin can tip a world outline over half of the globe, which would swap its land and sea. So
+// one that's anywhere near a half goes by the exact outline. Returns none for any other ring.
+fn Ring.side_of_exact_outline(self, places: [Place]) -> Enclosed? {
+  if @shape is :flat_map(_) or not @area.is_near(whole_globe / 2.0, 1.0) { return none }
+  var exact = try with_exact_sides(places.map(place => place.on_map()))
+  for edit place in exact {
+    if place.latitude >= 90.0 - margin { place.latitude = 90.0 }
+    if place.latitude <= margin - 90.0 { place.latitude = -90.0 }
+  }
+
+  // If an edge would then run from pole to pole, there's no exact outline to go by.
+  outline = Ring.straight(exact) catch :opposite_places(_, _) { return none }
+  outline.smaller_side()
 }
 
 // Returns a ring of great circles as it would be without a course.

@@ -1,7 +1,7 @@
 // Tries polygons whose rings may run either way.
 import horizon { ClippedPolygon, Course, Place, Polygon, Report, View }
 import math { pi }
-import ./helpers { at, flat_box, places }
+import ./helpers { at, flat_box, percent_filled, places }
 import ./rules { expect_closed_and_inside, is_odd }
 
 const origin = Place { longitude: 0.0, latitude: 0.0 }
@@ -20,26 +20,6 @@ fn clip(center: Place, polygon: Polygon) -> ClippedPolygon {
 fn each_way(ring: [Place]) -> List<Place> { each(copy ring, ring.reversed()) }
 
 fn each_course() -> Course? { each(none, some(:great_circle), some(:flat_map)) }
-
-// How much of the disk the even-odd rule fills, measured along rows of the screen.
-fn percent_filled(clipped: ClippedPolygon) -> F64 {
-  rows = 1000
-  var area = 0.0
-  for row in 0..rows {
-    y = (2.0 * F64(row) + 1.0) / F64(rows) - 1.0
-    var crossings = List<F64>()
-    for ring in clipped.rings {
-      for i in 1..ring.points.size {
-        (a, b) = (ring.points[i - 1], ring.points[i])
-        if (a.y > y) != (b.y > y) { crossings.push(a.x + (b.x - a.x) * (y - a.y) / (b.y - a.y)) }
-      }
-    }
-
-    area += crossings.sorted().chunks(2).map(pair => pair[1] - pair[0]).sum() * 2.0 / F64(rows)
-  }
-
-  100.0 * area / pi
-}
 
 fn fills(clipped: ClippedPolygon, percent: F64) -> Bool {
   percent_filled(clipped).is_near(percent, 0.3)

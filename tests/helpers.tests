@@ -1,4 +1,5 @@
 import horizon { ClippedPolygon, Place, Point }
+import math { pi }
 import random { Rng }
 
 // Whole degrees often land exactly on the horizon, on a pole or on one another.
@@ -49,6 +50,26 @@ pub fn filled_area(clipped: ClippedPolygon) -> F64 {
   }
 
   total
+}
+
+// How much of the disk the even-odd rule fills, measured along rows of the screen.
+pub fn percent_filled(clipped: ClippedPolygon) -> F64 {
+  rows = 1000
+  var area = 0.0
+  for row in 0..rows {
+    y = (2.0 * F64(row) + 1.0) / F64(rows) - 1.0
+    var crossings = List<F64>()
+    for ring in clipped.rings {
+      for i in 1..ring.points.size {
+        (a, b) = (ring.points[i - 1], ring.points[i])
+        if (a.y > y) != (b.y > y) { crossings.push(a.x + (b.x - a.x) * (y - a.y) / (b.y - a.y)) }
+      }
+    }
+
+    area += crossings.sorted().chunks(2).map(pair => pair[1] - pair[0]).sum() * 2.0 / F64(rows)
+  }
+
+  100.0 * area / pi
 }
 
 // The sweep of each ring's arcs, in whole degrees.

@@ -2,7 +2,7 @@
 import horizon { ClippedPolygon, Line, Place, Point, Polygon, Report, Screen, View }
 import math { pi }
 import random { Rng }
-import ./helpers { Spot, at, box, filled_area, places, textbook }
+import ./helpers { Spot, at, box, filled_area, percent_filled, places, textbook }
 
 const margin = 0.0000005
 
@@ -329,6 +329,71 @@ test "a flat-map outline within the margin has the exact one's land, sea and rep
         if report == :covers_disk and south == -89.999 and center.latitude == 0.0 { continue }
         expect clipped.reports.has(report) == expected.reports.has(report)
       }
+    }
+  }
+}
+
+fn clip_either_way(center: Place, outer: [Place], holes: [List<Place>] = []) -> ClippedPolygon {
+  horizon.clip_polygon(View.new(center), Polygon.new(outer, holes, winding: :either_way))
+}
+
+fn poles_either_way(outer: [Place], holes: [List<Place>] = []) -> List<Report> {
+  clip_either_way(at(0.0, 0.0), outer, holes).reports.filter(report => report is :pole_inside(_))
+}
+
+// The northern hemisphere, with its east side at this longitude.
+fn hemisphere(east: F64) -> List<Place> {
+  places([-180.0, 0.0, -60.0, 0.0, 60.0, 0.0, east, 0.0, east, 90.0, -180.0, 90.0])
+}
+
+test "a hemisphere's outline within the margin halves the globe, and one beyond it doesn't" {
+  near = hemisphere(each(180.0, 180.0000004, 179.9999996))
+  expect poles_either_way(near) == [:pole_inside(:north)]
+  expect poles_either_way(near.reversed()) == [:pole_inside(:south)]
+
+  narrow = hemisphere(179.999999)
+  expect poles_either_way(each(narrow, narrow.reversed())) == [:pole_inside(:north)]
+}
+
+test "a hemisphere's outline halves the globe, wherever its slit ends within the margin" {
+  tip = each(90.0, -90.0)
+  ring = hemisphere(180.0)[..4] + places([tip, 89.9999996, -tip, 89.9999996])
+  expect poles_either_way(ring) == [:pole_inside(:north)]
+  expect poles_either_way(turned_over(ring)) == [:pole_inside(:south)]
+}
+
+test "an outline that would be refused if it were exact goes by its own area" {
+  ring = places([10.0, -89.9999996, 10.0, 89.9999996, 180.0, 45.0, -180.0, -45.0])
+  clipped = clip_either_way(at(0.0, 0.0), each(ring, ring.reversed()))
+  expect clipped.rings.size == 1 and clipped.rings[0].points.all(point => point.x >= 0.0)
+}
+
+test "a half that doesn't reach both sides of the map gets no margin" {
+  (west, east) = (-180.0000004, 0.0)
+  wide = places([east, -90.0, east, 0.0, east, 90.0, west, 0.0])
+  clipped = clip_either_way(at(0.0, 0.0), each(wide, wide.reversed()))
+  expect clipped.rings[0].points.all(point => point.x >= 0.0)
+}
+
+test "a world outline that may run either way has the exact one's land, sea and poles" (seed: u32) {
+  var rng = random.new(seed)
+  west = random_west(edit rng)
+  coast = if rng.chance(0.3) { 160.0 * rng.float() - 80.0 } else { either_way(edit rng) }
+  center = center_for(edit rng, west)
+  for (south, north) in [(-90.0, coast), (coast, 90.0), (-90.0, 90.0)] {
+    // Only the map's edge is roughened, since moving the coast could change which part is smaller.
+    exact = outline(edit rng, west, south, north, 90)
+    var rough = copy exact
+    for edit place in rough {
+      if place.latitude.abs() == 90.0 { place.latitude += either_way(edit rng) }
+      place.longitude += either_way(edit rng)
+    }
+
+    for (given, wanted) in [(rough, exact), (rough.reversed(), exact.reversed())] {
+      (clipped, expected) = (clip_either_way(center, given), clip_either_way(center, wanted))
+      expect percent_filled(clipped).is_near(percent_filled(expected), 0.3)
+      expect poles_either_way(given) == poles_either_way(wanted)
+      expect poles_either_way(border(180.0), [given]) == poles_either_way(border(180.0), [wanted])
     }
   }
 }
