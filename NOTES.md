@@ -17,7 +17,7 @@
 10. For one course and accuracy, an edge gets exactly the same points whichever way it runs, in a line or a ring.
 11. Making a shape never adds more than 10 million points, and a problem never names a place that I didn't give.
 12. A shape made without a course gets no added points, and pays nothing for them.
-13. If my rings may run either way, reversing any of them doesn't change what's filled, or which poles are inside, unless that ring halves the globe.
+13. If my rings may run either way, reversing any of them doesn't change what's filled, or which poles are inside, unless that ring halves the globe. By rule 8, so does a world outline if the exact one does.
 14. A polygon made without that choice goes by its rings' directions, and pays nothing for the choice.
 
 ## Other rules that a user would notice
