@@ -112,7 +112,7 @@ fn tangent_of_half(from: Vector, to: Vector) -> F64 {
 internal fn area_to_left(path: [Vector], error: F64) -> F64 {
   proved require 0.0 < error <= 1e12
 
-  claim result.abs() <= 1e13
+  claim result.abs() <= 1e13 and -error <= result <= whole_globe
 
   wrapped(unwrapped_area(path) + error, whole_globe) - error
 }

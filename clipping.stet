@@ -28,10 +28,11 @@ internal spec fn ClippedRing.count_arc_ends(self, wanted: Crossing) -> Int {
 // What's visible of one ring's interior.
 internal data RingInView {
   rings: List<ClippedRing>,
-  // What those rings add to the polygon on the globe, whichever way they run.
+  // What those rings enclose on the globe.
   area: F64,
   // If the interior takes in the whole horizon, there may be no arc to show that. Then this says to
-  // add the disk to the rings, or for a hole, to take it away.
+  // add the disk to the rings, or for a hole, to take it away. Like the area, it has yet to be
+  // multiplied by the ring's sign.
   disks: Globes,
   // Whether the ring wasn't given closed, and its last place is behind the horizon.
   has_open_end: Bool,
@@ -103,24 +104,24 @@ internal fn clip_ring(view: View, ring: Ring, source: Size) -> RingInView {
   // Turning the globe doesn't change the ring's area. If it now measures a globe less, then the
   // interior reaches the horizon at the angle pi.
   is_uncut = is_entirely_visible(path)
+  prove is_uncut == is_in_front(view, ring)
   measured = if is_uncut { uncut_area(path) } else { unwrapped_area(path) }
   wraps = count_globes(ring.drawn_area - measured)
-  (sign, disks) = (F64(ring.sign), ring.sign * wraps)
 
   if is_uncut {
     whole = ClippedRing { source, points: path.map(point => view.to_screen(point)), arcs: [] }
     prove identical(whole.points[whole.points.size - 1], whole.points[0])
     prove whole.is_closed() and view.contains_all(whole.points)
-    return RingInView { rings: [whole], area: sign * measured, disks, has_open_end }
+    return RingInView { rings: [whole], area: measured, disks: wraps, has_open_end }
   }
 
   stretches = stretches_of(path)
   if stretches.is_empty() {
-    return RingInView { rings: [], area: 0.0, disks, has_open_end }
+    return RingInView { rings: [], area: 0.0, disks: wraps, has_open_end }
   }
 
   rings = join(view, stretches, wraps, source)
-  RingInView { area: sign * area_within(stretches, rings), rings, disks: 0, has_open_end }
+  RingInView { area: area_within(stretches, rings), rings, disks: 0, has_open_end }
 }
 
 // Returns the area on the globe that joined stretches enclose. An arc's sector has its angle as its

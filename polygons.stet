@@ -149,7 +149,7 @@ spec fn is_horizon(view: View, points: [Point]) -> Bool {
 spec fn takes_disk_away(view: View, ring: Ring, source: Size) -> Bool {
   exits_of(view, ring) == 0
     and clip_ring(view, ring, source) returns _
-    and clip_ring(view, ring, source).disks < 0
+    and ring.sign * clip_ring(view, ring, source).disks < 0
 }
 
 // Each report that's due is made once, and no other is made. Whether the disk is covered goes by
@@ -221,8 +221,9 @@ internal fn clip(view: View, polygon: Polygon) -> ClippedPolygon {
     }
 
     if is_covered and leaves_gap(view, ring, source, seen) { is_covered = false }
-    disks += seen.disks
-    if seen.disks < 0 { surrounding_hole = source }
+    added = ring.sign * seen.disks
+    disks += added
+    if added < 0 { surrounding_hole = source }
     rings.append(take seen.rings)
   }
 
@@ -263,16 +264,16 @@ internal fn clip(view: View, polygon: Polygon) -> ClippedPolygon {
 fn leaves_gap(view: View, ring: Ring, source: Size, seen: RingInView) -> Bool {
   if source == 0 and ring.is_border { return false }
   without_gap = if source == 0 { whole_globe / 2.0 } else { 0.0 }
-  (drawn, least) = (seen.filled_area(), without_gap - ring.area_error)
+  sign = F64(ring.sign)
+  (drawn, least) = (sign * seen.filled_area(), without_gap - ring.area_error)
   if seen.rings.is_empty() or not drawn.is_near(least, ring.drawn_error) { return drawn < least }
 
   // Added points can open a slit or close a thin gap, so a close call goes by the true course.
   match ring.shape {
     :as_drawn => drawn < least
-    :great_circles(_) => clip_ring(view, ring.without_added_points(), source).filled_area() < least
-    :flat_map(flat) => {
-      sign = F64(ring.sign)
-      sign * flat.area_in_view(view, sign * drawn) < least - rounding_of_sum(ring.path.size)
-    }
+    :great_circles(_) =>
+      sign * clip_ring(view, ring.without_added_points(), source).filled_area() < least
+    :flat_map(flat) =>
+      sign * flat.area_in_view(view, seen.filled_area()) < least - rounding_of_sum(ring.path.size)
   }
 }

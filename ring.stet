@@ -1,9 +1,9 @@
 // A polygon's ring, with what's known about it whatever the view.
 import ./area { area_error, area_to_left, whole_globe }
 import ./course as courses { Accuracy, Course, default_accuracy }
-import ./flat_ring { FlatRing, with_exact_sides }
+import ./flat_ring { FlatRing, may_span_map, with_exact_sides }
 import ./globe { Place, Problem, UnitVector, are_same, is_by_meridian, margin }
-import ./winding as windings { Enclosed, Meaning, Role, Sign, Winding, meaning_of }
+import ./winding as windings { Enclosed, Role, Sign, Winding, meaning_of }
 
 // What a ring is measured by. Added points are only for drawing, so they don't change its reports.
 internal type Shape = as_drawn | great_circles(List<UnitVector>) | flat_map(FlatRing)
@@ -62,6 +62,10 @@ internal fn Ring.new(
   accuracy: Accuracy = default_accuracy,
 ) -> Ring {
   claim if succeeds { result.drawn_area.abs() <= 4e15 }
+  claim if succeeds and course != :flat_map {
+    result.shape is not :flat_map(_) and -1e12 <= -result.area_error <= result.area <= whole_globe
+  }
+
   claim if succeeds and course is none { identical(result, Ring.straight(places)) }
   claim if succeeds and course is some(chosen) { result.follows(places, chosen, accuracy) }
   claim if fails Problem(problem) { problem.names_only(places) }
@@ -201,7 +205,16 @@ internal fn Ring.in_polygon(
     identical(result, Ring.new(places, course, accuracy))
   }
 
+  claim if succeeds and winding == :interior_on_left { result.sign == 1 }
+
+  // An island never floods the globe, and a lake never drains it.
+  claim if succeeds and winding == :either_way and course != :flat_map and not result.is_border {
+    is_at_most_half(result.area, result.area_error) or may_span_map(places)
+  }
+
   var ring = Ring.new(places, course, accuracy)
+  if role == :outer and winding == :interior_on_left { return ring }
+
   enclosed = match winding {
     :interior_on_left => ring.enclosed()
     :either_way => ring.side_of_exact_outline(places) else ring.enclosed()
@@ -210,11 +223,34 @@ internal fn Ring.in_polygon(
   // If it's only the border by its area, a gap at a pole would count one way and not the other.
   if winding == :either_way and enclosed == :everything { ring.is_border = true }
 
-  Meaning { globes, sign } = meaning_of(winding, role, enclosed)
-  ring.area = F64(sign) * (ring.area - F64(globes) * whole_globe)
-  ring.drawn_area -= F64(globes) * whole_globe
-  ring.sign = sign
+  meaning = meaning_of(winding, role, enclosed)
+  prove if winding == :either_way
+      and course != :flat_map
+      and not ring.is_border
+      and not may_span_map(places) {
+    is_at_most_half(meaning.area(ring.area), ring.area_error)
+  } by {
+    stays_within_half(ring, role)
+  }
+
+  ring.area = meaning.area(ring.area)
+  ring.drawn_area -= F64(meaning.globes) * whole_globe
+  ring.sign = meaning.sign
   ring
+}
+
+spec fn is_at_most_half(area: F64, error: F64) -> Bool { area.abs() <= 6.283185308 + error }
+
+proof fn stays_within_half(ring: Ring, role: Role) {
+  require ring.shape is not :flat_map(_), -1e12 <= -ring.area_error <= ring.area <= whole_globe
+
+  claim ring.enclosed() == :everything
+      or is_at_most_half(
+        meaning_of(:either_way, role, ring.enclosed()).area(ring.area),
+        ring.area_error,
+      ) by {
+    cases ring.enclosed()
+  }
 }
 
 // This is for a new ring, whose area is still the one to its left.
@@ -239,6 +275,8 @@ fn Ring.smaller_side(self) -> Enclosed {
 // The margin can tip a world outline over half of the globe, which would swap its land and sea. So
 // one that's anywhere near a half goes by the exact outline. Returns none for any other ring.
 fn Ring.side_of_exact_outline(self, places: [Place]) -> Enclosed? {
+  claim if succeeds and result is not none { may_span_map(places) }
+
   if @shape is :flat_map(_) or not @area.is_near(whole_globe / 2.0, 1.0) { return none }
   var exact = try with_exact_sides(places.map(place => place.on_map()))
   for edit place in exact {

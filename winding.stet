@@ -1,4 +1,5 @@
 // Decides what a ring means to its polygon, given which way it runs.
+import ./area { whole_globe }
 
 // How a polygon's rings show which side is inside.
 pub type Winding =
@@ -21,6 +22,10 @@ internal type Sign = Int where -1 <= it <= 1
 // A ring adds to its polygon the area to its left, less `globes` whole globes, times `sign`. With
 // one globe taken off, that's the area to its right, negated.
 internal data Meaning { globes: Int, sign: Sign } where 0 <= globes <= 2
+
+internal fn Meaning.area(self, to_left: F64) -> F64 {
+  F64(@sign) * (to_left - F64(@globes) * whole_globe)
+}
 
 internal table meaning_of(winding: Winding, role: Role, enclosed: Enclosed) -> Meaning {
   :either_way | _      | :nothing    => Meaning { globes: 0, sign: 0 }
