@@ -1,4 +1,6 @@
 // A polygon's ring, with what's known about it whatever the view.
+part proofs/ring
+
 import ./area { area_error, area_to_left, whole_globe }
 import ./course as courses { Accuracy, Course, default_accuracy }
 import ./flat_ring { FlatRing, may_span_map, with_exact_sides }
@@ -240,18 +242,6 @@ internal fn Ring.in_polygon(
 }
 
 spec fn is_at_most_half(area: F64, error: F64) -> Bool { area.abs() <= 6.283185308 + error }
-
-proof fn stays_within_half(ring: Ring, role: Role) {
-  require ring.shape is not :flat_map(_), -1e12 <= -ring.area_error <= ring.area <= whole_globe
-
-  claim ring.enclosed() == :everything
-      or is_at_most_half(
-        meaning_of(:either_way, role, ring.enclosed()).area(ring.area),
-        ring.area_error,
-      ) by {
-    cases ring.enclosed()
-  }
-}
 
 // This is for a new ring, whose area is still the one to its left.
 fn Ring.enclosed(self) -> Enclosed {
