@@ -144,10 +144,14 @@ test "a ring never came back by the last place that was given" {
   expect clip(origin, polygon(ends_behind.reversed(), [], course)).reports == []
 }
 
+// All that's north of a parallel, with a slit to the pole.
+fn north_of(south: F64) -> List<Place> {
+  List.filled_by(13, i => at(30.0 * F64(i), south)) + places([360.0, 90.0, 0.0, 90.0, 0.0, south])
+}
+
 // A cap around the north pole, with about this area on Earth.
 fn cap(square_meters: F64) -> List<Place> {
-  south = 90.0 - (square_meters / pi).sqrt() / 111_195.0
-  List.filled_by(13, i => at(30.0 * F64(i), south)) + places([360.0, 90.0, 0.0, 90.0])
+  north_of(90.0 - (square_meters / pi).sqrt() / 111_195.0)
 }
 
 test "a ring of 100 m² encloses a pole, and one of 10 encloses nothing" {
@@ -175,4 +179,28 @@ test "an outline that counts as the border has both poles, even if it stops a me
   expect fills(whole, 100.0) and poles(whole) == both_poles and whole.reports.has(:covers_disk)
   emptied = clip(center, polygon(border(), [ring], course))
   expect fills(emptied, 0.0) and poles(emptied) == []
+}
+
+test "a slit in view doesn't uncover the disk" {
+  sea = polygon(each_way(north_of(-40.0)), [], :flat_map)
+  expect clip(at(33.0, each(90.0, 60.0)), sea).reports == [:pole_inside(:north), :covers_disk]
+  expect clip(at(33.0, 45.0), sea).reports == [:pole_inside(:north)]
+}
+
+test "a hole that takes in the whole view leaves nothing, even with a slit in view" {
+  (sea, around) = (each_way(north_of(-40.0)), each_way(north_of(-20.0)))
+  lake = each_way(flat_box(10.0, -35.0, 20.0, -30.0))
+  clipped = clip(at(0.0, 90.0), polygon(sea, [around, lake], :flat_map))
+  expect fills(clipped, 0.0) and not clipped.reports.has(:covers_disk)
+}
+
+test "the horizon that a hole takes away has that hole as its source" {
+  // The sea has a slit that comes into view, so its own arcs take in the horizon.
+  sea = each_way(
+    flat_box(-180.0, -90.0, 180.0, 90.0)[..4] + places([-180.0, 0.0, -30.0, 0.0, -180.0, 0.0])
+  )
+  (around, lake) =
+    (each_way(flat_box(-100.0, -90.0, 100.0, 90.0)), each_way(flat_box(170.0, 0.0, 171.0, 1.0)))
+  clipped = clip(origin, polygon(sea, [around, lake], :flat_map))
+  expect fills(clipped, 0.0) and clipped.rings.map(ring => ring.source) == [0, 1]
 }
