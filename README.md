@@ -60,8 +60,34 @@ fn main() {
 - **On the flat map, longitudes count as written.** So 170 to 190 goes 20 degrees east, 170 to -170 goes 340 west, and -180 to 180 goes right around.
 - A counterclockwise flat-map ring is what it encloses on the map. So a cap has to run along its pole, as the box from (-180, 66.5) to (180, 90) does, and a ring whose ends are a whole turn apart is unclosed. The map's four corners are the whole globe.
 
+## Rings that run either way
+**Pass `winding: :either_way` for shapefiles, older GeoJSON, or any data whose rings' directions you can't rely on, and fill by the even-odd rule.** Without it, a clockwise island floods the globe, and its lake is refused.
+
+```stet
+import local/horizon { Place, Polygon, View }
+
+fn at(longitude: F64, latitude: F64) -> Place { Place { longitude, latitude } }
+
+fn main() {
+  // A shapefile runs its outer rings clockwise, and its holes counterclockwise.
+  coast = [at(1.0, 1.0), at(1.0, 5.0), at(5.0, 5.0), at(5.0, 1.0), at(1.0, 1.0)]
+  lake: List<Place> = [at(2.0, 2.0), at(3.0, 2.0), at(3.0, 3.0), at(2.0, 3.0), at(2.0, 2.0)]
+  island = Polygon.new(coast, [lake], course: :flat_map, winding: :either_way)
+
+  Console.print("{horizon.clip_polygon(View.new(at(0.0, 0.0)), island).rings.size}")  // 2
+  Console.print("{horizon.clip_polygon(View.new(at(180.0, 0.0)), island).rings.size}")  // 0
+}
+```
+
+- Each ring means the smaller of the two parts that it divides the globe into. With `:flat_map`, it means what it encloses on the map, however large. The polygon is the outer ring's part less each hole's, and the reports go by that.
+- **Off the flat-map course, an ocean that's more than half the globe can't be given this way,** except as the map's border with holes. Its ring would mean the land.
+- Off the flat-map course, a ring that halves the globe, as the equator does, still goes by its direction. So does a world outline that's within the margin of one that does.
+- The map's border is still the whole globe, and a ring whose area is within rounding of nothing still encloses nothing.
+- A hole is refused if its part is larger than the outer ring's, and never for its direction alone.
+- Rings come back running the way that you gave them, so the nonzero rule may fill a hole. In SVG, use `fill-rule="evenodd"`.
+
 ## What goes in
-- **The interior is to the left of every ring.** As in GeoJSON, the outer ring runs counterclockwise and the holes, in `Polygon.new(outer, holes)`, run clockwise. A clockwise outer ring means the rest of the globe, so reverse rings that come from a shapefile or from D3.
+- **By default, the interior is to the left of every ring.** As in GeoJSON, the outer ring runs counterclockwise and the holes, in `Polygon.new(outer, holes)`, run clockwise. A clockwise outer ring means the rest of the globe, so reverse rings that come from D3, and use `:either_way` for a shapefile.
 - A ring may be closed or not, and may cross the 180th meridian or go around a pole. It shouldn't cross or overlap itself, and holes should lie apart and inside the outer ring. Neither is checked.
 - An edge is cut where its course meets the horizon. So a flat-map edge with both ends hidden can come into view, and one with both ends visible can leave it.
 - **Data may be off the edge of the flat map by a margin of 0.0000005 degrees,** about 5 cm.
@@ -73,7 +99,7 @@ fn main() {
 ## What comes out
 On the screen, north is up and y grows downward. No point is outside the horizon circle by more than `view.tolerance()`, which is 1e-12 × (radius + |center.x| + |center.y|). `view.project(place)` gives a single point, or none if it's hidden.
 
-Fill all of a polygon's `rings` as one path, with either the nonzero or the even-odd rule. One ring can come back as several, and each has its `source`: 0 for the outer ring, and from 1 for the holes. Its `arcs` say which of its points run along the horizon from an exit to an entry. Arcs have a point every degree, which `Screen.sides` changes.
+Fill all of a polygon's `rings` as one path, with either the nonzero or the even-odd rule. With `:either_way`, it has to be even-odd. One ring can come back as several, and each has its `source`: 0 for the outer ring, and from 1 for the holes. Its `arcs` say which of its points run along the horizon from an exit to an entry. Arcs have a point every degree, which `Screen.sides` changes.
 
 | Report | What it means | What you get |
 |-|-|-|
@@ -92,6 +118,7 @@ A ring of a million points takes about 0.3 s to make, and about 0.2 s to clip. O
 - **Lines break only at the horizon.** There's a part for each run of visible points, given or added, that gives two or more points, and the parts draw the visible piece of each step between them, in order, and nothing else.
 - **Sources.** Each output ring has arcs from its `source`, or is that ring projected, or is the whole horizon. An added horizon has the source 0, and one that's taken away has the ring that was measured to surround it.
 - **Reports.** `hidden` and `never_came_back` are each reported once for just the rings that they apply to, holes included. `hidden` goes by a ring's own and added points, and `never_came_back` by the last place that was given. `pole_inside` is reported once for just the poles that `Polygon.new` found inside.
+- **With `:either_way`,** each ring has the same points in the same order as without it, so all of the above holds. Off the flat-map course, the area that a ring counts for is at most half the globe, give or take its rounding. That leaves out the border, and a ring whose longitudes span nearly a turn or more, or reach 1e9. Measuring that area, and filling it, are only tested.
 - **Limits.** A shape that's made has an accuracy in range, and at most 10 million added points. A line is refused just if it breaks one of those or has a bad place or edge. A refused line or ring only names places that were given.
 - **Every call ends, and none panics,** apart from the two checks below and running out of memory.
 
@@ -108,7 +135,8 @@ These are the two calls of `panic` that `stet add` mentions.
 - Whether a ring with a course counts as closed.
 - The projection, against the textbook formulas, and where an edge crosses the horizon.
 - Finding which poles are inside, and all of `covers_disk`.
+- That with `:either_way` the right part is filled, and that reversing a ring changes neither the fill nor the poles.
 - Which polygons are refused, and the limits for rounding in NOTES.md.
 - What the margin does: which rings are the whole globe, which places count as on a pole, and that a latitude past a pole is drawn on it.
 
-The fill and the reports are compared with three models. One generates combs and spirals with many places. One generates stars with many holes and edges of up to nearly half a turn, with and without the great-circle course. One generates bands and slivers with the flat-map course. All often put corners and whole edges on the horizon.
+The fill and the reports are compared with three models. One generates combs and spirals with many places. One generates stars with many holes and edges of up to nearly half a turn, with and without the great-circle course. One generates bands and slivers with the flat-map course. All often put corners and whole edges on the horizon. The stars and the bands are also given with rings that run either way.
