@@ -26,7 +26,7 @@
 - By default the interior is on the left, so a small outer ring that runs clockwise means the rest of the globe.
 - With `:either_way`, each ring means the smaller of its two parts of the globe, or with the flat-map course what it encloses on the map. The polygon is the outer ring's part less each hole's, and `pole_inside` and `covers_disk` go by that. A hole is refused just if its part is larger than the outer ring's.
 - With `:either_way` and off the flat-map course, a ring whose two parts are equal within its rounding goes by its direction: an outer ring means what's to its left, and a hole takes away what's to its right. A ring that reaches both sides of the map is compared as if its places within the margin of the map's edge were on it.
-- With `:either_way`, a ring that counts as the border is still the whole globe, with both poles, and one that's within rounding of nothing encloses nothing, not even a pole.
+- With `:either_way`, a ring that counts as the border is still the whole globe, with both poles, and one that's within rounding of nothing encloses nothing, not even a pole. If rounding makes it one of those in just one direction, it's that in both.
 - `:either_way` reverses no ring. Its points, exits and entries keep the order that I gave, so an outer ring's arcs may run clockwise, and a hole's counterclockwise.
 - A hole that crosses the horizon stays a ring of its own. It isn't merged with the outer ring, and both run along the same stretch of horizon.
 - Without a course, `Line.new` and `Polygon.new` take an edge as the shorter arc of a great circle, and add no points along it. So the box from (-180, 0) to (180, 90) draws nothing, and a lake beside a long edge can be filled as land. An accuracy then changes nothing, but still has to be in range.

@@ -217,15 +217,16 @@ internal fn Ring.in_polygon(
   var ring = Ring.new(places, course, accuracy)
   if role == :outer and winding == :interior_on_left { return ring }
 
-  enclosed = match winding {
-    :interior_on_left => ring.enclosed()
-    :either_way => ring.side_of_exact_outline(places) else ring.enclosed()
+  var enclosed = ring.enclosed()
+  if winding == :either_way {
+    enclosed = ring.side_of_exact_outline(places)
+      else ring.all_or_nothing_if_reversed(places, course)
+      else enclosed
+    if enclosed is :nothing | :everything { ring.round_off(enclosed == :everything) }
   }
 
-  // If it's only the border by its area, a gap at a pole would count one way and not the other.
-  if winding == :either_way and enclosed == :everything { ring.is_border = true }
-
   meaning = meaning_of(winding, role, enclosed)
+  prove ring.drawn_area.abs() <= 5e15
   prove if winding == :either_way
       and course != :flat_map
       and not ring.is_border
@@ -277,6 +278,32 @@ fn Ring.side_of_exact_outline(self, places: [Place]) -> Enclosed? {
   // If an edge would then run from pole to pole, there's no exact outline to go by.
   outline = Ring.straight(exact) catch :opposite_places(_, _) { return none }
   outline.smaller_side()
+}
+
+// Rounding depends on the direction, so a ring that's right at its limit may count as nothing, or
+// as the whole globe, only when it's reversed. It then has to count as that both ways.
+fn Ring.all_or_nothing_if_reversed(self, places: [Place], course: Course?) -> Enclosed? {
+  claim if succeeds and result is some(enclosed) { enclosed is :nothing | :everything }
+
+  size = if @shape is :flat_map(flat) { flat.area.abs() } else { min(@area, whole_globe - @area) }
+  if size > 4.0 * @area_error or @enclosed() is :nothing | :everything { return none }
+
+  // The area doesn't depend on the accuracy, so the coarsest will do.
+  enclosed = Ring.new(places.reversed(), course, 0.1).enclosed()
+  if enclosed is :nothing | :everything { enclosed } else { none }
+}
+
+// Makes a new ring exactly nothing, or else the border. If it were the whole globe only by its
+// area, a gap at a pole would count one way and not the other.
+fn Ring.round_off(edit self, is_whole: Bool) {
+  proved require @drawn_area.abs() <= 4e15
+
+  claim @drawn_area.abs() <= 5e15 and @area == if is_whole { whole_globe } else { 0.0 }
+
+  before = if @enclosed() is :right | :everything { whole_globe } else { 0.0 }
+  @area = if is_whole { whole_globe } else { 0.0 }
+  @drawn_area += @area - before
+  @is_border = is_whole
 }
 
 // Returns a ring of great circles as it would be without a course.

@@ -2,7 +2,7 @@
 // which often cross themselves, follow the map's edge or come within a hair of a pole.
 import horizon { Course, Place, Polygon, Report, View }
 import random { Rng }
-import ./helpers { at, places, reverse_some }
+import ./helpers { at, percent_filled, places, reverse_some }
 import ./rules { expect_closed_and_inside, is_odd }
 
 fn random_place(edit rng: Rng) -> Place {
@@ -101,5 +101,33 @@ test "reversing rings changes neither the refusal, the fill nor the poles" (seed
   for _ in 0..40 {
     (x, y) = (2.0 * rng.float() - 1.0, 2.0 * rng.float() - 1.0)
     if x.hypot(y) < 0.999 { expect is_odd(drawn, x, y) == is_odd(redrawn, x, y) }
+  }
+}
+
+// The south pole's cap, or the rest of the map, with this many edges along the coast.
+fn beside_pole(gap: F64, far_side: F64, edges: Int) -> List<Place> {
+  coast = List.filled_by(edges + 1, i => at(360.0 * F64(i) / F64(edges) - 180.0, gap - 90.0))
+  middle = min(far_side, 0.0)
+  coast + places([180.0, middle, 180.0, far_side, -180.0, far_side, -180.0, middle])
+}
+
+// The poles that are inside a ring, and the share of the disk that it fills from beside its seam.
+fn outcome(ring: [Place], course: Course?) -> (List<Report>, F64) {
+  polygon = polygon_of([copy ring], course) else panic("the ring is valid")
+  clipped = horizon.clip_polygon(View.new(at(170.0, 10.0)), polygon)
+  (clipped.reports.filter(report => report is :pole_inside(_)), percent_filled(clipped).round())
+}
+
+test "a ring that's right at the limit of rounding falls on the same side of it both ways" {
+  (course, far_side, edges) =
+    (each(none, some(Course.great_circle), some(:flat_map)), each(-90.0, 90.0), each(7, 100, 360))
+  var within = 1e-6, beyond = 1e-3
+  ends = [within, beyond].map(gap => outcome(beside_pole(gap, far_side, edges), course))
+  for _ in 0..30 {
+    gap = (within + beyond) / 2.0
+    ring = beside_pole(gap, far_side, edges)
+    found = outcome(ring, course)
+    expect found == outcome(ring.reversed(), course) and ends.has(found)
+    if found == ends[0] { within = gap } else { beyond = gap }
   }
 }
