@@ -23,3 +23,30 @@ The spec is silent on these, so the code is unchanged. Each was tried, and gives
 - Any answer for `covers_disk`, any choice of poles, and any refusal of a polygon. Bugs 1, 3 and 4 were there.
 - Any rule for whether a ring was given closed, since the claim shares it with the code. Bug 2 was there.
 - Any size of tolerance, and a visible ring that comes back twice. Tests catch both.
+
+## 2027-01-07, second review, with courses, the margin and `:either_way`
+One small bug was found. A caller that isn't committed was compared with models written for this review, on the fill, the poles, `covers_disk` and the refusals. It had each course and winding, and views that put corners and whole edges on the horizon.
+- 43,000 polygons cut from a grid, with holes and slits, on maps that begin at various longitudes. Their outlines were exact, a hair off the map's edge, or off by the whole margin. Only outlines that were off the edge, and off the flat-map course, differed from the model: by the bug below, by the first item for the owner, or by the lost `covers_disk` that NOTES.md allows.
+- 61,000 rings with long edges and corners on the poles, alone and as holes, in both directions. None differed.
+- 1,500 lines. Each was within 0.75 of the accuracy, and had the same points when reversed.
+- README.md's examples in a new program, rings of 0 to 2 places, a million places, 100,000 holes, 400,000 crossings and nearly 10 million added points.
+
+### Bugs
+1. **`covers_disk` is reported with an island in view, if the outline's east side is a hair past 180.** Take this ocean, with great circles or no course, and e = 180.0000004, seen from (180, 40): (-180, -60), (-90, -60), (0, -60), (90, -60), (e, -60), (e, 0), (e, 90), (-180, 90), (-180, 40.004), (-179.996, 40.004), (-179.996, 40), (-180, 40), (-180, -60). The notch in its west side is an island of 150,000 m², in the middle of the view.
+   - The right reports are `pole_inside(north)` alone, as they are with e = 180 or on the flat map. README.md says that `covers_disk` means all that's in view is inside the polygon, and that data may be this far off. NOTES.md only lets off a gap within the ring's rounding, which is about 40 m² here.
+   - The program reports `covers_disk` too, though its own rings leave (-179.998, 40.002) unfilled. A renderer that trusts the report paints over the island.
+
+### For the owner to decide
+Each follows a ticket or NOTES.md, but gives a wrong-looking map without warning. The first three are off the flat-map course.
+1. **A world outline that stops just short of a pole can still lose its ocean to the margin.** Take the border with a bottom of five places along -89.99999, and `:either_way`. It's the whole globe with its east side at 180. At 180.0000004 or 179.9999996 it draws nothing, and an island is refused with `hole_too_large`. Without the choice, a bottom along -89.999 vanishes at 180.0000004. Rule 8 reads as if it ruled these out, and only a later note lets them off.
+2. **With `:either_way`, a hemisphere that reaches just one side of the map can swap with the other.** The ring (0, -90), (e, -90), (e, 0), (e, 90), (0, 90), (0, 0) fills the disk from (90, 0) when e is 180, and draws nothing when e is 180.0000004. The open question in NOTES.md only protects a ring that reaches both sides.
+3. **With `:either_way`, a half that was rounded for a file can be either half.** Of 20 circles with a radius of 90 degrees and 75 places, such as the night side, 12 gave the other half once they were rounded to 6 decimals. README.md doesn't warn that "halves the globe" allows only for a float's rounding.
+4. **With `:either_way`, a world mask that's more than a turn wide comes out inverted.** The flat-map Box(-360, -90, 360, 90) with the hole Box(10, 10, 30, 30) fills just the hole by the even-odd rule, which is the only rule allowed. NOTES.md promises nothing for it, but it could be refused.
+
+Also, README.md's 0.3 s to clip 10 million added points is too low for some flat-map rings. An ocean with only its slit in view took 3.3 s for each view, and a comb with 400,000 crossings took 3.6 s, against 0.3 s with great circles.
+
+### What the claims permit
+With all three of these slips in a copy, the 164 claims were still proved.
+- A refused polygon names places that weren't given. README.md called that proved for rings, but the claim stops short of `Polygon.new`. A test catches it.
+- With `:either_way`, a clockwise island floods the globe. The claim bounds a measured area, and not what's drawn.
+- An unclosed flat-map ring counts as closed, and so loses its last place.
