@@ -112,17 +112,24 @@ A ring of a million points takes about 0.3 s to make, and about 0.2 s to clip. O
 
 ## What's proved
 - **Rings are closed.** Every output ring ends on its first point.
-- **Exits and entries are paired.** One arc begins at each exit of an input ring, one ends at each of its entries, and there are no other arcs. Each arc runs from an exit to a later entry in an output ring with that `source`.
+- **Exits and entries are paired.** One arc begins at each exit of an input ring, one ends at each of its entries, and there are no other arcs. Each arc joins an exit to a later entry of the same ring.
 - **Points are inside the horizon,** within the tolerance, whatever the rounding. That's for a screen whose radius is at least 1e-25, and whose radius + |center.x| + |center.y| is at most 1e25.
-- **A ring that's entirely visible** comes back with the same points in the same order, each just rotated and scaled, plus its first point again if it was given unclosed. With a course, that goes for a ring whose own and added points are all visible, and the added ones lie between its own.
-- **Lines break only at the horizon.** There's a part for each run of visible points, given or added, that gives two or more points, and the parts draw the visible piece of each step between them, in order, and nothing else.
-- **Sources.** Each output ring has arcs from its `source`, or is that ring projected, or is the whole horizon. An added horizon has the source 0, and one that's taken away has the ring that was measured to surround it.
-- **Reports.** `hidden` and `never_came_back` are each reported once for just the rings that they apply to, holes included. `hidden` goes by a ring's own and added points, and `never_came_back` by the last place that was given. `pole_inside` is reported once for just the poles that `Polygon.new` found inside.
-- **With `:either_way`,** each ring has the same points in the same order as without it, so all of the above holds. Off the flat-map course, the area that a ring counts for is at most half the globe, give or take its rounding. That leaves out the border, and a ring whose longitudes span nearly a turn or more, or reach 1e9. Measuring that area, and filling it, are only tested.
-- **Limits.** A shape that's made has an accuracy in range, and at most 10 million added points. A line is refused just if it breaks one of those or has a bad place or edge. A refused line or ring only names places that were given.
+- **A ring that's entirely visible** comes back with your points in your order, only projected, and is closed if it wasn't already. With a course, the added points have to be visible too, and they lie between yours.
+- **Lines break only at the horizon.** The parts draw the visible piece of each step from one point to the next, in order, and nothing else. A lone visible point gives no part.
+- **Sources.** Each output ring is cut from the ring that its `source` names, or is that ring projected, or is the whole horizon. The horizon's source is 0, unless a hole takes it away.
+- **Reports.** Each ring, holes included, gets `hidden` once if none of its given or added points is in front of the horizon. Otherwise it gets `never_came_back` once if it was given unclosed and ends behind the horizon. No other ring gets either. `pole_inside` is reported once for just the poles that `Polygon.new` found inside.
+- **With `:either_way`,** a ring has the same points in the same order as without it, so all of the above holds. Off the flat-map course, the area that's measured for a ring is at most half the globe, within rounding. That leaves out a ring that's taken for the map's border, and one whose longitudes span nearly a turn or more, or reach 1e9.
+- **Limits.** Every line and polygon has an accuracy in range, and at most 10 million added points. A line is refused just if it breaks one of those or has a bad place or edge, and the problem only names places that you gave.
 - **Every call ends, and none panics,** apart from the two checks below and running out of memory.
 
-The proofs take some of the package's own arithmetic as given: where a place is drawn, where an edge crosses the horizon, whether two places are the same, how many points an edge needs, and the size of the tolerance. Those are only tested. They also trust what Stet's libraries say of themselves.
+**That the right area is filled isn't proved,** with `:either_way` or without. So only tests show that an island doesn't flood the globe.
+
+The proofs take some of the package's own answers as given, and those are only tested too:
+- Whether a place is in view, where it's drawn, and where an edge crosses the horizon.
+- Whether a ring was given closed. If it was, its last place is drawn on its first.
+- How many points an edge needs, and the size of the tolerance.
+
+They also trust what Stet's libraries say of themselves.
 
 ## What's checked on every call
 These are the two calls of `panic` that `stet add` mentions.
@@ -132,11 +139,11 @@ These are the two calls of `panic` that `stet add` mentions.
 ## What's only tested
 - That each exit gets the *right* entry, and an arc to it in the right direction, so that just the visible interior is filled. That includes when the whole horizon is added or taken away, that an arc's points follow the horizon, that a ring which is cut keeps its visible points, and that no ring comes back twice.
 - That added points lie on the course, are enough for the accuracy and not many times more, and are the same whichever way an edge runs.
-- Whether a ring with a course counts as closed.
 - The projection, against the textbook formulas, and where an edge crosses the horizon.
 - Finding which poles are inside, and all of `covers_disk`.
 - That with `:either_way` the right part is filled, and that reversing a ring changes neither the fill nor the poles.
-- Which polygons are refused, and the limits for rounding in NOTES.md.
+- Which polygons are refused, and that their problems only name places that you gave.
+- The limits for rounding in NOTES.md.
 - What the margin does: which rings are the whole globe, which places count as on a pole, and that a latitude past a pole is drawn on it.
 
 The fill and the reports are compared with three models. One generates combs and spirals with many places. One generates stars with many holes and edges of up to nearly half a turn, with and without the great-circle course. One generates bands and slivers with the flat-map course. All often put corners and whole edges on the horizon. The stars and the bands are also given with rings that run either way.
