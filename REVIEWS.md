@@ -50,3 +50,25 @@ With all three of these slips in a copy, the 164 claims were still proved.
 - A refused polygon names places that weren't given. README.md called that proved for rings, but the claim stops short of `Polygon.new`. A test catches it.
 - With `:either_way`, a clockwise island floods the globe. The claim bounds a measured area, and not what's drawn.
 - An unclosed flat-map ring counts as closed, and so loses its last place.
+
+## 2027-01-07, third review, of what the second didn't try
+One bug was found. The second review's bug is still there too, since no code has changed. These went through a caller that isn't committed, and but for the bug, they differed from their known answers only where NOTES.md allows it.
+- 7,500 stars from 30 m to 80 degrees in radius, with holes that touch the outer ring and each other. Their rings began anywhere, repeated places and had whole turns added. The screens had 3 to 2,000 sides and radii from 1e-30 to 1e200, and each arc's `sweep` was checked against its points.
+- 3,600 flat-map night sides, polar caps, bands, map tiles and spirals, at accuracies from 0.1 to 0.0001, and 30,000 rings from 2 m across down to rounding.
+- 26,000 flat-map polygons with an edge that grazes the horizon, which is where the bug is.
+- The largest and smallest screens, the demo's arguments, and the project's tests as JavaScript and as Wasm.
+- Times for 300,000 places and for 100,000 holes, with each course and winding and 65,535 sides. No call took much over half a second.
+
+### Bugs
+1. **On the flat map, `covers_disk` is reported with an island in view, if another part of the same ring grazes the horizon.** Both inputs have `course: :flat_map` and the default accuracy, and neither needs the margin.
+   - Take this ocean, seen from (180, 45): (-180, -90), (-2.5, -90), (-2.5, 44.98), (2.5, 44.98), (2.5, -90), (180, -90), (180, 90), (-180, 90), (-180, 45.2), (-179.8, 45.2), (-179.8, 45), (-180, 45), (-180, -90). The notch in its west side is an island of 350 km², in the middle of the view. The right reports are `pole_inside(north)` alone, as they are with 44.97 or 44.99 in place of 44.98, or at an accuracy of 0.0001. The program reports `covers_disk` too, though its own rings leave (-179.9, 45.1) unfilled. It does the same with `:either_way`.
+   - One thin triangle is enough. Take Box(-180, -90, 180, 90) with the hole (-3, 57), (-3, 57.002), (60, 57), (-3, 57), seen from (180, 32.97). Over 300 km² of the hole is in view, and it reaches 13 degrees in from the horizon. The right reports are the two poles alone, as they are from (180, 32.96) and (180, 32.98). The program reports `covers_disk` too.
+   - README.md says that the report means all that's in view is inside the polygon. It lets a stretch that's within the accuracy of the horizon count on either side, but these gaps are far from it. NOTES.md says that on the flat map even a gap that's too thin to draw stops the report, and only lets off about 40 m². A renderer that trusts the report paints over the island.
+   - It takes a narrow range of views, but coarser accuracies hide more: an island 1 degree wide at 0.01, and 4 degrees wide at 0.1.
+
+### For the owner to decide
+Each follows README.md or NOTES.md, but can mislead without warning.
+1. **By default, a world mask whose hole runs counterclockwise comes out inverted.** Box(-180, -90, 180, 90), in either direction, with the hole Box(10, 10, 30, 30) on the flat map, fills just the hole. That's how a shapefile gives a mask. An island's lake that runs that way is refused, but the border has room for any hole.
+2. **On the flat map, a ring that wasn't cut at the 180th meridian floods the globe or vanishes.** Box(177, -19, -178, -16), around Fiji, fills 97% of the disk from (180, -17), and with `:either_way` it's a band around the globe. The cap (180, -70), (60, -70), (-60, -70), (-180, -70), (180, -70) fills nothing, with no report. README.md explains this under courses, but "What goes in" says without a caveat that a ring may cross that meridian or go around a pole.
+3. **A map that doesn't begin at a whole degree loses the globe to the margin.** The flat-map Box(-180.05, -90, 179.9500004, 90), reversed, fills nothing, and with 179.95 it's the whole globe. Grids often have such edges. NOTES.md says that this map has to be exact, but README.md gives the margin without that limit.
+4. **With `:either_way`, a refusal can point to the wrong cure.** It reads "ring 1 is a hole that's too large, or isn't clockwise", though direction is never the reason for an ordinary hole.
