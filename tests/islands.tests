@@ -1,6 +1,7 @@
 // Checks that `covers_disk` is never reported with an island in view, whatever the rest of its ring
 // does.
 import horizon { Course, Place, Polygon, Report, View, Winding }
+import random { Rng }
 import ./helpers { at, flat_box, places }
 
 fn reports(center: Place, polygon: Polygon) -> List<Report> {
@@ -30,4 +31,97 @@ test "a thin hole that grazes the horizon still uncovers the disk" {
   sea = Polygon.new(flat_box(-180.0, -90.0, 180.0, 90.0), [hole], :flat_map)
   expect reports(at(180.0, each(32.96, 32.97, 32.98)), sea)
     == [:pole_inside(:north), :pole_inside(:south)]
+}
+
+// A clockwise box, which is land in a sea.
+fn land(west: F64, south: F64, width: F64, height: F64) -> List<Place> {
+  flat_box(west, south, west + width, south + height).reversed()
+}
+
+// An island that's well in view, or whose tip is little more than the accuracy into it. It's east
+// of the center, which is in the north.
+fn random_island(edit rng: Rng, center: Place, accuracy: F64) -> List<Place> {
+  if rng.chance(0.2) {
+    (west, horizon_at) = (center.longitude + 0.01, center.latitude - 90.0)
+    tip = horizon_at + (accuracy * (1.1 + rng.float())).to_degrees()
+    return closed(places([west, tip, west + 5.0, horizon_at - 3.0, west, horizon_at - 3.0]))
+  }
+
+  (west, south) = (center.longitude + 1.0 + 30.0 * rng.float(), 20.0 + 40.0 * rng.float())
+  (width, height) = (4.0 * 10.0.pow(-3.5 * rng.float()), 4.0 * 10.0.pow(-3.5 * rng.float()))
+  land(west, south, width, height)
+}
+
+// Land beyond the pole, with a coast along a parallel that comes within the accuracy of the
+// horizon.
+fn grazing_land(edit rng: Rng, center: Place, accuracy: F64) -> List<Place> {
+  coast = 90.0 - center.latitude - (accuracy * rng.float()).to_degrees()
+  reach = (3.0 * accuracy.sqrt() * rng.float()).to_degrees()
+  land(center.longitude + 180.0 - reach, coast - 10.0, 2.0 * reach, 10.0)
+}
+
+// Sea that's covered twice, west of the center. It's the island's mirror image, or much larger.
+fn overlap(edit rng: Rng, center: Place, island: [Place]) -> List<Place> {
+  if rng.chance(0.5) {
+    return land(center.longitude - 40.0, 20.0, 10.0, 10.0).reversed()
+  }
+
+  island.map(place => at(2.0 * center.longitude - place.longitude, place.latitude))
+}
+
+// Joins closed parts into one ring, by slits from a continent on the far side.
+fn joined(center: Place, parts: [List<Place>]) -> List<Place> {
+  continent = land(center.longitude + 150.0, -center.latitude - 10.0, 40.0, 20.0)
+  continent + parts.flat_map(part => part + [continent[0]])
+}
+
+// The sea around some land, with the land as its outer ring or as a hole.
+fn sea_around(edit rng: Rng, ring: [Place], course: Course?, accuracy: F64) -> Polygon {
+  world = places([180.0, -90.0, 180.0, 0.0, 180.0, 90.0, -180.0, 90.0, -180.0, 0.0, -180.0, -90.0])
+  match rng.below(4) {
+    0 => Polygon.new(ring, [], course, accuracy)
+    1 => Polygon.new(world, [copy ring], course, accuracy)
+    2 => Polygon.new(world, [copy ring], course, accuracy, :either_way)
+    else => Polygon.new(world, [ring.reversed()], course, accuracy, :either_way)
+  }
+}
+
+fn expect_island_shows(seed: u32, course: Course?) {
+  var rng = random.new(seed)
+  for _ in 0..8 {
+    north = if rng.chance(0.5) { 45.0 } else { 20.0 + 50.0 * rng.float() }
+    center = at(if rng.chance(0.5) { -180.0 } else { 360.0 * rng.float() - 180.0 }, north)
+    accuracy = 10.0.pow(-1.0 - 3.0 * rng.float())
+    island = random_island(edit rng, center, accuracy)
+    var parts: List<List<Place>> = [island]
+    if rng.chance(0.7) { parts.push(grazing_land(edit rng, center, accuracy)) }
+    if rng.chance(0.3) { parts.push(overlap(edit rng, center, island)) }
+
+    // Half of the time, the globe is turned over.
+    sign = if rng.chance(0.5) { 1.0 } else { -1.0 }
+    ring = joined(center, parts).map(place => at(sign * place.longitude, sign * place.latitude))
+    sea = sea_around(edit rng, ring, course, accuracy)
+    expect not reports(at(sign * center.longitude, sign * north), sea).has(:covers_disk)
+
+    // Slits and overlaps alone leave the disk covered.
+    no_island = joined(center, [land(center.longitude - 40.0, 20.0, 10.0, 10.0).reversed()])
+    expect reports(center, sea_around(edit rng, no_island, course, accuracy)).has(:covers_disk)
+  }
+}
+
+test "on the flat map, an island in view uncovers the disk, whatever else its ring does" (
+  seed: u32,
+) {
+  expect_island_shows(seed, :flat_map)
+}
+
+test "a flat-map ring that's more than a turn wide covers the disk just if it leaves no gap" {
+  (east, accuracy) = (each(180.00001, 200.0, 1000.0, 1e9), each(0.1, 0.001))
+  sea = Polygon.new(flat_box(-180.0, -90.0, east, 90.0), [], :flat_map, accuracy)
+  expect reports(at(180.0, each(-20.0, 0.0, 90.0)), sea).has(:covers_disk)
+
+  // The cap that's left out is too small to draw.
+  capped = Polygon.new(flat_box(-180.0, -89.999, east, 90.0), [], :flat_map, accuracy)
+  expect not reports(at(180.0, -20.0), capped).has(:covers_disk)
+  expect reports(at(180.0, 20.0), capped).has(:covers_disk)
 }
