@@ -19,6 +19,7 @@
 12. A shape made without a course gets no added points, and pays nothing for them.
 13. If my rings may run either way, reversing any of them doesn't change what's filled, or which poles are inside, unless that ring halves the globe. By rule 8, so does a world outline if the exact one does.
 14. A polygon made without that choice goes by its rings' directions, and pays nothing for the choice.
+15. `covers_disk` is never reported with an island in view, whatever the rest of its ring does. The only gaps let off are a seam within the margin, one within its ring's rounding, and one that stays within the accuracy of the horizon.
 
 ## Other rules that a user would notice
 - An exit pairs with the next entry along the horizon, which isn't always the next one along the ring. So one ring can come back as several.
@@ -41,7 +42,7 @@
 - Any finite longitude is accepted. Places within 1e-9 radii of being opposite count as opposite, which only matters off the flat-map course.
 - A ring whose area is within rounding of nothing (about 40 m² on Earth, but 40,000 m² for a ring of a million places, and 5 km² for each edge of 179.99998 degrees) never means the rest of the globe, whichever way it runs. A gap that's within its own ring's rounding doesn't stop `covers_disk`.
 - A flat-map ring's area, its poles and `covers_disk` go by its true course, and not by what's drawn. So a gap that's too thin to draw still stops `covers_disk`, and a hole is too large just if its true area is. Added points count as places in the rounding for `covers_disk` alone.
-- A flat-map ring that's more than a whole turn wide overlaps itself, and isn't merged or refused. A counterclockwise one is filled by the nonzero rule, but the even-odd rule leaves out what's covered twice, and a clockwise one is wrong there by both rules. The overlap can also hide a gap from `covers_disk`. Nothing more is promised for it, with `:either_way` or without.
+- A flat-map ring that's more than a whole turn wide overlaps itself, and isn't merged or refused. A counterclockwise one is filled by the nonzero rule, but the even-odd rule leaves out what's covered twice, and a clockwise one is wrong there by both rules. Apart from rule 15, nothing more is promised for it, with `:either_way` or without.
 - On the flat map, a seam that's a hair open doesn't stop `covers_disk`, if the ring reaches both sides within the margin.
 - If a flat-map slit has different places on its two sides, and turns back within the accuracy of the horizon, one side may count as in view and the other not. That stops `covers_disk`.
 - A ring around the border of the flat map is the whole globe, whichever way it runs, and as a hole it takes the whole globe away. Each of its places may be off by up to the margin, to either side. Both poles are inside it, and its seam doesn't stop `covers_disk`. The margin goes for any map that begins at a whole degree, such as -180 or 0, and one that begins elsewhere has to be exact.

@@ -28,7 +28,7 @@ internal fn checked_accuracy(accuracy: F64) -> Accuracy {
 
 // Some of the accuracy is kept back, since cutting a step at the horizon moves its end out to the
 // globe.
-fn allowed_sag(accuracy: Accuracy) -> F64 { 0.75 * accuracy }
+internal fn allowed_sag(accuracy: Accuracy) -> F64 { 0.75 * accuracy }
 
 // Halving the steps leaves a quarter of the sag.
 fn steps_for(sag: F64, accuracy: Accuracy) -> Steps {

@@ -1,7 +1,8 @@
 // Follows an edge that's straight on the flat map.
+import math { tau }
 import ./globe { MapPlace, Share, UnitVector, margin, vector_toward, within_turn }
 import ./poles { Pole }
-import ./trigonometry { broken_trigonometry, direction }
+import ./trigonometry { broken_trigonometry, direction, wrapped }
 
 // Only an edge that stays by a pole can be this many degrees wide and not be refused. Its ends have
 // then long since rounded away whole turns, so a wider one is no different, but might overflow.
@@ -59,7 +60,7 @@ internal fn FlatEdge.length(self) -> F64 {
   north.hypot(east * @reach_from_pole().sin())
 }
 
-fn FlatEdge.latitude(self, share: F64) -> F64 {
+internal fn FlatEdge.latitude(self, share: F64) -> F64 {
   @start.latitude + (@end.latitude - @start.latitude) * share
 }
 
@@ -84,6 +85,34 @@ internal fn FlatEdge.sign(self) -> F64 {
 
 // How many turns it goes east, the way that it was given.
 internal fn FlatEdge.turns_east(self) -> F64 { @sign() * @width / 360.0 }
+
+// The part of an edge that's between two shares of the way along, and within one turn from the
+// prime meridian. Its longitudes are in radians. It stands for `count` such parts.
+internal data Turn { from: Share, to: Share, west: F64, east: F64, count: F64 }
+
+// Cuts the edge wherever it passes the prime meridian. If it does so more than `most` times, one
+// whole turn stands for all that are left out.
+internal fn FlatEdge.turns(self, most: Size) -> List<Turn> {
+  proved require most >= 2
+
+  var turns = List<Turn>()
+  if @width == 0.0 { return turns }
+  (start, end) = (wrapped(@start.longitude, 360.0), wrapped(@end.longitude, 360.0))
+  passes = ((start + @width - end) / 360.0).round()
+  listed = passes.to_int_clamped(0, most)
+  var from: Share = 0.0, west = start.to_radians()
+  for turn in 1..=listed {
+    to = Share.of((360.0 * F64(turn) - start) / @width) else 1.0
+    count = if turn == listed { 1.0 + passes - F64(listed) } else { 1.0 }
+    turns.push(Turn { from, to, west, east: tau, count })
+    from = to
+    west = 0.0
+  }
+
+  if passes > F64(listed) { from = Share.of(1.0 - end / @width) else 0.0 }
+  turns.push(Turn { from, to: 1.0, west, east: end.to_radians(), count: 1.0 })
+  turns
+}
 
 // Whether both ends are within the margin of a pole.
 internal fn FlatEdge.is_along(self, pole: Pole) -> Bool {

@@ -9,8 +9,8 @@ import ./trigonometry { angle_of }
 import ./view as viewing { View }
 
 internal type FlatRing {
-  edges: List<FlatEdge>,
-  accuracy: Accuracy,
+  internal readonly edges: List<FlatEdge>,
+  internal readonly accuracy: Accuracy,
   // What it encloses on the globe, which is negative if it runs clockwise on the map.
   internal readonly area: F64,
   internal readonly area_error: F64,

@@ -4,6 +4,7 @@ import ./clipping {
   ClippedRing, RingInView, clip_ring, crossings_of, ends_behind, exits_of, is_hidden, is_in_front,
 }
 import ./course as courses { Budget, Course, checked_accuracy, default_accuracy, full_budget }
+import ./flat_gaps
 import ./globe { Place, Problem }
 import ./outline { whole_horizon }
 import ./poles { Pole }
@@ -263,17 +264,26 @@ internal fn clip(view: View, polygon: Polygon) -> ClippedPolygon {
 // judged alone, so that the rounding in one can't hide the gap in another.
 fn leaves_gap(view: View, ring: Ring, source: Size, seen: RingInView) -> Bool {
   if source == 0 and ring.is_border { return false }
-  without_gap = if source == 0 { whole_globe / 2.0 } else { 0.0 }
+  layers = if source == 0 { 1.0 } else { 0.0 }
   sign = F64(ring.sign)
-  (drawn, least) = (sign * seen.filled_area(), without_gap - ring.area_error)
-  if seen.rings.is_empty() or not drawn.is_near(least, ring.drawn_error) { return drawn < least }
+  (drawn, least) = (sign * seen.filled_area(), layers * whole_globe / 2.0 - ring.area_error)
+  if seen.rings.is_empty() or drawn < least - ring.drawn_error { return drawn < least }
 
-  // Added points can open a slit or close a thin gap, so a close call goes by the true course.
+  // Added points can open a slit or close a thin gap, so a close call goes by the true course. If
+  // the area is all there, the rest of the ring may have made up for a gap, so one is looked for.
+  is_close = drawn.is_near(least, ring.drawn_error)
   match ring.shape {
-    :as_drawn => drawn < least
+    :as_drawn => false
     :great_circles(_) =>
-      sign * clip_ring(view, ring.without_added_points(), source).filled_area() < least
-    :flat_map(flat) =>
-      sign * flat.area_in_view(view, seen.filled_area()) < least - rounding_of_sum(ring.path.size)
+      is_close and sign * clip_ring(view, ring.without_added_points(), source).filled_area() < least
+    :flat_map(flat) => {
+      rounding = rounding_of_sum(ring.path.size)
+      if is_close and sign * flat.area_in_view(view, seen.filled_area()) < least - rounding {
+        return true
+      }
+
+      off_map = ((ring.area - sign * flat.area) / whole_globe).round()
+      flat_gaps.has_gap(flat, view.center(), sign, off_map - layers, ring.area_error + rounding)
+    }
   }
 }

@@ -4,7 +4,7 @@
 // circle at z = 0, and the far side has z < 0.
 part proofs/view
 
-import vectors { vec3 }
+import vectors { Vec3, vec3 }
 import extra/space
 import ./globe { Place, Problem, UnitVector, Vector, is_within }
 import ./trigonometry { Direction, broken_trigonometry }
@@ -93,6 +93,9 @@ pub fn View.project(self, place: Place) -> Point? fails Problem {
   seen = @rotate(place.vector())
   if seen.z >= 0.0 { @to_screen(seen) } else { none }
 }
+
+// The point of the globe that's in the middle of the view.
+internal fn View.center(self) -> Vec3<F64> { vec3(@rotation.x.z, @rotation.y.z, @rotation.z.z) }
 
 // Takes a point of the globe to view space.
 internal fn View.rotate(self, point: UnitVector) -> Vector {
