@@ -85,6 +85,12 @@ pub fn box(west: F64, east: F64, north: F64 = 30.0) -> List<Place> {
   places([west, -north, east, -north, east, north, west, north])
 }
 
+// All that's north of a bottom of five places, with its east side at this longitude.
+pub fn ocean(south: F64, east: F64) -> List<Place> {
+  places([-180.0, south, -90.0, south, 0.0, south, 90.0, south, east, south])
+    + places([east, 0.0, east, 90.0, -180.0, 90.0, -180.0, 0.0, -180.0, south])
+}
+
 // A closed counterclockwise box on the flat map.
 pub fn flat_box(west: F64, south: F64, east: F64, north: F64) -> List<Place> {
   places([west, south, east, south, east, north, west, north, west, south])

@@ -2,7 +2,7 @@
 // does.
 import horizon { Course, Place, Polygon, Report, View, Winding }
 import random { Rng }
-import ./helpers { at, flat_box, places }
+import ./helpers { at, flat_box, ocean, places }
 
 fn reports(center: Place, polygon: Polygon) -> List<Report> {
   horizon.clip_polygon(View.new(center), polygon).reports
@@ -31,6 +31,20 @@ test "a thin hole that grazes the horizon still uncovers the disk" {
   sea = Polygon.new(flat_box(-180.0, -90.0, 180.0, 90.0), [hole], :flat_map)
   expect reports(at(180.0, each(32.96, 32.97, 32.98)), sea)
     == [:pole_inside(:north), :pole_inside(:south)]
+}
+
+// An ocean with an island of 150,000 m² on its west side.
+fn notched(east: F64) -> List<Place> {
+  notch = places([-180.0, 40.004, -179.996, 40.004, -179.996, 40.0, -180.0, 40.0])
+  closed(ocean(-60.0, east)[..8] + notch)
+}
+
+test "an ocean whose sides overlap doesn't hide an island, within the margin or beyond it" {
+  (center, east) = (at(180.0, 40.0), each(180.0, 180.0000004, 180.000001, 180.001))
+  course = each(none, some(Course.great_circle), some(:flat_map))
+  expect reports(center, Polygon.new(notched(east), [], course)) == [:pole_inside(:north)]
+  expect reports(center, Polygon.new(ocean(-60.0, east), [], course))
+    == [:pole_inside(:north), :covers_disk]
 }
 
 // A clockwise box, which is land in a sea.
