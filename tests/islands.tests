@@ -123,10 +123,13 @@ fn expect_island_shows(seed: u32, course: Course?) {
   }
 }
 
-test "on the flat map, an island in view uncovers the disk, whatever else its ring does" (
-  seed: u32,
-) {
+test "a flat-map island uncovers the disk, whatever else its ring does" (seed: u32) {
   expect_island_shows(seed, :flat_map)
+}
+
+test "a great-circle island uncovers the disk, whatever else its ring does" (seed: u32) {
+  expect_island_shows(seed, none)
+  expect_island_shows(seed, :great_circle)
 }
 
 test "a flat-map ring that's more than a turn wide covers the disk just if it leaves no gap" {
