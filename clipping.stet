@@ -36,6 +36,10 @@ internal data RingInView {
   disks: Globes,
   // Whether the ring wasn't given closed, and its last place is behind the horizon.
   has_open_end: Bool,
+  // The parts of the path that are in view, and how many times the interior takes in the horizon at
+  // the angle pi.
+  stretches: List<Stretch>,
+  wraps: Globes,
 }
 
 internal fn RingInView.filled_area(self) -> F64 { @area + F64(@disks) * (whole_globe / 2.0) }
@@ -112,16 +116,31 @@ internal fn clip_ring(view: View, ring: Ring, source: Size) -> RingInView {
     whole = ClippedRing { source, points: path.map(point => view.to_screen(point)), arcs: [] }
     prove identical(whole.points[whole.points.size - 1], whole.points[0])
     prove whole.is_closed() and view.contains_all(whole.points)
-    return RingInView { rings: [whole], area: measured, disks: wraps, has_open_end }
+    all = Stretch { entry: path[0], exit: path[0], points: path }
+    return RingInView {
+      rings: [whole],
+      area: measured,
+      disks: wraps,
+      has_open_end,
+      stretches: [all],
+      wraps,
+    }
   }
 
   stretches = stretches_of(path)
   if stretches.is_empty() {
-    return RingInView { rings: [], area: 0.0, disks: wraps, has_open_end }
+    return RingInView { rings: [], area: 0.0, disks: wraps, has_open_end, stretches, wraps }
   }
 
   rings = join(view, stretches, wraps, source)
-  RingInView { area: area_within(stretches, rings), rings, disks: 0, has_open_end }
+  RingInView {
+    area: area_within(stretches, rings),
+    rings,
+    disks: 0,
+    has_open_end,
+    stretches,
+    wraps,
+  }
 }
 
 // Returns the area on the globe that joined stretches enclose. An arc's sector has its angle as its

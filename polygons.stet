@@ -6,6 +6,7 @@ import ./clipping {
 import ./course as courses { Budget, Course, checked_accuracy, default_accuracy, full_budget }
 import ./flat_gaps
 import ./globe { Place, Problem }
+import ./great_gaps
 import ./outline { whole_horizon }
 import ./poles { Pole }
 import ./ring { Ring }
@@ -271,13 +272,16 @@ fn leaves_gap(view: View, ring: Ring, source: Size, seen: RingInView) -> Bool {
 
   // Added points can open a slit or close a thin gap, so a close call goes by the true course. If
   // the area is all there, the rest of the ring may have made up for a gap, so one is looked for.
-  is_close = drawn.is_near(least, ring.drawn_error)
   match ring.shape {
-    :as_drawn => false
-    :great_circles(_) =>
-      is_close and sign * clip_ring(view, ring.without_added_points(), source).filled_area() < least
+    :as_drawn => great_gaps.has_gap(seen, sign, layers, ring.area_error)
+    :great_circles(_) => {
+      true_course = clip_ring(view, ring.without_added_points(), source)
+      sign * true_course.filled_area() < least
+        or great_gaps.has_gap(true_course, sign, layers, ring.area_error)
+    }
     :flat_map(flat) => {
-      rounding = rounding_of_sum(ring.path.size)
+      (is_close, rounding) =
+        (drawn.is_near(least, ring.drawn_error), rounding_of_sum(ring.path.size))
       if is_close and sign * flat.area_in_view(view, seen.filled_area()) < least - rounding {
         return true
       }
