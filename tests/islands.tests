@@ -39,8 +39,8 @@ fn notched(east: F64) -> List<Place> {
   closed(ocean(-60.0, east)[..8] + notch)
 }
 
-test "an ocean whose sides overlap doesn't hide an island, within the margin or beyond it" {
-  (center, east) = (at(180.0, 40.0), each(180.0, 180.0000004, 180.000001, 180.001))
+test "an ocean's seam neither hides an island nor counts as one" {
+  (center, east) = (at(180.0, 40.0), each(180.0, 179.9999996, 180.0000004, 180.000001, 180.001))
   course = each(none, some(Course.great_circle), some(:flat_map))
   expect reports(center, Polygon.new(notched(east), [], course)) == [:pole_inside(:north)]
   expect reports(center, Polygon.new(ocean(-60.0, east), [], course))
