@@ -1,7 +1,9 @@
 // Checks that a ring which reaches both sides of the map goes by its exact sides, for every course
 // and winding.
 import horizon { ClippedPolygon, Course, Place, Polygon, Report, View, Winding }
-import ./helpers { at, flat_box, ocean, percent_filled }
+import random { Rng }
+import ./helpers { at, flat_box, ocean, percent_filled, places, textbook }
+import ./rules { winding }
 
 const both_poles: List<Report> = [:pole_inside(:north), :pole_inside(:south)]
 
@@ -32,4 +34,99 @@ test "an ocean that stops a meter short of a pole is the whole globe, if it may 
     (each_way(ocean(-89.99999, each_east())), each_way(flat_box(10.0, 10.0, 30.0, 30.0)))
   clipped = clip(at(20.0, 20.0), Polygon.new(sea, [island], :great_circle, winding: :either_way))
   expect fills(clipped, 96.4) and clipped.reports == both_poles
+}
+
+// From a millimeter to a quarter turn, in degrees.
+fn any_size(edit rng: Rng) -> F64 { 90.0 * 10.0.pow(-10.0 * rng.float()) }
+
+// An exact outline from one side of a map to the other. It may leave out or take in next to
+// nothing, have an island on its west side, or bulge past that side and leave room for that on the
+// other.
+fn random_outline(edit rng: Rng, west: F64) -> List<Place> {
+  south = match rng.below(3) {
+    0 => any_size(edit rng) - 90.0
+    1 => 90.0 - any_size(edit rng)
+    else => 120.0 * rng.float() - 90.0
+  }
+
+  (east, rise, across) = (west + 360.0, (90.0 - south) / 8.0, rng.between(3, 7))
+  bulge = if rng.chance(0.2) { 20.0 * rng.float() } else { 0.0 }
+  notch = if rng.chance(0.3) { any_size(edit rng) } else { 0.0 }
+  var ring = List.filled_by(across + 1, i => at(west + 360.0 * F64(i) / F64(across), south))
+  ring += places([east, south + 4.0 * rise, east - bulge, south + 5.0 * rise, east, 90.0])
+  ring += places([west, 90.0, west - bulge, south + 5.0 * rise, west, south + 4.0 * rise])
+  if notch > 1e-6 {
+    ring += places([west + notch, south + 3.0 * rise, west, south + 2.0 * rise])
+  }
+
+  if rng.chance(0.5) { ring.reverse() }
+  ring
+}
+
+// Moves each side as a whole, or each of its places alone.
+fn with_rough_sides(edit rng: Rng, ring: [Place], west: F64) -> List<Place> {
+  var rough = copy ring
+  for side in [west, west + 360.0] {
+    (hair, is_whole) = (4e-7 * F64(rng.between(-1, 1)), rng.chance(0.5))
+    for edit place in rough {
+      if place.longitude != side { continue }
+      place.longitude += if is_whole { hair } else { 9.9e-7 * (rng.float() - 0.5) }
+    }
+  }
+
+  rough
+}
+
+// Returns none if a hole is too large.
+fn polygon_of(rings: [List<Place>], course: Course?, choice: Winding) -> Polygon? {
+  Polygon.new(rings[0], rings[1..], course, 0.01, choice) catch :hole_too_large(_) { none }
+}
+
+test "moving a ring's sides within the margin changes no fill, report or refusal" (seed: u32) {
+  var rng = random.new(seed)
+  for _ in 0..10 {
+    west = if rng.chance(0.7) { -180.0 } else { F64(rng.between(-360, 0)) }
+    course: Course? = if rng.chance(0.3) { none } else { rng.choice(Course.all) }
+    choice: Winding = if rng.chance(0.5) { :either_way } else { :interior_on_left }
+    var exact = List.filled_by(rng.between(1, 2), _ => random_outline(edit rng, west))
+    if rng.chance(0.2) { exact.push(exact[0].reversed()) }
+    var rough = List<List<Place>>()
+    for ring in exact { rough.push(with_rough_sides(edit rng, ring, west)) }
+    (given, wanted) = (polygon_of(rough, course, choice), polygon_of(exact, course, choice))
+    expect (given is none) == (wanted is none)
+    (polygon, exact_polygon) = (given else continue, wanted else continue)
+
+    // Half of the centers put the seam in the middle, out of sight, or at the horizon.
+    center = if rng.chance(0.5) {
+      at(360.0 * rng.float(), 180.0 * rng.float() - 90.0)
+    } else {
+      at(
+        west + 90.0 * F64(rng.below(4)) + 2e-7 * F64(rng.between(-1, 1)),
+        45.0 * F64(rng.between(-2, 2)),
+      )
+    }
+
+    (clipped, expected) = (clip(center, polygon), clip(center, exact_polygon))
+    for report in both_poles + [Report.covers_disk] {
+      expect clipped.reports.has(report) == expected.reports.has(report)
+    }
+
+    // Without a course, a side that's a hair in front of the horizon is drawn as chords of it.
+    if course is none and textbook(center, at(west, 0.0)).2.abs() < 1e-7 { continue }
+    (drawn, redrawn) =
+      (clipped.rings.map(ring => ring.points), expected.rings.map(ring => ring.points))
+    for _ in 0..10 {
+      (x, y) = (1.4 * rng.float() - 0.7, 1.4 * rng.float() - 0.7)
+      expect winding(drawn, x, y) == winding(redrawn, x, y)
+    }
+  }
+}
+
+test "a ring goes as given if its exact sides would make two neighbors opposite" {
+  // Its edge from (0, 0) would have no course.
+  ring =
+    places([-180.0, 0.0, -90.0, 0.0, 0.0, 0.0, 179.9999996, 0.0, 179.9999996, 90.0, -180.0, 90.0])
+  polygon = Polygon.new(ring, [], :great_circle, winding: each(Winding.all))
+  clipped = clip(at(0.0, 30.0), polygon)
+  expect fills(clipped, 75.0) and clipped.reports.has(:pole_inside(:north))
 }
