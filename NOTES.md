@@ -1,6 +1,7 @@
 # Notes
 
 ## Open questions about the spec
+- **Which course does an edge take if the margin swings it?** Off the flat-map course, an edge from a side to a place that's very nearly opposite it, within about 0.001 degrees, visibly changes course when the side moves. From (0.0000002, 0), the edge to (180, 0) goes east, and the one to (180.0000004, 0) goes west. Rules 9 and 10 need it drawn as given, so the fill there differs from the exact ring's, though the reports and the room for holes follow rule 16. The alternative is to let such a ring go as given altogether.
 - **With `:either_way`, which half is a world outline that's a hair off the map's edge?** Off the flat-map course, the northern hemisphere's outline with its east side at 180.0000004 is a hair more than half the globe, so its smaller part is the south. That would break rule 8, so it means what the exact outline does, and its direction decides. The alternative is to make it an exception to rule 8.
 - **With `:either_way`, is a pole inside a ring that's within rounding of nothing?** Such a ring encloses nothing, so we say no, and as a hole it takes no pole away. Without the choice, a counterclockwise ring of 10 m² around a pole does have it inside. The alternative is to report the pole for both directions.
 
@@ -20,6 +21,7 @@
 13. If my rings may run either way, reversing any of them doesn't change what's filled, or which poles are inside, unless that ring halves the globe. By rule 8, so does a world outline if the exact one does.
 14. A polygon made without that choice goes by its rings' directions, and pays nothing for the choice.
 15. `covers_disk` is never reported with an island in view, whatever the rest of its ring does. The only gaps let off are a seam within the margin, one within its ring's rounding, and one that stays within the accuracy of the horizon.
+16. Moving a world outline's sides within the margin never swaps its land and sea. For every course and winding, a ring that reaches both sides of the map has the same fill, poles inside, `covers_disk` and room for holes as if its places within the margin of a side were on that side. Off the flat-map course, it goes as given if that would make two neighboring places opposite.
 
 ## Other rules that a user would notice
 - An exit pairs with the next entry along the horizon, which isn't always the next one along the ring. So one ring can come back as several.
@@ -43,12 +45,11 @@
 - A ring whose area is within rounding of nothing (about 40 m² on Earth, but 40,000 m² for a ring of a million places, and 5 km² for each edge of 179.99998 degrees) never means the rest of the globe, whichever way it runs. A gap that's within its own ring's rounding doesn't stop `covers_disk`.
 - A flat-map ring's area, its poles and `covers_disk` go by its true course, and not by what's drawn. So a gap that's too thin to draw still stops `covers_disk`, and a hole is too large just if its true area is. Added points count as places in the rounding for `covers_disk` alone.
 - A flat-map ring that's more than a whole turn wide overlaps itself, and isn't merged or refused. A counterclockwise one is filled by the nonzero rule, but the even-odd rule leaves out what's covered twice, and a clockwise one is wrong there by both rules. Apart from rule 15, nothing more is promised for it, with `:either_way` or without.
-- On the flat map, a seam that's a hair open doesn't stop `covers_disk`, if the ring reaches both sides within the margin.
+- A ring reaches both sides of the map if it has places within the margin of two whole degrees that are a turn apart. It may bulge past them.
+- Without a course, a side that's a hair in front of the horizon is drawn as chords of it, like any long edge in view, where the exact side would be part of an arc.
 - If a flat-map slit has different places on its two sides, and turns back within the accuracy of the horizon, one side may count as in view and the other not. That stops `covers_disk`.
 - A ring around the border of the flat map is the whole globe, whichever way it runs, and as a hole it takes the whole globe away. Each of its places may be off by up to the margin, to either side. Both poles are inside it, and its seam doesn't stop `covers_disk`. The margin goes for any map that begins at a whole degree, such as -180 or 0, and one that begins elsewhere has to be exact.
 - With great-circle edges, the border's sides need a place between the poles. A box of four corners from -180 to 180 counts if it reaches ±89.999, but one that only reaches ±89.99 encloses nothing.
-- With great-circle edges, an outline whose sides are within the margin, but whose bottom isn't, goes by its area. If it leaves out less than its sides overlap, about 1 km² at most, the ocean vanishes. One with a bottom of several places along -89.999 and its east side at 180.0000004 does, and one along -89.99 doesn't.
-- With great-circle edges, only the whole border's seam is let off for `covers_disk`. So an ocean that follows the coast of Antarctica, with its east side at 179.9999996, has the right fill and poles, but loses `covers_disk` while its seam is in view.
 - A pole on a polygon's edge or corner isn't inside it, unless that edge is a slit with interior on both sides. A corner that leaves out less than a millionth of the turn counts as a slit. For this, a place within the margin of a pole counts as being on it, and an edge between two such places at opposite poles runs where it's drawn.
 - A flat-map spike that ends on a pole counts as a slit, since its two edges come in side by side. So by default the clockwise ring (0, 60), (45, 90), (90, 60) has the north pole inside.
 - A visible ring whose interior is outside it comes back with the horizon as an extra ring, whose source is 0. If a hole takes the horizon away, that ring runs clockwise and has the hole as its source.

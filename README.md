@@ -92,6 +92,7 @@ fn main() {
 - An edge is cut where its course meets the horizon. So a flat-map edge with both ends hidden can come into view, and one with both ends visible can leave it.
 - **Data may be off the edge of the flat map by a margin of 0.0000005 degrees,** about 5 cm.
   - A ring around the map's border is the whole globe, whichever way it runs, if it keeps within the margin of that border. Both poles are inside it, and its seam doesn't stop `covers_disk`.
+  - A ring that reaches both sides of the map has the same fill, poles inside, `covers_disk` and room for holes as if its places within the margin of a side were on that side. They're still drawn where you gave them. Off the flat-map course, it goes as given if moving them would make two neighboring places opposite.
   - A latitude that's past a pole by less than the margin is that pole. No other place is moved.
   - For `pole_inside`, a place within the margin of a pole counts as being on that pole.
 - The `new` functions fail with a `Problem` for a place that isn't on the globe, a great circle between opposite places (such as pole to pole), an empty ring, a hole that's larger than its polygon, an accuracy that's out of range, a shape that needs more than 10 million added points, or a screen that can't be drawn on. Clipping has no failures to handle.

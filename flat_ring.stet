@@ -3,8 +3,9 @@
 import ./area { rounding_of_sum, uncut_area, whole_globe }
 import ./course { Accuracy, flat_steps }
 import ./flat_edge { FlatEdge }
-import ./globe { MapPlace, Place, Share, is_by_meridian, margin, share_of }
+import ./globe { MapPlace, Share, margin, share_of }
 import ./poles { Pole, slit_width }
+import ./sides { with_exact_sides }
 import ./trigonometry { angle_of }
 import ./view as viewing { View }
 
@@ -30,51 +31,6 @@ internal fn FlatRing.new(corners: [MapPlace], accuracy: Accuracy) -> FlatRing {
 
   // As with great circles, there's always room for about 40 m² on Earth.
   FlatRing { edges, accuracy, area, area_error: area_error.max_ignoring_nan(1e-12) }
-}
-
-// If a ring reaches both sides of the map, it's measured as if the places within the margin of a
-// side were on it. The map may begin at any whole degree, such as -180 or 0.
-internal fn with_exact_sides(corners: [MapPlace]) -> List<MapPlace>? {
-  claim if result is not none { may_span_map(corners) }
-
-  westmost = try corners.min_by(place => place.longitude)
-  west = westmost.longitude.round()
-  sides = [west, west + 360.0]
-  if not sides.all(side => corners.any(place => is_by_meridian(place, side))) { return none }
-
-  prove any place in corners { is_by_meridian(place, sides[0]) }
-  prove any place in corners { is_by_meridian(place, sides[1]) }
-  prove every a in corners {
-    every b in corners {
-      if is_by_meridian(a, sides[0]) and is_by_meridian(b, sides[1]) {
-        a.longitude.abs() >= 1e9 or b.longitude - a.longitude >= 359.999
-      }
-    }
-  } by {
-    sides_are_apart(a, b, west)
-  }
-
-  var moved = copy corners
-  for side in sides {
-    for edit place in moved {
-      if is_by_meridian(place, side) { place.longitude = side }
-    }
-  }
-
-  moved
-}
-
-// Two of the places are nearly a turn apart, or one is so far out that rounding could hide that.
-internal spec fn may_span_map(places: [Place]) -> Bool {
-  any a in places {
-    a.longitude.abs() >= 1e9 or any b in places { b.longitude - a.longitude >= 359.999 }
-  }
-}
-
-proof fn sides_are_apart(a: MapPlace, b: MapPlace, west: F64) {
-  claim if is_by_meridian(a, west) and is_by_meridian(b, west + 360.0) {
-    a.longitude.abs() >= 1e9 or b.longitude - a.longitude >= 359.999
-  }
 }
 
 // Returns how much of the turn around a pole the ring encloses, with the same sign as its area. On

@@ -5,7 +5,7 @@ import ./clipping {
 }
 import ./course as courses { Budget, Course, checked_accuracy, default_accuracy, full_budget }
 import ./flat_gaps
-import ./globe { Place, Problem }
+import ./globe { Place, Problem, margin }
 import ./great_gaps
 import ./outline { whole_horizon }
 import ./poles { Pole }
@@ -268,14 +268,16 @@ fn leaves_gap(view: View, ring: Ring, source: Size, seen: RingInView) -> Bool {
   layers = if source == 0 { 1.0 } else { 0.0 }
   sign = F64(ring.sign)
   (drawn, least) = (sign * seen.filled_area(), layers * whole_globe / 2.0 - ring.area_error)
-  if seen.rings.is_empty() or drawn < least - ring.drawn_error { return drawn < least }
+  if drawn < least - ring.drawn_error { return true }
+  if seen.rings.is_empty() and is_clear_of_view(view, ring) { return drawn < least }
 
-  // Added points can open a slit or close a thin gap, so a close call goes by the true course. If
-  // the area is all there, the rest of the ring may have made up for a gap, so one is looked for.
+  // Added points and sides that are a hair off can open a slit or close a thin gap, so a close call
+  // goes by the true course. If the area is all there, the rest of the ring may have made up for a
+  // gap, so one is looked for.
   match ring.shape {
     :as_drawn => great_gaps.has_gap(seen, sign, layers, ring.area_error)
     :great_circles(_) => {
-      true_course = clip_ring(view, ring.without_added_points(), source)
+      true_course = clip_ring(view, ring.as_measured(), source)
       sign * true_course.filled_area() < least
         or great_gaps.has_gap(true_course, sign, layers, ring.area_error)
     }
@@ -290,4 +292,10 @@ fn leaves_gap(view: View, ring: Ring, source: Size, seen: RingInView) -> Bool {
       flat_gaps.has_gap(flat, view.center(), sign, off_map - layers, ring.area_error + rounding)
     }
   }
+}
+
+// Whether a hidden ring would still be hidden with exact sides.
+fn is_clear_of_view(view: View, ring: Ring) -> Bool {
+  ring.shape is :as_drawn
+    or ring.path.all(point => view.rotate(point).z < -2.0 * margin.to_radians())
 }

@@ -3,11 +3,13 @@ part proofs/ring
 
 import ./area { area_error, area_to_left, whole_globe }
 import ./course as courses { Accuracy, Course, default_accuracy }
-import ./flat_ring { FlatRing, may_span_map, with_exact_sides }
+import ./flat_ring { FlatRing }
 import ./globe { Place, Problem, UnitVector, are_same, is_by_meridian, margin }
+import ./sides { may_span_map, with_exact_sides }
 import ./winding as windings { Enclosed, Role, Sign, Winding, meaning_of }
 
 // What a ring is measured by. Added points are only for drawing, so they don't change its reports.
+// Nor do sides that are a hair off the map's edge, which are exact here.
 internal type Shape = as_drawn | great_circles(List<UnitVector>) | flat_map(FlatRing)
 
 // The area is what the ring adds to its polygon, so a hole's is negative.
@@ -30,7 +32,7 @@ internal type Ring {
   internal readonly is_border: Bool,
 }
   claim is_closed_path(@path)
-  claim if @shape is :great_circles(corners) { is_closed_path(corners) }
+  claim if @shape is :great_circles(corners) { is_closed_path(corners) and @area.abs() <= 1e14 }
   claim @drawn_area.abs() <= 1e16 and @area_error > 0.0
 
 spec fn is_closed_path(path: [UnitVector]) -> Bool {
@@ -79,6 +81,7 @@ internal fn Ring.new(
   }
 }
 
+// A world outline is drawn as it was given, but measured with exact sides.
 fn Ring.straight(places: [Place]) -> Ring {
   claim if succeeds {
     (result.open_end is none)
@@ -99,6 +102,31 @@ fn Ring.straight(places: [Place]) -> Ring {
     }
   }
 
+  given = Ring.as_given(places)
+  corners = places.map(place => place.on_map())
+  moved = with_exact_sides(corners) else return given
+  if moved == corners { return given }
+
+  // This only fails if two neighbors would be opposite.
+  exact = Ring.as_given(moved) catch _ { return given }
+
+  // The two areas differ by the seam, and also by a globe if that takes one of them past nothing.
+  globes = ((exact.area - given.area) / whole_globe).round()
+  Ring {
+    path: given.path,
+    shape: :great_circles(exact.path),
+    area: exact.area,
+    sign: 1,
+    drawn_area: given.area + globes * whole_globe,
+    area_error: exact.area_error,
+    // The margin moves an edge up to a million times as far as rounding does.
+    drawn_error: 1e6 * (given.area_error + exact.area_error),
+    open_end: given.open_end,
+    is_border: exact.is_border,
+  }
+}
+
+fn Ring.as_given(places: [Place]) -> Ring {
   first = places.first() else fail Problem.empty_ring
   (start, end) = (first.vector(), places[places.size - 1].vector())
   is_closed = places.size >= 2 and are_same(end, start)
@@ -130,8 +158,9 @@ fn Ring.along_great_circles(places: [Place], accuracy: Accuracy) -> Ring {
 
   var ring = Ring.straight(places)
   path = closed_path(places, ring.open_end is none, :great_circle, accuracy)
-  ring.drawn_error = ring.area_error + area_error(path)
-  ring.shape = :great_circles(replace(edit ring.path, path))
+  ring.drawn_error += ring.area_error + area_error(path)
+  corners = replace(edit ring.path, path)
+  if ring.shape is :as_drawn { ring.shape = :great_circles(corners) }
   ring
 }
 
@@ -263,8 +292,9 @@ fn Ring.smaller_side(self) -> Enclosed {
   if @area < whole_globe / 2.0 { :left } else { :right }
 }
 
-// The margin can tip a world outline over half of the globe, which would swap its land and sea. So
-// one that's anywhere near a half goes by the exact outline. Returns none for any other ring.
+// The margin at the poles can tip a world outline over half of the globe, which would swap its land
+// and sea. So one that's anywhere near a half goes by the exact outline. Returns none for any
+// other.
 fn Ring.side_of_exact_outline(self, places: [Place]) -> Enclosed? {
   claim if succeeds and result is not none { may_span_map(places) }
 
@@ -276,7 +306,7 @@ fn Ring.side_of_exact_outline(self, places: [Place]) -> Enclosed? {
   }
 
   // If an edge would then run from pole to pole, there's no exact outline to go by.
-  outline = Ring.straight(exact) catch :opposite_places(_, _) { return none }
+  outline = Ring.as_given(exact) catch :opposite_places(_, _) { return none }
   outline.smaller_side()
 }
 
@@ -306,8 +336,8 @@ fn Ring.round_off(edit self, is_whole: Bool) {
   @is_border = is_whole
 }
 
-// Returns a ring of great circles as it would be without a course.
-internal fn Ring.without_added_points(self) -> Ring {
+// Returns a ring of great circles as it would be with exact sides and without a course.
+internal fn Ring.as_measured(self) -> Ring {
   proved require @shape is :great_circles(_)
 
   :great_circles(corners) = @shape else never
@@ -316,7 +346,7 @@ internal fn Ring.without_added_points(self) -> Ring {
     shape: :as_drawn,
     area: @area,
     sign: @sign,
-    drawn_area: @drawn_area,
+    drawn_area: F64(@sign) * @area,
     area_error: @area_error,
     drawn_error: 0.0,
     open_end: @open_end,
