@@ -104,6 +104,24 @@ test "a ring that's barely off the equator doesn't halve the globe" {
   expect clipped.reports == [:pole_inside(if latitude > 0.0 { :north } else { :south })]
 }
 
+test "the eastern hemisphere goes by its direction, even if its east side is a hair off" {
+  east = each(180.0, 180.0000004, 179.9999996)
+  ring = places([0.0, -90.0, east, -90.0, east, 0.0, east, 90.0, 0.0, 90.0, 0.0, 0.0, 0.0, -90.0])
+  expect fills(clip(at(60.0, 0.0), polygon(ring, [], :great_circle)), 93.3)
+  expect fills(clip(at(60.0, 0.0), polygon(ring.reversed(), [], :great_circle)), 6.7)
+}
+
+test "a ring that's a meter off the equator halves the globe, and one that's 100 off doesn't" {
+  near = equator().map(place => at(place.longitude, -0.00001))
+  north = clip(at(0.0, 30.0), polygon(near, [], :great_circle))
+  expect fills(north, 75.0) and north.reports == [:pole_inside(:north)]
+
+  far = equator().map(place => at(place.longitude, -0.001))
+  south =
+    clip(at(0.0, 30.0), polygon(each(near.reversed(), far, far.reversed()), [], :great_circle))
+  expect fills(south, 25.0) and south.reports == [:pole_inside(:south)]
+}
+
 test "the border is the whole globe, and has room for a hole" {
   world = each_way(flat_box(-180.0, -90.0, 180.0, 90.0))
   sea = polygon(world, [each_way(flat_box(60.0, -20.0, 120.0, 20.0))], :flat_map)
