@@ -2,8 +2,6 @@
 
 ## Open questions about the spec
 - **Which course does an edge take if the margin swings it?** Off the flat-map course, an edge from a side to a place that's very nearly opposite it, within about 0.001 degrees, visibly changes course when the side moves. From (0.0000002, 0), the edge to (180, 0) goes east, and the one to (180.0000004, 0) goes west. Rules 9 and 10 need it drawn as given, so the fill there differs from the exact ring's, though the reports and the room for holes follow rule 16. The alternative is to let such a ring go as given altogether.
-- **With `:either_way`, which half is a world outline that's a hair off the map's edge?** Off the flat-map course, the northern hemisphere's outline with its east side at 180.0000004 is a hair more than half the globe, so its smaller part is the south. That would break rule 8, so it means what the exact outline does, and its direction decides. The alternative is to make it an exception to rule 8.
-- **With `:either_way`, is a pole inside a ring that's within rounding of nothing?** Such a ring encloses nothing, so we say no, and as a hole it takes no pole away. Without the choice, a counterclockwise ring of 10 m² around a pole does have it inside. The alternative is to report the pole for both directions.
 
 ## Rules that must always hold
 1. Every ring that I get back is closed: its last point equals its first.
@@ -28,8 +26,9 @@
 - "A ring that never comes back" has two reports. A ring with nothing in view is `hidden`. Any other ring that was given unclosed, and whose last place is behind the horizon, `never_came_back`, and is closed by an edge to its first place.
 - By default the interior is on the left, so a small outer ring that runs clockwise means the rest of the globe.
 - With `:either_way`, each ring means the smaller of its two parts of the globe, or with the flat-map course what it encloses on the map. The polygon is the outer ring's part less each hole's, and `pole_inside` and `covers_disk` go by that. A hole is refused just if its part is larger than the outer ring's.
-- With `:either_way` and off the flat-map course, a ring whose two parts are equal within its rounding goes by its direction: an outer ring means what's to its left, and a hole takes away what's to its right. A ring that reaches both sides of the map is compared as if its places within the margin of the map's edge were on it.
-- With `:either_way`, a ring that counts as the border is still the whole globe, with both poles, and one that's within rounding of nothing encloses nothing, not even a pole. If rounding makes it one of those in just one direction, it's that in both.
+- With `:either_way` and off the flat-map course, a ring halves the globe if each of its parts is within a millionth of the globe's area of a half, or within the ring's rounding if that's more. It goes by its direction: an outer ring means what's to its left, and a hole takes away what's to its right.
+- With `:either_way`, a ring that reaches both sides of the map is compared with a half as if its places within the margin of the map's edge were on it. So by rule 8, a world outline means what the exact one does.
+- With `:either_way`, a ring that counts as the border is still the whole globe, with both poles, and one that's within rounding of nothing encloses nothing, not even a pole, and as a hole takes no pole away. If rounding makes it one of those in just one direction, it's that in both. Without the choice, a counterclockwise ring of 10 m² around a pole does have it inside.
 - `:either_way` reverses no ring. Its points, exits and entries keep the order that I gave, so an outer ring's arcs may run clockwise, and a hole's counterclockwise.
 - A hole that crosses the horizon stays a ring of its own. It isn't merged with the outer ring, and both run along the same stretch of horizon.
 - Without a course, `Line.new` and `Polygon.new` take an edge as the shorter arc of a great circle, and add no points along it. So the box from (-180, 0) to (180, 90) draws nothing, and a lake beside a long edge can be filled as land. An accuracy then changes nothing, but still has to be in range.

@@ -81,7 +81,7 @@ fn main() {
 
 - Each ring means the smaller of the two parts that it divides the globe into. With `:flat_map`, it means what it encloses on the map, however large. The polygon is the outer ring's part less each hole's, and the reports go by that.
 - **Off the flat-map course, an ocean that's more than half the globe can't be given this way,** except as the map's border with holes. Its ring would mean the land.
-- Off the flat-map course, a ring that halves the globe, as the equator does, still goes by its direction. So does a world outline that's within the margin of one that does.
+- Off the flat-map course, a ring that halves the globe, as the equator or a night side does, still goes by its direction. That's any ring whose parts are each within **a millionth of the globe's area,** about 500 km², of a half. So does a world outline that's within the margin of one that does.
 - The map's border is still the whole globe, and a ring whose area is within rounding of nothing still encloses nothing.
 - A hole is refused if its part is larger than the outer ring's, and never for its direction alone.
 - Rings come back running the way that you gave them, so the nonzero rule may fill a hole. In SVG, use `fill-rule="evenodd"`.
@@ -119,7 +119,7 @@ A ring of a million points takes about 0.3 s to make, and about 0.2 s to clip. O
 - **Lines break only at the horizon.** The parts draw the visible piece of each step from one point to the next, in order, and nothing else. A lone visible point gives no part.
 - **Sources.** Each output ring is cut from the ring that its `source` names, or is that ring projected, or is the whole horizon. The horizon's source is 0, unless a hole takes it away.
 - **Reports.** Each ring, holes included, gets `hidden` once if none of its given or added points is in front of the horizon. Otherwise it gets `never_came_back` once if it was given unclosed and ends behind the horizon. No other ring gets either. `pole_inside` is reported once for just the poles that `Polygon.new` found inside.
-- **With `:either_way`,** a ring has the same points in the same order as without it, so all of the above holds. Off the flat-map course, the area that's measured for a ring is at most half the globe, within rounding. That leaves out a ring that's taken for the map's border, and one whose longitudes span nearly a turn or more, or reach 1e9.
+- **With `:either_way`,** a ring has the same points in the same order as without it, so all of the above holds. Off the flat-map course, the area that's measured for a ring is at most half the globe and a millionth of it, within rounding. That leaves out a ring that's taken for the map's border, and one whose longitudes span nearly a turn or more.
 - **Limits.** Every line and polygon has an accuracy in range, and at most 10 million added points. A line is refused just if it breaks one of those or has a bad place or edge, and the problem only names places that you gave.
 - **Every call ends, and none panics,** apart from the two checks below and running out of memory.
 

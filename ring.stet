@@ -271,7 +271,8 @@ internal fn Ring.in_polygon(
   ring
 }
 
-spec fn is_at_most_half(area: F64, error: F64) -> Bool { area.abs() <= 6.283185308 + error }
+// That's half of the globe and a millionth of it.
+spec fn is_at_most_half(area: F64, error: F64) -> Bool { area.abs() <= 6.283197874 + error }
 
 // This is for a new ring, whose area is still the one to its left.
 fn Ring.enclosed(self) -> Enclosed {
@@ -287,8 +288,12 @@ fn Ring.enclosed(self) -> Enclosed {
   @smaller_side()
 }
 
+// A ring that's this near to half of the globe can't show which part is smaller, since writing its
+// places in a file may have changed that.
+const half_tolerance = 1e-6 * whole_globe
+
 fn Ring.smaller_side(self) -> Enclosed {
-  if @area.is_near(whole_globe / 2.0, @area_error) { return :either_half }
+  if @area.is_near(whole_globe / 2.0, max(half_tolerance, @area_error)) { return :either_half }
   if @area < whole_globe / 2.0 { :left } else { :right }
 }
 

@@ -96,8 +96,8 @@ test "a hole that halves the globe takes away what's to its right" {
   expect fills(south, 25.0) and south.reports == [:pole_inside(:south)]
 }
 
-test "a ring that's barely off the equator doesn't halve the globe" {
-  latitude = each(1e-9, -1e-9)
+test "a ring that's barely beyond a millionth of the globe from a half doesn't halve it" {
+  latitude = each(0.0000901, -0.0000901)
   ring = each_way(equator().map(place => at(place.longitude, latitude)))
   clipped = clip(at(0.0, 30.0), polygon(ring, [], :great_circle))
   expect fills(clipped, if latitude > 0.0 { 75.0 } else { 25.0 })

@@ -346,18 +346,21 @@ fn hemisphere(east: F64) -> List<Place> {
   places([-180.0, 0.0, -60.0, 0.0, 60.0, 0.0, east, 0.0, east, 90.0, -180.0, 90.0])
 }
 
-test "a hemisphere's outline within the margin halves the globe, and one beyond it doesn't" {
+test "a hemisphere's outline within the margin halves the globe, and a narrower one doesn't" {
   near = hemisphere(each(180.0, 180.0000004, 179.9999996))
   expect poles_either_way(near) == [:pole_inside(:north)]
   expect poles_either_way(near.reversed()) == [:pole_inside(:south)]
 
-  narrow = hemisphere(179.999999)
-  expect poles_either_way(each(narrow, narrow.reversed())) == [:pole_inside(:north)]
+  // This has the north pole on a corner, and leaves the south pole out.
+  narrow = hemisphere(179.999)
+  expect poles_either_way(each(narrow, narrow.reversed())) == []
 }
 
 test "a hemisphere's outline halves the globe, wherever its slit ends within the margin" {
-  tip = each(90.0, -90.0)
-  ring = hemisphere(180.0)[..4] + places([tip, 89.9999996, -tip, 89.9999996])
+  // The lower coast puts the exact outline so near to the limit that its slit could tip it over.
+  (tip, south) = (each(90.0, -90.0), each(0.0, -0.00006927))
+  coast = hemisphere(180.0)[..4].map(place => at(place.longitude, south))
+  ring = coast + places([tip, 89.9999996, -tip, 89.9999996])
   expect poles_either_way(ring) == [:pole_inside(:north)]
   expect poles_either_way(turned_over(ring)) == [:pole_inside(:south)]
 }
@@ -368,8 +371,8 @@ test "an outline that would be refused if it were exact goes by its own area" {
   expect clipped.rings.size == 1 and clipped.rings[0].points.all(point => point.x >= 0.0)
 }
 
-test "a half that doesn't reach both sides of the map gets no margin" {
-  (west, east) = (-180.0000004, 0.0)
+test "a slice that's over a half by more than a millionth of the globe means the rest" {
+  (west, east) = (-180.00037, 0.0)
   wide = places([east, -90.0, east, 0.0, east, 90.0, west, 0.0])
   clipped = clip_either_way(at(0.0, 0.0), each(wide, wide.reversed()))
   expect clipped.rings[0].points.all(point => point.x >= 0.0)

@@ -55,8 +55,9 @@ fn has_room(outer: [Place], hole: [Place]) -> Bool {
 
 // This asks the default winding, by which a hole is as large as what's to its right.
 fn halves_globe(ring: [Place]) -> Bool {
-  equator = places([0.0, 0.0, 120.0, 0.0, 240.0, 0.0])
-  has_room(ring, equator) and has_room(ring.reversed(), equator) and not has_room(ring, border())
+  // This is a millionth of the globe less than a half.
+  least = List.filled_by(4, i => at(90.0 * F64(i), -0.00009))
+  has_room(ring, least) and has_room(ring.reversed(), least) and not has_room(ring, border())
 }
 
 // A ring that reaches both sides of the map is compared with a half as if it were exact.

@@ -191,7 +191,7 @@ test "a star that may run either way is its smaller part, less its holes" (seed:
   area = star.fan.sum(each => each.area())
 
   // The holes are inside the star, so they're left out if it means the rest of the globe.
-  is_half = area.is_near(tau, 1e-9)
+  is_half = area.is_near(tau, 2.0 * tau / 1_000_000.0)
   means_rest = area > tau and not is_half
   holes = if means_rest { [] } else { star.holes }
   var rings = reverse_some(
