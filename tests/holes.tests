@@ -1,6 +1,6 @@
-import horizon { ClippedPolygon, Place, Polygon, View }
+import horizon { ClippedPolygon, Course, Place, Polygon, Problem, View, Winding }
 import math { pi }
-import ./helpers { Longitude, Spot, at, box, filled_area, parallel, places, sweeps }
+import ./helpers { Longitude, Spot, at, box, filled_area, flat_box, parallel, places, sweeps }
 
 fn from_north(outer: [Place], hole: [Place]) -> ClippedPolygon {
   horizon.clip_polygon(View.new(at(0.0, 90.0)), Polygon.new(outer, [copy hole]))
@@ -38,6 +38,25 @@ test "a hole that runs the wrong way is refused" {
   lake = box(20.0, 40.0, 10.0)
   expect Polygon.new(box(0.0, 60.0), [lake.reversed(), lake]) fails :hole_too_large(2)
   expect Polygon.new(box(0.0, 60.0).reversed(), [lake]) fails :hole_too_large(1)
+}
+
+// Returns none if the polygon is accepted.
+fn refusal(outer: [Place], hole: [Place], course: Course?, winding: Winding) -> Problem? {
+  _ = Polygon.new(outer, [copy hole], course, winding: winding) catch problem { return problem }
+  none
+}
+
+test "a refused hole's text gives both causes, and says when direction is one" {
+  (lake, land) = (flat_box(60.0, -20.0, 120.0, 20.0), flat_box(30.0, -40.0, 150.0, 40.0))
+  (island, pond) = (flat_box(1.0, 1.0, 5.0, 5.0), flat_box(2.0, 2.0, 3.0, 3.0))
+  refused = each(
+    refusal(lake, land, :flat_map, :either_way),
+    refusal(island, pond, each(none, some(Course.flat_map)), :interior_on_left),
+  )
+  expect refused is some(problem)
+    and problem == :hole_too_large(1)
+    and "{problem}"
+      == "ring 1 is a hole that's larger than its polygon, or runs counterclockwise without :either_way"
 }
 
 test "a hole that's the whole globe is too large for anything less, and leaves nothing" {
