@@ -50,7 +50,7 @@ Problem is Shown {
       :bad_place(place) => "{place.pair()} needs a finite longitude and a latitude from -90 to 90"
       :opposite_places(a, b) => "{a.pair()} is opposite {b.pair()}, so put a place between them"
       :empty_ring => "a ring needs at least one place"
-      :hole_too_large(ring) => "ring {ring} is a hole that's too large, or isn't clockwise"
+      :hole_too_large(ring) => "ring {ring} is a hole that's larger than its polygon, or runs counterclockwise without :either_way"
       :bad_screen => "the screen needs a finite center, a finite radius over 0 and 3 or more sides"
       :bad_accuracy(accuracy) => "the accuracy is {accuracy}, but has to be from 1e-9 to 0.1"
       :too_many_points => "the shape needs more than 10 million added points at this accuracy"
