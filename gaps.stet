@@ -14,23 +14,44 @@ const samples = [(0.1127016654, 5.0 / 18.0), (0.5, 8.0 / 18.0), (0.8872983346, 5
 // at the ends of the spans, and at `cuts`. `latitude` says where a span crosses a meridian, and
 // `in_view` gives the lowest and highest latitudes of a meridian that count.
 internal fn has_gap(
-  take spans: List<Span>,
+  spans: [Span],
   cuts: [F64],
   depth_at_south: F64,
   allowed: F64,
   latitude: fn(Span, F64) -> F64,
   in_view: fn(F64) -> (F64, F64),
 ) -> Bool {
-  var waiting = merged(spans)
-  var sides = cuts + waiting.map(span => span.west) + waiting.map(span => span.east)
+  var sides = cuts + spans.map(span => span.west) + spans.map(span => span.east)
   sides.sort_by(side => side)
   sides.dedup()
+  var starting = List.filled(sides.size + 1, List<Span>())
+  for span in spans {
+    starting[sides.partition_point(side => side < span.west)].push(span)
+  }
 
   var across = List<Span>(), area = 0.0
   for at in 1..sides.size {
     (west, width) = (sides[at - 1], sides[at] - sides[at - 1])
-    across.append(waiting.split_off(waiting.partition_point(span => span.west > west)))
-    across.retain(span => span.east > west)
+    var stacked = across + replace(edit starting[at - 1], [])
+    stacked.retain(span => span.east > west)
+    stacked.sort_by(span => latitude(span, west + width / 2.0))
+
+    // Spans that lie on one another go on as one, until the shorter ends. So a slit's sides cancel,
+    // or else each of many slits would be sampled in every other one's strips.
+    across.clear()
+    for span in stacked {
+      if across.last() is some(below)
+          and area_between(below, span, west, latitude) <= allowed / F64(spans.size) {
+        (shorter, longer) = if below.east < span.east { (below, span) } else { (span, below) }
+        both = Span { ..shorter, weight: below.weight + span.weight }
+        starting[sides.partition_point(side => side < shorter.east)].push(longer)
+        _ = across.pop()
+        if both.weight != 0.0 { across.push(both) }
+      } else {
+        across.push(span)
+      }
+    }
+
     for (share, part) in samples {
       meridian = west + share * width
       crossings = across.map(span => (latitude(span, meridian), span.weight))
@@ -43,21 +64,16 @@ internal fn has_gap(
   false
 }
 
-// Returns the spans from east to west, with equal ones as one. So a slit's two sides usually
-// cancel.
-fn merged(take spans: List<Span>) -> List<Span> {
-  spans.sort_by(span => (-span.west, span.east, span.west_latitude, span.east_latitude))
-  var distinct = List<Span>()
-  for span in spans {
-    if edit distinct.last() is some(last) and last == (Span { ..span, weight: last.weight }) {
-      last.weight += span.weight
-    } else {
-      distinct.push(span)
-    }
+// Returns about how much lies between two spans, from a meridian to where the first of them ends.
+fn area_between(a: Span, b: Span, west: F64, latitude: fn(Span, F64) -> F64) -> F64 {
+  var area = 0.0
+  width = min(a.east, b.east) - west
+  for (share, part) in samples {
+    meridian = west + share * width
+    area += part * width * (latitude(a, meridian).sin() - latitude(b, meridian).sin()).abs()
   }
 
-  distinct.retain(span => span.weight != 0.0)
-  distinct
+  area
 }
 
 // Returns the area of the gaps along a meridian, for each radian of longitude. Each crossing is a
