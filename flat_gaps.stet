@@ -2,10 +2,10 @@
 import math { pi, tau }
 import vectors { Vec3 }
 import ./course { Accuracy, allowed_sag, flat_steps }
-import ./flat_edge { FlatEdge }
+import ./flat_edge { FlatEdge, Turn }
 import ./flat_ring { FlatRing }
 import ./gaps { Span }
-import ./globe { Share }
+import ./globe { Share, halfway }
 
 // An edge has more steps than turns, unless it stays within the accuracy of a pole.
 const spare_turns = 16
@@ -38,7 +38,7 @@ internal fn has_gap(
         weight: flip * sign * edge.sign() * turn.count,
       })
 
-      for share in rim_crossings(edge, accuracy, center, turn.from, turn.to, 53) {
+      for share in rim_crossings(edge, turn, accuracy, center) {
         cuts.push(turn.west + (turn.east - turn.west) * (share - turn.from) / (turn.to - turn.from))
       }
     }
@@ -68,25 +68,29 @@ fn within_rim(center: Vec3<F64>, accuracy: Accuracy, meridian: F64) -> (F64, F64
   (max(nearest - reach, -pi / 2.0), nearest + reach)
 }
 
-// Returns shares of the way along an edge, so that between any two of them it keeps to one side of
-// the rim, within a sixteenth of the accuracy.
-fn rim_crossings(
-  edge: FlatEdge,
-  accuracy: Accuracy,
-  center: Vec3<F64>,
-  from: Share,
-  to: Share,
-  halvings: Size,
-) -> List<Share> {
-  decreases halvings
+// Returns shares of the way along an edge, so that between any two of them a turn keeps to one side
+// of the rim, within a sixteenth of the accuracy. Each halving finds one more of a float's 53
+// binary digits.
+fn rim_crossings(edge: FlatEdge, turn: Turn, accuracy: Accuracy, center: Vec3<F64>) -> List<Share> {
+  var found = List<Share>(), pieces: List<Piece> = [Piece { from: turn.from, to: turn.to }]
+  for _ in 0..53 {
+    for piece in replace(edit pieces, []) {
+      Piece { from, to } = piece
+      start = center.dot(edge.point(from)) - allowed_sag(accuracy)
+      end = center.dot(edge.point(to)) - allowed_sag(accuracy)
+      sag = edge.sag() * (to - from) * (to - from)
+      if min(start, end) >= sag or max(start, end) <= -sag { continue }
 
-  start = center.dot(edge.point(from)) - allowed_sag(accuracy)
-  end = center.dot(edge.point(to)) - allowed_sag(accuracy)
-  sag = edge.sag() * (to - from) * (to - from)
-  if min(start, end) >= sag or max(start, end) <= -sag { return [] }
+      middle = halfway(from, to)
+      if (start - end).abs() + sag <= accuracy / 16.0 {
+        found.push(middle)
+      } else {
+        pieces += [Piece { from, to: middle }, Piece { from: middle, to }]
+      }
+    }
+  }
 
-  middle = (from + to) / 2.0
-  if halvings == 0 or (start - end).abs() + sag <= accuracy / 16.0 { return [middle] }
-  rim_crossings(edge, accuracy, center, from, middle, halvings - 1)
-    + rim_crossings(edge, accuracy, center, middle, to, halvings - 1)
+  found
 }
+
+data Piece { from: Share, to: Share }

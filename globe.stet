@@ -27,6 +27,14 @@ internal fn share_of(step: Int, steps: Int) -> Share {
   F64(step) / F64(steps)
 }
 
+internal fn halfway(from: Share, to: Share) -> Share {
+  claim never panics
+
+  middle = (from + to) / 2.0
+  prove 0.0 <= middle <= 1.0
+  middle
+}
+
 // How many degrees data may be off the edge of the flat map. That's about 5 cm on Earth.
 internal const margin = 0.0000005
 

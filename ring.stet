@@ -6,7 +6,8 @@ import ./course as courses { Accuracy, Course, default_accuracy }
 import ./flat_ring { FlatRing }
 import ./globe { Place, Problem, UnitVector, are_same, is_by_meridian, margin }
 import ./sides { may_span_map, with_exact_sides }
-import ./winding as windings { Enclosed, Role, Sign, Winding, meaning_of }
+import ./trigonometry { wrapped }
+import ./winding as windings { Enclosed, Meaning, Role, Sign, Winding, meaning_of }
 
 // What a ring is measured by. Added points are only for drawing, so they don't change its reports.
 // Nor do sides that are a hair off the map's edge, which are exact here.
@@ -66,6 +67,7 @@ internal fn Ring.new(
   accuracy: Accuracy = default_accuracy,
 ) -> Ring {
   claim if succeeds { result.drawn_area.abs() <= 4e15 }
+  claim if succeeds and course == :flat_map { result.shape is :flat_map(_) }
   claim if succeeds and course != :flat_map {
     result.shape is not :flat_map(_) and -1e12 <= -result.area_error <= result.area <= whole_globe
   }
@@ -83,6 +85,46 @@ internal fn Ring.new(
 
 // A world outline is drawn as it was given, but measured with exact sides.
 fn Ring.straight(places: [Place]) -> Ring {
+  claim if succeeds {
+    identical(result.path, Ring.as_given(places).path)
+      and identical(result.open_end, Ring.as_given(places).open_end)
+  }
+
+  claim if succeeds and result.open_end is none { places.size >= 2 }
+  claim if succeeds {
+    result.shape is not :flat_map(_)
+      and result.drawn_area.abs() <= 4e15
+      and -1e12 <= -result.area_error <= result.area <= whole_globe
+  }
+
+  claim if fails Problem(problem) { problem.names_only(places) }
+
+  given = Ring.as_given(places)
+  corners = places.map(place => place.on_map())
+  moved = with_exact_sides(corners) else return given
+  if moved == corners { return given }
+
+  // This only fails if two neighbors would be opposite.
+  exact = Ring.as_given(moved) catch _ { return given }
+
+  // The two areas differ by the seam, and also by a globe if that takes one of them past nothing.
+  seam = wrapped(given.area - exact.area + whole_globe / 2.0, whole_globe) - whole_globe / 2.0
+  Ring {
+    path: given.path,
+    shape: :great_circles(exact.path),
+    area: exact.area,
+    sign: 1,
+    drawn_area: exact.area + seam,
+    area_error: exact.area_error,
+    // The margin moves an edge up to a million times as far as rounding does.
+    drawn_error: 1e6 * (given.area_error + exact.area_error),
+    open_end: given.open_end,
+    is_border: exact.is_border,
+  }
+}
+
+fn Ring.as_given(places: [Place]) -> Ring {
+  claim if succeeds { -1e12 <= -result.area_error <= result.area <= whole_globe }
   claim if succeeds {
     (result.open_end is none)
       == (places.size >= 2 and are_same(places[places.size - 1].vector(), places[0].vector()))
@@ -102,31 +144,6 @@ fn Ring.straight(places: [Place]) -> Ring {
     }
   }
 
-  given = Ring.as_given(places)
-  corners = places.map(place => place.on_map())
-  moved = with_exact_sides(corners) else return given
-  if moved == corners { return given }
-
-  // This only fails if two neighbors would be opposite.
-  exact = Ring.as_given(moved) catch _ { return given }
-
-  // The two areas differ by the seam, and also by a globe if that takes one of them past nothing.
-  globes = ((exact.area - given.area) / whole_globe).round()
-  Ring {
-    path: given.path,
-    shape: :great_circles(exact.path),
-    area: exact.area,
-    sign: 1,
-    drawn_area: given.area + globes * whole_globe,
-    area_error: exact.area_error,
-    // The margin moves an edge up to a million times as far as rounding does.
-    drawn_error: 1e6 * (given.area_error + exact.area_error),
-    open_end: given.open_end,
-    is_border: exact.is_border,
-  }
-}
-
-fn Ring.as_given(places: [Place]) -> Ring {
   first = places.first() else fail Problem.empty_ring
   (start, end) = (first.vector(), places[places.size - 1].vector())
   is_closed = places.size >= 2 and are_same(end, start)
@@ -256,6 +273,7 @@ internal fn Ring.in_polygon(
 
   meaning = meaning_of(winding, role, enclosed)
   prove ring.drawn_area.abs() <= 5e15
+  prove if ring.shape is :great_circles(_) { ring.area.abs() <= 1e12 }
   prove if winding == :either_way
       and course != :flat_map
       and not ring.is_border
@@ -265,10 +283,19 @@ internal fn Ring.in_polygon(
     stays_within_half(ring, role)
   }
 
-  ring.area = meaning.area(ring.area)
-  ring.drawn_area -= F64(meaning.globes) * whole_globe
-  ring.sign = meaning.sign
+  ring.take_meaning(meaning)
   ring
+}
+
+fn Ring.take_meaning(edit self, meaning: Meaning) {
+  proved require @drawn_area.abs() <= 5e15
+  proved require if @shape is :great_circles(_) { @area.abs() <= 1e12 }
+
+  claim identical(@area, meaning.area(old @area)) and @sign == meaning.sign
+
+  @area = meaning.area(@area)
+  @drawn_area -= F64(meaning.globes) * whole_globe
+  @sign = meaning.sign
 }
 
 // That's half of the globe and a millionth of it.

@@ -24,6 +24,8 @@ internal type Sign = Int where -1 <= it <= 1
 internal data Meaning { globes: Int, sign: Sign } where 0 <= globes <= 2
 
 internal fn Meaning.area(self, to_left: F64) -> F64 {
+  claim if to_left.abs() <= 1e12 { result.abs() <= 1e14 }
+
   F64(@sign) * (to_left - F64(@globes) * whole_globe)
 }
 
