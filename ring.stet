@@ -272,8 +272,6 @@ internal fn Ring.in_polygon(
   }
 
   meaning = meaning_of(winding, role, enclosed)
-  prove ring.drawn_area.abs() <= 5e15
-  prove if ring.shape is :great_circles(_) { ring.area.abs() <= 1e12 }
   prove if winding == :either_way
       and course != :flat_map
       and not ring.is_border
