@@ -142,3 +142,12 @@ test "a flat-map ring that's more than a turn wide covers the disk just if it le
   expect reports(at(180.0, -20.0), capped).has(:covers_disk) == (east == 1e9)
   expect reports(at(180.0, 20.0), capped).has(:covers_disk)
 }
+
+test "an island uncovers the disk, even if an overlap gives its ring the area of the whole globe" {
+  (course, winding) = (each(none, some(Course.great_circle), some(:flat_map)), each(Winding.all))
+  east_side = places([180.0, -90.0, 180.0, -41.0, 181.0, -40.5, 180.0, -40.0, 180.0, 90.0])
+  west_side = places([-180.0, 90.0, -180.0, 41.0, -179.0, 40.5, -180.0, 40.0, -180.0, -90.0])
+  sea = Polygon.new(east_side + west_side, [], course, winding: winding)
+  expect not reports(at(180.0, each(0.0, 60.0)), sea).has(:covers_disk)
+  expect reports(at(180.0, -60.0), sea).has(:covers_disk)
+}
