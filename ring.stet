@@ -31,6 +31,8 @@ internal type Ring {
   // globe, though its two sides may overlap or leave a sliver between them. If it may run either
   // way, that goes for any ring that counts as the whole globe.
   internal readonly is_border: Bool,
+  // Whether it's the border by its places, and not just by its area, so that any gap is its seam.
+  internal readonly is_only_seam: Bool,
 }
   claim is_closed_path(@path)
   claim if @shape is :great_circles(corners) { is_closed_path(corners) and @area.abs() <= 1e14 }
@@ -120,6 +122,7 @@ fn Ring.straight(places: [Place]) -> Ring {
     drawn_error: 1e6 * (given.area_error + exact.area_error),
     open_end: given.open_end,
     is_border: exact.is_border,
+    is_only_seam: exact.is_only_seam,
   }
 }
 
@@ -167,6 +170,7 @@ fn Ring.as_given(places: [Place]) -> Ring {
     drawn_error: 0.0,
     open_end: if is_closed { none } else { end },
     is_border,
+    is_only_seam: is_border,
   }
 }
 
@@ -212,6 +216,7 @@ fn Ring.along_flat_map(places: [Place], accuracy: Accuracy) -> Ring {
     shape: :flat_map(flat),
     open_end: if is_closed { none } else { last.vector() },
     is_border,
+    is_only_seam: false,
   }
 }
 
@@ -381,6 +386,7 @@ internal fn Ring.as_measured(self) -> Ring {
     drawn_error: 0.0,
     open_end: @open_end,
     is_border: @is_border,
+    is_only_seam: @is_only_seam,
   }
 }
 
