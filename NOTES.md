@@ -2,6 +2,7 @@
 
 ## Open questions about the spec
 - **Which course does an edge take if the margin swings it?** Off the flat-map course, an edge from a side to a place that's very nearly opposite it, within about 0.001 degrees, visibly changes course when the side moves. From (0.0000002, 0), the edge to (180, 0) goes east, and the one to (180.0000004, 0) goes west. Rules 9 and 10 need it drawn as given, so the fill there differs from the exact ring's, though the reports and the room for holes follow rule 16. The alternative is to let such a ring go as given altogether.
+- **Does rule 15 have to hold for a ring that crosses itself?** An overlap doesn't hide an island that has its own coast. But a gap that only exists because two edges cross can still be missed, if it's short beside those edges and the ring has a larger overlap in view. So can a sliver whose tip is within about 10 m of the view's left or right end. README.md says that a ring shouldn't cross or overlap itself, so we leave those. The alternative is to drop `covers_disk` whenever an overlap is in view, which changes today's answer for sides that overlap by more than the margin.
 
 ## Rules that must always hold
 1. Every ring that I get back is closed: its last point equals its first.
@@ -52,4 +53,4 @@
 - A pole on a polygon's edge or corner isn't inside it, unless that edge is a slit with interior on both sides. A corner that leaves out less than a millionth of the turn counts as a slit. For this, a place within the margin of a pole counts as being on it, and an edge between two such places at opposite poles runs where it's drawn.
 - A flat-map spike that ends on a pole counts as a slit, since its two edges come in side by side. So by default the clockwise ring (0, 60), (45, 90), (90, 60) has the north pole inside.
 - A visible ring whose interior is outside it comes back with the horizon as an extra ring, whose source is 0. If a hole takes the horizon away, that ring runs clockwise and has the hole as its source.
-- Rings that cross themselves, and holes that stray or overlap, aren't looked for.
+- Rings that cross themselves, and holes that stray or overlap, aren't looked for. Ground that a ring covers twice isn't a gap for `covers_disk`.

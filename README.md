@@ -95,7 +95,7 @@ fn main() {
   - A ring that reaches both sides of the map has the same fill, poles inside, `covers_disk` and room for holes as if its places within the margin of a side were on that side. They're still drawn where you gave them. Off the flat-map course, it goes as given if moving them would make two neighboring places opposite.
   - A latitude that's past a pole by less than the margin is that pole. No other place is moved.
   - For `pole_inside`, a place within the margin of a pole counts as being on that pole.
-- The `new` functions fail with a `Problem` for a place that isn't on the globe, a great circle between opposite places (such as pole to pole), an empty ring, a hole that's larger than its polygon, an accuracy that's out of range, a shape that needs more than 10 million added points, or a screen that can't be drawn on. Clipping has no failures to handle.
+- The `new` functions fail with a `Problem` for a place that isn't on the globe, a great circle between opposite places (such as pole to pole), an empty ring, a hole that's larger than its polygon (or runs counterclockwise without `:either_way`), an accuracy that's out of range, a shape that needs more than 10 million added points, or a screen that can't be drawn on. Clipping has no failures to handle.
 
 ## What comes out
 On the screen, north is up and y grows downward. No point is outside the horizon circle by more than `view.tolerance()`, which is 1e-12 × (radius + |center.x| + |center.y|). `view.project(place)` gives a single point, or none if it's hidden.
@@ -107,9 +107,9 @@ Fill all of a polygon's `rings` as one path, with either the nonzero or the even
 | `hidden(ring)` | No part of the ring is in view. | Nothing, or the horizon if the ring surrounds the view. |
 | `never_came_back(ring)` | The ring is partly in view, but was given unclosed and ends behind the horizon. | The ring, closed by an edge to its first place and then clipped. |
 | `pole_inside(pole)` | The polygon surrounds that pole, in view or not. | The cap, filled with no seam added. |
-| `covers_disk` | All that's in view is inside the polygon. | Rings that fill the disk, usually just the horizon. Without a course, long edges in view can still leave gaps. |
+| `covers_disk` | All that's in view is inside the polygon. The only gaps let off are a seam within the margin, one within its ring's rounding (usually about 40 m²), and one that stays within the accuracy of the horizon. | Rings that fill the disk, usually just the horizon. Without a course, long edges in view can still leave gaps. |
 
-A ring of a million points takes about 0.3 s to make, and about 0.2 s to clip. One with 10 million added points takes 2 to 4 s and about 600 MB to make, and 0.3 s to clip.
+A ring of a million points takes about 0.3 s to make, and about 0.2 s to clip. One with 10 million added points takes 2 to 4 s and about 600 MB to make, and 0.3 s to clip. A view that's covered or nearly so takes longer, since it's searched for gaps: up to about 1 s for a million places in view, and several seconds on the flat map.
 
 ## What's proved
 - **Rings are closed.** Every output ring ends on its first point.
@@ -141,10 +141,11 @@ These are the two calls of `panic` that `stet add` mentions.
 - That each exit gets the *right* entry, and an arc to it in the right direction, so that just the visible interior is filled. That includes when the whole horizon is added or taken away, that an arc's points follow the horizon, that a ring which is cut keeps its visible points, and that no ring comes back twice.
 - That added points lie on the course, are enough for the accuracy and not many times more, and are the same whichever way an edge runs.
 - The projection, against the textbook formulas, and where an edge crosses the horizon.
-- Finding which poles are inside, and all of `covers_disk`.
+- Finding which poles are inside, and all of `covers_disk`, including that no other part of a ring can hide an island from it.
 - That with `:either_way` the right part is filled, and that reversing a ring changes neither the fill nor the poles.
+- Which rings halve the globe.
 - Which polygons are refused, and that their problems only name places that you gave.
 - The limits for rounding in NOTES.md.
-- What the margin does: which rings are the whole globe, which places count as on a pole, and that a latitude past a pole is drawn on it.
+- What the margin does: which rings are the whole globe, that a world outline goes by its exact sides, which places count as on a pole, and that a latitude past a pole is drawn on it.
 
 The fill and the reports are compared with three models. One generates combs and spirals with many places. One generates stars with many holes and edges of up to nearly half a turn, with and without the great-circle course. One generates bands and slivers with the flat-map course. All often put corners and whole edges on the horizon. The stars and the bands are also given with rings that run either way.

@@ -68,6 +68,8 @@ fn within_rim(center: Vec3<F64>, accuracy: Accuracy, meridian: F64) -> (F64, F64
   (max(nearest - reach, -pi / 2.0), nearest + reach)
 }
 
+data Piece { from: Share, to: Share }
+
 // Returns shares of the way along an edge, so that between any two of them a turn keeps to one side
 // of the rim, within a sixteenth of the accuracy. Each halving finds one more of a float's 53
 // binary digits.
@@ -92,5 +94,3 @@ fn rim_crossings(edge: FlatEdge, turn: Turn, accuracy: Accuracy, center: Vec3<F6
 
   found
 }
-
-data Piece { from: Share, to: Share }

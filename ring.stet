@@ -31,7 +31,7 @@ internal type Ring {
   // globe, though its two sides may overlap or leave a sliver between them. If it may run either
   // way, that goes for any ring that counts as the whole globe.
   internal readonly is_border: Bool,
-  // Whether it's the border by its places, and not just by its area, so that any gap is its seam.
+  // Whether it's the border by its places and has great circles, so that any gap is its seam.
   internal readonly is_only_seam: Bool,
 }
   claim is_closed_path(@path)
@@ -126,6 +126,7 @@ fn Ring.straight(places: [Place]) -> Ring {
   }
 }
 
+// Measures a ring of great circles just where its places are.
 fn Ring.as_given(places: [Place]) -> Ring {
   claim if succeeds { -1e12 <= -result.area_error <= result.area <= whole_globe }
   claim if succeeds {
