@@ -32,6 +32,8 @@ One small bug was found. A caller that isn't committed was compared with models 
 - README.md's examples in a new program, rings of 0 to 2 places, a million places, 100,000 holes, 400,000 crossings and nearly 10 million added points.
 
 ### Bugs
+It's fixed, and has a test of its whole kind.
+
 1. **`covers_disk` is reported with an island in view, if the outline's east side is a hair past 180.** Take this ocean, with great circles or no course, and e = 180.0000004, seen from (180, 40): (-180, -60), (-90, -60), (0, -60), (90, -60), (e, -60), (e, 0), (e, 90), (-180, 90), (-180, 40.004), (-179.996, 40.004), (-179.996, 40), (-180, 40), (-180, -60). The notch in its west side is an island of 150,000 m², in the middle of the view.
    - The right reports are `pole_inside(north)` alone, as they are with e = 180 or on the flat map. README.md says that `covers_disk` means all that's in view is inside the polygon, and that data may be this far off. NOTES.md only lets off a gap within the ring's rounding, which is about 40 m² here.
    - The program reports `covers_disk` too, though its own rings leave (-179.998, 40.002) unfilled. A renderer that trusts the report paints over the island.
@@ -60,6 +62,8 @@ One bug was found. The second review's bug is still there too, since no code has
 - Times for 300,000 places and for 100,000 holes, with each course and winding and 65,535 sides. No call took much over half a second.
 
 ### Bugs
+It's fixed, and has a test of its whole kind.
+
 1. **On the flat map, `covers_disk` is reported with an island in view, if another part of the same ring grazes the horizon.** Both inputs have `course: :flat_map` and the default accuracy, and neither needs the margin.
    - Take this ocean, seen from (180, 45): (-180, -90), (-2.5, -90), (-2.5, 44.98), (2.5, 44.98), (2.5, -90), (180, -90), (180, 90), (-180, 90), (-180, 45.2), (-179.8, 45.2), (-179.8, 45), (-180, 45), (-180, -90). The notch in its west side is an island of 350 km², in the middle of the view. The right reports are `pole_inside(north)` alone, as they are with 44.97 or 44.99 in place of 44.98, or at an accuracy of 0.0001. The program reports `covers_disk` too, though its own rings leave (-179.9, 45.1) unfilled. It does the same with `:either_way`.
    - One thin triangle is enough. Take Box(-180, -90, 180, 90) with the hole (-3, 57), (-3, 57.002), (60, 57), (-3, 57), seen from (180, 32.97). Over 300 km² of the hole is in view, and it reaches 13 degrees in from the horizon. The right reports are the two poles alone, as they are from (180, 32.96) and (180, 32.98). The program reports `covers_disk` too.
