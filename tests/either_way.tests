@@ -1,10 +1,10 @@
 // Tries polygons whose rings may run either way.
 import horizon { ClippedPolygon, Course, Place, Polygon, Report, View }
 import math { pi }
-import ./helpers { at, flat_box, percent_filled, places }
-import ./rules { expect_closed_and_inside, is_odd }
+import ./helpers/measures { is_odd, percent_filled }
+import ./helpers/rules { expect_closed_and_inside }
+import ./helpers/shapes { at, border, each_course, each_way, flat_box, origin, places, whole_map }
 
-const origin = Place { longitude: 0.0, latitude: 0.0 }
 const both_poles: List<Report> = [:pole_inside(:north), :pole_inside(:south)]
 
 fn polygon(outer: [Place], holes: [List<Place>] = [], course: Course? = none) -> Polygon {
@@ -16,10 +16,6 @@ fn clip(center: Place, polygon: Polygon) -> ClippedPolygon {
   expect_closed_and_inside(clipped)
   clipped
 }
-
-fn each_way(ring: [Place]) -> List<Place> { each(copy ring, ring.reversed()) }
-
-fn each_course() -> Course? { each(none, some(:great_circle), some(:flat_map)) }
 
 fn fills(clipped: ClippedPolygon, percent: F64) -> Bool {
   percent_filled(clipped).is_near(percent, 0.3)
@@ -83,11 +79,6 @@ test "a ring that halves the globe goes by its direction" {
   expect fills(south, 25.0) and south.reports == [:pole_inside(:south)]
 }
 
-fn border() -> List<Place> {
-  east_side = places([180.0, -90.0, 180.0, 0.0, 180.0, 90.0])
-  [at(-180.0, -90.0)] + east_side + places([-180.0, 90.0, -180.0, 0.0, -180.0, -90.0])
-}
-
 test "a hole that halves the globe takes away what's to its right" {
   (center, world) = (at(0.0, 30.0), each_way(border()))
   north = clip(center, polygon(world, [equator()], :great_circle))
@@ -123,7 +114,7 @@ test "a ring that's a meter off the equator halves the globe, and one that's 100
 }
 
 test "the border is the whole globe, and has room for a hole" {
-  world = each_way(flat_box(-180.0, -90.0, 180.0, 90.0))
+  world = each_way(whole_map())
   sea = polygon(world, [each_way(flat_box(60.0, -20.0, 120.0, 20.0))], :flat_map)
   (front, aside) = (clip(origin, sea), clip(at(-90.0, 0.0), sea))
   expect fills(front, 97.1) and poles(front) == both_poles and not front.reports.has(:covers_disk)
@@ -214,9 +205,7 @@ test "a hole that takes in the whole view leaves nothing, even with a slit in vi
 
 test "the horizon that a hole takes away has that hole as its source" {
   // The sea has a slit that comes into view, so its own arcs take in the horizon.
-  sea = each_way(
-    flat_box(-180.0, -90.0, 180.0, 90.0)[..4] + places([-180.0, 0.0, -30.0, 0.0, -180.0, 0.0])
-  )
+  sea = each_way(whole_map()[..4] + places([-180.0, 0.0, -30.0, 0.0, -180.0, 0.0]))
   (around, lake) =
     (each_way(flat_box(-100.0, -90.0, 100.0, 90.0)), each_way(flat_box(170.0, 0.0, 171.0, 1.0)))
   clipped = clip(origin, polygon(sea, [around, lake], :flat_map))

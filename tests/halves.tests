@@ -1,9 +1,9 @@
 // Tries rings that may run either way, and that nearly halve the globe.
 import horizon { Course, Place, Polygon, View }
 import math { tau }
-import random { Rng }
-import ./helpers { at, places }
-import ./rules { is_odd }
+import random
+import ./helpers/measures { is_odd }
+import ./helpers/shapes { at, open_border }
 
 // A counterclockwise circle that takes in half of the globe and this share more. It's written with
 // 6 decimals.
@@ -28,7 +28,7 @@ test "a ring goes by its direction just if it's within a millionth of the globe 
   seed: u32,
 ) {
   var rng = random.new(seed)
-  world = places([180.0, -90.0, 180.0, 0.0, 180.0, 90.0, -180.0, 90.0, -180.0, 0.0, -180.0, -90.0])
+  world = open_border()
   for excess in [0.0, 0.97e-6, -0.97e-6, 1.03e-6, -1.03e-6] {
     middle = at(360.0 * rng.float(), 180.0 * rng.float() - 90.0)
     course: Course? = if rng.chance(0.5) { none } else { :great_circle }

@@ -1,6 +1,7 @@
 import horizon { ClippedPolygon, Course, Place, Polygon, Problem, View, Winding }
 import math { pi }
-import ./helpers { Longitude, Spot, at, box, filled_area, flat_box, parallel, places, sweeps }
+import ./helpers/measures { filled_area, sweeps }
+import ./helpers/shapes { Longitude, Spot, at, box, flat_box, open_border, parallel, places }
 
 fn from_north(outer: [Place], hole: [Place]) -> ClippedPolygon {
   horizon.clip_polygon(View.new(at(0.0, 90.0)), Polygon.new(outer, [copy hole]))
@@ -60,7 +61,7 @@ test "a refused hole's text gives both causes, and says when direction is one" {
 }
 
 test "a hole that's the whole globe is too large for anything less, and leaves nothing" {
-  world = places([180.0, -90.0, 180.0, 0.0, 180.0, 90.0, -180.0, 90.0, -180.0, 0.0, -180.0, -90.0])
+  world = open_border()
   hole = each(world, world.reversed())
   expect Polygon.new(box(0.0, 60.0), [hole]) fails :hole_too_large(1)
   clipped = from_north(world, hole)

@@ -2,7 +2,7 @@
 // does.
 import horizon { Course, Place, Polygon, Report, View, Winding }
 import random { Rng }
-import ./helpers { at, flat_box, ocean, places }
+import ./helpers/shapes { at, flat_box, ocean, open_border, places, whole_map }
 
 fn reports(center: Place, polygon: Polygon) -> List<Report> {
   horizon.clip_polygon(View.new(center), polygon).reports
@@ -28,7 +28,7 @@ test "a bay that grazes the horizon doesn't hide an island" {
 
 test "a thin hole that grazes the horizon still uncovers the disk" {
   hole = closed(places([-3.0, 57.0, -3.0, 57.002, 60.0, 57.0]))
-  sea = Polygon.new(flat_box(-180.0, -90.0, 180.0, 90.0), [hole], :flat_map)
+  sea = Polygon.new(whole_map(), [hole], :flat_map)
   expect reports(at(180.0, each(32.96, 32.97, 32.98)), sea)
     == [:pole_inside(:north), :pole_inside(:south)]
 }
@@ -91,7 +91,7 @@ fn joined(center: Place, parts: [List<Place>]) -> List<Place> {
 
 // The sea around some land, with the land as its outer ring or as a hole.
 fn sea_around(edit rng: Rng, ring: [Place], course: Course?, accuracy: F64) -> Polygon {
-  world = places([180.0, -90.0, 180.0, 0.0, 180.0, 90.0, -180.0, 90.0, -180.0, 0.0, -180.0, -90.0])
+  world = open_border()
   match rng.below(4) {
     0 => Polygon.new(ring, [], course, accuracy)
     1 => Polygon.new(world, [copy ring], course, accuracy)

@@ -2,16 +2,11 @@
 import horizon { ClippedPolygon, Line, Place, Polygon, Screen, View }
 import math { pi }
 import random { Rng }
-import ./helpers { Spot, at, box, filled_area, parallel, places }
+import ./helpers/measures { filled_area }
+import ./helpers/shapes { Spot, at, box, open_border, parallel, places }
 
 fn clip(center: Place, outer: [Place], holes: [List<Place>] = []) -> ClippedPolygon {
   horizon.clip_polygon(View.new(center), Polygon.new(outer, holes))
-}
-
-// The border of the flat map, from one latitude to its opposite.
-fn border(north: F64 = 90.0) -> List<Place> {
-  east_side = places([180.0, -north, 180.0, 0.0, 180.0, north])
-  east_side + places([-180.0, north, -180.0, 0.0, -180.0, -north])
 }
 
 // A counterclockwise square on the equator, with about this area on Earth.
@@ -34,7 +29,7 @@ test "a gap of 200 m² uncovers the disk, and one of 10 doesn't" {
 test "an island in view uncovers the disk, however many are out of view" {
   hidden = List.filled_by(2000, i => box(150.0 + F64(i) / 100.0, 150.005 + F64(i) / 100.0, 1.0))
   islands = [plot(10_000.0)] + hidden
-  clipped = clip(at(10.0, 0.0), border(), islands.map(island => island.reversed()))
+  clipped = clip(at(10.0, 0.0), open_border(), islands.map(island => island.reversed()))
   expect not clipped.reports.has(:covers_disk)
 }
 
@@ -58,7 +53,7 @@ fn harmless_hole(edit rng: Rng, east: F64) -> List<Place> {
 test "a gap in view uncovers the disk, whatever other rings the polygon has" (seed: u32) {
   var rng = random.new(seed)
   center = at(10.0, 0.0)
-  sea = if rng.chance(0.5) { border() } else { box(-180.0, 180.0, 89.99999) }
+  sea = if rng.chance(0.5) { open_border() } else { box(-180.0, 180.0, 89.99999) }
   var holes = List<List<Place>>()
   for i in 0..rng.below(12) { holes.push(harmless_hole(edit rng, 150.0 + 4.0 * F64(i))) }
   expect clip(center, sea, holes).reports.has(:covers_disk)
@@ -80,7 +75,7 @@ test "a slit of thousands of places encloses nothing" {
   out = List.filled_by(5000, i => at(east + 0.37 * F64(i), 80.0 * (F64(i) / 700.0).sin()))
   slit = out + out.reversed()
   expect not clip(center, slit).reports.has(:covers_disk)
-  expect clip(center, border(), [slit, plot(10.0).reversed()]).reports.has(:covers_disk)
+  expect clip(center, open_border(), [slit, plot(10.0).reversed()]).reports.has(:covers_disk)
 }
 
 test "a slit of a hundred thousand even steps encloses nothing" {
@@ -92,25 +87,25 @@ test "a slit of a hundred thousand even steps encloses nothing" {
 }
 
 test "the rounding in every ring is allowed for, and not just the last one's" (center: Spot) {
-  sides =
-    places([180.0, -90.0, 180.0, 89.99999, 180.0, 90.0, -180.0, 90.0, -180.0, 0.0, -180.0, -90.0])
+  var sides = open_border()
+  sides[1].latitude = 89.99999
   expect clip(center.place(), sides, [[at(0.0, 0.0)]]).reports.has(:covers_disk)
 }
 
 test "the border of the flat map is the whole globe either way, and a lesser one isn't" {
   center = at(each(0.0, 180.0), 20.0)
-  expect clip(center, each(border(), border().reversed())).reports.has(:covers_disk)
-  expect filled_area(clip(center, border(89.0))).abs() < 1e-9
+  expect clip(center, each(open_border(), open_border().reversed())).reports.has(:covers_disk)
+  expect filled_area(clip(center, open_border(89.0))).abs() < 1e-9
 }
 
 test "a ring just inside the border of the flat map goes by the way it runs" {
-  ring = border().map(place => at(place.longitude * 0.999999, place.latitude))
+  ring = open_border().map(place => at(place.longitude * 0.999999, place.latitude))
   expect filled_area(clip(at(0.0, 0.0), ring)).is_near(pi, 1e-3)
   expect filled_area(clip(at(0.0, 0.0), ring.reversed())).abs() < 1e-9
 }
 
 test "a visible hole that takes in the horizon uncovers the disk, even with a slit in view" {
-  clipped = clip(at(0.0, 90.0), border(), [parallel(5.0)])
+  clipped = clip(at(0.0, 90.0), open_border(), [parallel(5.0)])
   expect clipped.reports == [:pole_inside(:north)]
   expect filled_area(clipped).is_near(pi * 5.0.to_radians().cos().powi(2), 1e-3)
 }

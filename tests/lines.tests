@@ -1,5 +1,6 @@
 import horizon { Line, Point, Problem, View }
-import ./helpers { Spot, at, is_at, is_opposite, places, textbook }
+import ./helpers/measures { is_at, textbook }
+import ./helpers/shapes { Spot, at, is_opposite, places }
 
 fn clip(degrees: [F64]) -> List<List<Point>> {
   horizon.clip_line(View.new(at(0.0, 0.0)), Line.new(places(degrees)))

@@ -2,7 +2,8 @@
 import horizon { ClippedPolygon, Line, Place, Point, Polygon, Report, Screen, View }
 import math { pi }
 import random { Rng }
-import ./helpers { Spot, at, box, filled_area, percent_filled, places, textbook }
+import ./helpers/measures { filled_area, percent_filled, textbook }
+import ./helpers/shapes { Spot, at, border, box, places }
 
 const margin = 0.0000005
 
@@ -155,12 +156,6 @@ test "a box that stops within the margin of both poles is accepted, and is the w
   expect clipped.reports == [:hidden(0), :pole_inside(:north), :pole_inside(:south), :covers_disk]
 }
 
-// The border of the flat map, with its east side at this longitude.
-fn border(east: F64) -> List<Place> {
-  east_side = places([east, -90.0, east, 0.0, east, 90.0])
-  [at(-180.0, -90.0)] + east_side + places([-180.0, 90.0, -180.0, 0.0, -180.0, -90.0])
-}
-
 test "a border that's within the margin is the whole globe, whichever way it runs" {
   ring = border(each(180.0000004, 179.9999996))
   clipped = clip(at(0.0, 0.0), each(ring, ring.reversed()))
@@ -207,14 +202,20 @@ fn outline(edit rng: Rng, west: F64, south: F64, north: F64, up: Int) -> List<Pl
     + latitudes.reversed().map(latitude => at(west, latitude))
 }
 
-fn either_way(edit rng: Rng) -> F64 { hair(edit rng) * F64(rng.between(-1, 1)) }
+// A hair in either direction, or nothing.
+fn offset_within_margin(edit rng: Rng) -> F64 { hair(edit rng) * F64(rng.between(-1, 1)) }
 
 // Moves each place by its own amount, starts anywhere, and may give the ring closed.
 fn roughened(edit rng: Rng, ring: [Place]) -> List<Place> {
   start = rng.below(ring.size)
   var rough = List<Place>()
   for place in ring[start..] + ring[..start] {
-    rough.push(at(place.longitude + either_way(edit rng), place.latitude + either_way(edit rng)))
+    rough.push(
+      at(
+        place.longitude + offset_within_margin(edit rng),
+        place.latitude + offset_within_margin(edit rng),
+      )
+    )
   }
 
   if rng.chance(0.5) { rough.push(rough[0]) }
@@ -381,15 +382,15 @@ test "a slice that's over a half by more than a millionth of the globe means the
 test "a world outline that may run either way has the exact one's land, sea and poles" (seed: u32) {
   var rng = random.new(seed)
   west = random_west(edit rng)
-  coast = if rng.chance(0.3) { 160.0 * rng.float() - 80.0 } else { either_way(edit rng) }
+  coast = if rng.chance(0.3) { 160.0 * rng.float() - 80.0 } else { offset_within_margin(edit rng) }
   center = center_for(edit rng, west)
   for (south, north) in [(-90.0, coast), (coast, 90.0), (-90.0, 90.0)] {
     // Only the map's edge is roughened, since moving the coast could change which part is smaller.
     exact = outline(edit rng, west, south, north, 90)
     var rough = copy exact
     for edit place in rough {
-      if place.latitude.abs() == 90.0 { place.latitude += either_way(edit rng) }
-      place.longitude += either_way(edit rng)
+      if place.latitude.abs() == 90.0 { place.latitude += offset_within_margin(edit rng) }
+      place.longitude += offset_within_margin(edit rng)
     }
 
     for (given, wanted) in [(rough, exact), (rough.reversed(), exact.reversed())] {

@@ -1,6 +1,7 @@
 import horizon { ClippedPolygon, Place, Polygon, Screen, View }
 import math { pi }
-import ./helpers { Spot, at, box, filled_area, is_at, parallel, places, sweeps }
+import ./helpers/measures { filled_area, is_at, sweeps }
+import ./helpers/shapes { Spot, at, box, open_border, parallel, places }
 
 // From above the north pole, the horizon is the equator and longitudes are angles around it.
 fn from_north(ring: [Place]) -> ClippedPolygon {
@@ -96,17 +97,15 @@ test "a ring whose edges are nearly half a turn long is filled on the right side
 }
 
 test "the whole globe fills the disk from anywhere" (center: Spot) {
-  east_side = places([180.0, -90.0, 180.0, 0.0, 180.0, 90.0])
-  west_side = places([-180.0, 90.0, -180.0, 0.0, -180.0, -90.0])
-  clipped = horizon.clip_polygon(View.new(center.place()), Polygon.new(east_side + west_side))
+  clipped = horizon.clip_polygon(View.new(center.place()), Polygon.new(open_border()))
   expect filled_area(clipped).is_near(pi, 1e-3) and clipped.reports.has(:covers_disk)
 }
 
 test "the whole globe covers the disk even if a side is nearly one edge" (center: Spot) {
   for latitude in [89.99, 89.999, 89.99999] {
-    east_side = places([180.0, -90.0, 180.0, latitude, 180.0, 90.0])
-    west_side = places([-180.0, 90.0, -180.0, 0.0, -180.0, -90.0])
-    clipped = horizon.clip_polygon(View.new(center.place()), Polygon.new(east_side + west_side))
+    var ring = open_border()
+    ring[1].latitude = latitude
+    clipped = horizon.clip_polygon(View.new(center.place()), Polygon.new(ring))
     expect clipped.reports.has(:covers_disk)
   }
 }

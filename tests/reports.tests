@@ -1,6 +1,7 @@
 import horizon { Place, Polygon, Report, View }
 import random { Rng }
-import ./helpers { at, box, parallel, places, sweeps }
+import ./helpers/measures { sweeps }
+import ./helpers/shapes { at, box, parallel, places }
 
 fn reports(center: Place, outer: [Place], holes: [List<Place>] = []) -> List<Report> {
   horizon.clip_polygon(View.new(center), Polygon.new(outer, holes)).reports

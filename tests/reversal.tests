@@ -2,8 +2,9 @@
 // which often cross themselves, follow the map's edge or come within a hair of a pole.
 import horizon { Course, Place, Polygon, Report, View }
 import random { Rng }
-import ./helpers { at, percent_filled, places, reverse_some }
-import ./rules { expect_closed_and_inside, is_odd }
+import ./helpers/measures { is_odd, percent_filled }
+import ./helpers/rules { expect_closed_and_inside }
+import ./helpers/shapes { at, border, open_border, places, reverse_some }
 
 fn random_place(edit rng: Rng) -> Place {
   longitude = if rng.chance(0.6) {
@@ -21,13 +22,9 @@ fn random_place(edit rng: Rng) -> Place {
   at(longitude, latitude)
 }
 
-fn border() -> List<Place> {
-  places([-180.0, -90.0, 180.0, -90.0, 180.0, 0.0, 180.0, 90.0, -180.0, 90.0, -180.0, 0.0])
-}
-
 // The border, with some places moved in by anything from a millimeter to 100 meters.
 fn dented_border(edit rng: Rng) -> List<Place> {
-  var ring = List.filled_by(3, i => at(90.0 * F64(i - 1), -90.0)) + border()[1..] + border()[..1]
+  var ring = List.filled_by(3, i => at(90.0 * F64(i - 1), -90.0)) + open_border()
   dent = 10.0.pow(-3.0 - 5.0 * rng.float())
   for edit place in ring {
     if rng.chance(0.5) { place.latitude *= 1.0 - dent / 90.0 }
@@ -57,7 +54,7 @@ fn has_room(outer: [Place], hole: [Place]) -> Bool {
 fn halves_globe(ring: [Place]) -> Bool {
   // This is a millionth of the globe less than a half.
   least = List.filled_by(4, i => at(90.0 * F64(i), -0.00009))
-  has_room(ring, least) and has_room(ring.reversed(), least) and not has_room(ring, border())
+  has_room(ring, least) and has_room(ring.reversed(), least) and not has_room(ring, border()[..6])
 }
 
 // A ring that reaches both sides of the map is compared with a half as if it were exact.
@@ -80,7 +77,7 @@ test "reversing rings changes neither the refusal, the fill nor the poles" (seed
   var rng = random.new(seed)
   course: Course? = if rng.chance(0.3) { none } else { rng.choice(Course.all) }
   var rings = List.filled_by(rng.between(1, 2), _ => random_ring(edit rng))
-  if rng.chance(0.3) { rings.insert(0, border()) }
+  if rng.chance(0.3) { rings.insert(0, copy border()[..6]) }
   var others = reverse_some(edit rng, rings)
   for source, ring in rings {
     is_half = halves_globe(ring) or halves_globe(made_exact(ring))

@@ -2,8 +2,8 @@
 // and winding.
 import horizon { ClippedPolygon, Course, Place, Polygon, Report, View, Winding }
 import random { Rng }
-import ./helpers { at, flat_box, ocean, percent_filled, places, textbook }
-import ./rules { winding }
+import ./helpers/measures { percent_filled, textbook, winding }
+import ./helpers/shapes { at, each_way, flat_box, ocean, places }
 
 const both_poles: List<Report> = [:pole_inside(:north), :pole_inside(:south)]
 
@@ -16,8 +16,6 @@ fn fills(clipped: ClippedPolygon, percent: F64) -> Bool {
 }
 
 fn each_east() -> F64 { each(180.0, 180.0000004, 179.9999996) }
-
-fn each_way(ring: [Place]) -> List<Place> { each(copy ring, ring.reversed()) }
 
 test "an ocean that stops short of a pole fills the disk, and has room for an island" {
   (sea, course) = (ocean(-89.999, each_east()), each(none, some(Course.great_circle)))

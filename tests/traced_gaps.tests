@@ -1,14 +1,12 @@
 // Tries `covers_disk` with gaps and slits that are thinner than the accuracy.
 import horizon { Place, Polygon, View }
 import random { Rng }
-import ./helpers { at, box, flat_box, places }
-import ./true_course { Edge }
+import ./helpers/shapes { at, box, flat_box, places, whole_map }
+import ./helpers/true_course { Edge }
 
 fn covers(center: Place, polygon: Polygon) -> Bool {
   horizon.clip_polygon(View.new(center), polygon).reports.has(:covers_disk)
 }
-
-fn globe() -> List<Place> { flat_box(-180.0, -90.0, 180.0, 90.0) }
 
 fn random_center(edit rng: Rng) -> Place { at(360.0 * rng.float(), 180.0 * rng.float() - 90.0) }
 
@@ -17,7 +15,7 @@ test "a sliver in view uncovers the disk, even if it's drawn inside out" {
   accuracy = each(0.1, 0.001, 1e-6, 1e-9)
   sea = each(
     Polygon.new(gap, [], :flat_map, accuracy),
-    Polygon.new(globe(), [gap], :flat_map, accuracy),
+    Polygon.new(whole_map(), [gap], :flat_map, accuracy),
   )
   expect not covers(at(0.0, 50.0), sea) and covers(at(180.0, -50.0), sea)
   if accuracy < 0.01 { expect not covers(at(each(91.0, -89.0), 0.0), sea) }
@@ -34,7 +32,7 @@ test "a flat-map gap of 200 m² uncovers the disk, and one of 10 doesn't" {
   (square_meters, accuracy) = (each(200.0, 10.0), each(0.1, 1e-9))
   side = square_meters.sqrt() / 111_195.0
   gap = flat_box(10.0, 0.0, 10.0 + side, side).reversed()
-  expect covers(at(10.0, 0.0), Polygon.new(globe(), [gap], :flat_map, accuracy))
+  expect covers(at(10.0, 0.0), Polygon.new(whole_map(), [gap], :flat_map, accuracy))
     == (square_meters < 40.0)
   expect covers(at(-170.0, 0.0), Polygon.new(gap, [], :flat_map, accuracy))
     == (square_meters > 40.0)
@@ -79,7 +77,7 @@ test "a flat-map slit doesn't uncover the disk, even if its sides have different
     or grazes(center, start, end, accuracy)
 
   anywhere = random_center(edit rng)
-  expect covers(anywhere, Polygon.new(globe(), [slit + [start]], :flat_map, accuracy))
+  expect covers(anywhere, Polygon.new(whole_map(), [slit + [start]], :flat_map, accuracy))
     or grazes(anywhere, start, end, accuracy)
 }
 

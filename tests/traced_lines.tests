@@ -2,14 +2,15 @@
 import horizon { Course, Line, Place, Point, Problem, View }
 import random { Rng }
 import vectors { vec3 }
-import ./helpers { Spot, at, is_at, is_opposite, places }
-import ./true_course { Edge, Vector, flattened, has_in_order, is_beside, on_screen, seen_from }
+import ./helpers/measures { is_at }
+import ./helpers/shapes { Spot, at, is_opposite, origin, places }
+import ./helpers/true_course {
+  Edge, Vector, flattened, has_in_order, is_beside, on_screen, seen_from,
+}
 
 fn clip(center: Place, path: [Place], course: Course?, accuracy: F64 = 0.001) -> List<List<Point>> {
   horizon.clip_line(View.new(center), Line.new(path, course, accuracy))
 }
-
-const origin = Place { longitude: 0.0, latitude: 0.0 }
 
 test "a great circle bends toward the pole, and is straight without a course" {
   path = places([-45.0, 45.0, 45.0, 45.0])

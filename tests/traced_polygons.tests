@@ -1,11 +1,11 @@
 // Tries polygons that have a course.
 import horizon { ClippedPolygon, Course, Line, Place, Polygon, Report, View }
 import math { pi }
-import ./helpers { at, filled_area, flat_box, places }
-import ./rules { expect_closed_and_inside, winding }
-import ./true_course { has_in_order }
+import ./helpers/measures { filled_area, winding }
+import ./helpers/rules { expect_closed_and_inside }
+import ./helpers/shapes { at, border, flat_box, origin, places }
+import ./helpers/true_course { has_in_order }
 
-const origin = Place { longitude: 0.0, latitude: 0.0 }
 const both_poles: List<Report> = [:pole_inside(:north), :pole_inside(:south)]
 
 fn clip(center: Place, polygon: Polygon) -> ClippedPolygon {
@@ -84,7 +84,7 @@ test "an outline that stops short of a pole leaves out just that pole" {
 }
 
 test "the border is still the whole globe with great circles" {
-  ring = places([-180.0, -90.0, 180.0, -90.0, 180.0, 0.0, 180.0, 90.0, -180.0, 90.0, -180.0, 0.0])
+  ring = border()[..6]
   clipped = clip(each(origin, at(180.0, 0.0)), Polygon.new(ring, course: :great_circle))
   expect fills(clipped, 100.0) and poles(clipped) == both_poles
   expect clipped.reports.has(:covers_disk)

@@ -1,5 +1,6 @@
 import horizon { Point, Polygon, Screen, View }
-import ./helpers { Spot, at, is_at, places, textbook }
+import ./helpers/measures { is_at, textbook }
+import ./helpers/shapes { Spot, at, places }
 
 test "north is up and east is to the right" {
   view = View.new(at(0.0, 0.0), Screen { center: Point { x: 400.0, y: 300.0 }, radius: 200.0 })

@@ -1,24 +1,6 @@
 // Checks on a clipped polygon that the generated tests share.
 import horizon { ClippedPolygon, Place, Point }
-import ./helpers { is_at, textbook }
-
-// How many times the rings go counterclockwise around a point of the screen.
-pub fn winding(rings: [List<Point>], x: F64, y: F64) -> Int {
-  var count = 0
-  for ring in rings {
-    for i in 1..ring.size {
-      (a, b) = (ring[i - 1], ring[i])
-      if (a.y > y) != (b.y > y) and a.x + (b.x - a.x) * (y - a.y) / (b.y - a.y) > x {
-        count += if a.y > y { 1 } else { -1 }
-      }
-    }
-  }
-
-  count
-}
-
-// Whether the even-odd rule fills a point of the screen.
-pub fn is_odd(rings: [List<Point>], x: F64, y: F64) -> Bool { winding(rings, x, y) % 2 != 0 }
+import ./measures { is_at, textbook }
 
 fn radius(point: Point) -> F64 { point.x.hypot(point.y) }
 

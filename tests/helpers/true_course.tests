@@ -1,7 +1,8 @@
 // A model of an edge's true course, without any of the package's own geometry.
 import horizon { Course, Place, Point }
 import vectors { Vec3, vec3 }
-import ./helpers { at, textbook }
+import ./measures { textbook }
+import ./shapes { at }
 
 pub type Vector = Vec3<F64>
 
