@@ -1,24 +1,10 @@
 // Tries polygons whose rings may run either way.
-import horizon { ClippedPolygon, Course, Place, Polygon, Report, View }
+import horizon { ClippedPolygon, Course, Place, Polygon, View }
 import math { pi }
-import ./helpers/measures { is_odd, percent_filled }
-import ./helpers/rules { expect_closed_and_inside }
-import ./helpers/shapes { at, border, each_course, each_way, flat_box, origin, places, whole_map }
-
-const both_poles: List<Report> = [:pole_inside(:north), :pole_inside(:south)]
-
-fn polygon(outer: [Place], holes: [List<Place>] = [], course: Course? = none) -> Polygon {
-  Polygon.new(outer, holes, course, winding: :either_way)
-}
-
-fn clip(center: Place, polygon: Polygon) -> ClippedPolygon {
-  clipped = horizon.clip_polygon(View.new(center), polygon)
-  expect_closed_and_inside(clipped)
-  clipped
-}
-
-fn fills(clipped: ClippedPolygon, percent: F64) -> Bool {
-  percent_filled(clipped).is_near(percent, 0.3)
+import ./helpers/clipped { both_poles, clip, covers, poles, reports }
+import ./helpers/measures { fills, is_odd, percent_filled }
+import ./helpers/shapes {
+  at, border, each_course, each_way, either_way, flat_box, origin, places, whole_map,
 }
 
 fn is_filled_at(center: Place, clipped: ClippedPolygon, place: Place) -> Bool {
@@ -26,13 +12,9 @@ fn is_filled_at(center: Place, clipped: ClippedPolygon, place: Place) -> Bool {
   is_odd(clipped.rings.map(ring => ring.points), point.x, point.y)
 }
 
-fn poles(clipped: ClippedPolygon) -> List<Report> {
-  clipped.reports.filter(report => report is :pole_inside(_))
-}
-
 test "an island is an island either way, and floods the globe only without the choice" {
   island = flat_box(60.0, -20.0, 120.0, 20.0)
-  clipped = clip(origin, polygon(each_way(island), [], :flat_map))
+  clipped = clip(origin, either_way(each_way(island), [], :flat_map))
   expect clipped.rings.map(ring => ring.arcs.size) == [1]
   expect fills(clipped, 2.9) and clipped.reports == []
 
@@ -42,29 +24,29 @@ test "an island is an island either way, and floods the globe only without the c
 
 test "a hidden island with a lake gives no rings" {
   (island, lake) = (each_way(flat_box(1.0, 1.0, 5.0, 5.0)), each_way(flat_box(2.0, 2.0, 3.0, 3.0)))
-  clipped = clip(at(180.0, 0.0), polygon(island, [lake], each_course()))
+  clipped = clip(at(180.0, 0.0), either_way(island, [lake], each_course()))
   expect clipped.rings.is_empty() and clipped.reports == [:hidden(0), :hidden(1)]
 }
 
 test "a hole is taken away whichever way it runs, and is refused only for its size" {
   land = each_way(flat_box(30.0, -40.0, 150.0, 40.0))
   lake = each_way(flat_box(60.0, -20.0, 120.0, 20.0))
-  clipped = clip(origin, polygon(land, [lake], :flat_map))
+  clipped = clip(origin, either_way(land, [lake], :flat_map))
   expect fills(clipped, 16.1) and clipped.reports == []
   expect is_filled_at(origin, clipped, at(45.0, 0.0))
   expect not is_filled_at(origin, clipped, at(75.0, 0.0))
-  expect polygon(lake, [land], each_course()) fails :hole_too_large(1)
-  expect polygon(land, [each_way(land)], each_course()) succeeds
+  expect either_way(lake, [land], each_course()) fails :hole_too_large(1)
+  expect either_way(land, [each_way(land)], each_course()) succeeds
 }
 
 test "a flat-map ring is what it encloses, even if that's most of the globe" {
-  clipped = clip(origin, polygon(each_way(flat_box(-180.0, -60.0, 180.0, 90.0)), [], :flat_map))
+  clipped = clip(origin, either_way(each_way(flat_box(-180.0, -60.0, 180.0, 90.0)), [], :flat_map))
   expect fills(clipped, 97.1) and clipped.reports == [:pole_inside(:north)]
 }
 
 test "any other ring is the smaller of its two parts" {
   coast = each_way(List.filled_by(361, i => at(F64(i - 180), -60.0)))
-  clipped = clip(origin, polygon(coast, [], each(none, some(:great_circle))))
+  clipped = clip(origin, either_way(coast, [], each(none, some(:great_circle))))
   expect fills(clipped, 2.9) and clipped.reports == [:pole_inside(:south)]
 }
 
@@ -73,24 +55,24 @@ fn equator() -> List<Place> {
 }
 
 test "a ring that halves the globe goes by its direction" {
-  north = clip(at(0.0, 30.0), polygon(equator(), [], :great_circle))
+  north = clip(at(0.0, 30.0), either_way(equator(), [], :great_circle))
   expect fills(north, 75.0) and north.reports == [:pole_inside(:north)]
-  south = clip(at(0.0, 30.0), polygon(equator().reversed(), [], :great_circle))
+  south = clip(at(0.0, 30.0), either_way(equator().reversed(), [], :great_circle))
   expect fills(south, 25.0) and south.reports == [:pole_inside(:south)]
 }
 
 test "a hole that halves the globe takes away what's to its right" {
   (center, world) = (at(0.0, 30.0), each_way(border()))
-  north = clip(center, polygon(world, [equator()], :great_circle))
+  north = clip(center, either_way(world, [equator()], :great_circle))
   expect fills(north, 75.0) and north.reports == [:pole_inside(:north)]
-  south = clip(center, polygon(world, [equator().reversed()], :great_circle))
+  south = clip(center, either_way(world, [equator().reversed()], :great_circle))
   expect fills(south, 25.0) and south.reports == [:pole_inside(:south)]
 }
 
 test "a ring that's barely beyond a millionth of the globe from a half doesn't halve it" {
   latitude = each(0.0000901, -0.0000901)
   ring = each_way(equator().map(place => at(place.longitude, latitude)))
-  clipped = clip(at(0.0, 30.0), polygon(ring, [], :great_circle))
+  clipped = clip(at(0.0, 30.0), either_way(ring, [], :great_circle))
   expect fills(clipped, if latitude > 0.0 { 75.0 } else { 25.0 })
   expect clipped.reports == [:pole_inside(if latitude > 0.0 { :north } else { :south })]
 }
@@ -98,24 +80,24 @@ test "a ring that's barely beyond a millionth of the globe from a half doesn't h
 test "the eastern hemisphere goes by its direction, even if its east side is a hair off" {
   east = each(180.0, 180.0000004, 179.9999996)
   ring = places([0.0, -90.0, east, -90.0, east, 0.0, east, 90.0, 0.0, 90.0, 0.0, 0.0, 0.0, -90.0])
-  expect fills(clip(at(60.0, 0.0), polygon(ring, [], :great_circle)), 93.3)
-  expect fills(clip(at(60.0, 0.0), polygon(ring.reversed(), [], :great_circle)), 6.7)
+  expect fills(clip(at(60.0, 0.0), either_way(ring, [], :great_circle)), 93.3)
+  expect fills(clip(at(60.0, 0.0), either_way(ring.reversed(), [], :great_circle)), 6.7)
 }
 
 test "a ring that's a meter off the equator halves the globe, and one that's 100 off doesn't" {
   near = equator().map(place => at(place.longitude, -0.00001))
-  north = clip(at(0.0, 30.0), polygon(near, [], :great_circle))
+  north = clip(at(0.0, 30.0), either_way(near, [], :great_circle))
   expect fills(north, 75.0) and north.reports == [:pole_inside(:north)]
 
   far = equator().map(place => at(place.longitude, -0.001))
   south =
-    clip(at(0.0, 30.0), polygon(each(near.reversed(), far, far.reversed()), [], :great_circle))
+    clip(at(0.0, 30.0), either_way(each(near.reversed(), far, far.reversed()), [], :great_circle))
   expect fills(south, 25.0) and south.reports == [:pole_inside(:south)]
 }
 
 test "the border is the whole globe, and has room for a hole" {
   world = each_way(whole_map())
-  sea = polygon(world, [each_way(flat_box(60.0, -20.0, 120.0, 20.0))], :flat_map)
+  sea = either_way(world, [each_way(flat_box(60.0, -20.0, 120.0, 20.0))], :flat_map)
   (front, aside) = (clip(origin, sea), clip(at(-90.0, 0.0), sea))
   expect fills(front, 97.1) and poles(front) == both_poles and not front.reports.has(:covers_disk)
   expect fills(aside, 100.0) and poles(aside) == both_poles and aside.reports.has(:covers_disk)
@@ -123,34 +105,34 @@ test "the border is the whole globe, and has room for a hole" {
 
 test "the border is the whole globe with any course, and takes it all away as a hole" {
   (world, course) = (each_way(border()), each_course())
-  expect fills(clip(origin, polygon(world, [], course)), 100.0)
-  emptied = clip(origin, polygon(world, [each_way(border())], course))
+  expect fills(clip(origin, either_way(world, [], course)), 100.0)
+  emptied = clip(origin, either_way(world, [each_way(border())], course))
   expect fills(emptied, 0.0) and poles(emptied) == [] and not emptied.reports.has(:covers_disk)
-  expect polygon(flat_box(0.0, 0.0, 80.0, 80.0), [world], course) fails :hole_too_large(1)
+  expect either_way(flat_box(0.0, 0.0, 80.0, 80.0), [world], course) fails :hole_too_large(1)
 }
 
 test "a sliver is next to nothing, even if it's drawn inside out" {
   sliver = each_way(places([0.0, 50.0, 2.0, 50.0, 1.0, 50.000001, 0.0, 50.0]))
-  clipped = clip(at(91.0, 0.0), polygon(sliver, [], :flat_map))
+  clipped = clip(at(91.0, 0.0), either_way(sliver, [], :flat_map))
   expect percent_filled(clipped) < 0.01 and clipped.reports == []
 
   // As a hole, it's still a gap.
-  sea = polygon(border(), [sliver], :flat_map)
-  expect not clip(at(each(0.0, 91.0), 0.0), sea).reports.has(:covers_disk)
-  expect clip(at(180.0, -50.0), sea).reports.has(:covers_disk)
+  sea = either_way(border(), [sliver], :flat_map)
+  expect not covers(at(each(0.0, 91.0), 0.0), sea)
+  expect covers(at(180.0, -50.0), sea)
 }
 
 test "a visible ring keeps its points in the order that they were given" {
   (island, lake) = (each_way(flat_box(1.0, 1.0, 5.0, 5.0)), each_way(flat_box(2.0, 2.0, 3.0, 3.0)))
-  clipped = clip(origin, polygon(island, [lake]))
+  clipped = clip(origin, either_way(island, [lake]))
   expect clipped.rings.map(ring => ring.points)
     == [island, lake].map(ring => ring.filter_map(place => View.new(origin).project(place)))
 }
 
 test "a ring never came back by the last place that was given" {
   (ends_behind, course) = (places([0.0, 0.0, 0.0, each(-30.0, 30.0), 120.0, 0.0]), each_course())
-  expect clip(origin, polygon(ends_behind, [], course)).reports == [:never_came_back(0)]
-  expect clip(origin, polygon(ends_behind.reversed(), [], course)).reports == []
+  expect reports(origin, either_way(ends_behind, [], course)) == [:never_came_back(0)]
+  expect reports(origin, either_way(ends_behind.reversed(), [], course)) == []
 }
 
 // All that's north of a parallel, with a slit to the pole.
@@ -166,40 +148,40 @@ fn cap(square_meters: F64) -> List<Place> {
 test "a ring of 100 m² encloses a pole, and one of 10 encloses nothing" {
   (square_meters, course) = (each(100.0, 10.0), each_course())
   (ring, is_nothing) = (each_way(cap(square_meters)), square_meters < 40.0)
-  island = clip(at(0.0, -90.0), polygon(ring, [], course))
+  island = clip(at(0.0, -90.0), either_way(ring, [], course))
   expect island.rings.is_empty() and poles(island) == if is_nothing { [] } else { both_poles[..1] }
 
-  sea = clip(at(0.0, 90.0), polygon(border(), [ring], course))
+  sea = clip(at(0.0, 90.0), either_way(border(), [ring], course))
   expect poles(sea) == if is_nothing { both_poles[..] } else { both_poles[1..] }
   expect sea.reports.has(:covers_disk) == is_nothing
 }
 
 test "a corner is on the pole even if moving it there would turn a thin hole inside out" {
   island = each_way(places([-30.0, 0.0, 60.0, 89.9999996, 0.0, 89.9999994]))
-  expect poles(clip(origin, polygon(island))) == []
-  expect poles(clip(origin, polygon(border(), [island]))) == [:pole_inside(:south)]
+  expect poles(clip(origin, either_way(island))) == []
+  expect poles(clip(origin, either_way(border(), [island]))) == [:pole_inside(:south)]
 }
 
 test "an outline that counts as the border has both poles, even if it stops a meter short" {
   bottom = List.filled_by(5, i => at(90.0 * F64(i) - 180.0, -89.99999))
   ring = each_way(bottom + places([180.0, 0.0, 180.0, 90.0, -180.0, 90.0, -180.0, 0.0]))
   (center, course) = (at(0.0, each(-90.0, 0.0, 90.0)), each(none, some(Course.great_circle)))
-  whole = clip(center, polygon(ring, [], course))
+  whole = clip(center, either_way(ring, [], course))
   expect fills(whole, 100.0) and poles(whole) == both_poles and whole.reports.has(:covers_disk)
-  emptied = clip(center, polygon(border(), [ring], course))
+  emptied = clip(center, either_way(border(), [ring], course))
   expect fills(emptied, 0.0) and poles(emptied) == []
 }
 
 test "a slit in view doesn't uncover the disk" {
-  sea = polygon(each_way(north_of(-40.0)), [], :flat_map)
-  expect clip(at(33.0, each(90.0, 60.0)), sea).reports == [:pole_inside(:north), :covers_disk]
-  expect clip(at(33.0, 45.0), sea).reports == [:pole_inside(:north)]
+  sea = either_way(each_way(north_of(-40.0)), [], :flat_map)
+  expect reports(at(33.0, each(90.0, 60.0)), sea) == [:pole_inside(:north), :covers_disk]
+  expect reports(at(33.0, 45.0), sea) == [:pole_inside(:north)]
 }
 
 test "a hole that takes in the whole view leaves nothing, even with a slit in view" {
   (sea, around) = (each_way(north_of(-40.0)), each_way(north_of(-20.0)))
   lake = each_way(flat_box(10.0, -35.0, 20.0, -30.0))
-  clipped = clip(at(0.0, 90.0), polygon(sea, [around, lake], :flat_map))
+  clipped = clip(at(0.0, 90.0), either_way(sea, [around, lake], :flat_map))
   expect fills(clipped, 0.0) and not clipped.reports.has(:covers_disk)
 }
 
@@ -208,6 +190,6 @@ test "the horizon that a hole takes away has that hole as its source" {
   sea = each_way(whole_map()[..4] + places([-180.0, 0.0, -30.0, 0.0, -180.0, 0.0]))
   (around, lake) =
     (each_way(flat_box(-100.0, -90.0, 100.0, 90.0)), each_way(flat_box(170.0, 0.0, 171.0, 1.0)))
-  clipped = clip(origin, polygon(sea, [around, lake], :flat_map))
+  clipped = clip(origin, either_way(sea, [around, lake], :flat_map))
   expect fills(clipped, 0.0) and clipped.rings.map(ring => ring.source) == [0, 1]
 }

@@ -1,7 +1,8 @@
 // Tries rings that may run either way, and that nearly halve the globe.
-import horizon { Course, Place, Polygon, View }
+import horizon { Course, Place, Polygon }
 import math { tau }
 import random
+import ./helpers/clipped { clip }
 import ./helpers/measures { is_odd }
 import ./helpers/shapes { at, open_border }
 
@@ -20,7 +21,7 @@ fn night_side(middle: Place, excess: F64, count: Int) -> List<Place> {
 
 fn has_middle(middle: Place, rings: [List<Place>], course: Course?) -> Bool {
   polygon = Polygon.new(rings[0], rings[1..], course, winding: :either_way)
-  clipped = horizon.clip_polygon(View.new(middle), polygon)
+  clipped = clip(middle, polygon)
   is_odd(clipped.rings.map(ring => ring.points), 0.0, 0.01)
 }
 

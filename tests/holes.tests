@@ -1,37 +1,34 @@
 import horizon { ClippedPolygon, Course, Place, Polygon, Problem, View, Winding }
 import math { pi }
+import ./helpers/clipped { clip, from_north }
 import ./helpers/measures { filled_area, sweeps }
 import ./helpers/shapes { Longitude, Spot, at, box, flat_box, open_border, parallel, places }
-
-fn from_north(outer: [Place], hole: [Place]) -> ClippedPolygon {
-  horizon.clip_polygon(View.new(at(0.0, 90.0)), Polygon.new(outer, [copy hole]))
-}
 
 fn sources(clipped: ClippedPolygon) -> List<Size> { clipped.rings.map(ring => ring.source) }
 
 test "a hole that crosses the horizon is closed with its own entry, and stays clockwise" {
   west = F64(each(-120, 0, 60))
-  clipped = from_north(box(west, west + 60.0), box(west + 20.0, west + 40.0, 10.0).reversed())
+  clipped = from_north(box(west, west + 60.0), [box(west + 20.0, west + 40.0, 10.0).reversed()])
   expect sources(clipped) == [0, 1] and sweeps(clipped) == [[60.0], [-20.0]]
 }
 
 test "a visible hole is cut out of the disk" {
-  clipped = from_north(parallel(-40.0), parallel(60.0).reversed())
+  clipped = from_north(parallel(-40.0), [parallel(60.0).reversed()])
   expect sources(clipped) == [0, 1] and filled_area(clipped).is_near(0.75 * pi, 1e-3)
 }
 
 test "a hole that takes in the whole view leaves nothing" {
-  expect from_north(parallel(-40.0), parallel(-20.0).reversed()).rings.is_empty()
+  expect from_north(parallel(-40.0), [parallel(-20.0).reversed()]).rings.is_empty()
 }
 
 test "a band is the same whichever of its edges is the outer ring" {
   (south, north) = (parallel(30.0), parallel(60.0).reversed())
-  clipped = each(from_north(south, north), from_north(north, south))
+  clipped = each(from_north(south, [north]), from_north(north, [south]))
   expect sources(clipped) == [0, 1] and filled_area(clipped).is_near(0.5 * pi, 1e-3)
 }
 
 test "a hole that encloses nothing takes nothing away" {
-  clipped = from_north(parallel(-40.0), places([10.0, -20.0, 10.0, 50.0, 10.0, 30.0]))
+  clipped = from_north(parallel(-40.0), [places([10.0, -20.0, 10.0, 50.0, 10.0, 30.0])])
   expect filled_area(clipped).is_near(pi, 1e-3)
 }
 
@@ -64,7 +61,7 @@ test "a hole that's the whole globe is too large for anything less, and leaves n
   world = open_border()
   hole = each(world, world.reversed())
   expect Polygon.new(box(0.0, 60.0), [hole]) fails :hole_too_large(1)
-  clipped = from_north(world, hole)
+  clipped = from_north(world, [hole])
   expect filled_area(clipped).abs() < 1e-9 and clipped.reports == []
 }
 
@@ -100,7 +97,7 @@ test "a hole of any size takes away what it would fill, if there's room for it" 
 
 test "a hole that takes in the whole view leaves nothing, even with a slit in view" {
   sea = parallel(-40.0) + places([360.0, -40.0, 360.0, 90.0, 0.0, 90.0, 0.0, -40.0])
-  clipped = from_north(sea, parallel(-20.0).reversed())
+  clipped = from_north(sea, [parallel(-20.0).reversed()])
   expect filled_area(clipped).abs() < 1e-9 and not clipped.reports.has(:covers_disk)
 }
 
@@ -114,6 +111,6 @@ test "the horizon that a hole takes away has that hole as its source" {
 
 test "the horizon that's added around visible holes has the outer ring as its source" {
   lakes = [parallel(80.0).reversed(), places([9.0, 30.0, 20.0, 35.0, 20.0, 30.0])]
-  clipped = horizon.clip_polygon(View.new(at(0.0, 90.0)), Polygon.new(parallel(-40.0), lakes))
+  clipped = clip(at(0.0, 90.0), Polygon.new(parallel(-40.0), lakes))
   expect sources(clipped) == [0, 1, 2] and clipped.rings[2].points.size == 4
 }

@@ -1,12 +1,9 @@
 // Checks that `covers_disk` is never reported with an island in view, whatever the rest of its ring
 // does.
-import horizon { Course, Place, Polygon, Report, View, Winding }
+import horizon { Course, Place, Polygon, Winding }
 import random { Rng }
+import ./helpers/clipped { both_poles, covers, reports }
 import ./helpers/shapes { at, flat_box, ocean, open_border, places, whole_map }
-
-fn reports(center: Place, polygon: Polygon) -> List<Report> {
-  horizon.clip_polygon(View.new(center), polygon).reports
-}
 
 fn closed(ring: [Place]) -> List<Place> { ring + [ring[0]] }
 
@@ -29,8 +26,7 @@ test "a bay that grazes the horizon doesn't hide an island" {
 test "a thin hole that grazes the horizon still uncovers the disk" {
   hole = closed(places([-3.0, 57.0, -3.0, 57.002, 60.0, 57.0]))
   sea = Polygon.new(whole_map(), [hole], :flat_map)
-  expect reports(at(180.0, each(32.96, 32.97, 32.98)), sea)
-    == [:pole_inside(:north), :pole_inside(:south)]
+  expect reports(at(180.0, each(32.96, 32.97, 32.98)), sea) == both_poles
 }
 
 // An ocean with an island of 150,000 m² on its west side.
@@ -115,11 +111,11 @@ fn expect_island_shows(seed: u32, course: Course?) {
     sign = if rng.chance(0.5) { 1.0 } else { -1.0 }
     ring = joined(center, parts).map(place => at(sign * place.longitude, sign * place.latitude))
     sea = sea_around(edit rng, ring, course, accuracy)
-    expect not reports(at(sign * center.longitude, sign * north), sea).has(:covers_disk)
+    expect not covers(at(sign * center.longitude, sign * north), sea)
 
     // Slits and overlaps alone leave the disk covered.
     no_island = joined(center, [land(center.longitude - 40.0, 20.0, 10.0, 10.0).reversed()])
-    expect reports(center, sea_around(edit rng, no_island, course, accuracy)).has(:covers_disk)
+    expect covers(center, sea_around(edit rng, no_island, course, accuracy))
   }
 }
 
@@ -135,12 +131,12 @@ test "a great-circle island uncovers the disk, whatever else its ring does" (see
 test "a flat-map ring that's more than a turn wide covers the disk just if it leaves no gap" {
   (east, accuracy) = (each(180.00001, 200.0, 1000.0, 10_000.0, 1e9), each(0.1, 0.001))
   sea = Polygon.new(flat_box(-180.0, -90.0, east, 90.0), [], :flat_map, accuracy)
-  expect reports(at(180.0, each(-20.0, 0.0, 90.0)), sea).has(:covers_disk)
+  expect covers(at(180.0, each(-20.0, 0.0, 90.0)), sea)
 
   // The cap that's left out is too small to draw. It's within the rounding of the widest ring.
   capped = Polygon.new(flat_box(-180.0, -89.999, east, 90.0), [], :flat_map, accuracy)
-  expect reports(at(180.0, -20.0), capped).has(:covers_disk) == (east == 1e9)
-  expect reports(at(180.0, 20.0), capped).has(:covers_disk)
+  expect covers(at(180.0, -20.0), capped) == (east == 1e9)
+  expect covers(at(180.0, 20.0), capped)
 }
 
 test "an island uncovers the disk, even if an overlap gives its ring the area of the whole globe" {
@@ -148,6 +144,6 @@ test "an island uncovers the disk, even if an overlap gives its ring the area of
   east_side = places([180.0, -90.0, 180.0, -41.0, 181.0, -40.5, 180.0, -40.0, 180.0, 90.0])
   west_side = places([-180.0, 90.0, -180.0, 41.0, -179.0, 40.5, -180.0, 40.0, -180.0, -90.0])
   sea = Polygon.new(east_side + west_side, [], course, winding: winding)
-  expect not reports(at(180.0, each(0.0, 60.0)), sea).has(:covers_disk)
-  expect reports(at(180.0, -60.0), sea).has(:covers_disk)
+  expect not covers(at(180.0, each(0.0, 60.0)), sea)
+  expect covers(at(180.0, -60.0), sea)
 }

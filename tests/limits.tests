@@ -1,13 +1,10 @@
 // Tries each side of the limits that NOTES.md gives.
-import horizon { ClippedPolygon, Line, Place, Polygon, Screen, View }
+import horizon { Line, Place, Polygon, Screen, View }
 import math { pi }
 import random { Rng }
+import ./helpers/clipped { clip, covers, reports }
 import ./helpers/measures { filled_area }
-import ./helpers/shapes { Spot, at, box, open_border, parallel, places }
-
-fn clip(center: Place, outer: [Place], holes: [List<Place>] = []) -> ClippedPolygon {
-  horizon.clip_polygon(View.new(center), Polygon.new(outer, holes))
-}
+import ./helpers/shapes { Spot, at, box, open_border, origin, parallel, places }
 
 // A counterclockwise square on the equator, with about this area on Earth.
 fn plot(square_meters: F64) -> List<Place> {
@@ -16,26 +13,27 @@ fn plot(square_meters: F64) -> List<Place> {
 }
 
 test "a clockwise ring means the rest of the globe if it's 100 m², but not if it's 10" {
-  expect clip(at(-170.0, 0.0), plot(100.0).reversed()).reports.has(:covers_disk)
-  expect clip(at(-170.0, 0.0), plot(10.0).reversed()).rings.is_empty()
+  expect covers(at(-170.0, 0.0), Polygon.new(plot(100.0).reversed()))
+  expect clip(at(-170.0, 0.0), Polygon.new(plot(10.0).reversed())).rings.is_empty()
 }
 
 test "a gap of 200 m² uncovers the disk, and one of 10 doesn't" {
   (center, sea) = (at(10.0, 0.0), box(-160.0, -150.0).reversed())
-  expect not clip(center, sea, [plot(200.0).reversed()]).reports.has(:covers_disk)
-  expect clip(center, sea, [plot(10.0).reversed()]).reports.has(:covers_disk)
+  expect not covers(center, Polygon.new(sea, [plot(200.0).reversed()]))
+  expect covers(center, Polygon.new(sea, [plot(10.0).reversed()]))
 }
 
 test "an island in view uncovers the disk, however many are out of view" {
   hidden = List.filled_by(2000, i => box(150.0 + F64(i) / 100.0, 150.005 + F64(i) / 100.0, 1.0))
   islands = [plot(10_000.0)] + hidden
-  clipped = clip(at(10.0, 0.0), open_border(), islands.map(island => island.reversed()))
+  clipped =
+    clip(at(10.0, 0.0), Polygon.new(open_border(), islands.map(island => island.reversed())))
   expect not clipped.reports.has(:covers_disk)
 }
 
 test "an island in view uncovers the disk, even if the sea has edges of nearly half a turn" {
   sea = box(-180.0, 180.0, 89.99999)
-  expect not clip(at(10.0, 0.0), sea, [plot(1e6).reversed()]).reports.has(:covers_disk)
+  expect not covers(at(10.0, 0.0), Polygon.new(sea, [plot(1e6).reversed()]))
 }
 
 // A hole that takes nothing from the view above (10, 0), since it's hidden or is only a slit. Each
@@ -56,26 +54,26 @@ test "a gap in view uncovers the disk, whatever other rings the polygon has" (se
   sea = if rng.chance(0.5) { open_border() } else { box(-180.0, 180.0, 89.99999) }
   var holes = List<List<Place>>()
   for i in 0..rng.below(12) { holes.push(harmless_hole(edit rng, 150.0 + 4.0 * F64(i))) }
-  expect clip(center, sea, holes).reports.has(:covers_disk)
+  expect covers(center, Polygon.new(sea, holes))
 
   // The gap may be outside the outer ring, or be any of the holes.
   gap = plot(200.0 * 10.0.powi(rng.below(10))).reversed()
-  expect not clip(center, gap, holes).reports.has(:covers_disk)
+  expect not covers(center, Polygon.new(gap, holes))
   holes.insert(rng.below(holes.size + 1), gap)
-  expect not clip(center, sea, holes).reports.has(:covers_disk)
+  expect not covers(center, Polygon.new(sea, holes))
 }
 
 test "a lens that's a centimeter wide has an outside, even with an edge of 179.98 degrees" {
   lens = places([0.0, 89.99, 0.0, -89.99, 1e-7, 0.0])
-  expect clip(at(180.0, 0.0), lens.reversed()).reports.has(:covers_disk)
+  expect covers(at(180.0, 0.0), Polygon.new(lens.reversed()))
 }
 
 test "a slit of thousands of places encloses nothing" {
   (east, center) = (each(0.0, 33.3, 151.0), at(each(0.0, 80.0), each(-50.0, 10.0)))
   out = List.filled_by(5000, i => at(east + 0.37 * F64(i), 80.0 * (F64(i) / 700.0).sin()))
   slit = out + out.reversed()
-  expect not clip(center, slit).reports.has(:covers_disk)
-  expect clip(center, open_border(), [slit, plot(10.0).reversed()]).reports.has(:covers_disk)
+  expect not covers(center, Polygon.new(slit))
+  expect covers(center, Polygon.new(open_border(), [slit, plot(10.0).reversed()]))
 }
 
 test "a slit of a hundred thousand even steps encloses nothing" {
@@ -83,29 +81,29 @@ test "a slit of a hundred thousand even steps encloses nothing" {
   span = each(170.0, 250.0, 333.0)
   out = List.filled_by(100_001, i => at(span * F64(i) / 100_000.0, 0.0))
   slit = out + places([span * 0.75, 0.0, span * 0.5, 0.0, span * 0.25, 0.0])
-  expect clip(at(0.0, 90.0), each(slit, slit.reversed())).reports == [:hidden(0)]
+  expect reports(at(0.0, 90.0), Polygon.new(each(slit, slit.reversed()))) == [:hidden(0)]
 }
 
 test "the rounding in every ring is allowed for, and not just the last one's" (center: Spot) {
   var sides = open_border()
   sides[1].latitude = 89.99999
-  expect clip(center.place(), sides, [[at(0.0, 0.0)]]).reports.has(:covers_disk)
+  expect covers(center.place(), Polygon.new(sides, [[at(0.0, 0.0)]]))
 }
 
 test "the border of the flat map is the whole globe either way, and a lesser one isn't" {
   center = at(each(0.0, 180.0), 20.0)
-  expect clip(center, each(open_border(), open_border().reversed())).reports.has(:covers_disk)
-  expect filled_area(clip(center, open_border(89.0))).abs() < 1e-9
+  expect covers(center, Polygon.new(each(open_border(), open_border().reversed())))
+  expect filled_area(clip(center, Polygon.new(open_border(89.0)))).abs() < 1e-9
 }
 
 test "a ring just inside the border of the flat map goes by the way it runs" {
   ring = open_border().map(place => at(place.longitude * 0.999999, place.latitude))
-  expect filled_area(clip(at(0.0, 0.0), ring)).is_near(pi, 1e-3)
-  expect filled_area(clip(at(0.0, 0.0), ring.reversed())).abs() < 1e-9
+  expect filled_area(clip(origin, Polygon.new(ring))).is_near(pi, 1e-3)
+  expect filled_area(clip(origin, Polygon.new(ring.reversed()))).abs() < 1e-9
 }
 
 test "a visible hole that takes in the horizon uncovers the disk, even with a slit in view" {
-  clipped = clip(at(0.0, 90.0), open_border(), [parallel(5.0)])
+  clipped = clip(at(0.0, 90.0), Polygon.new(open_border(), [parallel(5.0)]))
   expect clipped.reports == [:pole_inside(:north)]
   expect filled_area(clipped).is_near(pi * 5.0.to_radians().cos().powi(2), 1e-3)
 }
@@ -113,15 +111,16 @@ test "a visible hole that takes in the horizon uncovers the disk, even with a sl
 test "a hole may be as large as its polygon, and no larger" {
   west = F64(each(0..36)) * 10.1
   land = box(west, west + 60.0)
-  expect filled_area(clip(at(west, 0.0), land, [land.reversed()])).abs() < 1e-9
+  expect filled_area(clip(at(west, 0.0), Polygon.new(land, [land.reversed()]))).abs() < 1e-9
   expect Polygon.new(land, [box(west, west + 60.000001).reversed()]) fails :hole_too_large(1)
 }
 
 test "an edge that passes close by a pole leaves it on the right side" {
   (west, gap) = (each(0.0, 100.1, -170.0), each(0.01, 1e-6))
   rim = places([west, 20.0, west + 90.0, 20.0])
-  expect clip(at(0.0, 90.0), rim + [at(west + 180.0 + gap, 20.0)]).reports == [:pole_inside(:north)]
-  expect clip(at(0.0, 90.0), rim + [at(west + 180.0 - gap, 20.0)]).reports == []
+  expect reports(at(0.0, 90.0), Polygon.new(rim + [at(west + 180.0 + gap, 20.0)]))
+    == [:pole_inside(:north)]
+  expect reports(at(0.0, 90.0), Polygon.new(rim + [at(west + 180.0 - gap, 20.0)])) == []
 }
 
 test "places are opposite within 1e-9 radii, and the refusal names both" {

@@ -1,13 +1,10 @@
-import horizon { Line, Point, Problem, View }
+import horizon { Line, Problem, View }
+import ./helpers/clipped { clip_line }
 import ./helpers/measures { is_at, textbook }
-import ./helpers/shapes { Spot, at, is_opposite, places }
-
-fn clip(degrees: [F64]) -> List<List<Point>> {
-  horizon.clip_line(View.new(at(0.0, 0.0)), Line.new(places(degrees)))
-}
+import ./helpers/shapes { Spot, at, is_opposite, origin, places }
 
 test "a line breaks where it goes behind the globe, and starts again where it returns" {
-  parts = clip([30.0, 0.0, 120.0, 0.0, -120.0, 0.0, -30.0, 0.0])
+  parts = clip_line(origin, places([30.0, 0.0, 120.0, 0.0, -120.0, 0.0, -30.0, 0.0]))
   expect parts.map(part => part.size) == [2, 2]
   expect is_at(parts[0][0], 0.5, 0.0) and is_at(parts[0][1], 1.0, 0.0)
   expect is_at(parts[1][0], -1.0, 0.0) and is_at(parts[1][1], -0.5, 0.0)
@@ -15,29 +12,31 @@ test "a line breaks where it goes behind the globe, and starts again where it re
 
 test "an edge crosses the horizon along its great circle, and not along a parallel" {
   // This circle is highest at longitude 90, where the tangent of its latitude is the root of 2.
-  parts = clip([45.0, 45.0, 135.0, 45.0])
+  parts = clip_line(origin, places([45.0, 45.0, 135.0, 45.0]))
   expect is_at(parts[0][1], (1.0 / 3.0).sqrt(), -(2.0 / 3.0).sqrt())
 }
 
 test "a line that touches the horizon or runs along it doesn't break" {
-  expect clip([0.0, 0.0, 90.0, 0.0, 0.0, 30.0]).map(part => part.size) == [3]
-  expect clip([90.0, 0.0, 90.0, 40.0, 90.0, 80.0]).map(part => part.size) == [3]
+  expect clip_line(origin, places([0.0, 0.0, 90.0, 0.0, 0.0, 30.0])).map(part => part.size) == [3]
+  expect clip_line(origin, places([90.0, 0.0, 90.0, 40.0, 90.0, 80.0])).map(part => part.size)
+    == [3]
 }
 
 test "a line that crosses at one of its own points doesn't repeat it" {
-  expect clip([0.0, 0.0, 90.0, 0.0, 120.0, 0.0]).map(part => part.size) == [2]
+  expect clip_line(origin, places([0.0, 0.0, 90.0, 0.0, 120.0, 0.0])).map(part => part.size) == [2]
 }
 
 test "a line with no visible length gives nothing" {
-  expect clip([]).is_empty() and clip([0.0, 0.0]).is_empty()
-  expect clip([100.0, 0.0, -100.0, 10.0]).is_empty()
-  expect clip([100.0, 0.0, 90.0, 0.0, 100.0, 10.0]).is_empty()
+  expect clip_line(origin, places([])).is_empty()
+    and clip_line(origin, places([0.0, 0.0])).is_empty()
+  expect clip_line(origin, places([100.0, 0.0, -100.0, 10.0])).is_empty()
+  expect clip_line(origin, places([100.0, 0.0, 90.0, 0.0, 100.0, 10.0])).is_empty()
 }
 
 test "a line with a bad place or an edge between opposite places is refused" {
-  expect clip([0.0, 0.0, 10.0, 95.0]) fails :bad_place(_)
-  expect clip([10.1, 20.0, -169.9, -20.0]) fails :opposite_places(_, _)
-  expect clip([0.0, 90.0, 0.0, -90.0]) fails :opposite_places(_, _)
+  expect clip_line(origin, places([0.0, 0.0, 10.0, 95.0])) fails :bad_place(_)
+  expect clip_line(origin, places([10.1, 20.0, -169.9, -20.0])) fails :opposite_places(_, _)
+  expect clip_line(origin, places([0.0, 90.0, 0.0, -90.0])) fails :opposite_places(_, _)
 }
 
 fn is_inside(x: F64, y: F64) -> Bool { x.hypot(y) < 1.0 - 1e-13 }

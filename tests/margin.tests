@@ -1,9 +1,12 @@
 // Tries world data that's a hair off the edge of the flat map.
-import horizon { ClippedPolygon, Line, Place, Point, Polygon, Report, Screen, View }
+import horizon { Line, Place, Point, Polygon, Report, Screen, View }
 import math { pi }
 import random { Rng }
+import ./helpers/clipped { both_poles, clip, covers, poles_inside, reports }
 import ./helpers/measures { filled_area, percent_filled, textbook }
-import ./helpers/shapes { Spot, at, border, box, places }
+import ./helpers/shapes {
+  Spot, at, border, box, either_way, flat_polygon, origin, places, turned_over,
+}
 
 const margin = 0.0000005
 
@@ -14,10 +17,6 @@ fn hair(edit rng: Rng) -> F64 {
 
 // From barely more than the margin up to a hundred times as much.
 fn beyond_margin(edit rng: Rng) -> F64 { 1.001 * margin * 10.0.pow(2.0 * rng.float().powi(3)) }
-
-fn clip(center: Place, outer: [Place], holes: [List<Place>] = []) -> ClippedPolygon {
-  horizon.clip_polygon(View.new(center), Polygon.new(outer, holes))
-}
 
 test "a latitude that's a hair past a pole is that pole, and one that's further out is refused" {
   view = View.new(at(0.0, 0.0))
@@ -38,8 +37,9 @@ test "every call takes a place just past a pole as that pole, and no other place
   (pole, past) = (at(east, 90.0 * sign), at(east, (90.0 + hair(edit rng)) * sign))
   (view, base) = (View.new(center.place()), [at(10.0, 20.0), at(50.0, -20.0)])
   expect view.project(past) == view.project(pole)
-  expect clip(past, base + [pole]) == clip(pole, base + [pole])
-  expect clip(center.place(), base + [past]) == clip(center.place(), base + [pole])
+  expect clip(past, Polygon.new(base + [pole])) == clip(pole, Polygon.new(base + [pole]))
+  expect clip(center.place(), Polygon.new(base + [past]))
+    == clip(center.place(), Polygon.new(base + [pole]))
   expect horizon.clip_line(view, Line.new(base + [past]))
     == horizon.clip_line(view, Line.new(base + [pole]))
   expect Line.new([past, at(east, -90.0 * sign)]) fails :opposite_places(_, _)
@@ -63,25 +63,17 @@ fn antarctica(south: F64) -> List<Place> {
 
 test "Antarctica has the pole inside if its bottom is within the margin of it" {
   center = at(0.0, -90.0)
-  near = clip(center, antarctica(each(-89.99999999999994, -89.9999996, -90.00000000000003)))
+  bottom = each(-89.99999999999994, -89.9999996, -90.00000000000003)
+  near = clip(center, Polygon.new(antarctica(bottom)))
   expect near.rings.map(ring => ring.points.size) == [75] and near.reports == [:pole_inside(:south)]
-  far = clip(center, antarctica(-89.99999))
+  far = clip(center, Polygon.new(antarctica(-89.99999)))
   expect far.rings.map(ring => ring.points.size) == [75] and far.reports == []
 }
 
 test "a corner that's within the margin of a pole is on it" {
   (center, base) = (at(0.0, 90.0), places([0.0, 60.0, 90.0, 60.0]))
-  expect clip(center, base + [at(225.0, 89.9999996)]).reports == []
-  expect clip(center, base + [at(225.0, 89.99999)]).reports == [:pole_inside(:north)]
-}
-
-fn poles_inside(outer: [Place], holes: [List<Place>] = []) -> List<Report> {
-  clip(at(0.0, 0.0), outer, holes).reports.filter(report => report is :pole_inside(_))
-}
-
-// Turns the globe over, which swaps the poles and keeps the interior on the left.
-fn turned_over(ring: [Place]) -> List<Place> {
-  ring.map(place => at(-place.longitude, -place.latitude))
+  expect reports(center, Polygon.new(base + [at(225.0, 89.9999996)])) == []
+  expect reports(center, Polygon.new(base + [at(225.0, 89.99999)])) == [:pole_inside(:north)]
 }
 
 // A few places within the margin of the south pole, where a longitude makes no difference.
@@ -111,7 +103,7 @@ test "a slit that ends within the margin has the pole inside, however long it is
   top = at(360.0 * rng.float(), 90.0 - 10.0.pow(1.0 - 5.0 * rng.float()))
   island = [top, at(top.longitude + 60.0, 0.0), at(top.longitude + 30.0, 0.0), top]
   sea = island + south_tip(edit rng)
-  expect poles_inside(each(sea, turned_over(sea))) == [:pole_inside(:north), :pole_inside(:south)]
+  expect poles_inside(each(sea, turned_over(sea))) == both_poles
 }
 
 test "a pole that's in a hole, or on its corner, isn't inside" (seed: u32) {
@@ -137,7 +129,7 @@ test "a slice from pole to pole has neither inside, even if each side is one edg
 test "a corner is on the pole even if moving it there would turn a thin ring inside out" {
   sea = box(0.0, 10.0).reversed()
   island = places([-30.0, 0.0, 60.0, 89.9999996, 0.0, 89.9999994])
-  expect clip(at(150.0, -10.0), island).rings.is_empty()
+  expect clip(at(150.0, -10.0), Polygon.new(island)).rings.is_empty()
   expect poles_inside(island) == []
   expect poles_inside(island.reversed()) == [:pole_inside(:south)]
   expect poles_inside(sea, [island.reversed()]) == [:pole_inside(:south)]
@@ -151,25 +143,25 @@ test "a pole is inside or outside as drawn, if no place is within the margin" (s
 }
 
 test "a box that stops within the margin of both poles is accepted, and is the whole globe" {
-  clipped = clip(at(0.0, 0.0), box(-180.0, 180.0, 89.9999999))
+  clipped = clip(origin, Polygon.new(box(-180.0, 180.0, 89.9999999)))
   expect clipped.rings.map(ring => ring.points.size) == [361]
   expect clipped.reports == [:hidden(0), :pole_inside(:north), :pole_inside(:south), :covers_disk]
 }
 
 test "a border that's within the margin is the whole globe, whichever way it runs" {
   ring = border(each(180.0000004, 179.9999996))
-  clipped = clip(at(0.0, 0.0), each(ring, ring.reversed()))
-  expect clipped.rings == clip(at(0.0, 0.0), border(180.0)).rings and clipped.rings.size == 1
+  clipped = clip(origin, Polygon.new(each(ring, ring.reversed())))
+  expect clipped.rings == clip(origin, Polygon.new(border(180.0))).rings and clipped.rings.size == 1
   expect clipped.reports == [:hidden(0), :pole_inside(:north), :pole_inside(:south), :covers_disk]
 }
 
 test "a border that's further off than the margin goes by the way it runs" {
-  clipped = clip(at(0.0, 0.0), border(180.00001))
+  clipped = clip(origin, Polygon.new(border(180.00001)))
   expect clipped.rings.is_empty() and clipped.reports == [:hidden(0)]
 }
 
 test "a border that's within the margin has room for an island" {
-  clipped = clip(at(0.0, 0.0), border(180.0000004), [box(-10.0, 10.0, 10.0).reversed()])
+  clipped = clip(origin, Polygon.new(border(180.0000004), [box(-10.0, 10.0, 10.0).reversed()]))
   expect clipped.rings.map(ring => ring.points.size) == [361, 5]
   expect (filled_area(clipped) / pi).is_near(0.962, 5e-4)
   expect clipped.reports == [:hidden(0), :pole_inside(:north), :pole_inside(:south)]
@@ -186,7 +178,7 @@ test "a border's seam is drawn where it was given, and doesn't uncover the disk"
 
 test "a hole that's within the margin of the border takes the whole globe away" {
   hole = each(border(180.0000004), border(180.0000004).reversed())
-  clipped = clip(at(0.0, 0.0), border(180.0), [hole])
+  clipped = clip(origin, Polygon.new(border(180.0), [hole]))
   expect clipped.rings.is_empty() and clipped.reports == [:hidden(0), :hidden(1)]
   expect Polygon.new(box(-10.0, 10.0, 10.0), [hole]) fails :hole_too_large(1)
 }
@@ -244,18 +236,18 @@ test "any ring within the margin of the border is the whole globe, or takes it a
   beside_chords = if is_along_horizon { (pi - F64(up) * (pi / F64(up)).sin()) / 2.0 } else { 0.0 }
 
   for ring in [rough, rough.reversed()] {
-    whole = clip(center, ring)
+    whole = clip(center, Polygon.new(ring))
     expect filled_area(whole).is_near(pi, beside_chords + 1e-3) and whole.reports.has(:covers_disk)
-    expect poles_inside(ring) == [:pole_inside(:north), :pole_inside(:south)]
+    expect poles_inside(ring) == both_poles
 
-    nothing = clip(center, exact, [ring])
+    nothing = clip(center, Polygon.new(exact, [ring]))
     expect filled_area(nothing).abs() < beside_chords + 1e-3
       and not nothing.reports.has(:covers_disk)
     expect poles_inside(exact, [ring]) == []
 
     // The margin doesn't let off a real gap, even one of 200 m².
     islet = box(10.0, 10.00013, 0.000065).reversed()
-    expect not clip(at(10.0, 0.0), ring, [islet]).reports.has(:covers_disk)
+    expect not covers(at(10.0, 0.0), Polygon.new(ring, [islet]))
     expect Polygon.new(islet, [ring]) fails :hole_too_large(1)
   }
 }
@@ -267,7 +259,8 @@ test "a world outline within the margin has the exact one's land, sea and poles"
   for (south, north) in [(-90.0, coast), (coast, 90.0), (-90.0, 90.0)] {
     exact = outline(edit rng, west, south, north, 90)
     rough = roughened(edit rng, exact)
-    expect filled_area(clip(center, rough)).is_near(filled_area(clip(center, exact)), 1e-3)
+    (clipped, expected) = (clip(center, Polygon.new(rough)), clip(center, Polygon.new(exact)))
+    expect filled_area(clipped).is_near(filled_area(expected), 1e-3)
     expect poles_inside(rough) == poles_inside(exact)
   }
 }
@@ -278,22 +271,23 @@ test "a border with a place beyond the margin isn't the whole globe both ways" (
   ring[if rng.chance(0.5) { 2 } else { 5 }].longitude += beyond_margin(edit rng)
     * if rng.chance(0.5) { 1.0 } else { -1.0 }
 
-  expect clip(at(0.0, 0.0), ring).rings.size + clip(at(0.0, 0.0), ring.reversed()).rings.size == 1
+  (forward, backward) = (Polygon.new(ring), Polygon.new(ring.reversed()))
+  expect clip(origin, forward).rings.size + clip(origin, backward).rings.size == 1
 }
 
 test "a box whose corners are on the border is the whole globe only if its sides are too" {
   center = at(180.0, 0.0)
   near = box(-180.0, each(180.0000004, 179.9999996), each(89.999, 89.99999, 89.9999999))
-  expect clip(center, each(near, near.reversed())).reports
+  expect reports(center, Polygon.new(each(near, near.reversed())))
     == [:pole_inside(:north), :pole_inside(:south), :covers_disk]
-  expect clip(center, box(-180.0, 179.999, 89.9999996)).reports == []
+  expect reports(center, Polygon.new(box(-180.0, 179.999, 89.9999996))) == []
 }
 
 test "a border has both poles inside, even if a long edge swings wide of its seam" {
   // The first place is within the margin of the pole, but the edge from it is very long.
   east_side = places([179.99, -89.9999996, 180.0, 89.999999, 180.0, 90.0])
   ring = east_side + places([-180.0, 90.0, -180.0, 0.0, -180.0, -90.0])
-  expect clip(at(180.0, 0.0), each(ring, ring.reversed())).reports
+  expect reports(at(180.0, 0.0), Polygon.new(each(ring, ring.reversed())))
     == [:pole_inside(:north), :pole_inside(:south), :covers_disk]
 }
 
@@ -303,14 +297,10 @@ test "a map whose sides match exactly is the whole globe, wherever its seam runs
     east_side = places([east, -90.0, east + bend, 89.99, east, 90.0])
     ring = east_side + places([west, 90.0, west + bend, 89.99, west, -90.0])
     for given in [ring, ring.reversed()] {
-      expect clip(center.place(), given).reports.has(:covers_disk)
-      expect poles_inside(given) == [:pole_inside(:north), :pole_inside(:south)]
+      expect covers(center.place(), Polygon.new(given))
+      expect poles_inside(given) == both_poles
     }
   }
-}
-
-fn clip_flat(center: Place, outer: [Place], accuracy: F64) -> ClippedPolygon {
-  horizon.clip_polygon(View.new(center), Polygon.new(outer, [], :flat_map, accuracy))
 }
 
 test "a flat-map outline within the margin has the exact one's land, sea and reports" (seed: u32) {
@@ -321,8 +311,10 @@ test "a flat-map outline within the margin has the exact one's land, sea and rep
     exact = outline(edit rng, west, south, north, rng.between(1, 5))
     rough = roughened(edit rng, exact)
     for (given, wanted) in [(rough, exact), (rough.reversed(), exact.reversed())] {
-      (clipped, expected) =
-        (clip_flat(center, given, accuracy), clip_flat(center, wanted, accuracy))
+      (clipped, expected) = (
+        clip(center, flat_polygon(given, [], accuracy)),
+        clip(center, flat_polygon(wanted, [], accuracy)),
+      )
       expect filled_area(clipped).is_near(filled_area(expected), 4.0 * accuracy)
       for report in [Report.pole_inside(:north), :pole_inside(:south), :covers_disk] {
         // From the equator, a small cap around a pole stays by the horizon, and may count either
@@ -334,14 +326,6 @@ test "a flat-map outline within the margin has the exact one's land, sea and rep
   }
 }
 
-fn clip_either_way(center: Place, outer: [Place], holes: [List<Place>] = []) -> ClippedPolygon {
-  horizon.clip_polygon(View.new(center), Polygon.new(outer, holes, winding: :either_way))
-}
-
-fn poles_either_way(outer: [Place], holes: [List<Place>] = []) -> List<Report> {
-  clip_either_way(at(0.0, 0.0), outer, holes).reports.filter(report => report is :pole_inside(_))
-}
-
 // The northern hemisphere, with its east side at this longitude.
 fn hemisphere(east: F64) -> List<Place> {
   places([-180.0, 0.0, -60.0, 0.0, 60.0, 0.0, east, 0.0, east, 90.0, -180.0, 90.0])
@@ -349,12 +333,12 @@ fn hemisphere(east: F64) -> List<Place> {
 
 test "a hemisphere's outline within the margin halves the globe, and a narrower one doesn't" {
   near = hemisphere(each(180.0, 180.0000004, 179.9999996))
-  expect poles_either_way(near) == [:pole_inside(:north)]
-  expect poles_either_way(near.reversed()) == [:pole_inside(:south)]
+  expect poles_inside(near, [], :either_way) == [:pole_inside(:north)]
+  expect poles_inside(near.reversed(), [], :either_way) == [:pole_inside(:south)]
 
   // This has the north pole on a corner, and leaves the south pole out.
   narrow = hemisphere(179.999)
-  expect poles_either_way(each(narrow, narrow.reversed())) == []
+  expect poles_inside(each(narrow, narrow.reversed()), [], :either_way) == []
 }
 
 test "a hemisphere's outline halves the globe, wherever its slit ends within the margin" {
@@ -362,20 +346,20 @@ test "a hemisphere's outline halves the globe, wherever its slit ends within the
   (tip, south) = (each(90.0, -90.0), each(0.0, -0.00006927))
   coast = hemisphere(180.0)[..4].map(place => at(place.longitude, south))
   ring = coast + places([tip, 89.9999996, -tip, 89.9999996])
-  expect poles_either_way(ring) == [:pole_inside(:north)]
-  expect poles_either_way(turned_over(ring)) == [:pole_inside(:south)]
+  expect poles_inside(ring, [], :either_way) == [:pole_inside(:north)]
+  expect poles_inside(turned_over(ring), [], :either_way) == [:pole_inside(:south)]
 }
 
 test "an outline that would be refused if it were exact goes by its own area" {
   ring = places([10.0, -89.9999996, 10.0, 89.9999996, 180.0, 45.0, -180.0, -45.0])
-  clipped = clip_either_way(at(0.0, 0.0), each(ring, ring.reversed()))
+  clipped = clip(origin, either_way(each(ring, ring.reversed())))
   expect clipped.rings.size == 1 and clipped.rings[0].points.all(point => point.x >= 0.0)
 }
 
 test "a slice that's over a half by more than a millionth of the globe means the rest" {
   (west, east) = (-180.00037, 0.0)
   wide = places([east, -90.0, east, 0.0, east, 90.0, west, 0.0])
-  clipped = clip_either_way(at(0.0, 0.0), each(wide, wide.reversed()))
+  clipped = clip(origin, either_way(each(wide, wide.reversed())))
   expect clipped.rings[0].points.all(point => point.x >= 0.0)
 }
 
@@ -394,10 +378,11 @@ test "a world outline that may run either way has the exact one's land, sea and 
     }
 
     for (given, wanted) in [(rough, exact), (rough.reversed(), exact.reversed())] {
-      (clipped, expected) = (clip_either_way(center, given), clip_either_way(center, wanted))
+      (clipped, expected) = (clip(center, either_way(given)), clip(center, either_way(wanted)))
       expect percent_filled(clipped).is_near(percent_filled(expected), 0.3)
-      expect poles_either_way(given) == poles_either_way(wanted)
-      expect poles_either_way(border(180.0), [given]) == poles_either_way(border(180.0), [wanted])
+      expect poles_inside(given, [], :either_way) == poles_inside(wanted, [], :either_way)
+      expect poles_inside(border(180.0), [given], :either_way)
+        == poles_inside(border(180.0), [wanted], :either_way)
     }
   }
 }

@@ -1,12 +1,8 @@
-import horizon { ClippedPolygon, Place, Polygon, Screen, View }
+import horizon { Polygon, Screen, View }
 import math { pi }
+import ./helpers/clipped { clip, from_north }
 import ./helpers/measures { filled_area, is_at, sweeps }
 import ./helpers/shapes { Spot, at, box, open_border, parallel, places }
-
-// From above the north pole, the horizon is the equator and longitudes are angles around it.
-fn from_north(ring: [Place]) -> ClippedPolygon {
-  horizon.clip_polygon(View.new(at(0.0, 90.0)), Polygon.new(ring))
-}
 
 test "a visible ring comes back with the same points in the same order" {
   view = View.new(at(10.0, 50.0), Screen { radius: 300.0 })
@@ -37,7 +33,7 @@ test "a U gives two rings if just its tips show, and one if just its base does" 
   outside = places([0.0, 20.0, 0.0, -30.0, 30.0, -30.0, 30.0, 20.0])
   inside = places([20.0, 20.0, 20.0, -10.0, 10.0, -10.0, 10.0, 20.0])
   expect sweeps(from_north(outside + inside)) == [[10.0], [10.0]]
-  from_south = horizon.clip_polygon(View.new(at(0.0, -90.0)), Polygon.new(outside + inside))
+  from_south = clip(at(0.0, -90.0), Polygon.new(outside + inside))
   expect sweeps(from_south) == [[10.0, 10.0]]
 }
 
@@ -83,7 +79,7 @@ test "a tiny island on the horizon never floods the disk" (center: Spot, size: u
   half = 0.01 / 10.0.powi(Int(size) % 13)
   middle = F64(center.longitude + 90)
   island = Polygon.new(box(middle - half, middle + half, half))
-  clipped = horizon.clip_polygon(View.new(center.place()), island)
+  clipped = clip(center.place(), island)
   expect filled_area(clipped).abs() < 1e-6
   expect clipped.reports.all(report => report is :hidden(0) | :never_came_back(0))
 }
@@ -91,13 +87,13 @@ test "a tiny island on the horizon never floods the disk" (center: Spot, size: u
 test "a ring whose edges are nearly half a turn long is filled on the right side" (center: Spot) {
   // A thin lens along the meridian 0, whose west side is one edge.
   lens = Polygon.new(places([0.0, 89.99999, 0.0, -89.99999, 0.001, 0.0]))
-  clipped = horizon.clip_polygon(View.new(center.place()), lens)
+  clipped = clip(center.place(), lens)
   expect not clipped.reports.has(:covers_disk) and clipped.rings.size <= 1
   expect clipped.rings.all(ring => ring.arcs.all(arc => -1e-9 < arc.sweep < 3.15))
 }
 
 test "the whole globe fills the disk from anywhere" (center: Spot) {
-  clipped = horizon.clip_polygon(View.new(center.place()), Polygon.new(open_border()))
+  clipped = clip(center.place(), Polygon.new(open_border()))
   expect filled_area(clipped).is_near(pi, 1e-3) and clipped.reports.has(:covers_disk)
 }
 
@@ -105,7 +101,7 @@ test "the whole globe covers the disk even if a side is nearly one edge" (center
   for latitude in [89.99, 89.999, 89.99999] {
     var ring = open_border()
     ring[1].latitude = latitude
-    clipped = horizon.clip_polygon(View.new(center.place()), Polygon.new(ring))
+    clipped = clip(center.place(), Polygon.new(ring))
     expect clipped.reports.has(:covers_disk)
   }
 }
@@ -115,7 +111,7 @@ test "a ring that encloses nothing doesn't flood the disk, however long its edge
     // This goes over the north pole to a place that's nearly opposite, and back the same way.
     (east, north) = (F64(center.latitude) * 1.7, 1.0 + F64(center.longitude.abs()) * 0.4)
     ring = places([east, north, east + 180.0, gap - north, east, 90.0])
-    clipped = horizon.clip_polygon(View.new(center.place()), Polygon.new(ring))
+    clipped = clip(center.place(), Polygon.new(ring))
     expect clipped.reports.all(report => report is :hidden(0) | :never_came_back(0))
     expect clipped.rings.all(each => each.arcs.all(arc => arc.sweep.abs() < 3.15))
   }
@@ -123,6 +119,6 @@ test "a ring that encloses nothing doesn't flood the disk, however long its edge
 
 test "a thin lens with a very long edge still has an outside" (center: Spot) {
   lens = places([0.0, 89.99999, 0.0, -89.99999, 0.001, 0.0])
-  clipped = horizon.clip_polygon(View.new(center.place()), Polygon.new(lens.reversed()))
+  clipped = clip(center.place(), Polygon.new(lens.reversed()))
   expect clipped.reports.has(:pole_inside(:north)) and clipped.reports.has(:pole_inside(:south))
 }

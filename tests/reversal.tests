@@ -2,6 +2,7 @@
 // which often cross themselves, follow the map's edge or come within a hair of a pole.
 import horizon { Course, Place, Polygon, Report, View }
 import random { Rng }
+import ./helpers/clipped { clip, poles }
 import ./helpers/measures { is_odd, percent_filled }
 import ./helpers/rules { expect_closed_and_inside }
 import ./helpers/shapes { at, border, open_border, places, reverse_some }
@@ -112,8 +113,8 @@ fn beside_pole(gap: F64, far_side: F64, edges: Int) -> List<Place> {
 // The poles that are inside a ring, and the share of the disk that it fills from beside its seam.
 fn outcome(ring: [Place], course: Course?) -> (List<Report>, F64) {
   polygon = polygon_of([copy ring], course) else panic("the ring is valid")
-  clipped = horizon.clip_polygon(View.new(at(170.0, 10.0)), polygon)
-  (clipped.reports.filter(report => report is :pole_inside(_)), percent_filled(clipped).round())
+  clipped = clip(at(170.0, 10.0), polygon)
+  (poles(clipped), percent_filled(clipped).round())
 }
 
 test "a ring that's right at the limit of rounding falls on the same side of it both ways" {

@@ -1,19 +1,10 @@
 // Checks that a ring which reaches both sides of the map goes by its exact sides, for every course
 // and winding.
-import horizon { ClippedPolygon, Course, Place, Polygon, Report, View, Winding }
+import horizon { Course, Place, Polygon, Report, Winding }
 import random { Rng }
-import ./helpers/measures { percent_filled, textbook, winding }
+import ./helpers/clipped { both_poles, clip }
+import ./helpers/measures { fills, textbook, winding }
 import ./helpers/shapes { at, each_way, flat_box, ocean, places }
-
-const both_poles: List<Report> = [:pole_inside(:north), :pole_inside(:south)]
-
-fn clip(center: Place, polygon: Polygon) -> ClippedPolygon {
-  horizon.clip_polygon(View.new(center), polygon)
-}
-
-fn fills(clipped: ClippedPolygon, percent: F64) -> Bool {
-  percent_filled(clipped).is_near(percent, 0.3)
-}
 
 fn each_east() -> F64 { each(180.0, 180.0000004, 179.9999996) }
 

@@ -1,12 +1,9 @@
 // Tries `covers_disk` with gaps and slits that are thinner than the accuracy.
-import horizon { Place, Polygon, View }
+import horizon { Place, Polygon }
 import random { Rng }
+import ./helpers/clipped { covers }
 import ./helpers/shapes { at, box, flat_box, places, whole_map }
 import ./helpers/true_course { Edge }
-
-fn covers(center: Place, polygon: Polygon) -> Bool {
-  horizon.clip_polygon(View.new(center), polygon).reports.has(:covers_disk)
-}
 
 fn random_center(edit rng: Rng) -> Place { at(360.0 * rng.float(), 180.0 * rng.float() - 90.0) }
 

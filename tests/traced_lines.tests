@@ -2,33 +2,30 @@
 import horizon { Course, Line, Place, Point, Problem, View }
 import random { Rng }
 import vectors { vec3 }
+import ./helpers/clipped { clip_line }
 import ./helpers/measures { is_at }
 import ./helpers/shapes { Spot, at, is_opposite, origin, places }
 import ./helpers/true_course {
   Edge, Vector, flattened, has_in_order, is_beside, on_screen, seen_from,
 }
 
-fn clip(center: Place, path: [Place], course: Course?, accuracy: F64 = 0.001) -> List<List<Point>> {
-  horizon.clip_line(View.new(center), Line.new(path, course, accuracy))
-}
-
 test "a great circle bends toward the pole, and is straight without a course" {
   path = places([-45.0, 45.0, 45.0, 45.0])
   parts = horizon.clip_line(View.new(origin), Line.new(path, :great_circle))
-  expect parts.size == 1 and parts[0].size <= 40 and parts == clip(origin, path, :great_circle)
+  expect parts.size == 1 and parts[0].size <= 40 and parts == clip_line(origin, path, :great_circle)
   (part, height) = (parts[0], 0.5.sqrt())
   expect is_at(part[0], -0.5, -height) and is_at(part[part.size - 1], 0.5, -height)
   expect is_beside(vec3(0.0, -0.8165, 0.0), on_screen(part), 0.001)
-  expect clip(origin, path.reversed(), :great_circle) == [part.reversed()]
-  expect clip(origin, path, none) == [[part[0], part[part.size - 1]]]
+  expect clip_line(origin, path.reversed(), :great_circle) == [part.reversed()]
+  expect clip_line(origin, path, none) == [[part[0], part[part.size - 1]]]
 }
 
 test "a flat-map edge keeps to its parallel" {
   path = places([-45.0, 45.0, 45.0, 45.0])
-  (parts, height) = (clip(origin, path, :flat_map), 0.5.sqrt())
+  (parts, height) = (clip_line(origin, path, :flat_map), 0.5.sqrt())
   expect parts.size == 1 and parts[0].all(point => point.y.is_near(-height, 1e-15))
   expect is_at(parts[0][0], -0.5, -height) and is_at(parts[0][parts[0].size - 1], 0.5, -height)
-  expect clip(origin, path.reversed(), :flat_map) == [parts[0].reversed()]
+  expect clip_line(origin, path.reversed(), :flat_map) == [parts[0].reversed()]
 }
 
 // The x and y of each part's first point, and then of its last, to four places.
@@ -40,33 +37,33 @@ fn ends(parts: [List<Point>]) -> List<List<F64>> {
 
 test "longitudes count as written on the flat map, and the horizon cuts the course" {
   long_way = places([170.0, 0.0, -170.0, 0.0])
-  expect ends(clip(origin, long_way, :flat_map)) == [[1.0, 0.0, -1.0, 0.0]]
-  expect ends(clip(at(180.0, 0.0), long_way, :flat_map))
+  expect ends(clip_line(origin, long_way, :flat_map)) == [[1.0, 0.0, -1.0, 0.0]]
+  expect ends(clip_line(at(180.0, 0.0), long_way, :flat_map))
     == [[-0.1736, 0.0, -1.0, 0.0], [1.0, 0.0, 0.1736, 0.0]]
-  expect clip(origin, places([170.0, 0.0, 190.0, 0.0]), :flat_map).is_empty()
+  expect clip_line(origin, places([170.0, 0.0, 190.0, 0.0]), :flat_map).is_empty()
 }
 
 test "opposite places may be joined on the flat map" {
   path = places([0.0, -90.0, 0.0, 90.0])
-  expect ends(clip(origin, path, :flat_map, each(0.1, 0.001))) == [[0.0, 1.0, 0.0, -1.0]]
+  expect ends(clip_line(origin, path, :flat_map, each(0.1, 0.001))) == [[0.0, 1.0, 0.0, -1.0]]
   expect Line.new(path, :great_circle) fails :opposite_places(_, _)
 }
 
 test "an edge that stays on a pole or beside it gets no points, however many turns it makes" {
   (latitude, east) = (each(90.0, 90.0000004, 89.99), each(180.0, 1e12, F64.max_value()))
   path = places([-east, latitude, east, latitude])
-  expect clip(at(0.0, 90.0), path, :flat_map).map(part => part.size) == [2]
+  expect clip_line(at(0.0, 90.0), path, :flat_map).map(part => part.size) == [2]
 }
 
 test "a curl that ends on a pole gets no points, if it's well within the accuracy" {
   curl = places([195.6, 89.9656, -20.4, 90.0])
-  expect clip(at(0.0, 90.0), curl, :flat_map, 0.0015).map(part => part.size) == [2]
+  expect clip_line(at(0.0, 90.0), curl, :flat_map, 0.0015).map(part => part.size) == [2]
 }
 
 test "a flat-map edge at a huge longitude is drawn like one near 0" {
   west = 360.0 * 2.0.powi(48)
-  expect clip(origin, places([west, 0.0, west + 64.0, 40.0]), :flat_map)
-    == clip(origin, places([0.0, 0.0, 64.0, 40.0]), :flat_map)
+  expect clip_line(origin, places([west, 0.0, west + 64.0, 40.0]), :flat_map)
+    == clip_line(origin, places([0.0, 0.0, 64.0, 40.0]), :flat_map)
 }
 
 test "a flat-map edge of too many turns is refused at once" {
@@ -76,7 +73,7 @@ test "a flat-map edge of too many turns is refused at once" {
 
 test "a short edge gets no points" {
   path = places([10.0, 50.0, 11.0, 50.0])
-  expect clip(origin, path, each(Course.all)).map(part => part.size) == [2]
+  expect clip_line(origin, path, each(Course.all)).map(part => part.size) == [2]
 }
 
 test "a great circle between opposite places is refused, and the refusal names them" {
@@ -88,13 +85,13 @@ test "a great circle is the same however its ends are written" {
   far = at(100.0, -20.0)
   (one, other) = each((at(180.0, 10.0), at(-180.0, 10.0)), (at(0.0, 90.0), at(170.0, 90.0000004)))
   center = at(140.0, 30.0)
-  expect clip(center, [one, far], :great_circle)[0].reversed()
-    == clip(center, [far, other], :great_circle)[0]
+  expect clip_line(center, [one, far], :great_circle)[0].reversed()
+    == clip_line(center, [far, other], :great_circle)[0]
 }
 
 test "a great circle between nearly opposite places keeps to one plane" {
   path = [at(30.0, 40.0), at(-150.0, -39.9999999)]
-  parts = clip(at(30.0, 80.0), path, :great_circle, 1e-9)
+  parts = clip_line(at(30.0, 80.0), path, :great_circle, 1e-9)
   expect parts.size == 1 and parts[0].size > 10_000
   expect parts[0].all(point => point.x.abs() < 1e-6)
 
@@ -152,8 +149,8 @@ fn center_for(edit rng: Rng, edge: Edge) -> Place {
 // Counts the steps that an edge is drawn in, on both sides of the globe.
 fn count_steps(edge: Edge, accuracy: F64) -> Int {
   path = [edge.from, edge.to]
-  parts = clip(at(11.1, 22.2), path, edge.course, accuracy)
-    + clip(at(191.1, -22.2), path, edge.course, accuracy)
+  parts = clip_line(at(11.1, 22.2), path, edge.course, accuracy)
+    + clip_line(at(191.1, -22.2), path, edge.course, accuracy)
 
   // Each crossing cuts a step in two.
   parts.sum(part => part.size - 1) - (parts.size - 1)
@@ -166,7 +163,7 @@ test "an edge is drawn within the accuracy of its visible course, in any view" (
   var rng = random.new(seed)
   (edge, accuracy) = random_edge(edit rng, course)
   center = center_for(edit rng, edge)
-  drawn = clip(center, [edge.from, edge.to], course, accuracy).map(part => on_screen(part))
+  drawn = clip_line(center, [edge.from, edge.to], course, accuracy).map(part => on_screen(part))
   truth = edge.walk(center, 5 * count_steps(edge, accuracy) + 100)
   for point in truth.filter(each => each.z > accuracy) {
     expect drawn.any(part => is_beside(flattened(point), part, accuracy))
@@ -209,8 +206,8 @@ test "a line has exactly the same points whichever way it runs, and keeps its ow
     }
   }
 
-  parts = clip(center.place(), path, course)
-  expect clip(center.place(), path.reversed(), course)
+  parts = clip_line(center.place(), path, course)
+  expect clip_line(center.place(), path.reversed(), course)
     == parts.reversed().map(part => part.reversed())
 
   if path.size < 2 { return }

@@ -1,30 +1,10 @@
 // Tries polygons that have a course.
-import horizon { ClippedPolygon, Course, Line, Place, Polygon, Report, View }
+import horizon { ClippedPolygon, Course, Line, Place, Polygon, View }
 import math { pi }
-import ./helpers/measures { filled_area, winding }
-import ./helpers/rules { expect_closed_and_inside }
-import ./helpers/shapes { at, border, flat_box, origin, places }
+import ./helpers/clipped { both_poles, clip, poles, reports }
+import ./helpers/measures { filled_area, fills_by_area, winding }
+import ./helpers/shapes { at, border, flat_box, flat_polygon, origin, places }
 import ./helpers/true_course { has_in_order }
-
-const both_poles: List<Report> = [:pole_inside(:north), :pole_inside(:south)]
-
-fn clip(center: Place, polygon: Polygon) -> ClippedPolygon {
-  clipped = horizon.clip_polygon(View.new(center), polygon)
-  expect_closed_and_inside(clipped)
-  clipped
-}
-
-fn flat(outer: [Place], holes: [List<Place>] = [], accuracy: F64 = 0.001) -> Polygon {
-  Polygon.new(outer, holes, :flat_map, accuracy)
-}
-
-fn fills(clipped: ClippedPolygon, percent: F64) -> Bool {
-  (100.0 * filled_area(clipped) / pi).is_near(percent, 0.3)
-}
-
-fn poles(clipped: ClippedPolygon) -> List<Report> {
-  clipped.reports.filter(report => report is :pole_inside(_))
-}
 
 fn winding_at(center: Place, clipped: ClippedPolygon, place: Place) -> Int {
   point = View.new(center).project(place) else panic("the place is in view")
@@ -34,7 +14,7 @@ fn winding_at(center: Place, clipped: ClippedPolygon, place: Place) -> Int {
 test "an eighth of the globe fills its true share of the disk, and keeps its corners" {
   (center, corners) = (at(45.0, 35.0), places([0.0, 0.0, 90.0, 0.0, 0.0, 90.0]))
   clipped = clip(center, Polygon.new(corners, course: :great_circle))
-  expect fills(clipped, 43.3) and clipped.rings.map(ring => ring.arcs.size) == [0]
+  expect fills_by_area(clipped, 43.3) and clipped.rings.map(ring => ring.arcs.size) == [0]
   own = corners.filter_map(place => View.new(center).project(place))
   expect own.size == 3 and clipped.rings[0].points[0] == own[0]
   expect has_in_order(clipped.rings[0].points, own)
@@ -46,47 +26,50 @@ test "an eighth of the globe fills its true share of the disk, and keeps its cor
 }
 
 test "the tropics are a band around the globe, whether or not they're given closed" {
-  tropics = flat(flat_box(-180.0, -23.5, 180.0, 23.5))
+  tropics = flat_polygon(flat_box(-180.0, -23.5, 180.0, 23.5))
   clipped = clip(origin, tropics)
   expect clipped.rings.map(ring => ring.arcs.size) == [2] and clipped.reports == []
-  expect fills(clipped, 49.4) and fills(clip(at(0.0, 90.0), tropics), 15.9)
+  expect fills_by_area(clipped, 49.4) and fills_by_area(clip(at(0.0, 90.0), tropics), 15.9)
 
-  unclosed = clip(origin, flat(places([180.0, -23.5, 180.0, 23.5, -180.0, 23.5, -180.0, -23.5])))
-  expect fills(unclosed, 49.4) and unclosed.reports == [:never_came_back(0)]
+  unclosed =
+    clip(origin, flat_polygon(places([180.0, -23.5, 180.0, 23.5, -180.0, 23.5, -180.0, -23.5])))
+  expect fills_by_area(unclosed, 49.4) and unclosed.reports == [:never_came_back(0)]
 }
 
 test "a cap, a time zone and a box of more than half a turn are what they enclose" {
-  cap = clip(at(0.0, 90.0), flat(flat_box(-180.0, 66.5, 180.0, 90.0)))
-  expect fills(cap, 15.9) and cap.reports == [:pole_inside(:north)]
-  zone = clip(origin, flat(flat_box(-7.5, -90.0, 7.5, 90.0)))
-  expect fills(zone, 13.1) and zone.reports == []
+  cap = clip(at(0.0, 90.0), flat_polygon(flat_box(-180.0, 66.5, 180.0, 90.0)))
+  expect fills_by_area(cap, 15.9) and cap.reports == [:pole_inside(:north)]
+  zone = clip(origin, flat_polygon(flat_box(-7.5, -90.0, 7.5, 90.0)))
+  expect fills_by_area(zone, 13.1) and zone.reports == []
 
-  wide = flat(flat_box(-100.0, -30.0, 100.0, 30.0))
+  wide = flat_polygon(flat_box(-100.0, -30.0, 100.0, 30.0))
   (front, back) = (clip(origin, wide), clip(at(180.0, 0.0), wide))
-  expect fills(front, 60.9) and front.reports == []
-  expect fills(back, 0.9) and back.rings.size == 2 and back.reports == []
+  expect fills_by_area(front, 60.9) and front.reports == []
+  expect fills_by_area(back, 0.9) and back.rings.size == 2 and back.reports == []
 }
 
 test "the map's four corners are the whole globe, either way around and within the margin" {
   ring = flat_box(-180.0, -90.0, each(180.0, 180.0000004, 179.9999996), 90.0)
   (center, given) = (each(origin, at(180.0, 0.0), at(0.0, -90.0)), each(ring, ring.reversed()))
-  clipped = clip(center, flat(given))
-  expect fills(clipped, 100.0) and poles(clipped) == both_poles
+  clipped = clip(center, flat_polygon(given))
+  expect fills_by_area(clipped, 100.0) and poles(clipped) == both_poles
   expect clipped.reports.has(:covers_disk)
 
-  emptied = clip(center, flat(ring, [given]))
-  expect fills(emptied, 0.0) and poles(emptied) == [] and not emptied.reports.has(:covers_disk)
+  emptied = clip(center, flat_polygon(ring, [given]))
+  expect fills_by_area(emptied, 0.0)
+    and poles(emptied) == []
+    and not emptied.reports.has(:covers_disk)
 }
 
 test "an outline that stops short of a pole leaves out just that pole" {
-  clipped = clip(origin, flat(flat_box(-180.0, -89.999, 180.0000004, 90.0)))
-  expect fills(clipped, 100.0) and poles(clipped) == [:pole_inside(:north)]
+  clipped = clip(origin, flat_polygon(flat_box(-180.0, -89.999, 180.0000004, 90.0)))
+  expect fills_by_area(clipped, 100.0) and poles(clipped) == [:pole_inside(:north)]
 }
 
 test "the border is still the whole globe with great circles" {
   ring = border()[..6]
   clipped = clip(each(origin, at(180.0, 0.0)), Polygon.new(ring, course: :great_circle))
-  expect fills(clipped, 100.0) and poles(clipped) == both_poles
+  expect fills_by_area(clipped, 100.0) and poles(clipped) == both_poles
   expect clipped.reports.has(:covers_disk)
 }
 
@@ -95,16 +78,16 @@ fn sliver(top: F64) -> List<Place> { places([0.0, 50.0, 2.0, 50.0, 1.0, top]) }
 test "a sliver is next to nothing at any accuracy, and the rest of the globe if it's reversed" {
   (ring, accuracy) = (sliver(each(50.002, 50.000001)), each(0.1, 0.001, 1e-6))
   center = each(at(0.0, 50.0), at(1.0, -40.0), at(91.0, 0.0))
-  thin = clip(center, flat(ring, [], accuracy))
+  thin = clip(center, flat_polygon(ring, [], accuracy))
   expect filled_area(thin).abs() < 1e-4 * pi and poles(thin) == []
-  rest = clip(center, flat(ring.reversed(), [], accuracy))
-  expect fills(rest, 100.0) and poles(rest) == both_poles
+  rest = clip(center, flat_polygon(ring.reversed(), [], accuracy))
+  expect fills_by_area(rest, 100.0) and poles(rest) == both_poles
 }
 
 test "a flat-map ring that encloses nothing is never the rest of the globe" {
   ring =
     each(places([0.1, 0.1, 70.7, 70.7, 20.2, 20.2]), places([-180.0, 70.0, 180.0, 70.0]), [origin])
-  clipped = clip(at(30.0, -50.0), flat(each(ring, ring.reversed()), [], each(0.1, 1e-5)))
+  clipped = clip(at(30.0, -50.0), flat_polygon(each(ring, ring.reversed()), [], each(0.1, 1e-5)))
   expect filled_area(clipped).abs() < 0.1 and poles(clipped) == []
 }
 
@@ -114,14 +97,14 @@ test "a thin spiral isn't the whole globe, even if its sides are drawn globes ap
   ring = fine + [at(36000.0, 50.001), at(0.0, 30.001)]
   center = at(0.0, each(-90.0, 0.0))
   below = at(1.0, -20.0)
-  expect winding_at(center, clip(center, flat(ring, [], 0.1)), below) == 0
-  expect winding_at(center, clip(center, flat(ring.reversed(), [], 0.1)), below) == 1
+  expect winding_at(center, clip(center, flat_polygon(ring, [], 0.1)), below) == 0
+  expect winding_at(center, clip(center, flat_polygon(ring.reversed(), [], 0.1)), below) == 1
 }
 
 test "a box that's more than a turn wide fills what it encloses, by the nonzero rule" {
   (east, south) = (each(400.0, 700.0, 1000.0), each(-90.0, -30.0))
   center = each(origin, at(-20.0, 10.0), at(-10.0, -50.0))
-  clipped = clip(center, flat(flat_box(0.0, south, east, 90.0)))
+  clipped = clip(center, flat_polygon(flat_box(0.0, south, east, 90.0)))
   expect winding_at(center, clipped, at(each(-50.0, -10.0, 10.0), 0.0)) > 0
   expect (winding_at(center, clipped, at(-10.0, -60.0)) > 0) == (south == -90.0)
 }
@@ -129,7 +112,7 @@ test "a box that's more than a turn wide fills what it encloses, by the nonzero 
 test "a box that runs along the poles for any number of turns is drawn with few points" {
   east = each(1e9, 1e100, F64.max_value())
   center = each(origin, at(100.0, 30.0))
-  clipped = clip(center, flat(flat_box(each(10.0, -east), -90.0, east, 90.0)))
+  clipped = clip(center, flat_polygon(flat_box(each(10.0, -east), -90.0, east, 90.0)))
   expect clipped.rings.sum(ring => ring.points.size) < 5000 and poles(clipped) == both_poles
   expect winding_at(center, clipped, at(each(15.0, 80.0), 0.0)) > 0
 }
@@ -137,26 +120,27 @@ test "a box that runs along the poles for any number of turns is drawn with few 
 test "a hole is too large just if its true area is" {
   (thin, thinner, accuracy) = (sliver(50.002), sliver(50.001), each(0.1, 1e-6))
   expect Polygon.new(thin, [thinner.reversed()], :flat_map, accuracy) succeeds
-  expect flat(thinner, [thin.reversed()], accuracy) fails :hole_too_large(1)
-  expect flat(thin, [thinner], accuracy) fails :hole_too_large(1)
-  expect flat(thin, [flat_box(180.0, -89.99999, -180.0, 89.99999)]) fails :hole_too_large(1)
+  expect flat_polygon(thinner, [thin.reversed()], accuracy) fails :hole_too_large(1)
+  expect flat_polygon(thin, [thinner], accuracy) fails :hole_too_large(1)
+  expect flat_polygon(thin, [flat_box(180.0, -89.99999, -180.0, 89.99999)]) fails :hole_too_large(1)
 }
 
 test "never_came_back goes by the last place that was given, and not by an added one" {
   course = each(Course.all)
   ends_behind = places([0.0, 0.0, 0.0, -30.0, 120.0, 0.0])
-  expect clip(origin, Polygon.new(ends_behind, [], course)).reports == [:never_came_back(0)]
-  expect clip(origin, Polygon.new(ends_behind + [origin], [], course)).reports == []
-  expect clip(origin, Polygon.new(ends_behind[2..] + ends_behind[..2], [], course)).reports == []
+  expect reports(origin, Polygon.new(ends_behind, [], course)) == [:never_came_back(0)]
+  expect reports(origin, Polygon.new(ends_behind + [origin], [], course)) == []
+  expect reports(origin, Polygon.new(ends_behind[2..] + ends_behind[..2], [], course)) == []
 }
 
 test "a flat-map ring that ends on its first pole is closed, unless it's a whole turn away" {
   east = each(50.0, 179.9999996, 180.0)
   ring = places([-180.0, 90.0, -180.0, -10.0, east, -10.0, east, 90.0])
-  (center, closed) = (at(0.0, -90.0), flat(ring + [ring[0]]))
-  expect clip(center, flat(ring)).rings == clip(center, closed).rings
-  expect clip(center, flat(ring)).reports.has(:never_came_back(0)) == (east > 50.0)
-  expect poles(clip(center, flat(ring))) == if east > 50.0 { [:pole_inside(:north)] } else { [] }
+  (center, closed) = (at(0.0, -90.0), flat_polygon(ring + [ring[0]]))
+  expect clip(center, flat_polygon(ring)).rings == clip(center, closed).rings
+  expect reports(center, flat_polygon(ring)).has(:never_came_back(0)) == (east > 50.0)
+  expect poles(clip(center, flat_polygon(ring)))
+    == if east > 50.0 { [:pole_inside(:north)] } else { [] }
 }
 
 test "an edge gets the same points in a line, a ring and a hole" {

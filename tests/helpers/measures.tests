@@ -69,3 +69,13 @@ pub fn percent_filled(clipped: ClippedPolygon) -> F64 {
 pub fn sweeps(clipped: ClippedPolygon) -> List<List<F64>> {
   clipped.rings.map(ring => ring.arcs.map(arc => arc.sweep.to_degrees().round()))
 }
+
+// Whether the even-odd rule fills about this much of the disk.
+pub fn fills(clipped: ClippedPolygon, percent: F64) -> Bool {
+  percent_filled(clipped).is_near(percent, 0.3)
+}
+
+// The same by signed area, which also shows a ring that runs the wrong way.
+pub fn fills_by_area(clipped: ClippedPolygon, percent: F64) -> Bool {
+  (100.0 * filled_area(clipped) / pi).is_near(percent, 0.3)
+}

@@ -1,5 +1,5 @@
 // The places, rings and polygons that tests start from.
-import horizon { Course, Place }
+import horizon { Course, Place, Polygon }
 import random { Rng }
 
 // Whole degrees often land exactly on the horizon, on a pole or on one another.
@@ -42,6 +42,11 @@ pub fn ocean(south: F64, east: F64) -> List<Place> {
     + places([east, 0.0, east, 90.0, -180.0, 90.0, -180.0, 0.0, -180.0, south])
 }
 
+// Turns the globe over, which swaps the poles and keeps the interior on the left.
+pub fn turned_over(ring: [Place]) -> List<Place> {
+  ring.map(place => at(-place.longitude, -place.latitude))
+}
+
 pub fn reverse_some(edit rng: Rng, rings: [List<Place>]) -> List<List<Place>> {
   var given = copy rings
   for edit ring in given {
@@ -64,3 +69,11 @@ pub fn border(east: F64 = 180.0, north: F64 = 90.0) -> List<Place> {
 
 // The same without its first place, so that the package has to close it.
 pub fn open_border(north: F64 = 90.0) -> List<Place> { copy border(north: north)[1..] }
+
+pub fn flat_polygon(outer: [Place], holes: [List<Place>] = [], accuracy: F64 = 0.001) -> Polygon {
+  Polygon.new(outer, holes, :flat_map, accuracy)
+}
+
+pub fn either_way(outer: [Place], holes: [List<Place>] = [], course: Course? = none) -> Polygon {
+  Polygon.new(outer, holes, course, winding: :either_way)
+}
