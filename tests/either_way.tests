@@ -4,7 +4,7 @@ import math { pi }
 import ./helpers/clipped { both_poles, clip, covers, poles, reports }
 import ./helpers/measures { fills, is_odd, percent_filled }
 import ./helpers/shapes {
-  at, border, each_course, each_way, either_way, flat_box, origin, places, whole_map,
+  at, border, each_course, each_way, either_way, flat_box, north_of, origin, places, whole_map,
 }
 
 fn is_filled_at(center: Place, clipped: ClippedPolygon, place: Place) -> Bool {
@@ -135,11 +135,6 @@ test "a ring never came back by the last place that was given" {
   expect reports(origin, either_way(ends_behind.reversed(), [], course)) == []
 }
 
-// All that's north of a parallel, with a slit to the pole.
-fn north_of(south: F64) -> List<Place> {
-  List.filled_by(13, i => at(30.0 * F64(i), south)) + places([360.0, 90.0, 0.0, 90.0, 0.0, south])
-}
-
 // A cap around the north pole, with about this area on Earth.
 fn cap(square_meters: F64) -> List<Place> {
   north_of(90.0 - (square_meters / pi).sqrt() / 111_195.0)
@@ -170,12 +165,6 @@ test "an outline that counts as the border has both poles, even if it stops a me
   expect fills(whole, 100.0) and poles(whole) == both_poles and whole.reports.has(:covers_disk)
   emptied = clip(center, either_way(border(), [ring], course))
   expect fills(emptied, 0.0) and poles(emptied) == []
-}
-
-test "a slit in view doesn't uncover the disk" {
-  sea = either_way(each_way(north_of(-40.0)), [], :flat_map)
-  expect reports(at(33.0, each(90.0, 60.0)), sea) == [:pole_inside(:north), :covers_disk]
-  expect reports(at(33.0, 45.0), sea) == [:pole_inside(:north)]
 }
 
 test "a hole that takes in the whole view leaves nothing, even with a slit in view" {

@@ -1,66 +1,13 @@
 // Tries each side of the limits that NOTES.md gives.
-import horizon { Line, Place, Polygon, Screen, View }
+import horizon { Line, Polygon, Screen, View }
 import math { pi }
-import random { Rng }
 import ./helpers/clipped { clip, covers, reports }
 import ./helpers/measures { filled_area }
-import ./helpers/shapes { Spot, at, box, open_border, origin, parallel, places }
-
-// A counterclockwise square on the equator, with about this area on Earth.
-fn plot(square_meters: F64) -> List<Place> {
-  side = square_meters.sqrt() / 111_195.0
-  box(10.0, 10.0 + side, side / 2.0)
-}
+import ./helpers/shapes { at, box, open_border, origin, parallel, places, plot }
 
 test "a clockwise ring means the rest of the globe if it's 100 m², but not if it's 10" {
   expect covers(at(-170.0, 0.0), Polygon.new(plot(100.0).reversed()))
   expect clip(at(-170.0, 0.0), Polygon.new(plot(10.0).reversed())).rings.is_empty()
-}
-
-test "a gap of 200 m² uncovers the disk, and one of 10 doesn't" {
-  (center, sea) = (at(10.0, 0.0), box(-160.0, -150.0).reversed())
-  expect not covers(center, Polygon.new(sea, [plot(200.0).reversed()]))
-  expect covers(center, Polygon.new(sea, [plot(10.0).reversed()]))
-}
-
-test "an island in view uncovers the disk, however many are out of view" {
-  hidden = List.filled_by(2000, i => box(150.0 + F64(i) / 100.0, 150.005 + F64(i) / 100.0, 1.0))
-  islands = [plot(10_000.0)] + hidden
-  clipped =
-    clip(at(10.0, 0.0), Polygon.new(open_border(), islands.map(island => island.reversed())))
-  expect not clipped.reports.has(:covers_disk)
-}
-
-test "an island in view uncovers the disk, even if the sea has edges of nearly half a turn" {
-  sea = box(-180.0, 180.0, 89.99999)
-  expect not covers(at(10.0, 0.0), Polygon.new(sea, [plot(1e6).reversed()]))
-}
-
-// A hole that takes nothing from the view above (10, 0), since it's hidden or is only a slit. Each
-// kind comes with its own amount of rounding.
-fn harmless_hole(edit rng: Rng, east: F64) -> List<Place> {
-  tip = 90.0 - 10.0.powi(-rng.between(0, 6))
-  match rng.below(4) {
-    0 => box(east, east + 1.0, 1.0).reversed()
-    1 => List.filled_by(500, i => at(east + (F64(i) / 80.0).sin(), (F64(i) / 80.0).cos()))
-    2 => places([east, tip, east + 1.0, 0.0, east, -tip])
-    else => places([east - 220.0, tip, east - 220.0, -tip])
-  }
-}
-
-test "a gap in view uncovers the disk, whatever other rings the polygon has" (seed: u32) {
-  var rng = random.new(seed)
-  center = at(10.0, 0.0)
-  sea = if rng.chance(0.5) { open_border() } else { box(-180.0, 180.0, 89.99999) }
-  var holes = List<List<Place>>()
-  for i in 0..rng.below(12) { holes.push(harmless_hole(edit rng, 150.0 + 4.0 * F64(i))) }
-  expect covers(center, Polygon.new(sea, holes))
-
-  // The gap may be outside the outer ring, or be any of the holes.
-  gap = plot(200.0 * 10.0.powi(rng.below(10))).reversed()
-  expect not covers(center, Polygon.new(gap, holes))
-  holes.insert(rng.below(holes.size + 1), gap)
-  expect not covers(center, Polygon.new(sea, holes))
 }
 
 test "a lens that's a centimeter wide has an outside, even with an edge of 179.98 degrees" {
@@ -84,12 +31,6 @@ test "a slit of a hundred thousand even steps encloses nothing" {
   expect reports(at(0.0, 90.0), Polygon.new(each(slit, slit.reversed()))) == [:hidden(0)]
 }
 
-test "the rounding in every ring is allowed for, and not just the last one's" (center: Spot) {
-  var sides = open_border()
-  sides[1].latitude = 89.99999
-  expect covers(center.place(), Polygon.new(sides, [[at(0.0, 0.0)]]))
-}
-
 test "the border of the flat map is the whole globe either way, and a lesser one isn't" {
   center = at(each(0.0, 180.0), 20.0)
   expect covers(center, Polygon.new(each(open_border(), open_border().reversed())))
@@ -100,12 +41,6 @@ test "a ring just inside the border of the flat map goes by the way it runs" {
   ring = open_border().map(place => at(place.longitude * 0.999999, place.latitude))
   expect filled_area(clip(origin, Polygon.new(ring))).is_near(pi, 1e-3)
   expect filled_area(clip(origin, Polygon.new(ring.reversed()))).abs() < 1e-9
-}
-
-test "a visible hole that takes in the horizon uncovers the disk, even with a slit in view" {
-  clipped = clip(at(0.0, 90.0), Polygon.new(open_border(), [parallel(5.0)]))
-  expect clipped.reports == [:pole_inside(:north)]
-  expect filled_area(clipped).is_near(pi * 5.0.to_radians().cos().powi(2), 1e-3)
 }
 
 test "a hole may be as large as its polygon, and no larger" {

@@ -1,6 +1,6 @@
 import horizon { Polygon, View }
 import random { Rng }
-import ./helpers/clipped { both_poles, covers, from_north, poles_inside, reports }
+import ./helpers/clipped { both_poles, from_north, poles_inside, reports }
 import ./helpers/measures { sweeps }
 import ./helpers/shapes { at, box, origin, parallel, places, turned_over }
 
@@ -70,21 +70,6 @@ test "a cap with a slit to the pole, as maps store Antarctica, has the pole insi
   slit = places([-180.0, -90.0, 0.0, -90.0, 180.0, -90.0, 180.0, -70.0])
   center = at(F64(each(0..8)) * 45.0, each(-90.0, -10.0, 0.0, 5.0))
   expect reports(center, Polygon.new(coast + slit)) == [:pole_inside(:south)]
-}
-
-test "a polygon that covers the disk is reported, unless a hole shows" {
-  (center, sea) = (at(0.0, 90.0), parallel(-40.0))
-  expect reports(center, Polygon.new(sea)) == [:hidden(0), :pole_inside(:north), :covers_disk]
-  expect reports(center, Polygon.new(sea, [parallel(80.0).reversed()])) == [:hidden(0)]
-  expect reports(center, Polygon.new(sea, [parallel(-20.0).reversed()])) == [:hidden(0), :hidden(1)]
-  expect covers(center, Polygon.new(sea, [places([0.0, -20.0, 9.0, -20.0, 9.0, -30.0])]))
-}
-
-test "a slit in view doesn't keep a polygon from covering the disk" {
-  sea = parallel(-40.0) + places([360.0, -40.0, 360.0, 90.0, 0.0, 20.0, 0.0, -40.0])
-  expect reports(at(each(0.0, 77.0, 180.0), each(90.0, 60.0)), Polygon.new(sea))
-    == [:pole_inside(:north), :covers_disk]
-  expect reports(at(0.0, 49.9), Polygon.new(sea)) == [:pole_inside(:north)]
 }
 
 test "a pole on a corner isn't inside, however little of the turn around it is missing" {

@@ -42,6 +42,17 @@ pub fn ocean(south: F64, east: F64) -> List<Place> {
     + places([east, 0.0, east, 90.0, -180.0, 90.0, -180.0, 0.0, -180.0, south])
 }
 
+// A counterclockwise square on the equator, with about this area on Earth.
+pub fn plot(square_meters: F64) -> List<Place> {
+  side = square_meters.sqrt() / 111_195.0
+  box(10.0, 10.0 + side, side / 2.0)
+}
+
+// All that's north of a parallel, with a slit to the pole.
+pub fn north_of(south: F64) -> List<Place> {
+  List.filled_by(13, i => at(30.0 * F64(i), south)) + places([360.0, 90.0, 0.0, 90.0, 0.0, south])
+}
+
 // Turns the globe over, which swaps the poles and keeps the interior on the left.
 pub fn turned_over(ring: [Place]) -> List<Place> {
   ring.map(place => at(-place.longitude, -place.latitude))
