@@ -50,51 +50,6 @@ test "any other ring is the smaller of its two parts" {
   expect fills(clipped, 2.9) and clipped.reports == [:pole_inside(:south)]
 }
 
-fn equator() -> List<Place> {
-  places([0.0, 0.0, 90.0, 0.0, 180.0, 0.0, -90.0, 0.0, 0.0, 0.0])
-}
-
-test "a ring that halves the globe goes by its direction" {
-  north = clip(at(0.0, 30.0), either_way(equator(), [], :great_circle))
-  expect fills(north, 75.0) and north.reports == [:pole_inside(:north)]
-  south = clip(at(0.0, 30.0), either_way(equator().reversed(), [], :great_circle))
-  expect fills(south, 25.0) and south.reports == [:pole_inside(:south)]
-}
-
-test "a hole that halves the globe takes away what's to its right" {
-  (center, world) = (at(0.0, 30.0), each_way(border()))
-  north = clip(center, either_way(world, [equator()], :great_circle))
-  expect fills(north, 75.0) and north.reports == [:pole_inside(:north)]
-  south = clip(center, either_way(world, [equator().reversed()], :great_circle))
-  expect fills(south, 25.0) and south.reports == [:pole_inside(:south)]
-}
-
-test "a ring that's barely beyond a millionth of the globe from a half doesn't halve it" {
-  latitude = each(0.0000901, -0.0000901)
-  ring = each_way(equator().map(place => at(place.longitude, latitude)))
-  clipped = clip(at(0.0, 30.0), either_way(ring, [], :great_circle))
-  expect fills(clipped, if latitude > 0.0 { 75.0 } else { 25.0 })
-  expect clipped.reports == [:pole_inside(if latitude > 0.0 { :north } else { :south })]
-}
-
-test "the eastern hemisphere goes by its direction, even if its east side is a hair off" {
-  east = each(180.0, 180.0000004, 179.9999996)
-  ring = places([0.0, -90.0, east, -90.0, east, 0.0, east, 90.0, 0.0, 90.0, 0.0, 0.0, 0.0, -90.0])
-  expect fills(clip(at(60.0, 0.0), either_way(ring, [], :great_circle)), 93.3)
-  expect fills(clip(at(60.0, 0.0), either_way(ring.reversed(), [], :great_circle)), 6.7)
-}
-
-test "a ring that's a meter off the equator halves the globe, and one that's 100 off doesn't" {
-  near = equator().map(place => at(place.longitude, -0.00001))
-  north = clip(at(0.0, 30.0), either_way(near, [], :great_circle))
-  expect fills(north, 75.0) and north.reports == [:pole_inside(:north)]
-
-  far = equator().map(place => at(place.longitude, -0.001))
-  south =
-    clip(at(0.0, 30.0), either_way(each(near.reversed(), far, far.reversed()), [], :great_circle))
-  expect fills(south, 25.0) and south.reports == [:pole_inside(:south)]
-}
-
 test "the border is the whole globe, and has room for a hole" {
   world = each_way(whole_map())
   sea = either_way(world, [each_way(flat_box(60.0, -20.0, 120.0, 20.0))], :flat_map)

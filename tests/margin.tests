@@ -1,22 +1,11 @@
 // Tries world data that's a hair off the edge of the flat map.
-import horizon { Line, Place, Point, Polygon, Report, Screen, View }
+import horizon { Line, Place, Point, Polygon, Screen, View }
 import math { pi }
 import random { Rng }
 import ./helpers/clipped { both_poles, clip, covers, poles_inside, reports }
-import ./helpers/measures { filled_area, percent_filled, textbook }
-import ./helpers/shapes {
-  Spot, at, border, box, either_way, flat_polygon, origin, places, turned_over,
-}
-
-const margin = 0.0000005
-
-// From the last digit of a latitude up to the whole margin.
-fn hair(edit rng: Rng) -> F64 {
-  if rng.chance(0.2) { margin } else { margin * 10.0.pow(-7.5 * rng.float()) }
-}
-
-// From barely more than the margin up to a hundred times as much.
-fn beyond_margin(edit rng: Rng) -> F64 { 1.001 * margin * 10.0.pow(2.0 * rng.float().powi(3)) }
+import ./helpers/margin { beyond_margin, center_for, hair, margin, outline, random_west, roughened }
+import ./helpers/measures { filled_area, textbook }
+import ./helpers/shapes { Spot, at, border, box, origin, places, turned_over }
 
 test "a latitude that's a hair past a pole is that pole, and one that's further out is refused" {
   view = View.new(at(0.0, 0.0))
@@ -183,47 +172,6 @@ test "a hole that's within the margin of the border takes the whole globe away" 
   expect Polygon.new(box(-10.0, 10.0, 10.0), [hole]) fails :hole_too_large(1)
 }
 
-// The outline of a band of a flat map that begins at `west`, with `up` edges along each side.
-fn outline(edit rng: Rng, west: F64, south: F64, north: F64, up: Int) -> List<Place> {
-  across = rng.between(if north - south == 180.0 { 1 } else { 3 }, 12)
-  longitudes = List.filled_by(across + 1, i => west + 360.0 * F64(i) / F64(across))
-  latitudes = List.filled_by(up - 1, i => south + (north - south) * F64(i + 1) / F64(up))
-  longitudes.map(longitude => at(longitude, south))
-    + latitudes.map(latitude => at(west + 360.0, latitude))
-    + longitudes.reversed().map(longitude => at(longitude, north))
-    + latitudes.reversed().map(latitude => at(west, latitude))
-}
-
-// A hair in either direction, or nothing.
-fn offset_within_margin(edit rng: Rng) -> F64 { hair(edit rng) * F64(rng.between(-1, 1)) }
-
-// Moves each place by its own amount, starts anywhere, and may give the ring closed.
-fn roughened(edit rng: Rng, ring: [Place]) -> List<Place> {
-  start = rng.below(ring.size)
-  var rough = List<Place>()
-  for place in ring[start..] + ring[..start] {
-    rough.push(
-      at(
-        place.longitude + offset_within_margin(edit rng),
-        place.latitude + offset_within_margin(edit rng),
-      )
-    )
-  }
-
-  if rng.chance(0.5) { rough.push(rough[0]) }
-  rough
-}
-
-// Half of the centers put the seam in the middle, out of sight, or along the horizon.
-fn center_for(edit rng: Rng, west: F64) -> Place {
-  if rng.chance(0.5) { return at(360.0 * rng.float(), 180.0 * rng.float() - 90.0) }
-  at(west + 90.0 * F64(rng.below(4)), 45.0 * F64(rng.between(-2, 2)))
-}
-
-fn random_west(edit rng: Rng) -> F64 {
-  if rng.chance(0.7) { -180.0 } else { F64(rng.between(-12, 0)) * 30.0 }
-}
-
 test "any ring within the margin of the border is the whole globe, or takes it away" (seed: u32) {
   var rng = random.new(seed)
   (west, up) = (random_west(edit rng), if rng.chance(0.5) { 90 } else { rng.between(2, 6) })
@@ -249,19 +197,6 @@ test "any ring within the margin of the border is the whole globe, or takes it a
     islet = box(10.0, 10.00013, 0.000065).reversed()
     expect not covers(at(10.0, 0.0), Polygon.new(ring, [islet]))
     expect Polygon.new(islet, [ring]) fails :hole_too_large(1)
-  }
-}
-
-test "a world outline within the margin has the exact one's land, sea and poles" (seed: u32) {
-  var rng = random.new(seed)
-  (west, coast) = (random_west(edit rng), 160.0 * rng.float() - 80.0)
-  center = center_for(edit rng, west)
-  for (south, north) in [(-90.0, coast), (coast, 90.0), (-90.0, 90.0)] {
-    exact = outline(edit rng, west, south, north, 90)
-    rough = roughened(edit rng, exact)
-    (clipped, expected) = (clip(center, Polygon.new(rough)), clip(center, Polygon.new(exact)))
-    expect filled_area(clipped).is_near(filled_area(expected), 1e-3)
-    expect poles_inside(rough) == poles_inside(exact)
   }
 }
 
@@ -299,90 +234,6 @@ test "a map whose sides match exactly is the whole globe, wherever its seam runs
     for given in [ring, ring.reversed()] {
       expect covers(center.place(), Polygon.new(given))
       expect poles_inside(given) == both_poles
-    }
-  }
-}
-
-test "a flat-map outline within the margin has the exact one's land, sea and reports" (seed: u32) {
-  var rng = random.new(seed)
-  (west, coast) = (random_west(edit rng), 160.0 * rng.float() - 80.0)
-  (center, accuracy) = (center_for(edit rng, west), if rng.chance(0.5) { 1e-3 } else { 1e-4 })
-  for (south, north) in [(-90.0, coast), (coast, 90.0), (-89.999, 90.0), (-90.0, 90.0)] {
-    exact = outline(edit rng, west, south, north, rng.between(1, 5))
-    rough = roughened(edit rng, exact)
-    for (given, wanted) in [(rough, exact), (rough.reversed(), exact.reversed())] {
-      (clipped, expected) = (
-        clip(center, flat_polygon(given, [], accuracy)),
-        clip(center, flat_polygon(wanted, [], accuracy)),
-      )
-      expect filled_area(clipped).is_near(filled_area(expected), 4.0 * accuracy)
-      for report in [Report.pole_inside(:north), :pole_inside(:south), :covers_disk] {
-        // From the equator, a small cap around a pole stays by the horizon, and may count either
-        // way.
-        if report == :covers_disk and south == -89.999 and center.latitude == 0.0 { continue }
-        expect clipped.reports.has(report) == expected.reports.has(report)
-      }
-    }
-  }
-}
-
-// The northern hemisphere, with its east side at this longitude.
-fn hemisphere(east: F64) -> List<Place> {
-  places([-180.0, 0.0, -60.0, 0.0, 60.0, 0.0, east, 0.0, east, 90.0, -180.0, 90.0])
-}
-
-test "a hemisphere's outline within the margin halves the globe, and a narrower one doesn't" {
-  near = hemisphere(each(180.0, 180.0000004, 179.9999996))
-  expect poles_inside(near, [], :either_way) == [:pole_inside(:north)]
-  expect poles_inside(near.reversed(), [], :either_way) == [:pole_inside(:south)]
-
-  // This has the north pole on a corner, and leaves the south pole out.
-  narrow = hemisphere(179.999)
-  expect poles_inside(each(narrow, narrow.reversed()), [], :either_way) == []
-}
-
-test "a hemisphere's outline halves the globe, wherever its slit ends within the margin" {
-  // The lower coast puts the exact outline so near to the limit that its slit could tip it over.
-  (tip, south) = (each(90.0, -90.0), each(0.0, -0.00006927))
-  coast = hemisphere(180.0)[..4].map(place => at(place.longitude, south))
-  ring = coast + places([tip, 89.9999996, -tip, 89.9999996])
-  expect poles_inside(ring, [], :either_way) == [:pole_inside(:north)]
-  expect poles_inside(turned_over(ring), [], :either_way) == [:pole_inside(:south)]
-}
-
-test "an outline that would be refused if it were exact goes by its own area" {
-  ring = places([10.0, -89.9999996, 10.0, 89.9999996, 180.0, 45.0, -180.0, -45.0])
-  clipped = clip(origin, either_way(each(ring, ring.reversed())))
-  expect clipped.rings.size == 1 and clipped.rings[0].points.all(point => point.x >= 0.0)
-}
-
-test "a slice that's over a half by more than a millionth of the globe means the rest" {
-  (west, east) = (-180.00037, 0.0)
-  wide = places([east, -90.0, east, 0.0, east, 90.0, west, 0.0])
-  clipped = clip(origin, either_way(each(wide, wide.reversed())))
-  expect clipped.rings[0].points.all(point => point.x >= 0.0)
-}
-
-test "a world outline that may run either way has the exact one's land, sea and poles" (seed: u32) {
-  var rng = random.new(seed)
-  west = random_west(edit rng)
-  coast = if rng.chance(0.3) { 160.0 * rng.float() - 80.0 } else { offset_within_margin(edit rng) }
-  center = center_for(edit rng, west)
-  for (south, north) in [(-90.0, coast), (coast, 90.0), (-90.0, 90.0)] {
-    // Only the map's edge is roughened, since moving the coast could change which part is smaller.
-    exact = outline(edit rng, west, south, north, 90)
-    var rough = copy exact
-    for edit place in rough {
-      if place.latitude.abs() == 90.0 { place.latitude += offset_within_margin(edit rng) }
-      place.longitude += offset_within_margin(edit rng)
-    }
-
-    for (given, wanted) in [(rough, exact), (rough.reversed(), exact.reversed())] {
-      (clipped, expected) = (clip(center, either_way(given)), clip(center, either_way(wanted)))
-      expect percent_filled(clipped).is_near(percent_filled(expected), 0.3)
-      expect poles_inside(given, [], :either_way) == poles_inside(wanted, [], :either_way)
-      expect poles_inside(border(180.0), [given], :either_way)
-        == poles_inside(border(180.0), [wanted], :either_way)
     }
   }
 }

@@ -1,10 +1,11 @@
-// Checks that a ring which reaches both sides of the map goes by its exact sides, for every course
-// and winding.
+// Checks that a world outline which is within the margin of the map's border goes by the exact one,
+// for every course and winding.
 import horizon { Course, Place, Polygon, Report, Winding }
 import random { Rng }
-import ./helpers/clipped { both_poles, clip }
-import ./helpers/measures { fills, textbook, winding }
-import ./helpers/shapes { at, each_way, flat_box, ocean, places }
+import ./helpers/clipped { both_poles, clip, poles_inside }
+import ./helpers/margin { center_for, offset_within_margin, outline, random_west, roughened }
+import ./helpers/measures { filled_area, fills, percent_filled, textbook, winding }
+import ./helpers/shapes { at, border, each_way, either_way, flat_box, flat_polygon, ocean, places }
 
 fn each_east() -> F64 { each(180.0, 180.0000004, 179.9999996) }
 
@@ -118,4 +119,64 @@ test "a ring goes as given if its exact sides would make two neighbors opposite"
   polygon = Polygon.new(ring, [], :great_circle, winding: each(Winding.all))
   clipped = clip(at(0.0, 30.0), polygon)
   expect fills(clipped, 75.0) and clipped.reports.has(:pole_inside(:north))
+}
+
+test "a world outline within the margin has the exact one's land, sea and poles" (seed: u32) {
+  var rng = random.new(seed)
+  (west, coast) = (random_west(edit rng), 160.0 * rng.float() - 80.0)
+  center = center_for(edit rng, west)
+  for (south, north) in [(-90.0, coast), (coast, 90.0), (-90.0, 90.0)] {
+    exact = outline(edit rng, west, south, north, 90)
+    rough = roughened(edit rng, exact)
+    (clipped, expected) = (clip(center, Polygon.new(rough)), clip(center, Polygon.new(exact)))
+    expect filled_area(clipped).is_near(filled_area(expected), 1e-3)
+    expect poles_inside(rough) == poles_inside(exact)
+  }
+}
+
+test "a flat-map outline within the margin has the exact one's land, sea and reports" (seed: u32) {
+  var rng = random.new(seed)
+  (west, coast) = (random_west(edit rng), 160.0 * rng.float() - 80.0)
+  (center, accuracy) = (center_for(edit rng, west), if rng.chance(0.5) { 1e-3 } else { 1e-4 })
+  for (south, north) in [(-90.0, coast), (coast, 90.0), (-89.999, 90.0), (-90.0, 90.0)] {
+    exact = outline(edit rng, west, south, north, rng.between(1, 5))
+    rough = roughened(edit rng, exact)
+    for (given, wanted) in [(rough, exact), (rough.reversed(), exact.reversed())] {
+      (clipped, expected) = (
+        clip(center, flat_polygon(given, [], accuracy)),
+        clip(center, flat_polygon(wanted, [], accuracy)),
+      )
+      expect filled_area(clipped).is_near(filled_area(expected), 4.0 * accuracy)
+      for report in [Report.pole_inside(:north), :pole_inside(:south), :covers_disk] {
+        // From the equator, a small cap around a pole stays by the horizon, and may count either
+        // way.
+        if report == :covers_disk and south == -89.999 and center.latitude == 0.0 { continue }
+        expect clipped.reports.has(report) == expected.reports.has(report)
+      }
+    }
+  }
+}
+
+test "a world outline that may run either way has the exact one's land, sea and poles" (seed: u32) {
+  var rng = random.new(seed)
+  west = random_west(edit rng)
+  coast = if rng.chance(0.3) { 160.0 * rng.float() - 80.0 } else { offset_within_margin(edit rng) }
+  center = center_for(edit rng, west)
+  for (south, north) in [(-90.0, coast), (coast, 90.0), (-90.0, 90.0)] {
+    // Only the map's edge is roughened, since moving the coast could change which part is smaller.
+    exact = outline(edit rng, west, south, north, 90)
+    var rough = copy exact
+    for edit place in rough {
+      if place.latitude.abs() == 90.0 { place.latitude += offset_within_margin(edit rng) }
+      place.longitude += offset_within_margin(edit rng)
+    }
+
+    for (given, wanted) in [(rough, exact), (rough.reversed(), exact.reversed())] {
+      (clipped, expected) = (clip(center, either_way(given)), clip(center, either_way(wanted)))
+      expect percent_filled(clipped).is_near(percent_filled(expected), 0.3)
+      expect poles_inside(given, [], :either_way) == poles_inside(wanted, [], :either_way)
+      expect poles_inside(border(180.0), [given], :either_way)
+        == poles_inside(border(180.0), [wanted], :either_way)
+    }
+  }
 }
