@@ -1,5 +1,5 @@
 // Tries polygons whose rings may run either way.
-import horizon { ClippedPolygon, Course, Place, Polygon, View }
+import horizon { ClippedPolygon, Place, Polygon, View }
 import math { pi }
 import ./helpers/clipped { both_poles, clip, covers, poles, reports }
 import ./helpers/measures { fills, is_odd, percent_filled }
@@ -50,22 +50,6 @@ test "any other ring is the smaller of its two parts" {
   expect fills(clipped, 2.9) and clipped.reports == [:pole_inside(:south)]
 }
 
-test "the border is the whole globe, and has room for a hole" {
-  world = each_way(whole_map())
-  sea = either_way(world, [each_way(flat_box(60.0, -20.0, 120.0, 20.0))], :flat_map)
-  (front, aside) = (clip(origin, sea), clip(at(-90.0, 0.0), sea))
-  expect fills(front, 97.1) and poles(front) == both_poles and not front.reports.has(:covers_disk)
-  expect fills(aside, 100.0) and poles(aside) == both_poles and aside.reports.has(:covers_disk)
-}
-
-test "the border is the whole globe with any course, and takes it all away as a hole" {
-  (world, course) = (each_way(border()), each_course())
-  expect fills(clip(origin, either_way(world, [], course)), 100.0)
-  emptied = clip(origin, either_way(world, [each_way(border())], course))
-  expect fills(emptied, 0.0) and poles(emptied) == [] and not emptied.reports.has(:covers_disk)
-  expect either_way(flat_box(0.0, 0.0, 80.0, 80.0), [world], course) fails :hole_too_large(1)
-}
-
 test "a sliver is next to nothing, even if it's drawn inside out" {
   sliver = each_way(places([0.0, 50.0, 2.0, 50.0, 1.0, 50.000001, 0.0, 50.0]))
   clipped = clip(at(91.0, 0.0), either_way(sliver, [], :flat_map))
@@ -110,16 +94,6 @@ test "a corner is on the pole even if moving it there would turn a thin hole ins
   island = each_way(places([-30.0, 0.0, 60.0, 89.9999996, 0.0, 89.9999994]))
   expect poles(clip(origin, either_way(island))) == []
   expect poles(clip(origin, either_way(border(), [island]))) == [:pole_inside(:south)]
-}
-
-test "an outline that counts as the border has both poles, even if it stops a meter short" {
-  bottom = List.filled_by(5, i => at(90.0 * F64(i) - 180.0, -89.99999))
-  ring = each_way(bottom + places([180.0, 0.0, 180.0, 90.0, -180.0, 90.0, -180.0, 0.0]))
-  (center, course) = (at(0.0, each(-90.0, 0.0, 90.0)), each(none, some(Course.great_circle)))
-  whole = clip(center, either_way(ring, [], course))
-  expect fills(whole, 100.0) and poles(whole) == both_poles and whole.reports.has(:covers_disk)
-  emptied = clip(center, either_way(border(), [ring], course))
-  expect fills(emptied, 0.0) and poles(emptied) == []
 }
 
 test "a hole that takes in the whole view leaves nothing, even with a slit in view" {

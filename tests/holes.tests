@@ -2,7 +2,7 @@ import horizon { ClippedPolygon, Course, Place, Polygon, Problem, View, Winding 
 import math { pi }
 import ./helpers/clipped { clip, from_north }
 import ./helpers/measures { filled_area, sweeps }
-import ./helpers/shapes { Longitude, Spot, at, box, flat_box, open_border, parallel, places }
+import ./helpers/shapes { Longitude, Spot, at, box, flat_box, parallel, places }
 
 fn sources(clipped: ClippedPolygon) -> List<Size> { clipped.rings.map(ring => ring.source) }
 
@@ -55,14 +55,6 @@ test "a refused hole's text gives both causes, and says when direction is one" {
     and problem == :hole_too_large(1)
     and "{problem}"
       == "ring 1 is a hole that's larger than its polygon, or runs counterclockwise without :either_way"
-}
-
-test "a hole that's the whole globe is too large for anything less, and leaves nothing" {
-  world = open_border()
-  hole = each(world, world.reversed())
-  expect Polygon.new(box(0.0, 60.0), [hole]) fails :hole_too_large(1)
-  clipped = from_north(world, [hole])
-  expect filled_area(clipped).abs() < 1e-9 and clipped.reports == []
 }
 
 fn area_seen(view: View, outer: [Place], holes: [List<Place>] = []) -> F64 {

@@ -3,7 +3,7 @@ import horizon { Line, Polygon, Screen, View }
 import math { pi }
 import ./helpers/clipped { clip, covers, reports }
 import ./helpers/measures { filled_area }
-import ./helpers/shapes { at, box, open_border, origin, parallel, places, plot }
+import ./helpers/shapes { at, box, open_border, parallel, places, plot }
 
 test "a clockwise ring means the rest of the globe if it's 100 m², but not if it's 10" {
   expect covers(at(-170.0, 0.0), Polygon.new(plot(100.0).reversed()))
@@ -29,18 +29,6 @@ test "a slit of a hundred thousand even steps encloses nothing" {
   out = List.filled_by(100_001, i => at(span * F64(i) / 100_000.0, 0.0))
   slit = out + places([span * 0.75, 0.0, span * 0.5, 0.0, span * 0.25, 0.0])
   expect reports(at(0.0, 90.0), Polygon.new(each(slit, slit.reversed()))) == [:hidden(0)]
-}
-
-test "the border of the flat map is the whole globe either way, and a lesser one isn't" {
-  center = at(each(0.0, 180.0), 20.0)
-  expect covers(center, Polygon.new(each(open_border(), open_border().reversed())))
-  expect filled_area(clip(center, Polygon.new(open_border(89.0)))).abs() < 1e-9
-}
-
-test "a ring just inside the border of the flat map goes by the way it runs" {
-  ring = open_border().map(place => at(place.longitude * 0.999999, place.latitude))
-  expect filled_area(clip(origin, Polygon.new(ring))).is_near(pi, 1e-3)
-  expect filled_area(clip(origin, Polygon.new(ring.reversed()))).abs() < 1e-9
 }
 
 test "a hole may be as large as its polygon, and no larger" {

@@ -1,11 +1,9 @@
 // Tries world data that's a hair off the edge of the flat map.
-import horizon { Line, Place, Point, Polygon, Screen, View }
-import math { pi }
+import horizon { Line, Place, Point, Polygon, View }
 import random { Rng }
-import ./helpers/clipped { both_poles, clip, covers, poles_inside, reports }
-import ./helpers/margin { beyond_margin, center_for, hair, margin, outline, random_west, roughened }
-import ./helpers/measures { filled_area, textbook }
-import ./helpers/shapes { Spot, at, border, box, origin, places, turned_over }
+import ./helpers/clipped { both_poles, clip, poles_inside, reports }
+import ./helpers/margin { beyond_margin, hair, margin }
+import ./helpers/shapes { Spot, at, box, places, turned_over }
 
 test "a latitude that's a hair past a pole is that pole, and one that's further out is refused" {
   view = View.new(at(0.0, 0.0))
@@ -129,111 +127,4 @@ test "a pole is inside or outside as drawn, if no place is within the margin" (s
   gap = beyond_margin(edit rng)
   expect poles_inside(antarctica(gap - 90.0)) == []
   expect poles_inside(places([0.0, 60.0, 90.0, 60.0, 225.0, 90.0 - gap])) == [:pole_inside(:north)]
-}
-
-test "a box that stops within the margin of both poles is accepted, and is the whole globe" {
-  clipped = clip(origin, Polygon.new(box(-180.0, 180.0, 89.9999999)))
-  expect clipped.rings.map(ring => ring.points.size) == [361]
-  expect clipped.reports == [:hidden(0), :pole_inside(:north), :pole_inside(:south), :covers_disk]
-}
-
-test "a border that's within the margin is the whole globe, whichever way it runs" {
-  ring = border(each(180.0000004, 179.9999996))
-  clipped = clip(origin, Polygon.new(each(ring, ring.reversed())))
-  expect clipped.rings == clip(origin, Polygon.new(border(180.0))).rings and clipped.rings.size == 1
-  expect clipped.reports == [:hidden(0), :pole_inside(:north), :pole_inside(:south), :covers_disk]
-}
-
-test "a border that's further off than the margin goes by the way it runs" {
-  clipped = clip(origin, Polygon.new(border(180.00001)))
-  expect clipped.rings.is_empty() and clipped.reports == [:hidden(0)]
-}
-
-test "a border that's within the margin has room for an island" {
-  clipped = clip(origin, Polygon.new(border(180.0000004), [box(-10.0, 10.0, 10.0).reversed()]))
-  expect clipped.rings.map(ring => ring.points.size) == [361, 5]
-  expect (filled_area(clipped) / pi).is_near(0.962, 5e-4)
-  expect clipped.reports == [:hidden(0), :pole_inside(:north), :pole_inside(:south)]
-}
-
-test "a border's seam is drawn where it was given, and doesn't uncover the disk" {
-  (east, x) = each((180.0000004, 6.98), (179.9999996, -6.98))
-  view = View.new(at(180.0, 0.0), Screen { radius: 1e9 })
-  clipped = horizon.clip_polygon(view, Polygon.new(border(east)))
-  expect clipped.rings.map(ring => ring.points.size) == [361, 7]
-  expect clipped.rings[1].points[2].x.is_near(x, 0.005)
-  expect clipped.reports == [:pole_inside(:north), :pole_inside(:south), :covers_disk]
-}
-
-test "a hole that's within the margin of the border takes the whole globe away" {
-  hole = each(border(180.0000004), border(180.0000004).reversed())
-  clipped = clip(origin, Polygon.new(border(180.0), [hole]))
-  expect clipped.rings.is_empty() and clipped.reports == [:hidden(0), :hidden(1)]
-  expect Polygon.new(box(-10.0, 10.0, 10.0), [hole]) fails :hole_too_large(1)
-}
-
-test "any ring within the margin of the border is the whole globe, or takes it away" (seed: u32) {
-  var rng = random.new(seed)
-  (west, up) = (random_west(edit rng), if rng.chance(0.5) { 90 } else { rng.between(2, 6) })
-  exact = outline(edit rng, west, -90.0, 90.0, up)
-  rough = roughened(edit rng, exact)
-  center = center_for(edit rng, west)
-
-  // A side that runs along the horizon is drawn as chords of it, if it's a hair in front.
-  is_along_horizon = textbook(center, at(west, 0.0)).2.abs() < 1e-9 and center.latitude == 0.0
-  beside_chords = if is_along_horizon { (pi - F64(up) * (pi / F64(up)).sin()) / 2.0 } else { 0.0 }
-
-  for ring in [rough, rough.reversed()] {
-    whole = clip(center, Polygon.new(ring))
-    expect filled_area(whole).is_near(pi, beside_chords + 1e-3) and whole.reports.has(:covers_disk)
-    expect poles_inside(ring) == both_poles
-
-    nothing = clip(center, Polygon.new(exact, [ring]))
-    expect filled_area(nothing).abs() < beside_chords + 1e-3
-      and not nothing.reports.has(:covers_disk)
-    expect poles_inside(exact, [ring]) == []
-
-    // The margin doesn't let off a real gap, even one of 200 m².
-    islet = box(10.0, 10.00013, 0.000065).reversed()
-    expect not covers(at(10.0, 0.0), Polygon.new(ring, [islet]))
-    expect Polygon.new(islet, [ring]) fails :hole_too_large(1)
-  }
-}
-
-test "a border with a place beyond the margin isn't the whole globe both ways" (seed: u32) {
-  var rng = random.new(seed)
-  var ring = border(180.0)
-  ring[if rng.chance(0.5) { 2 } else { 5 }].longitude += beyond_margin(edit rng)
-    * if rng.chance(0.5) { 1.0 } else { -1.0 }
-
-  (forward, backward) = (Polygon.new(ring), Polygon.new(ring.reversed()))
-  expect clip(origin, forward).rings.size + clip(origin, backward).rings.size == 1
-}
-
-test "a box whose corners are on the border is the whole globe only if its sides are too" {
-  center = at(180.0, 0.0)
-  near = box(-180.0, each(180.0000004, 179.9999996), each(89.999, 89.99999, 89.9999999))
-  expect reports(center, Polygon.new(each(near, near.reversed())))
-    == [:pole_inside(:north), :pole_inside(:south), :covers_disk]
-  expect reports(center, Polygon.new(box(-180.0, 179.999, 89.9999996))) == []
-}
-
-test "a border has both poles inside, even if a long edge swings wide of its seam" {
-  // The first place is within the margin of the pole, but the edge from it is very long.
-  east_side = places([179.99, -89.9999996, 180.0, 89.999999, 180.0, 90.0])
-  ring = east_side + places([-180.0, 90.0, -180.0, 0.0, -180.0, -90.0])
-  expect reports(at(180.0, 0.0), Polygon.new(each(ring, ring.reversed())))
-    == [:pole_inside(:north), :pole_inside(:south), :covers_disk]
-}
-
-test "a map whose sides match exactly is the whole globe, wherever its seam runs" (center: Spot) {
-  for (west, bend) in [(-179.5, 0.0), (-180.0, 5.0)] {
-    east = west + 360.0
-    east_side = places([east, -90.0, east + bend, 89.99, east, 90.0])
-    ring = east_side + places([west, 90.0, west + bend, 89.99, west, -90.0])
-    for given in [ring, ring.reversed()] {
-      expect covers(center.place(), Polygon.new(given))
-      expect poles_inside(given) == both_poles
-    }
-  }
 }

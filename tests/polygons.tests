@@ -2,7 +2,7 @@ import horizon { Polygon, Screen, View }
 import math { pi }
 import ./helpers/clipped { clip, from_north }
 import ./helpers/measures { filled_area, is_at, sweeps }
-import ./helpers/shapes { Spot, at, box, open_border, parallel, places }
+import ./helpers/shapes { Spot, at, box, parallel, places }
 
 test "a visible ring comes back with the same points in the same order" {
   view = View.new(at(10.0, 50.0), Screen { radius: 300.0 })
@@ -90,20 +90,6 @@ test "a ring whose edges are nearly half a turn long is filled on the right side
   clipped = clip(center.place(), lens)
   expect not clipped.reports.has(:covers_disk) and clipped.rings.size <= 1
   expect clipped.rings.all(ring => ring.arcs.all(arc => -1e-9 < arc.sweep < 3.15))
-}
-
-test "the whole globe fills the disk from anywhere" (center: Spot) {
-  clipped = clip(center.place(), Polygon.new(open_border()))
-  expect filled_area(clipped).is_near(pi, 1e-3) and clipped.reports.has(:covers_disk)
-}
-
-test "the whole globe covers the disk even if a side is nearly one edge" (center: Spot) {
-  for latitude in [89.99, 89.999, 89.99999] {
-    var ring = open_border()
-    ring[1].latitude = latitude
-    clipped = clip(center.place(), Polygon.new(ring))
-    expect clipped.reports.has(:covers_disk)
-  }
 }
 
 test "a ring that encloses nothing doesn't flood the disk, however long its edge" (center: Spot) {

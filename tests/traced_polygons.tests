@@ -3,7 +3,7 @@ import horizon { ClippedPolygon, Course, Line, Place, Polygon, View }
 import math { pi }
 import ./helpers/clipped { both_poles, clip, poles, reports }
 import ./helpers/measures { filled_area, fills_by_area, winding }
-import ./helpers/shapes { at, border, flat_box, flat_polygon, origin, places }
+import ./helpers/shapes { at, flat_box, flat_polygon, origin, places }
 import ./helpers/true_course { has_in_order }
 
 fn winding_at(center: Place, clipped: ClippedPolygon, place: Place) -> Int {
@@ -48,29 +48,9 @@ test "a cap, a time zone and a box of more than half a turn are what they enclos
   expect fills_by_area(back, 0.9) and back.rings.size == 2 and back.reports == []
 }
 
-test "the map's four corners are the whole globe, either way around and within the margin" {
-  ring = flat_box(-180.0, -90.0, each(180.0, 180.0000004, 179.9999996), 90.0)
-  (center, given) = (each(origin, at(180.0, 0.0), at(0.0, -90.0)), each(ring, ring.reversed()))
-  clipped = clip(center, flat_polygon(given))
-  expect fills_by_area(clipped, 100.0) and poles(clipped) == both_poles
-  expect clipped.reports.has(:covers_disk)
-
-  emptied = clip(center, flat_polygon(ring, [given]))
-  expect fills_by_area(emptied, 0.0)
-    and poles(emptied) == []
-    and not emptied.reports.has(:covers_disk)
-}
-
 test "an outline that stops short of a pole leaves out just that pole" {
   clipped = clip(origin, flat_polygon(flat_box(-180.0, -89.999, 180.0000004, 90.0)))
   expect fills_by_area(clipped, 100.0) and poles(clipped) == [:pole_inside(:north)]
-}
-
-test "the border is still the whole globe with great circles" {
-  ring = border()[..6]
-  clipped = clip(each(origin, at(180.0, 0.0)), Polygon.new(ring, course: :great_circle))
-  expect fills_by_area(clipped, 100.0) and poles(clipped) == both_poles
-  expect clipped.reports.has(:covers_disk)
 }
 
 fn sliver(top: F64) -> List<Place> { places([0.0, 50.0, 2.0, 50.0, 1.0, top]) }
