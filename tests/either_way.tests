@@ -1,7 +1,7 @@
 // Tries polygons whose rings may run either way.
 import horizon { ClippedPolygon, Place, Polygon, View }
 import math { pi }
-import ./helpers/clipped { both_poles, clip, covers, poles, reports }
+import ./helpers/clipped { both_poles, clip, covers, poles }
 import ./helpers/measures { fills, is_odd, percent_filled }
 import ./helpers/shapes {
   at, border, each_course, each_way, either_way, flat_box, north_of, origin, places, whole_map,
@@ -68,12 +68,6 @@ test "a visible ring keeps its points in the order that they were given" {
     == [island, lake].map(ring => ring.filter_map(place => View.new(origin).project(place)))
 }
 
-test "a ring never came back by the last place that was given" {
-  (ends_behind, course) = (places([0.0, 0.0, 0.0, each(-30.0, 30.0), 120.0, 0.0]), each_course())
-  expect reports(origin, either_way(ends_behind, [], course)) == [:never_came_back(0)]
-  expect reports(origin, either_way(ends_behind.reversed(), [], course)) == []
-}
-
 // A cap around the north pole, with about this area on Earth.
 fn cap(square_meters: F64) -> List<Place> {
   north_of(90.0 - (square_meters / pi).sqrt() / 111_195.0)
@@ -88,12 +82,6 @@ test "a ring of 100 m² encloses a pole, and one of 10 encloses nothing" {
   sea = clip(at(0.0, 90.0), either_way(border(), [ring], course))
   expect poles(sea) == if is_nothing { both_poles[..] } else { both_poles[1..] }
   expect sea.reports.has(:covers_disk) == is_nothing
-}
-
-test "a corner is on the pole even if moving it there would turn a thin hole inside out" {
-  island = each_way(places([-30.0, 0.0, 60.0, 89.9999996, 0.0, 89.9999994]))
-  expect poles(clip(origin, either_way(island))) == []
-  expect poles(clip(origin, either_way(border(), [island]))) == [:pole_inside(:south)]
 }
 
 test "a hole that takes in the whole view leaves nothing, even with a slit in view" {

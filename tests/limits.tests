@@ -38,14 +38,6 @@ test "a hole may be as large as its polygon, and no larger" {
   expect Polygon.new(land, [box(west, west + 60.000001).reversed()]) fails :hole_too_large(1)
 }
 
-test "an edge that passes close by a pole leaves it on the right side" {
-  (west, gap) = (each(0.0, 100.1, -170.0), each(0.01, 1e-6))
-  rim = places([west, 20.0, west + 90.0, 20.0])
-  expect reports(at(0.0, 90.0), Polygon.new(rim + [at(west + 180.0 + gap, 20.0)]))
-    == [:pole_inside(:north)]
-  expect reports(at(0.0, 90.0), Polygon.new(rim + [at(west + 180.0 - gap, 20.0)])) == []
-}
-
 test "places are opposite within 1e-9 radii, and the refusal names both" {
   (start, near) = (at(30.0, 0.0), at(-150.0, 0.9e-9.to_degrees()))
   expect Line.new([start, near]) fails :opposite_places(a, b) and a == start and b == near

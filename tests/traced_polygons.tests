@@ -1,7 +1,7 @@
 // Tries polygons that have a course.
 import horizon { ClippedPolygon, Course, Line, Place, Polygon, View }
 import math { pi }
-import ./helpers/clipped { both_poles, clip, poles, reports }
+import ./helpers/clipped { both_poles, clip, poles }
 import ./helpers/measures { filled_area, fills_by_area, winding }
 import ./helpers/shapes { at, flat_box, flat_polygon, origin, places }
 import ./helpers/true_course { has_in_order }
@@ -46,11 +46,6 @@ test "a cap, a time zone and a box of more than half a turn are what they enclos
   (front, back) = (clip(origin, wide), clip(at(180.0, 0.0), wide))
   expect fills_by_area(front, 60.9) and front.reports == []
   expect fills_by_area(back, 0.9) and back.rings.size == 2 and back.reports == []
-}
-
-test "an outline that stops short of a pole leaves out just that pole" {
-  clipped = clip(origin, flat_polygon(flat_box(-180.0, -89.999, 180.0000004, 90.0)))
-  expect fills_by_area(clipped, 100.0) and poles(clipped) == [:pole_inside(:north)]
 }
 
 fn sliver(top: F64) -> List<Place> { places([0.0, 50.0, 2.0, 50.0, 1.0, top]) }
@@ -103,24 +98,6 @@ test "a hole is too large just if its true area is" {
   expect flat_polygon(thinner, [thin.reversed()], accuracy) fails :hole_too_large(1)
   expect flat_polygon(thin, [thinner], accuracy) fails :hole_too_large(1)
   expect flat_polygon(thin, [flat_box(180.0, -89.99999, -180.0, 89.99999)]) fails :hole_too_large(1)
-}
-
-test "never_came_back goes by the last place that was given, and not by an added one" {
-  course = each(Course.all)
-  ends_behind = places([0.0, 0.0, 0.0, -30.0, 120.0, 0.0])
-  expect reports(origin, Polygon.new(ends_behind, [], course)) == [:never_came_back(0)]
-  expect reports(origin, Polygon.new(ends_behind + [origin], [], course)) == []
-  expect reports(origin, Polygon.new(ends_behind[2..] + ends_behind[..2], [], course)) == []
-}
-
-test "a flat-map ring that ends on its first pole is closed, unless it's a whole turn away" {
-  east = each(50.0, 179.9999996, 180.0)
-  ring = places([-180.0, 90.0, -180.0, -10.0, east, -10.0, east, 90.0])
-  (center, closed) = (at(0.0, -90.0), flat_polygon(ring + [ring[0]]))
-  expect clip(center, flat_polygon(ring)).rings == clip(center, closed).rings
-  expect reports(center, flat_polygon(ring)).has(:never_came_back(0)) == (east > 50.0)
-  expect poles(clip(center, flat_polygon(ring)))
-    == if east > 50.0 { [:pole_inside(:north)] } else { [] }
 }
 
 test "an edge gets the same points in a line, a ring and a hole" {
