@@ -1,8 +1,12 @@
+// Checks what a hole takes away, which holes there's room for, and the source of each ring.
 import horizon { ClippedPolygon, Course, Place, Polygon, Problem, View, Winding }
 import math { pi }
 import ./helpers/clipped { clip, from_north }
-import ./helpers/measures { filled_area, sweeps }
-import ./helpers/shapes { Longitude, Spot, at, box, flat_box, parallel, places }
+import ./helpers/measures { filled_area, fills, sweeps }
+import ./helpers/shapes {
+  Longitude, Spot, at, box, each_way, either_way, flat_box, flat_polygon, north_of, origin,
+  parallel, places, sliver, whole_map,
+}
 
 fn sources(clipped: ClippedPolygon) -> List<Size> { clipped.rings.map(ring => ring.source) }
 
@@ -36,6 +40,21 @@ test "a hole that runs the wrong way is refused" {
   lake = box(20.0, 40.0, 10.0)
   expect Polygon.new(box(0.0, 60.0), [lake.reversed(), lake]) fails :hole_too_large(2)
   expect Polygon.new(box(0.0, 60.0).reversed(), [lake]) fails :hole_too_large(1)
+}
+
+test "a hole may be as large as its polygon, and no larger" {
+  west = F64(each(0..36)) * 10.1
+  land = box(west, west + 60.0)
+  expect filled_area(clip(at(west, 0.0), Polygon.new(land, [land.reversed()]))).abs() < 1e-9
+  expect Polygon.new(land, [box(west, west + 60.000001).reversed()]) fails :hole_too_large(1)
+}
+
+test "a hole is too large just if its true area is" {
+  (thin, thinner, accuracy) = (sliver(50.002), sliver(50.001), each(0.1, 1e-6))
+  expect Polygon.new(thin, [thinner.reversed()], :flat_map, accuracy) succeeds
+  expect flat_polygon(thinner, [thin.reversed()], accuracy) fails :hole_too_large(1)
+  expect flat_polygon(thin, [thinner], accuracy) fails :hole_too_large(1)
+  expect flat_polygon(thin, [flat_box(180.0, -89.99999, -180.0, 89.99999)]) fails :hole_too_large(1)
 }
 
 // Returns none if the polygon is accepted.
@@ -93,12 +112,28 @@ test "a hole that takes in the whole view leaves nothing, even with a slit in vi
   expect filled_area(clipped).abs() < 1e-9 and not clipped.reports.has(:covers_disk)
 }
 
+test "with :either_way, a hole that takes in the whole view leaves nothing, even with a slit in view" {
+  (sea, around) = (each_way(north_of(-40.0)), each_way(north_of(-20.0)))
+  lake = each_way(flat_box(10.0, -35.0, 20.0, -30.0))
+  clipped = clip(at(0.0, 90.0), either_way(sea, [around, lake], :flat_map))
+  expect fills(clipped, 0.0) and not clipped.reports.has(:covers_disk)
+}
+
 test "the horizon that a hole takes away has that hole as its source" {
   sea = parallel(-40.0) + places([360.0, -40.0, 360.0, 90.0, 0.0, 90.0, 0.0, -40.0])
   (around, lake) = (parallel(-20.0).reversed(), places([9.0, -30.0, 20.0, -30.0, 20.0, -35.0]))
   view = View.new(at(0.0, 90.0))
   expect sources(horizon.clip_polygon(view, Polygon.new(sea, [around, lake]))) == [0, 1]
   expect sources(horizon.clip_polygon(view, Polygon.new(sea, [lake, around]))) == [0, 2]
+}
+
+test "with :either_way, the horizon that a hole takes away has that hole as its source" {
+  // The sea has a slit that comes into view, so its own arcs take in the horizon.
+  sea = each_way(whole_map()[..4] + places([-180.0, 0.0, -30.0, 0.0, -180.0, 0.0]))
+  (around, lake) =
+    (each_way(flat_box(-100.0, -90.0, 100.0, 90.0)), each_way(flat_box(170.0, 0.0, 171.0, 1.0)))
+  clipped = clip(origin, either_way(sea, [around, lake], :flat_map))
+  expect fills(clipped, 0.0) and clipped.rings.map(ring => ring.source) == [0, 1]
 }
 
 test "the horizon that's added around visible holes has the outer ring as its source" {

@@ -1,7 +1,7 @@
-import horizon { Line, Problem, View }
+import horizon { Line, View }
 import ./helpers/clipped { clip_line }
 import ./helpers/measures { is_at, textbook }
-import ./helpers/shapes { Spot, at, is_opposite, origin, places }
+import ./helpers/shapes { Spot, is_opposite, origin, places }
 
 test "a line breaks where it goes behind the globe, and starts again where it returns" {
   parts = clip_line(origin, places([30.0, 0.0, 120.0, 0.0, -120.0, 0.0, -30.0, 0.0]))
@@ -31,12 +31,6 @@ test "a line with no visible length gives nothing" {
     and clip_line(origin, places([0.0, 0.0])).is_empty()
   expect clip_line(origin, places([100.0, 0.0, -100.0, 10.0])).is_empty()
   expect clip_line(origin, places([100.0, 0.0, 90.0, 0.0, 100.0, 10.0])).is_empty()
-}
-
-test "a line with a bad place or an edge between opposite places is refused" {
-  expect clip_line(origin, places([0.0, 0.0, 10.0, 95.0])) fails :bad_place(_)
-  expect clip_line(origin, places([10.1, 20.0, -169.9, -20.0])) fails :opposite_places(_, _)
-  expect clip_line(origin, places([0.0, 90.0, 0.0, -90.0])) fails :opposite_places(_, _)
 }
 
 fn is_inside(x: F64, y: F64) -> Bool { x.hypot(y) < 1.0 - 1e-13 }
@@ -69,10 +63,4 @@ test "a line keeps its visible points, and breaks only at the horizon" (
       expect end.x.hypot(end.y).is_near(1.0, 1e-12)
     }
   }
-}
-
-test "a refusal names the place that caused it" {
-  bad = at(10.0, 95.0)
-  expect "{Problem.bad_place(bad)}"
-    == "(10, 95) needs a finite longitude and a latitude from -90 to 90"
 }

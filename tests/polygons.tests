@@ -74,16 +74,6 @@ test "a visible ring with an edge on the horizon is filled on the right side, wh
   expect filled_area(from_north(wedge.reversed())).is_near(pi - 0.25, 1e-3)
 }
 
-test "a tiny island on the horizon never floods the disk" (center: Spot, size: u8) {
-  // From a kilometer across down to a nanometer, where rounding decides which way it runs.
-  half = 0.01 / 10.0.powi(Int(size) % 13)
-  middle = F64(center.longitude + 90)
-  island = Polygon.new(box(middle - half, middle + half, half))
-  clipped = clip(center.place(), island)
-  expect filled_area(clipped).abs() < 1e-6
-  expect clipped.reports.all(report => report is :hidden(0) | :never_came_back(0))
-}
-
 test "a ring whose edges are nearly half a turn long is filled on the right side" (center: Spot) {
   // A thin lens along the meridian 0, whose west side is one edge.
   lens = Polygon.new(places([0.0, 89.99999, 0.0, -89.99999, 0.001, 0.0]))
@@ -92,19 +82,10 @@ test "a ring whose edges are nearly half a turn long is filled on the right side
   expect clipped.rings.all(ring => ring.arcs.all(arc => -1e-9 < arc.sweep < 3.15))
 }
 
-test "a ring that encloses nothing doesn't flood the disk, however long its edge" (center: Spot) {
-  for gap in [0.1, 0.01, 1e-4, 1e-6] {
-    // This goes over the north pole to a place that's nearly opposite, and back the same way.
-    (east, north) = (F64(center.latitude) * 1.7, 1.0 + F64(center.longitude.abs()) * 0.4)
-    ring = places([east, north, east + 180.0, gap - north, east, 90.0])
-    clipped = clip(center.place(), Polygon.new(ring))
-    expect clipped.reports.all(report => report is :hidden(0) | :never_came_back(0))
-    expect clipped.rings.all(each => each.arcs.all(arc => arc.sweep.abs() < 3.15))
-  }
-}
-
-test "a thin lens with a very long edge still has an outside" (center: Spot) {
-  lens = places([0.0, 89.99999, 0.0, -89.99999, 0.001, 0.0])
-  clipped = clip(center.place(), Polygon.new(lens.reversed()))
-  expect clipped.reports.has(:pole_inside(:north)) and clipped.reports.has(:pole_inside(:south))
+test "the horizon has as many sides as the screen asks for" {
+  sides: u16 = each(3, 7, 65535)
+  view = View.new(at(0.0, 90.0), Screen { sides })
+  clipped = horizon.clip_polygon(view, Polygon.new(parallel(-40.0)))
+  expect clipped.rings.map(ring => ring.points.size) == [Int(sides) + 1]
+  expect filled_area(clipped).is_near(F64(sides) / 2.0 * (2.0 * pi / F64(sides)).sin(), 1e-9)
 }

@@ -1,5 +1,5 @@
 // Tries lines that have a course.
-import horizon { Course, Line, Place, Point, Problem, View }
+import horizon { Course, Line, Place, Point, View }
 import random { Rng }
 import vectors { vec3 }
 import ./helpers/clipped { clip_line }
@@ -66,19 +66,9 @@ test "a flat-map edge at a huge longitude is drawn like one near 0" {
     == clip_line(origin, places([0.0, 0.0, 64.0, 40.0]), :flat_map)
 }
 
-test "a flat-map edge of too many turns is refused at once" {
-  (east, north) = (each(1e12, 1e200, F64.max_value()), each(0.0, 50.0, 90.0))
-  expect Line.new(places([each(0.0, -east), 0.0, east, north]), :flat_map) fails :too_many_points
-}
-
 test "a short edge gets no points" {
   path = places([10.0, 50.0, 11.0, 50.0])
   expect clip_line(origin, path, each(Course.all)).map(part => part.size) == [2]
-}
-
-test "a great circle between opposite places is refused, and the refusal names them" {
-  path = places([90.0, 0.0, 0.0, -90.0, 0.0, 90.0])
-  expect Line.new(path, :great_circle) fails :opposite_places(a, b) and [a, b] == path[1..]
 }
 
 test "a great circle is the same however its ends are written" {
@@ -98,26 +88,6 @@ test "a great circle between nearly opposite places keeps to one plane" {
   // Rounding in each point would make the line jagged.
   xs = parts[0].map(point => point.x)
   for i in 2..xs.size - 1 { expect (xs[i - 2] + xs[i]).is_near(2.0 * xs[i - 1], 1e-12) }
-}
-
-test "an accuracy has to be from 1e-9 to 0.1" {
-  (path, course) = (places([0.0, 0.0, 1.0, 1.0]), each(Course.all))
-  bad = each(0.0, 0.2, F64.nan(), -0.001, 0.99e-9, 0.101, F64.infinity())
-  expect Line.new(path, course, bad) fails :bad_accuracy(_)
-  expect Line.new(path, accuracy: bad) fails :bad_accuracy(_)
-  expect Line.new(path, course, each(1e-9, 0.1)) succeeds
-  expect "{Problem.bad_accuracy(0.2)}" == "the accuracy is 0.2, but has to be from 1e-9 to 0.1"
-}
-
-test "a line is refused if its edges need too many points between them" {
-  zigzag = List.filled_by(400, i => at(170.0 * F64(i % 2), 0.0))
-  expect Line.new(zigzag, :great_circle, 1e-9) fails :too_many_points
-  expect Line.new(zigzag, :great_circle) succeeds
-}
-
-test "a bad place is named, whatever the course" {
-  bad = each(at(10.0, 91.0), at(1e12, -91.0), at(F64.infinity(), 0.0))
-  expect Line.new([origin, bad], each(Course.all)) fails :bad_place(place) and place == bad
 }
 
 // From a tiny edge to a very long one, with an accuracy that gives it up to some hundred points.

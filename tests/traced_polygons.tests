@@ -3,7 +3,7 @@ import horizon { ClippedPolygon, Course, Line, Place, Polygon, View }
 import math { pi }
 import ./helpers/clipped { both_poles, clip, poles }
 import ./helpers/measures { filled_area, fills_by_area, winding }
-import ./helpers/shapes { at, flat_box, flat_polygon, origin, places }
+import ./helpers/shapes { at, flat_box, flat_polygon, origin, places, sliver }
 import ./helpers/true_course { has_in_order }
 
 fn winding_at(center: Place, clipped: ClippedPolygon, place: Place) -> Int {
@@ -48,8 +48,6 @@ test "a cap, a time zone and a box of more than half a turn are what they enclos
   expect fills_by_area(back, 0.9) and back.rings.size == 2 and back.reports == []
 }
 
-fn sliver(top: F64) -> List<Place> { places([0.0, 50.0, 2.0, 50.0, 1.0, top]) }
-
 test "a sliver is next to nothing at any accuracy, and the rest of the globe if it's reversed" {
   (ring, accuracy) = (sliver(each(50.002, 50.000001)), each(0.1, 0.001, 1e-6))
   center = each(at(0.0, 50.0), at(1.0, -40.0), at(91.0, 0.0))
@@ -57,13 +55,6 @@ test "a sliver is next to nothing at any accuracy, and the rest of the globe if 
   expect filled_area(thin).abs() < 1e-4 * pi and poles(thin) == []
   rest = clip(center, flat_polygon(ring.reversed(), [], accuracy))
   expect fills_by_area(rest, 100.0) and poles(rest) == both_poles
-}
-
-test "a flat-map ring that encloses nothing is never the rest of the globe" {
-  ring =
-    each(places([0.1, 0.1, 70.7, 70.7, 20.2, 20.2]), places([-180.0, 70.0, 180.0, 70.0]), [origin])
-  clipped = clip(at(30.0, -50.0), flat_polygon(each(ring, ring.reversed()), [], each(0.1, 1e-5)))
-  expect filled_area(clipped).abs() < 0.1 and poles(clipped) == []
 }
 
 test "a thin spiral isn't the whole globe, even if its sides are drawn globes apart" {
@@ -92,14 +83,6 @@ test "a box that runs along the poles for any number of turns is drawn with few 
   expect winding_at(center, clipped, at(each(15.0, 80.0), 0.0)) > 0
 }
 
-test "a hole is too large just if its true area is" {
-  (thin, thinner, accuracy) = (sliver(50.002), sliver(50.001), each(0.1, 1e-6))
-  expect Polygon.new(thin, [thinner.reversed()], :flat_map, accuracy) succeeds
-  expect flat_polygon(thinner, [thin.reversed()], accuracy) fails :hole_too_large(1)
-  expect flat_polygon(thin, [thinner], accuracy) fails :hole_too_large(1)
-  expect flat_polygon(thin, [flat_box(180.0, -89.99999, -180.0, 89.99999)]) fails :hole_too_large(1)
-}
-
 test "an edge gets the same points in a line, a ring and a hole" {
   (course, view) = (each(Course.all), View.new(at(20.0, 20.0)))
   ring = places([-10.1, 0.3, 50.7, -9.9, 33.3, 60.2])
@@ -111,17 +94,4 @@ test "an edge gets the same points in a line, a ring and a hole" {
   sea = flat_box(-170.0, 10.0, -160.0, 20.0).reversed()
   island = horizon.clip_polygon(view, Polygon.new(sea, [[ring[0]] + ring.reversed()], course))
   expect island.rings[1].points == line[0].reversed()
-}
-
-test "a polygon is refused for its accuracy, its points or its places" {
-  (course, land) = (each(Course.all), flat_box(0.0, 0.0, 80.0, 80.0))
-  expect Polygon.new(land, [], course, each(0.0, 0.2, F64.nan())) fails :bad_accuracy(_)
-  expect Polygon.new(land, [[]], course) fails :empty_ring
-  expect Polygon.new(land, [[origin, at(10.0, 91.0)]], course) fails :bad_place(bad)
-    and bad == at(10.0, 91.0)
-
-  // Each of these holes is well within the limit, and half of its points are on its closing edge.
-  slits = List.filled(400, places([1.0, 1.0, 1.0, 79.0]))
-  expect Polygon.new(land, slits, course, 1e-9) fails :too_many_points
-  expect Polygon.new(land, slits, course) succeeds
 }

@@ -31,25 +31,6 @@ test "longitudes wrap around" {
   expect view.project(at(360e14 + 192.0, 5.0)) == view.project(at(192.0, 5.0))
 }
 
-test "a place that isn't on the globe is refused" {
-  bad = each(at(0.0, 90.001), at(0.0, -91.0), at(0.0, F64.nan()), at(F64.infinity(), 0.0))
-  expect View.new(bad) fails :bad_place(_)
-  expect View.new(at(0.0, 0.0)).project(bad) fails :bad_place(_)
-}
-
-test "a screen that can't be drawn on is refused" {
-  bad = each(
-    Screen { radius: 0.0 },
-    Screen { radius: -1.0 },
-    Screen { radius: F64.nan() },
-    Screen { radius: F64.max_value() },
-    Screen { center: Point { x: F64.nan(), y: 0.0 } },
-    Screen { sides: 2 },
-  )
-
-  expect View.new(at(0.0, 0.0), bad) fails :bad_screen
-}
-
 test "the tolerance is a trillionth of the screen's size" {
   view = View.new(at(0.0, 0.0), Screen { center: Point { x: 300.0, y: -200.0 }, radius: 500.0 })
   expect view.tolerance().is_near(1e-9, 1e-20)

@@ -53,6 +53,9 @@ pub fn north_of(south: F64) -> List<Place> {
   List.filled_by(13, i => at(30.0 * F64(i), south)) + places([360.0, 90.0, 0.0, 90.0, 0.0, south])
 }
 
+// A counterclockwise triangle on the flat map, whose base is at 50 degrees north.
+pub fn sliver(top: F64) -> List<Place> { places([0.0, 50.0, 2.0, 50.0, 1.0, top]) }
+
 // Turns the globe over, which swaps the poles and keeps the interior on the left.
 pub fn turned_over(ring: [Place]) -> List<Place> {
   ring.map(place => at(-place.longitude, -place.latitude))
