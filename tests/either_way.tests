@@ -1,13 +1,8 @@
-// Tries polygons whose rings may run either way.
-import horizon { ClippedPolygon, Place, Polygon, View }
-import ./helpers/clipped { both_poles, clip, covers, poles }
-import ./helpers/measures { fills, is_odd, percent_filled }
-import ./helpers/shapes { at, border, each_course, each_way, either_way, flat_box, origin, sliver }
-
-fn is_filled_at(center: Place, clipped: ClippedPolygon, place: Place) -> Bool {
-  point = View.new(center).project(place) else panic("the place is in view")
-  is_odd(clipped.rings.map(ring => ring.points), point.x, point.y)
-}
+// Checks which part of the globe a ring means, if it may run either way.
+import horizon { Polygon, View }
+import ./helpers/clipped { both_poles, clip, poles }
+import ./helpers/measures { fills, is_filled_at }
+import ./helpers/shapes { at, each_course, each_way, either_way, flat_box, origin }
 
 test "an island is an island either way, and floods the globe only without the choice" {
   island = flat_box(60.0, -20.0, 120.0, 20.0)
@@ -45,17 +40,6 @@ test "any other ring is the smaller of its two parts" {
   coast = each_way(List.filled_by(361, i => at(F64(i - 180), -60.0)))
   clipped = clip(origin, either_way(coast, [], each(none, some(:great_circle))))
   expect fills(clipped, 2.9) and clipped.reports == [:pole_inside(:south)]
-}
-
-test "a sliver is next to nothing, even if it's drawn inside out" {
-  thin = each_way(sliver(50.000001) + [at(0.0, 50.0)])
-  clipped = clip(at(91.0, 0.0), either_way(thin, [], :flat_map))
-  expect percent_filled(clipped) < 0.01 and clipped.reports == []
-
-  // As a hole, it's still a gap.
-  sea = either_way(border(), [thin], :flat_map)
-  expect not covers(at(each(0.0, 91.0), 0.0), sea)
-  expect covers(at(180.0, -50.0), sea)
 }
 
 test "a visible ring keeps its points in the order that they were given" {

@@ -1,3 +1,4 @@
+// Checks that a line breaks at the horizon, and nowhere else.
 import horizon { Line, View }
 import ./helpers/clipped { clip_line }
 import ./helpers/measures { is_at, textbook }

@@ -1,3 +1,4 @@
+// Checks the projection, and the tolerance at the horizon.
 import horizon { Point, Polygon, Screen, View }
 import ./helpers/measures { is_at, textbook }
 import ./helpers/shapes { Spot, at, places }

@@ -1,5 +1,5 @@
-// Measures what was drawn, without any of the package's own geometry.
-import horizon { ClippedPolygon, Place, Point }
+// Measures what was drawn.
+import horizon { ClippedPolygon, Place, Point, View }
 import math { pi }
 
 // The textbook formulas for the projection: the screen's x and y on a unit globe, and the height
@@ -78,4 +78,13 @@ pub fn fills(clipped: ClippedPolygon, percent: F64) -> Bool {
 // The same by signed area, which also shows a ring that runs the wrong way.
 pub fn fills_by_area(clipped: ClippedPolygon, percent: F64) -> Bool {
   (100.0 * filled_area(clipped) / pi).is_near(percent, 0.3)
+}
+
+pub fn winding_at(center: Place, clipped: ClippedPolygon, place: Place) -> Int {
+  point = View.new(center).project(place) else panic("the place is in view")
+  winding(clipped.rings.map(ring => ring.points), point.x, point.y)
+}
+
+pub fn is_filled_at(center: Place, clipped: ClippedPolygon, place: Place) -> Bool {
+  winding_at(center, clipped, place) % 2 != 0
 }

@@ -1,3 +1,4 @@
+// Checks that a ring is closed along the horizon, so that just its visible interior is filled.
 import horizon { Polygon, Screen, View }
 import math { pi }
 import ./helpers/clipped { clip, from_north }

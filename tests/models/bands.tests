@@ -1,10 +1,10 @@
 // Checks the fill and the reports of generated flat-map polygons, where it's plain what's inside.
 import horizon { Place, Point, Polygon, View, Winding }
 import random { Rng }
-import ./helpers/measures { is_odd, winding }
-import ./helpers/rules { expect_closed_and_inside }
-import ./helpers/shapes { at, reverse_some }
-import ./helpers/true_course { Edge, Vector, has_in_order, is_beside, seen_from }
+import ../helpers/measures { is_odd, winding }
+import ../helpers/rules { expect_closed_and_inside }
+import ../helpers/shapes { at, reverse_some }
+import ../helpers/true_course { Edge, Vector, has_in_order, is_beside, seen_from }
 
 // A row of columns, each with a sloping bottom and top. The row may lean, go all the way around,
 // reach the poles, or be far thinner than the accuracy. It may have a triangle as a hole.

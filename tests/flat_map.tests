@@ -1,28 +1,9 @@
-// Tries polygons that have a course.
-import horizon { ClippedPolygon, Course, Line, Place, Polygon, View }
+// Checks that a flat-map ring is what it encloses on the map, however wide or thin it is.
 import math { pi }
-import ./helpers/clipped { both_poles, clip, poles }
-import ./helpers/measures { filled_area, fills_by_area, winding }
-import ./helpers/shapes { at, flat_box, flat_polygon, origin, places, sliver }
-import ./helpers/true_course { has_in_order }
-
-fn winding_at(center: Place, clipped: ClippedPolygon, place: Place) -> Int {
-  point = View.new(center).project(place) else panic("the place is in view")
-  winding(clipped.rings.map(ring => ring.points), point.x, point.y)
-}
-
-test "an eighth of the globe fills its true share of the disk, and keeps its corners" {
-  (center, corners) = (at(45.0, 35.0), places([0.0, 0.0, 90.0, 0.0, 0.0, 90.0]))
-  clipped = clip(center, Polygon.new(corners, course: :great_circle))
-  expect fills_by_area(clipped, 43.3) and clipped.rings.map(ring => ring.arcs.size) == [0]
-  own = corners.filter_map(place => View.new(center).project(place))
-  expect own.size == 3 and clipped.rings[0].points[0] == own[0]
-  expect has_in_order(clipped.rings[0].points, own)
-
-  lake = places([44.0, 2.0, 44.0, 4.0, 46.0, 4.0, 46.0, 2.0])
-  with_lake = clip(center, Polygon.new(corners, [lake], :great_circle))
-  expect winding_at(center, with_lake, at(45.0, 1.0)) == 1
-  expect winding_at(center, with_lake, at(45.0, 3.0)) == 0
+import ./helpers/clipped { both_poles, clip, covers, poles }
+import ./helpers/measures { filled_area, fills_by_area, percent_filled, winding_at }
+import ./helpers/shapes {
+  at, border, each_way, either_way, flat_box, flat_polygon, origin, places, sliver,
 }
 
 test "the tropics are a band around the globe, whether or not they're given closed" {
@@ -57,6 +38,17 @@ test "a sliver is next to nothing at any accuracy, and the rest of the globe if 
   expect fills_by_area(rest, 100.0) and poles(rest) == both_poles
 }
 
+test "with :either_way, a sliver is next to nothing, even if it's drawn inside out" {
+  thin = each_way(sliver(50.000001) + [at(0.0, 50.0)])
+  clipped = clip(at(91.0, 0.0), either_way(thin, [], :flat_map))
+  expect percent_filled(clipped) < 0.01 and clipped.reports == []
+
+  // As a hole, it's still a gap.
+  sea = either_way(border(), [thin], :flat_map)
+  expect not covers(at(each(0.0, 91.0), 0.0), sea)
+  expect covers(at(180.0, -50.0), sea)
+}
+
 test "a thin spiral isn't the whole globe, even if its sides are drawn globes apart" {
   // One side is a single edge, and the other has a place every ten degrees.
   fine = List.filled_by(3601, i => at(10.0 * F64(i), 30.0 + F64(i) / 180.0))
@@ -81,17 +73,4 @@ test "a box that runs along the poles for any number of turns is drawn with few 
   clipped = clip(center, flat_polygon(flat_box(each(10.0, -east), -90.0, east, 90.0)))
   expect clipped.rings.sum(ring => ring.points.size) < 5000 and poles(clipped) == both_poles
   expect winding_at(center, clipped, at(each(15.0, 80.0), 0.0)) > 0
-}
-
-test "an edge gets the same points in a line, a ring and a hole" {
-  (course, view) = (each(Course.all), View.new(at(20.0, 20.0)))
-  ring = places([-10.1, 0.3, 50.7, -9.9, 33.3, 60.2])
-  line = horizon.clip_line(view, Line.new(ring + [ring[0]], course))
-  given = each(ring, ring + [ring[0]])
-  expect horizon.clip_polygon(view, Polygon.new(given, [], course)).rings.map(each => each.points)
-    == line
-
-  sea = flat_box(-170.0, 10.0, -160.0, 20.0).reversed()
-  island = horizon.clip_polygon(view, Polygon.new(sea, [[ring[0]] + ring.reversed()], course))
-  expect island.rings[1].points == line[0].reversed()
 }

@@ -1,10 +1,10 @@
-// Tries lines that have a course.
-import horizon { Course, Line, Place, Point, View }
+// Checks the points that are added to an edge, so that it's drawn along its course.
+import horizon { Course, Line, Place, Point, Polygon, View }
 import random { Rng }
 import vectors { vec3 }
-import ./helpers/clipped { clip_line }
-import ./helpers/measures { is_at }
-import ./helpers/shapes { Spot, at, is_opposite, origin, places }
+import ./helpers/clipped { clip, clip_line }
+import ./helpers/measures { fills_by_area, is_at, winding_at }
+import ./helpers/shapes { Spot, at, flat_box, is_opposite, origin, places }
 import ./helpers/true_course {
   Edge, Vector, flattened, has_in_order, is_beside, on_screen, seen_from,
 }
@@ -183,4 +183,31 @@ test "a line has exactly the same points whichever way it runs, and keeps its ow
   if path.size < 2 { return }
   own = path.filter(place => seen_from(center.place(), place).z > 1e-9)
   expect has_in_order(parts.flat_map(part => part), own.filter_map(place => view.project(place)))
+}
+
+test "an edge gets the same points in a line, a ring and a hole" {
+  (course, view) = (each(Course.all), View.new(at(20.0, 20.0)))
+  ring = places([-10.1, 0.3, 50.7, -9.9, 33.3, 60.2])
+  line = horizon.clip_line(view, Line.new(ring + [ring[0]], course))
+  given = each(ring, ring + [ring[0]])
+  expect horizon.clip_polygon(view, Polygon.new(given, [], course)).rings.map(each => each.points)
+    == line
+
+  sea = flat_box(-170.0, 10.0, -160.0, 20.0).reversed()
+  island = horizon.clip_polygon(view, Polygon.new(sea, [[ring[0]] + ring.reversed()], course))
+  expect island.rings[1].points == line[0].reversed()
+}
+
+test "an eighth of the globe fills its true share of the disk, and keeps its corners" {
+  (center, corners) = (at(45.0, 35.0), places([0.0, 0.0, 90.0, 0.0, 0.0, 90.0]))
+  clipped = clip(center, Polygon.new(corners, course: :great_circle))
+  expect fills_by_area(clipped, 43.3) and clipped.rings.map(ring => ring.arcs.size) == [0]
+  own = corners.filter_map(place => View.new(center).project(place))
+  expect own.size == 3 and clipped.rings[0].points[0] == own[0]
+  expect has_in_order(clipped.rings[0].points, own)
+
+  lake = places([44.0, 2.0, 44.0, 4.0, 46.0, 4.0, 46.0, 2.0])
+  with_lake = clip(center, Polygon.new(corners, [lake], :great_circle))
+  expect winding_at(center, with_lake, at(45.0, 1.0)) == 1
+  expect winding_at(center, with_lake, at(45.0, 3.0)) == 0
 }

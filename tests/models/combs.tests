@@ -1,9 +1,9 @@
 // Checks the rules on generated polygons, without any of the package's own geometry.
 import horizon { Place, Polygon, View }
 import random { Rng }
-import ./helpers/measures { textbook, winding }
-import ./helpers/rules { expect_rules }
-import ./helpers/shapes { Spot, at, is_opposite, places }
+import ../helpers/measures { textbook, winding }
+import ../helpers/rules { expect_rules }
+import ../helpers/shapes { Spot, at, is_opposite, places }
 
 // A shape on the flat map, where it's plain what's inside. It's a row of columns that are 30
 // degrees wide, and each reaches from a south to a north latitude. It may have a long hole between

@@ -3,9 +3,9 @@ import horizon { Course, Place, Point, Polygon, View }
 import math { tau }
 import random { Rng }
 import vectors { Vec3, vec3 }
-import ./helpers/measures { is_odd, textbook, winding }
-import ./helpers/rules { expect_closed_and_inside, expect_rules }
-import ./helpers/shapes { at, reverse_some }
+import ../helpers/measures { is_odd, textbook, winding }
+import ../helpers/rules { expect_closed_and_inside, expect_rules }
+import ../helpers/shapes { at, reverse_some }
 
 type Vector = Vec3<F64>
 
