@@ -1,5 +1,5 @@
 // Checks which rings go around the border of the flat map, and so are the whole globe.
-import horizon { Course, Polygon, Screen, View }
+import horizon { Course, Polygon, Report, Screen, View }
 import math { pi }
 import random
 import ./helpers/clipped { both_poles, clip, covers, from_north, poles, poles_inside, reports }
@@ -81,6 +81,12 @@ test "a border that's within the margin has room for an island" {
   expect clipped.reports == [:hidden(0), :pole_inside(:north), :pole_inside(:south)]
 }
 
+test "the border has room for a counterclockwise hole, and then just that hole is filled" {
+  sea = flat_polygon(each_way(whole_map()), [flat_box(10.0, 10.0, 30.0, 30.0)])
+  clipped = clip(at(20.0, 20.0), sea)
+  expect fills(clipped, 3.6) and clipped.reports == []
+}
+
 test "a border's seam is drawn where it was given, and doesn't uncover the disk" {
   (east, x) = each((180.0000004, 6.98), (179.9999996, -6.98))
   view = View.new(at(180.0, 0.0), Screen { radius: 1e9 })
@@ -154,6 +160,14 @@ test "a map whose sides match exactly is the whole globe, wherever its seam runs
       expect poles_inside(given) == both_poles
     }
   }
+}
+
+test "a map that doesn't begin at a whole degree has no margin at its sides" {
+  exact = clip(origin, flat_polygon(flat_box(-180.05, -90.0, 179.95, 90.0).reversed()))
+  expect fills(exact, 100.0)
+    and exact.reports == [Report.hidden(0)] + both_poles + [Report.covers_disk]
+  off = clip(origin, flat_polygon(flat_box(-180.05, -90.0, 179.9500004, 90.0).reversed()))
+  expect off.rings.is_empty() and off.reports == [:hidden(0)]
 }
 
 test "a hole that's the whole globe is too large for anything less, and leaves nothing" {

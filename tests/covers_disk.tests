@@ -5,8 +5,8 @@ import random { Rng }
 import ./helpers/clipped { both_poles, clip, covers, reports }
 import ./helpers/measures { filled_area }
 import ./helpers/shapes {
-  Spot, at, box, each_way, either_way, flat_box, north_of, ocean, open_border, parallel, places,
-  plot, whole_map,
+  Spot, at, box, closed, each_course, each_way, either_way, flat_box, flat_polygon, north_of, ocean,
+  open_border, parallel, places, plot, whole_map,
 }
 import ./helpers/true_course { Edge }
 
@@ -21,6 +21,14 @@ test "a polygon that covers the disk is reported, unless a hole shows" {
 test "a hemisphere covers the disk from above, and not from a little aside" {
   north = Polygon.new(flat_box(-180.0, 0.0, 180.0, 90.0), [], :flat_map, each(0.001, 1e-7))
   expect covers(at(each(0.0, 33.3), 90.0), north) and not covers(at(0.0, 89.8), north)
+}
+
+test "a flat-map cap that stops a hundredth of a degree short of the horizon doesn't cover the disk" {
+  (center, south) = (at(0.0, 90.0), each(0.0, -0.01))
+  expect reports(center, flat_polygon(flat_box(-180.0, 0.01, 180.0, 90.0)))
+    == [:pole_inside(:north)]
+  expect reports(center, flat_polygon(flat_box(-180.0, south, 180.0, 90.0)))
+    == [:pole_inside(:north), :covers_disk]
 }
 
 test "a visible hole that takes in the horizon uncovers the disk, even with a slit in view" {
@@ -180,8 +188,6 @@ test "a gap in view uncovers the disk, whatever other rings the polygon has" (se
   expect not covers(center, Polygon.new(sea, holes))
 }
 
-fn closed(ring: [Place]) -> List<Place> { ring + [ring[0]] }
-
 // An ocean with a bay that reaches up to this latitude. Its last four places are an island.
 fn bay(top: F64) -> List<Place> {
   places([-180.0, -90.0, -2.5, -90.0, -2.5, top, 2.5, top, 2.5, -90.0, 180.0, -90.0])
@@ -204,9 +210,10 @@ test "a thin hole that grazes the horizon still uncovers the disk" {
   expect reports(at(180.0, each(32.96, 32.97, 32.98)), sea) == both_poles
 }
 
-// An ocean with an island of 150,000 m² on its west side.
-fn notched(east: F64) -> List<Place> {
-  notch = places([-180.0, 40.004, -179.996, 40.004, -179.996, 40.0, -180.0, 40.0])
+// An ocean with an island on its west side, which is this many degrees wide and high. By default
+// that's 150,000 m².
+fn notched(east: F64, size: F64 = 0.004) -> List<Place> {
+  notch = places([-180.0, 40.0 + size, size - 180.0, 40.0 + size, size - 180.0, 40.0, -180.0, 40.0])
   closed(ocean(-60.0, east)[..8] + notch)
 }
 
@@ -215,6 +222,14 @@ test "an ocean's seam neither hides an island nor counts as one" {
   course = each(none, some(Course.great_circle), some(:flat_map))
   expect reports(center, Polygon.new(notched(east), [], course)) == [:pole_inside(:north)]
   expect reports(center, Polygon.new(ocean(-60.0, east), [], course))
+    == [:pole_inside(:north), :covers_disk]
+}
+
+test "beside sides that overlap, an island of 380 m² uncovers the disk, and one of 9 doesn't" {
+  (center, course) = (at(180.0, 40.0), each_course())
+  expect reports(center, Polygon.new(notched(180.00001, 0.0002), [], course))
+    == [:pole_inside(:north)]
+  expect reports(center, Polygon.new(notched(180.00001, 0.00003), [], course))
     == [:pole_inside(:north), :covers_disk]
 }
 

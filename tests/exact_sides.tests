@@ -2,10 +2,12 @@
 // for every course and winding.
 import horizon { Course, Place, Polygon, Report, Winding }
 import random { Rng }
-import ./helpers/clipped { both_poles, clip, poles_inside }
+import ./helpers/clipped { both_poles, clip, poles_inside, reports }
 import ./helpers/margin { center_for, offset_within_margin, outline, random_west, roughened }
 import ./helpers/measures { filled_area, fills, percent_filled, textbook, winding }
-import ./helpers/shapes { at, border, each_way, either_way, flat_box, flat_polygon, ocean, places }
+import ./helpers/shapes {
+  at, border, closed, each_way, either_way, flat_box, flat_polygon, ocean, places,
+}
 
 fn each_east() -> F64 { each(180.0, 180.0000004, 179.9999996) }
 
@@ -24,6 +26,13 @@ test "an ocean that stops a meter short of a pole is the whole globe, if it may 
     (each_way(ocean(-89.99999, each_east())), each_way(flat_box(10.0, 10.0, 30.0, 30.0)))
   clipped = clip(at(20.0, 20.0), Polygon.new(sea, [island], :great_circle, winding: :either_way))
   expect fills(clipped, 96.4) and clipped.reports == both_poles
+}
+
+test "a hidden ring uncovers the disk if its exact side would be a hair in view" {
+  ring = closed(places([180.0000004, 30.0, -90.0, 0.0, -179.9999996, -30.0]))
+  sea = Polygon.new(ring, [], each(none, some(Course.great_circle)))
+  expect reports(at(90.0000002, 0.0), sea) == [Report.hidden(0)] + both_poles
+  expect reports(at(89.9999998, 0.0), sea) == [Report.hidden(0)] + both_poles + [Report.covers_disk]
 }
 
 // From a millimeter to a quarter turn, in degrees.
@@ -119,6 +128,13 @@ test "a ring goes as given if its exact sides would make two neighbors opposite"
   polygon = Polygon.new(ring, [], :great_circle, winding: each(Winding.all))
   clipped = clip(at(0.0, 30.0), polygon)
   expect fills(clipped, 75.0) and clipped.reports.has(:pole_inside(:north))
+}
+
+test "an edge that the margin swings is drawn as given, but the reports go by the exact ring" {
+  (east, percent) = each((180.0, 75.0), (180.0000004, 0.0))
+  ring = places([-180.0, 0.0, -90.0, 0.0, 0.0000002, 0.0, east, 0.0, east, 90.0, -180.0, 90.0])
+  clipped = clip(at(90.0, 30.0), Polygon.new(closed(ring), [], :great_circle))
+  expect fills(clipped, percent) and clipped.reports == [:pole_inside(:north)]
 }
 
 test "a world outline within the margin has the exact one's land, sea and poles" (seed: u32) {

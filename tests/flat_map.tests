@@ -1,7 +1,8 @@
 // Checks that a flat-map ring is what it encloses on the map, however wide or thin it is.
+import horizon { Polygon }
 import math { pi }
 import ./helpers/clipped { both_poles, clip, covers, poles }
-import ./helpers/measures { filled_area, fills_by_area, percent_filled, winding_at }
+import ./helpers/measures { filled_area, fills, fills_by_area, percent_filled, winding_at }
 import ./helpers/shapes {
   at, border, each_way, either_way, flat_box, flat_polygon, origin, places, sliver,
 }
@@ -27,6 +28,19 @@ test "a cap, a time zone and a box of more than half a turn are what they enclos
   (front, back) = (clip(origin, wide), clip(at(180.0, 0.0), wide))
   expect fills_by_area(front, 60.9) and front.reports == []
   expect fills_by_area(back, 0.9) and back.rings.size == 2 and back.reports == []
+}
+
+test "a box across the 180th meridian goes by its longitudes as written, unlike a great circle's" {
+  center = at(180.0, -17.0)
+  (jumping, running_on) =
+    (flat_box(177.0, -19.0, -178.0, -16.0), flat_box(177.0, -19.0, 182.0, -16.0))
+  flooded = clip(center, flat_polygon(jumping))
+  expect fills(flooded, 96.8) and flooded.reports == both_poles
+
+  polygon =
+    each(flat_polygon(running_on), Polygon.new(each(jumping, running_on), [], :great_circle))
+  island = clip(center, polygon)
+  expect percent_filled(island).round_to(1) == 0.1 and island.reports == []
 }
 
 test "a sliver is next to nothing at any accuracy, and the rest of the globe if it's reversed" {

@@ -1,7 +1,7 @@
 // Checks which inputs are refused, and what the problem says. A hole's size is in holes.tests.
-import horizon { Course, Line, Point, Polygon, Problem, Screen, View }
+import horizon { Course, Line, Place, Point, Polygon, Problem, Screen, View }
 import ./helpers/clipped { clip_line }
-import ./helpers/shapes { at, flat_box, origin, places }
+import ./helpers/shapes { at, closed, flat_box, origin, places }
 
 test "a place that isn't on the globe is refused" {
   bad = each(at(0.0, 90.001), at(0.0, -91.0), at(0.0, F64.nan()), at(F64.infinity(), 0.0))
@@ -59,10 +59,11 @@ test "an accuracy has to be from 1e-9 to 0.1" {
   expect "{Problem.bad_accuracy(0.2)}" == "the accuracy is 0.2, but has to be from 1e-9 to 0.1"
 }
 
+fn zigzag() -> List<Place> { List.filled_by(400, i => at(170.0 * F64(i % 2), 0.0)) }
+
 test "a line is refused if its edges need too many points between them" {
-  zigzag = List.filled_by(400, i => at(170.0 * F64(i % 2), 0.0))
-  expect Line.new(zigzag, :great_circle, 1e-9) fails :too_many_points
-  expect Line.new(zigzag, :great_circle) succeeds
+  expect Line.new(zigzag(), :great_circle, 1e-9) fails :too_many_points
+  expect Line.new(zigzag(), :great_circle) succeeds
 }
 
 test "a flat-map edge of too many turns is refused at once" {
@@ -81,4 +82,22 @@ test "a polygon is refused for its accuracy, its points or its places" {
   slits = List.filled(400, places([1.0, 1.0, 1.0, 79.0]))
   expect Polygon.new(land, slits, course, 1e-9) fails :too_many_points
   expect Polygon.new(land, slits, course) succeeds
+}
+
+test "the accuracy is checked first, then the added points, and then the places" {
+  path = zigzag() + [at(10.0, 91.0)]
+  expect Line.new(path, :great_circle, 0.2) fails :bad_accuracy(_)
+  expect Line.new(path, :great_circle, 1e-9) fails :too_many_points
+  expect Line.new(path, :great_circle, 0.001) fails :bad_place(_)
+
+  expect Polygon.new(closed(path), [], :great_circle, 0.2) fails :bad_accuracy(_)
+  expect Polygon.new(closed(path), [], :great_circle, 1e-9) fails :too_many_points
+  expect Polygon.new(closed(path), [], :great_circle, 0.001) fails :bad_place(_)
+}
+
+test "the refusals for too many points and for opposite places say what's wrong" {
+  expect "{Problem.too_many_points}"
+    == "the shape needs more than 10 million added points at this accuracy"
+  expect Line.new([origin, at(180.0, 0.0)]) fails problem
+    and "{problem}" == "(0, 0) is opposite (180, 0), so put a place between them"
 }

@@ -20,6 +20,8 @@ pub fn at(longitude: F64, latitude: F64) -> Place { Place { longitude, latitude 
 // Makes places from longitudes and latitudes in turn.
 pub fn places(degrees: [F64]) -> List<Place> { degrees.chunks(2).map(pair => at(pair[0], pair[1])) }
 
+pub fn closed(ring: [Place]) -> List<Place> { ring + [ring[0]] }
+
 // A ring that runs east along a parallel, so that the north is to its left.
 pub fn parallel(latitude: F64) -> List<Place> { List.filled_by(360, i => at(F64(i), latitude)) }
 
