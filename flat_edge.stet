@@ -1,6 +1,7 @@
 // Follows an edge that's straight on the flat map.
 import math { tau }
-import ./globe { MapPlace, Share, UnitVector, margin, vector_toward, within_turn }
+import ./border { pole_under }
+import ./globe { MapPlace, Share, UnitVector, vector_toward, within_turn }
 import ./poles { Pole }
 import ./trigonometry { broken_trigonometry, direction, wrapped }
 
@@ -116,10 +117,7 @@ internal fn FlatEdge.turns(self, most: Size) -> List<Turn> {
 
 // Whether both ends are within the margin of a pole.
 internal fn FlatEdge.is_along(self, pole: Pole) -> Bool {
-  match pole {
-    :south => max(@start.latitude, @end.latitude) <= margin - 90.0
-    :north => min(@start.latitude, @end.latitude) >= 90.0 - margin
-  }
+  pole_under(@start) == pole and pole_under(@end) == pole
 }
 
 // The mean sine of the latitude, between two shares of the way along.

@@ -25,8 +25,8 @@ internal fn has_gap(
   (accuracy, flip) = (ring.accuracy, if center.z > 0.0 { -1.0 } else { 1.0 })
 
   // No strip may be only partly in view, as it could be where the horizon runs north and south.
-  side = (center.y.atan2(center.x) + pi / 2.0).floor_mod(pi)
-  var cuts: List<F64> = [0.0, side, side + pi, tau], spans = List<Span>()
+  tangent = (center.y.atan2(center.x) + pi / 2.0).floor_mod(pi)
+  var cuts: List<F64> = [0.0, tangent, tangent + pi, tau], spans = List<Span>()
   for edge in ring.edges {
     if is_hidden(edge, center) { continue }
     for turn in edge.turns(flat_steps(edge, accuracy) + spare_turns) {

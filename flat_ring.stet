@@ -1,11 +1,11 @@
 // Measures a ring whose edges are straight on the flat map. This goes by their true course, since
 // what's drawn may be inside out, or empty, wherever the ring is thinner than the accuracy.
 import ./area { rounding_of_sum, uncut_area, whole_globe }
+import ./border { with_exact_sides }
 import ./course { Accuracy, flat_steps }
 import ./flat_edge { FlatEdge }
 import ./globe { MapPlace, Share, margin, share_of }
-import ./poles { Pole, slit_width }
-import ./sides { with_exact_sides }
+import ./poles { Pole }
 import ./trigonometry { angle_of }
 import ./view as viewing { View }
 
@@ -34,7 +34,7 @@ internal fn FlatRing.new(corners: [MapPlace], accuracy: Accuracy) -> FlatRing {
 }
 
 // Returns how much of the turn around a pole the ring encloses, with the same sign as its area. On
-// the flat map a pole is a whole side, so that's how far the ring runs along it.
+// the flat map a pole is the whole top or bottom, so that's how far the ring runs along it.
 internal fn FlatRing.share_of_turn(self, pole: Pole) -> F64 {
   var share = 0.0
   for edge in @edges {
@@ -45,12 +45,6 @@ internal fn FlatRing.share_of_turn(self, pole: Pole) -> F64 {
     :south => share
     :north => -share
   }
-}
-
-// Whether it encloses the whole map, whichever way it runs.
-internal fn FlatRing.is_border(self) -> Bool {
-  @area.abs().is_near(whole_globe, @area_error)
-    and Pole.all.all(pole => @share_of_turn(pole).abs().is_near(1.0, slit_width))
 }
 
 // Returns the area of the drawn path, given that of the ring. A long ring that's drawn coarsely can

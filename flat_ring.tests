@@ -1,5 +1,6 @@
 import math { pi }
 import random { Rng }
+import ./border { border_of_flat_ring }
 import ./globe { Place }
 
 fn ring_of(degrees: [F64]) -> FlatRing {
@@ -39,6 +40,8 @@ test "a ring encloses as much of the turn around a pole as it runs along it" {
   expect slice.share_of_turn(:south) == 0.25 and slice.share_of_turn(:north) == 0.0
   expect box(180.0, 60.0, -180.0, 90.0).share_of_turn(:north) == -1.0
 }
+
+fn FlatRing.is_border(self) -> Bool { border_of_flat_ring(self).is_whole_globe }
 
 test "the border is the whole map within the margin, or exactly" {
   (west, east) =

@@ -21,17 +21,17 @@ internal fn has_gap(
   latitude: fn(Span, F64) -> F64,
   in_view: fn(F64) -> (F64, F64),
 ) -> Bool {
-  var sides = cuts + spans.map(span => span.west) + spans.map(span => span.east)
-  sides.sort_by(side => side)
-  sides.dedup()
-  var starting = List.filled(sides.size + 1, List<Span>())
+  var all_cuts = cuts + spans.map(span => span.west) + spans.map(span => span.east)
+  all_cuts.sort_by(cut => cut)
+  all_cuts.dedup()
+  var starting = List.filled(all_cuts.size + 1, List<Span>())
   for span in spans {
-    starting[sides.partition_point(side => side < span.west)].push(span)
+    starting[all_cuts.partition_point(cut => cut < span.west)].push(span)
   }
 
   var across = List<Span>(), area = 0.0
-  for at in 1..sides.size {
-    (west, width) = (sides[at - 1], sides[at] - sides[at - 1])
+  for at in 1..all_cuts.size {
+    (west, width) = (all_cuts[at - 1], all_cuts[at] - all_cuts[at - 1])
     var stacked = across + replace(edit starting[at - 1], [])
     stacked.retain(span => span.east > west)
     stacked.sort_by(span => latitude(span, west + width / 2.0))
@@ -44,7 +44,7 @@ internal fn has_gap(
           and area_between(below, span, west, latitude) <= allowed / F64(spans.size) {
         (shorter, longer) = if below.east < span.east { (below, span) } else { (span, below) }
         both = Span { ..shorter, weight: below.weight + span.weight }
-        starting[sides.partition_point(side => side < shorter.east)].push(longer)
+        starting[all_cuts.partition_point(cut => cut < shorter.east)].push(longer)
         _ = across.pop()
         if both.weight != 0.0 { across.push(both) }
       } else {

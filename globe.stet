@@ -35,12 +35,8 @@ internal fn halfway(from: Share, to: Share) -> Share {
   middle
 }
 
-// How many degrees data may be off the edge of the flat map. That's about 5 cm on Earth.
+// How many degrees data may be off the border of the flat map. That's about 5 cm on Earth.
 internal const margin = 0.0000005
-
-internal fn is_by_meridian(place: Place, longitude: F64) -> Bool {
-  longitude - margin <= place.longitude <= longitude + margin
-}
 
 // Why an input was refused.
 pub type Problem =

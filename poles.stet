@@ -21,7 +21,7 @@ internal fn is_inside(pole: Pole, rings: [Ring]) -> Bool {
 
 // Returns how much of the turn around a pole is in a ring's interior, which is negative for a hole.
 fn share_of_turn(pole: Pole, ring: Ring) -> F64 {
-  if ring.is_border { return ring.area / whole_globe }
+  if ring.border.has_both_poles { return ring.area / whole_globe }
   match ring.shape {
     :as_drawn => share_by_fan(pole, ring, ring.path)
     :great_circles(corners) => share_by_fan(pole, ring, corners)
@@ -62,7 +62,7 @@ fn with_south_at(pole: Pole, point: Vector) -> Vector {
 
 fn turned_over(point: Vector) -> Vector { vec3(point.x, -point.y, -point.z) }
 
-// A point that's within the margin of a pole counts as being on it.
+// A point that's within the margin of a pole counts as being on it, as in `pole_under`.
 fn is_at_south(point: Vector) -> Bool {
   reach = margin.to_radians()
   point.z < 0.0 and point.xy().length_squared() <= reach * reach

@@ -264,7 +264,7 @@ internal fn clip(view: View, polygon: Polygon) -> ClippedPolygon {
 // area, since a slit that runs to a pole may be in view and yet uncover nothing. Each ring is
 // judged alone, so that the rounding in one can't hide the gap in another.
 fn leaves_gap(view: View, ring: Ring, source: Size, seen: RingInView) -> Bool {
-  if source == 0 and ring.is_only_seam { return false }
+  if source == 0 and ring.border.has_only_seam { return false }
   layers = if source == 0 { 1.0 } else { 0.0 }
   sign = F64(ring.sign)
   (drawn, least) = (sign * seen.filled_area(), layers * whole_globe / 2.0 - ring.area_error)
@@ -283,7 +283,7 @@ fn leaves_gap(view: View, ring: Ring, source: Size, seen: RingInView) -> Bool {
     }
     :flat_map(flat) => {
       // The border's area is known to be whole, however a slit in it grazes the horizon.
-      is_close = drawn.is_near(least, ring.drawn_error) and not ring.is_border
+      is_close = drawn.is_near(least, ring.drawn_error) and not ring.border.is_whole_globe
       rounding = rounding_of_sum(ring.path.size)
       if is_close and sign * flat.area_in_view(view, seen.filled_area()) < least - rounding {
         return true

@@ -2,15 +2,18 @@
 part proofs/ring
 
 import ./area { area_error, area_to_left, whole_globe }
+import ./border as borders {
+  Border, border_of_flat_ring, border_of_great_circles, may_span_map, with_exact_border,
+  with_exact_sides,
+}
 import ./course as courses { Accuracy, Course, default_accuracy }
 import ./flat_ring { FlatRing }
-import ./globe { Place, Problem, UnitVector, are_same, is_by_meridian, margin }
-import ./sides { may_span_map, with_exact_sides }
+import ./globe { Place, Problem, UnitVector, are_same, margin }
 import ./trigonometry { wrapped }
 import ./winding as windings { Enclosed, Meaning, Role, Sign, Winding, meaning_of }
 
 // What a ring is measured by. Added points are only for drawing, so they don't change its reports.
-// Nor do sides that are a hair off the map's edge, which are exact here.
+// Nor do sides that are a hair off the map's border, which are exact here.
 internal type Shape = as_drawn | great_circles(List<UnitVector>) | flat_map(FlatRing)
 
 // The area is what the ring adds to its polygon, so a hole's is negative.
@@ -27,12 +30,7 @@ internal type Ring {
   internal readonly drawn_error: F64,
   // The last place that was given, unless the ring was given closed.
   internal readonly open_end: UnitVector?,
-  // Whether it goes around the border of the flat map, within the margin. It's then the whole
-  // globe, though its two sides may overlap or leave a sliver between them. If it may run either
-  // way, that goes for any ring that counts as the whole globe.
-  internal readonly is_border: Bool,
-  // Whether it's the border by its places and has great circles, so that any gap is its seam.
-  internal readonly is_only_seam: Bool,
+  internal readonly border: Border,
 }
   claim is_closed_path(@path)
   claim if @shape is :great_circles(corners) { is_closed_path(corners) and @area.abs() <= 1e14 }
@@ -121,8 +119,7 @@ fn Ring.straight(places: [Place]) -> Ring {
     // The margin moves an edge up to a million times as far as rounding does.
     drawn_error: 1e6 * (given.area_error + exact.area_error),
     open_end: given.open_end,
-    is_border: exact.is_border,
-    is_only_seam: exact.is_only_seam,
+    border: exact.border,
   }
 }
 
@@ -155,12 +152,8 @@ fn Ring.as_given(places: [Place]) -> Ring {
   path = globe.path_through(corners + [first])
   error = area_error(path)
   left = area_to_left(path, error)
-  spans_map = spans_flat_map(places)
-  is_border = spans_map and keeps_to_border(places)
-
-  // A seam that's further off the border will do too, if its two sides match exactly.
-  is_whole = is_border or (spans_map and left <= error)
-  area = if is_whole { whole_globe } else { left }
+  border = border_of_great_circles(places, left <= error)
+  area = if border.is_whole_globe { whole_globe } else { left }
   Ring {
     path,
     shape: :as_drawn,
@@ -170,8 +163,7 @@ fn Ring.as_given(places: [Place]) -> Ring {
     area_error: error,
     drawn_error: 0.0,
     open_end: if is_closed { none } else { end },
-    is_border,
-    is_only_seam: is_border,
+    border,
   }
 }
 
@@ -196,9 +188,9 @@ fn Ring.along_flat_map(places: [Place], accuracy: Accuracy) -> Ring {
   is_closed = places.size >= 2 and are_same(last.vector(), first.vector()) and not is_turn_apart
 
   flat = FlatRing.new(corners + [first], accuracy)
-  is_border = flat.is_border()
+  border = border_of_flat_ring(flat)
   is_clockwise = flat.area < -flat.area_error
-  area = if is_border {
+  area = if border.is_whole_globe {
     whole_globe
   } else if is_clockwise {
     whole_globe + flat.area
@@ -216,8 +208,7 @@ fn Ring.along_flat_map(places: [Place], accuracy: Accuracy) -> Ring {
     area_error: flat.area_error,
     shape: :flat_map(flat),
     open_end: if is_closed { none } else { last.vector() },
-    is_border,
-    is_only_seam: false,
+    border,
   }
 }
 
@@ -262,7 +253,10 @@ internal fn Ring.in_polygon(
   claim if succeeds and winding == :interior_on_left { result.sign == 1 }
 
   // An island never floods the globe, and a lake never drains it.
-  claim if succeeds and winding == :either_way and course != :flat_map and not result.is_border {
+  claim if succeeds
+      and winding == :either_way
+      and course != :flat_map
+      and not result.border.has_both_poles {
     is_at_most_half(result.area, result.area_error) or may_span_map(places)
   }
 
@@ -271,7 +265,7 @@ internal fn Ring.in_polygon(
 
   var enclosed = ring.enclosed()
   if winding == :either_way {
-    enclosed = ring.side_of_exact_outline(places)
+    enclosed = ring.part_of_exact_outline(places)
       else ring.all_or_nothing_if_reversed(places, course)
       else enclosed
     if enclosed is :nothing | :everything { ring.round_off(enclosed == :everything) }
@@ -280,7 +274,7 @@ internal fn Ring.in_polygon(
   meaning = meaning_of(winding, role, enclosed)
   prove if winding == :either_way
       and course != :flat_map
-      and not ring.is_border
+      and not ring.border.has_both_poles
       and not may_span_map(places) {
     is_at_most_half(meaning.area(ring.area), ring.area_error)
   } by {
@@ -307,23 +301,21 @@ spec fn is_at_most_half(area: F64, error: F64) -> Bool { area.abs() <= 6.2831978
 
 // This is for a new ring, whose area is still the one to its left.
 fn Ring.enclosed(self) -> Enclosed {
+  if @border.is_whole_globe { return :everything }
   if @shape is :flat_map(flat) {
-    if @is_border { return :everything }
     if flat.area.abs() <= flat.area_error { return :nothing }
     return if flat.area > 0.0 { :left } else { :right }
   }
 
-  // Only the border of the flat map has this area.
-  if @area == whole_globe { return :everything }
   if @area <= @area_error { return :nothing }
-  @smaller_side()
+  @smaller_part()
 }
 
 // A ring that's this near to half of the globe can't show which part is smaller, since writing its
 // places in a file may have changed that.
 const half_tolerance = 1e-6 * whole_globe
 
-fn Ring.smaller_side(self) -> Enclosed {
+fn Ring.smaller_part(self) -> Enclosed {
   if @area.is_near(whole_globe / 2.0, max(half_tolerance, @area_error)) { return :either_half }
   if @area < whole_globe / 2.0 { :left } else { :right }
 }
@@ -331,19 +323,15 @@ fn Ring.smaller_side(self) -> Enclosed {
 // The margin at the poles can tip a world outline over half of the globe, which would swap its land
 // and sea. So one that's anywhere near a half goes by the exact outline. Returns none for any
 // other.
-fn Ring.side_of_exact_outline(self, places: [Place]) -> Enclosed? {
+fn Ring.part_of_exact_outline(self, places: [Place]) -> Enclosed? {
   claim if succeeds and result is not none { may_span_map(places) }
 
   if @shape is :flat_map(_) or not @area.is_near(whole_globe / 2.0, 1.0) { return none }
-  var exact = try with_exact_sides(places.map(place => place.on_map()))
-  for edit place in exact {
-    if place.latitude >= 90.0 - margin { place.latitude = 90.0 }
-    if place.latitude <= margin - 90.0 { place.latitude = -90.0 }
-  }
+  exact = try with_exact_border(places.map(place => place.on_map()))
 
   // If an edge would then run from pole to pole, there's no exact outline to go by.
   outline = Ring.as_given(exact) catch :opposite_places(_, _) { return none }
-  outline.smaller_side()
+  outline.smaller_part()
 }
 
 // Rounding depends on the direction, so a ring that's right at its limit may count as nothing, or
@@ -369,7 +357,7 @@ fn Ring.round_off(edit self, is_whole: Bool) {
   before = if @enclosed() is :right | :everything { whole_globe } else { 0.0 }
   @area = if is_whole { whole_globe } else { 0.0 }
   @drawn_area += @area - before
-  @is_border = is_whole
+  if is_whole and not @border.has_both_poles { @border = :by_winding }
 }
 
 // Returns a ring of great circles as it would be with exact sides and without a course.
@@ -386,45 +374,10 @@ internal fn Ring.as_measured(self) -> Ring {
     area_error: @area_error,
     drawn_error: 0.0,
     open_end: @open_end,
-    is_border: @is_border,
-    is_only_seam: @is_only_seam,
+    border: @border,
   }
 }
 
 internal fn Ring.has_room_for(self, hole: Ring) -> Bool {
   @area + hole.area >= -(@area_error + hole.area_error)
-}
-
-// Map data gives the whole globe as a ring around the border of the flat map. On the globe, that
-// only goes up one meridian and down it again, so its area can't show what's meant.
-fn spans_flat_map(places: [Place]) -> Bool {
-  var flat_area = 0.0
-  for at, from in places {
-    to = places[(at + 1) % places.size]
-    flat_area += (from.longitude - to.longitude) * (from.latitude + to.latitude) / 2.0
-  }
-
-  flat_area.abs().is_near(360.0 * 180.0, 1.0)
-}
-
-// Whether every place is within the margin of a side of the flat map, or of its top or bottom. The
-// map may begin at any whole degree, such as -180 or 0.
-fn keeps_to_border(places: [Place]) -> Bool {
-  westmost = places.min_by(place => place.longitude) else return false
-  west = westmost.longitude.round()
-  for at, from in places {
-    if is_on_side(from, west) { continue }
-    is_on_pole = from.latitude.abs() >= 90.0 - margin and west <= from.longitude <= west + 360.0
-
-    // An edge from the top to the bottom would cut across the map, unless it ends on a side.
-    to = places[(at + 1) % places.size]
-    cuts_across = from.latitude * to.latitude < 0.0 and not is_on_side(to, west)
-    if not is_on_pole or cuts_across { return false }
-  }
-
-  true
-}
-
-fn is_on_side(place: Place, west: F64) -> Bool {
-  [west, west + 360.0].any(side => is_by_meridian(place, side))
 }

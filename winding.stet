@@ -11,8 +11,8 @@ pub type Winding =
 
 internal type Role = outer | hole
 
-// What a ring encloses: nothing, the whole globe, what's on one side of it, or either of two
-// halves.
+// What a ring encloses: nothing, the whole globe, the part to its left or its right, or either of
+// two halves.
 internal type Enclosed = nothing | everything | left | right | either_half
 
 // This is 1 if the polygon's interior is to a ring's left, and -1 if it's to its right. It's 0 for
