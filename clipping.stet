@@ -2,10 +2,10 @@
 part proofs/clipping
 
 import ./area { Globes, count_globes, uncut_area, unwrapped_area, whole_globe }
-import ./globe { Vector }
+import ./contour { is_closed_path }
+import ./globe { UnitVector, Vector }
 import ./outline { Arc, Outline }
 import ./pairing { Link }
-import ./ring { Ring }
 import ./stretch {
   Crossing, Stretch, count_crossings, count_exits, is_entirely_visible, stretches_of,
 }
@@ -34,8 +34,6 @@ internal data RingInView {
   // add the disk to the rings, or for a hole, to take it away. Like the area, it has yet to be
   // multiplied by the ring's sign.
   disks: Globes,
-  // Whether the ring wasn't given closed, and its last place is behind the horizon.
-  has_open_end: Bool,
   // The parts of the path that are in view, and how many times the interior takes in the horizon at
   // the angle pi.
   stretches: List<Stretch>,
@@ -45,44 +43,41 @@ internal data RingInView {
 internal fn RingInView.filled_area(self) -> F64 { @area + F64(@disks) * (whole_globe / 2.0) }
 
 // The ring's points in view space.
-internal spec fn rotated(view: View, ring: Ring) -> [Vector] {
-  ring.path.map(point => view.rotate(point))
+internal spec fn rotated(view: View, ring: [UnitVector]) -> [Vector] {
+  ring.map(point => view.rotate(point))
 }
 
 // Whether a ring has no point behind the horizon, and some point in front of it.
-internal spec fn is_in_front(view: View, ring: Ring) -> Bool {
+internal spec fn is_in_front(view: View, ring: [UnitVector]) -> Bool {
   (every point in rotated(view, ring) { point.z >= 0.0 })
     and any point in rotated(view, ring) { point.z > 0.0 }
 }
 
 // Whether a ring has no point in front of the horizon.
-internal spec fn is_hidden(view: View, ring: Ring) -> Bool {
+internal spec fn is_hidden(view: View, ring: [UnitVector]) -> Bool {
   every point in rotated(view, ring) { point.z <= 0.0 }
 }
 
-// Whether a ring was given unclosed, and the last place that was given is behind the horizon.
-internal spec fn ends_behind(view: View, ring: Ring) -> Bool {
-  ring.open_end is some(end) and view.rotate(end).z < 0.0
-}
-
 // How many times a ring leaves the view.
-internal spec fn exits_of(view: View, ring: Ring) -> Int {
+internal spec fn exits_of(view: View, ring: [UnitVector]) -> Int {
   if is_in_front(view, ring) { 0 } else { count_exits(rotated(view, ring)) }
 }
 
 // How many times a ring makes this exit or this entry.
-internal spec fn crossings_of(view: View, ring: Ring, wanted: Crossing) -> Int {
+internal spec fn crossings_of(view: View, ring: [UnitVector], wanted: Crossing) -> Int {
   if is_in_front(view, ring) { 0 } else { count_crossings(view, rotated(view, ring), wanted) }
 }
 
 // Whether this has a ring's points in order, each of them just rotated and scaled to the screen.
-internal spec fn ClippedRing.is_projection_of(self, view: View, ring: Ring) -> Bool {
-  @points.size == ring.path.size and every at in 0..@points.size {
-    identical(@points[at], view.scaled(view.rotate(ring.path[at])))
-  }
+internal spec fn ClippedRing.is_projection_of(self, view: View, ring: [UnitVector]) -> Bool {
+  @points.size == ring.size
+    and every at in 0..@points.size { identical(@points[at], view.scaled(view.rotate(ring[at]))) }
 }
 
-internal fn clip_ring(view: View, ring: Ring, source: Size) -> RingInView {
+// The ring is a closed path, and `area` is what it encloses.
+internal fn clip_ring(view: View, ring: [UnitVector], area: F64, source: Size) -> RingInView {
+  proved require is_closed_path(ring) and area.abs() <= 1e16
+
   claim result.rings.sum(each => each.arcs.size) == exits_of(view, ring)
   claim every wanted: Crossing {
     result.rings.sum(each => each.count_arc_ends(wanted)) == crossings_of(view, ring, wanted)
@@ -90,7 +85,6 @@ internal fn clip_ring(view: View, ring: Ring, source: Size) -> RingInView {
 
   claim every each in result.rings { each.has_arcs_within() }
   claim result.rings.is_empty() == is_hidden(view, ring)
-  claim result.has_open_end == ends_behind(view, ring)
   claim result.disks == 0 or exits_of(view, ring) == 0
   claim is_in_front(view, ring) or every each in result.rings { each.arcs.size > 0 }
   claim if is_in_front(view, ring) {
@@ -101,46 +95,31 @@ internal fn clip_ring(view: View, ring: Ring, source: Size) -> RingInView {
     each.source == source and each.is_closed() and view.contains_all(each.points)
   }
 
-  path = ring.path.map(point => view.rotate(point))
+  path = ring.map(point => view.rotate(point))
   prove identical(path, rotated(view, ring))
-  has_open_end = ring.open_end is some(end) and view.rotate(end).z < 0.0
 
   // Turning the globe doesn't change the ring's area. If it now measures a globe less, then the
   // interior reaches the horizon at the angle pi.
   is_uncut = is_entirely_visible(path)
   prove is_uncut == is_in_front(view, ring)
   measured = if is_uncut { uncut_area(path) } else { unwrapped_area(path) }
-  wraps = count_globes(ring.drawn_area - measured)
+  wraps = count_globes(area - measured)
 
   if is_uncut {
     whole = ClippedRing { source, points: path.map(point => view.to_screen(point)), arcs: [] }
     prove identical(whole.points[whole.points.size - 1], whole.points[0])
     prove whole.is_closed() and view.contains_all(whole.points)
     all = Stretch { entry: path[0], exit: path[0], points: path }
-    return RingInView {
-      rings: [whole],
-      area: measured,
-      disks: wraps,
-      has_open_end,
-      stretches: [all],
-      wraps,
-    }
+    return RingInView { rings: [whole], area: measured, disks: wraps, stretches: [all], wraps }
   }
 
   stretches = stretches_of(path)
   if stretches.is_empty() {
-    return RingInView { rings: [], area: 0.0, disks: wraps, has_open_end, stretches, wraps }
+    return RingInView { rings: [], area: 0.0, disks: wraps, stretches, wraps }
   }
 
   rings = join(view, stretches, wraps, source)
-  RingInView {
-    area: area_within(stretches, rings),
-    rings,
-    disks: 0,
-    has_open_end,
-    stretches,
-    wraps,
-  }
+  RingInView { area: area_within(stretches, rings), rings, disks: 0, stretches, wraps }
 }
 
 // Returns the area on the globe that joined stretches enclose. An arc's sector has its angle as its

@@ -12,7 +12,8 @@ pub type Course =
   | flat_map
 
 // How far a drawn edge may be from its course, as a share of the globe's radius.
-internal type Accuracy = F64 where 1e-9 <= it <= 0.1
+internal type Accuracy = F64 where 1e-9 <= it <= coarsest_accuracy
+internal const coarsest_accuracy = 0.1
 
 // This is half a pixel at a radius of 500.
 internal const default_accuracy = 0.001

@@ -12,7 +12,7 @@ import ./view as viewing { View }
 internal type FlatRing {
   internal readonly edges: List<FlatEdge>,
   internal readonly accuracy: Accuracy,
-  // What it encloses on the globe, which is negative if it runs clockwise on the map.
+  // What it encloses on the map, by its area on the globe. That's negative if it runs clockwise.
   internal readonly area: F64,
   internal readonly area_error: F64,
 }
@@ -33,6 +33,9 @@ internal fn FlatRing.new(corners: [MapPlace], accuracy: Accuracy) -> FlatRing {
   FlatRing { edges, accuracy, area, area_error: area_error.max_ignoring_nan(1e-12) }
 }
 
+// A ring that's within rounding of nothing runs neither way.
+internal fn FlatRing.is_clockwise(self) -> Bool { @area < -@area_error }
+
 // Returns how much of the turn around a pole the ring encloses, with the same sign as its area. On
 // the flat map a pole is the whole top or bottom, so that's how far the ring runs along it.
 internal fn FlatRing.share_of_turn(self, pole: Pole) -> F64 {
@@ -49,7 +52,7 @@ internal fn FlatRing.share_of_turn(self, pole: Pole) -> F64 {
 
 // Returns the area of the drawn path, given that of the ring. A long ring that's drawn coarsely can
 // be off by more than a globe, so the two can't be taken as the same.
-internal fn FlatRing.drawn_area(self, area: F64, points: Size) -> F64 {
+internal fn FlatRing.path_area(self, area: F64, points: Size) -> F64 {
   proved require points <= 1 << 48
 
   claim result.abs() <= 4e15
@@ -73,7 +76,7 @@ internal fn FlatRing.drawn_area(self, area: F64, points: Size) -> F64 {
 }
 
 // The most area that can lie between the ring and its drawn path.
-internal fn FlatRing.drawn_error(self) -> F64 {
+internal fn FlatRing.path_error(self) -> F64 {
   var total = 0.0
   for edge in @edges {
     total += 2.0 * edge.length() * (min(edge.sag(), @accuracy) + margin.to_radians())

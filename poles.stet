@@ -21,13 +21,13 @@ internal fn is_inside(pole: Pole, rings: [Ring]) -> Bool {
 
 // Returns how much of the turn around a pole is in a ring's interior, which is negative for a hole.
 fn share_of_turn(pole: Pole, ring: Ring) -> F64 {
-  if ring.border.has_both_poles { return ring.area / whole_globe }
-  match ring.shape {
-    :as_drawn => share_by_fan(pole, ring, ring.path)
+  if ring.border.has_both_poles { return ring.added_area() / whole_globe }
+  match ring.contour.shape {
+    :same_as_path => share_by_fan(pole, ring, ring.contour.path)
     :great_circles(corners) => share_by_fan(pole, ring, corners)
-    // The areas differ by a whole globe if the ring stands for what it doesn't enclose.
-    :flat_map(flat) => F64(ring.sign) * flat.share_of_turn(pole)
-      + (ring.area - F64(ring.sign) * flat.area) / whole_globe
+    // The second term is `globes_off_map`, but for rounding. The exact count would change the poles
+    // of a ring that's billions of turns wide, or that's right at the width of a slit.
+    :flat_map(flat) => ring.signed(flat.share_of_turn(pole) + (ring.area - flat.area) / whole_globe)
   }
 }
 
@@ -38,7 +38,7 @@ fn share_by_fan(pole: Pole, ring: Ring, corners: [UnitVector]) -> F64 {
   for at in 1..corners.size {
     (from, to) = (with_south_at(pole, corners[at - 1]), with_south_at(pole, corners[at]))
     if is_at_south(from) or is_at_south(to) {
-      area -= F64(ring.sign) * sliver_to_south(from, to)
+      area -= sliver_to_south(from, to)
     } else {
       fan += triangle_from_north(from, to)
     }
@@ -46,9 +46,9 @@ fn share_by_fan(pole: Pole, ring: Ring, corners: [UnitVector]) -> F64 {
 
   // Moving a corner to the pole can turn a very thin ring inside out, so that it seems to add the
   // angle that it leaves out.
-  share = (area - F64(ring.sign) * fan) / whole_globe
-  most = if ring.area > 0.0 { 1.0 } else { 0.0 }
-  is_inside_out = area > most * whole_globe + ring.area_error
+  share = ring.signed(area - fan) / whole_globe
+  most = if ring.added_area() > 0.0 { 1.0 } else { 0.0 }
+  is_inside_out = ring.signed(area) > most * whole_globe + ring.contour.area_error
   if is_inside_out { most - (share - most).abs() } else { share }
 }
 

@@ -1,7 +1,7 @@
 // Clips polygons to the visible hemisphere.
 import ./area { rounding_of_sum, whole_globe }
 import ./clipping {
-  ClippedRing, RingInView, clip_ring, crossings_of, ends_behind, exits_of, is_hidden, is_in_front,
+  ClippedRing, RingInView, clip_ring, crossings_of, exits_of, is_hidden, is_in_front,
 }
 import ./course as courses { Budget, Course, checked_accuracy, default_accuracy, full_budget }
 import ./flat_gaps
@@ -35,12 +35,12 @@ pub fn Polygon.new(
   claim never panics except [broken_trigonometry]
   claim if succeeds {
     result.rings.size == 1 + holes.size
-      and identical(result.rings[0], Ring.in_polygon(outer, :outer, course, accuracy, winding))
+      and identical(result.rings[0], Ring.new(outer, :outer, course, accuracy, winding))
   }
 
   claim if succeeds {
     every i in 0..holes.size {
-      identical(result.rings[i + 1], Ring.in_polygon(holes[i], :hole, course, accuracy, winding))
+      identical(result.rings[i + 1], Ring.new(holes[i], :hole, course, accuracy, winding))
     }
   }
 
@@ -64,14 +64,14 @@ pub fn Polygon.new(
     }
   }
 
-  var rings: List<Ring> = [Ring.in_polygon(outer, :outer, course, within, winding)]
+  var rings: List<Ring> = [Ring.new(outer, :outer, course, within, winding)]
   for done, places in holes {
     invariant every i in 0..done {
-      identical(rings[i + 1], Ring.in_polygon(holes[i], :hole, course, within, winding))
+      identical(rings[i + 1], Ring.new(holes[i], :hole, course, within, winding))
     }
 
     // By default, a hole that runs the wrong way would take away the rest of the globe.
-    hole = Ring.in_polygon(places, :hole, course, within, winding)
+    hole = Ring.new(places, :hole, course, within, winding)
     if not rings[0].has_room_for(hole) { fail Problem.hole_too_large(rings.size) }
     rings.push(hole)
   }
@@ -96,7 +96,7 @@ pub data ClippedPolygon { rings: List<ClippedRing>, reports: List<Report> }
 // Each of the polygon's rings has an arc for each of its exits.
 pub spec fn closes_every_exit(view: View, polygon: Polygon, clipped: [ClippedRing]) -> Bool {
   every source in 0..polygon.rings.size {
-    count_arcs(clipped, source) == exits_of(view, polygon.rings[source])
+    count_arcs(clipped, source) == exits_of(view, polygon.rings[source].contour.path)
   }
 }
 
@@ -109,7 +109,8 @@ spec fn count_arcs(clipped: [ClippedRing], source: Int) -> Int {
 pub spec fn uses_each_crossing_once(view: View, polygon: Polygon, clipped: [ClippedRing]) -> Bool {
   every source in 0..polygon.rings.size {
     every wanted: Crossing {
-      count_arc_ends(clipped, source, wanted) == crossings_of(view, polygon.rings[source], wanted)
+      count_arc_ends(clipped, source, wanted)
+        == crossings_of(view, polygon.rings[source].contour.path, wanted)
     }
   }
 }
@@ -126,8 +127,9 @@ pub spec fn keeps_visible_rings(view: View, polygon: Polygon, clipped: [ClippedR
 }
 
 spec fn keeps_if_visible(view: View, ring: Ring, source: Int, clipped: [ClippedRing]) -> Bool {
-  not is_in_front(view, ring)
-    or any each in clipped { each.source == source and each.is_projection_of(view, ring) }
+  not is_in_front(view, ring.contour.path) or any each in clipped {
+    each.source == source and each.is_projection_of(view, ring.contour.path)
+  }
 }
 
 // Nothing else comes back. A ring with arcs is tied to its source by its exits and entries.
@@ -139,7 +141,7 @@ spec fn has_right_source(view: View, polygon: Polygon, each: ClippedRing) -> Boo
   if each.source >= polygon.rings.size { return false }
   ring = polygon.rings[each.source]
   each.arcs.size > 0
-    or (is_in_front(view, ring) and each.is_projection_of(view, ring))
+    or (is_in_front(view, ring.contour.path) and each.is_projection_of(view, ring.contour.path))
     or (each.source == 0 and is_horizon(view, each.points))
     or (takes_disk_away(view, ring, each.source) and is_horizon(view, each.points.reversed()))
 }
@@ -149,9 +151,9 @@ spec fn is_horizon(view: View, points: [Point]) -> Bool {
 }
 
 spec fn takes_disk_away(view: View, ring: Ring, source: Size) -> Bool {
-  exits_of(view, ring) == 0
-    and clip_ring(view, ring, source) returns _
-    and ring.sign * clip_ring(view, ring, source).disks < 0
+  exits_of(view, ring.contour.path) == 0
+    and clip_ring(view, ring.contour.path, ring.path_area, source) returns _
+    and ring.sign() * clip_ring(view, ring.contour.path, ring.path_area, source).disks < 0
 }
 
 // Each report that's due is made once, and no other is made. Whether the disk is covered goes by
@@ -165,13 +167,19 @@ pub spec fn has_right_reports(view: View, polygon: Polygon, reports: [Report]) -
 
 spec fn is_due(view: View, polygon: Polygon, report: Report) -> Bool {
   match report {
-    :hidden(source) => source < polygon.rings.size and is_hidden(view, polygon.rings[source])
+    :hidden(source) =>
+      source < polygon.rings.size and is_hidden(view, polygon.rings[source].contour.path)
     :never_came_back(source) => source < polygon.rings.size
       and ends_behind(view, polygon.rings[source])
-      and not is_hidden(view, polygon.rings[source])
+      and not is_hidden(view, polygon.rings[source].contour.path)
     :pole_inside(pole) => poles.is_inside(pole, polygon.rings)
     :covers_disk => false
   }
+}
+
+// Whether a ring was given unclosed, and the last place that was given is behind the horizon.
+spec fn ends_behind(view: View, ring: Ring) -> Bool {
+  ring.contour.open_end is some(end) and view.rotate(end).z < 0.0
 }
 
 internal fn clip(view: View, polygon: Polygon) -> ClippedPolygon {
@@ -187,13 +195,14 @@ internal fn clip(view: View, polygon: Polygon) -> ClippedPolygon {
   var surrounding_hole: Size = 0, is_covered = true
   for source, ring in polygon.rings {
     invariant every i in 0..polygon.rings.size {
-      count_arcs(rings, i) == if i < source { exits_of(view, polygon.rings[i]) } else { 0 }
+      count_arcs(rings, i)
+        == if i < source { exits_of(view, polygon.rings[i].contour.path) } else { 0 }
     }
 
     invariant every i in 0..polygon.rings.size {
       every wanted: Crossing {
         count_arc_ends(rings, i, wanted)
-          == if i < source { crossings_of(view, polygon.rings[i], wanted) } else { 0 }
+          == if i < source { crossings_of(view, polygon.rings[i].contour.path, wanted) } else { 0 }
       }
     }
 
@@ -215,15 +224,15 @@ internal fn clip(view: View, polygon: Polygon) -> ClippedPolygon {
       }
     }
 
-    seen = clip_ring(view, ring, source)
+    seen = clip_ring(view, ring.contour.path, ring.path_area, source)
     if seen.rings.is_empty() {
       reports.push(:hidden(source))
-    } else if seen.has_open_end {
+    } else if ring.contour.open_end is some(end) and view.rotate(end).z < 0.0 {
       reports.push(:never_came_back(source))
     }
 
     if is_covered and leaves_gap(view, ring, source, seen) { is_covered = false }
-    added = ring.sign * seen.disks
+    added = ring.sign() * seen.disks
     disks += added
     if added < 0 { surrounding_hole = source }
     rings.append(take seen.rings)
@@ -246,7 +255,7 @@ internal fn clip(view: View, polygon: Polygon) -> ClippedPolygon {
   if disks > 0 {
     // A flat-map ring that's more than a turn wide can cover the disk several times. Its own edges
     // may then take one of those away.
-    layers = if polygon.rings[0].shape is :flat_map(_) { disks } else { 1 }
+    layers = if polygon.rings[0].contour.shape is :flat_map(_) { disks } else { 1 }
     for _ in 0..layers {
       rings.insert(0, ClippedRing { source: 0, points: whole_horizon(view), arcs: [] })
     }
@@ -266,37 +275,43 @@ internal fn clip(view: View, polygon: Polygon) -> ClippedPolygon {
 fn leaves_gap(view: View, ring: Ring, source: Size, seen: RingInView) -> Bool {
   if source == 0 and ring.border.has_only_seam { return false }
   layers = if source == 0 { 1.0 } else { 0.0 }
-  sign = F64(ring.sign)
-  (drawn, least) = (sign * seen.filled_area(), layers * whole_globe / 2.0 - ring.area_error)
-  if drawn < least - ring.drawn_error { return true }
+  sign = F64(ring.sign())
+  (drawn, least) = (sign * seen.filled_area(), layers * whole_globe / 2.0 - ring.contour.area_error)
+  if drawn < least - ring.contour.path_error { return true }
   if seen.rings.is_empty() and is_clear_of_view(view, ring) { return drawn < least }
 
   // Added points and sides that are a hair off can open a slit or close a thin gap, so a close call
   // goes by the true course. If the area is all there, the rest of the ring may have made up for a
   // gap, so one is looked for.
-  match ring.shape {
-    :as_drawn => great_gaps.has_gap(seen, sign, layers, ring.area_error)
-    :great_circles(_) => {
-      true_course = clip_ring(view, ring.as_measured(), source)
+  match ring.contour.shape {
+    :same_as_path => great_gaps.has_gap(seen, sign, layers, ring.contour.area_error)
+    :great_circles(corners) => {
+      true_course = clip_ring(view, corners, ring.area, source)
       sign * true_course.filled_area() < least
-        or great_gaps.has_gap(true_course, sign, layers, ring.area_error)
+        or great_gaps.has_gap(true_course, sign, layers, ring.contour.area_error)
     }
     :flat_map(flat) => {
       // The border's area is known to be whole, however a slit in it grazes the horizon.
-      is_close = drawn.is_near(least, ring.drawn_error) and not ring.border.is_whole_globe
-      rounding = rounding_of_sum(ring.path.size)
+      is_close = drawn.is_near(least, ring.contour.path_error) and not ring.border.is_whole_globe
+      rounding = rounding_of_sum(ring.contour.path.size)
       if is_close and sign * flat.area_in_view(view, seen.filled_area()) < least - rounding {
         return true
       }
 
-      off_map = ((ring.area - sign * flat.area) / whole_globe).round()
-      flat_gaps.has_gap(flat, view.center(), sign, off_map - layers, ring.area_error + rounding)
+      off_map = ring.signed(F64(ring.globes_off_map(flat)))
+      flat_gaps.has_gap(
+        flat,
+        view.center(),
+        sign,
+        off_map - layers,
+        ring.contour.area_error + rounding,
+      )
     }
   }
 }
 
 // Whether a hidden ring would still be hidden with exact sides.
 fn is_clear_of_view(view: View, ring: Ring) -> Bool {
-  ring.shape is :as_drawn
-    or ring.path.all(point => view.rotate(point).z < -2.0 * margin.to_radians())
+  ring.contour.shape is :same_as_path
+    or ring.contour.path.all(point => view.rotate(point).z < -2.0 * margin.to_radians())
 }

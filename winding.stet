@@ -1,5 +1,6 @@
 // Decides what a ring means to its polygon, given which way it runs.
-import ./area { whole_globe }
+import ./border { Border }
+import ./enclosure { Enclosed }
 
 // How a polygon's rings show which side is inside.
 pub type Winding =
@@ -11,10 +12,6 @@ pub type Winding =
 
 internal type Role = outer | hole
 
-// What a ring encloses: nothing, the whole globe, the part to its left or its right, or either of
-// two halves.
-internal type Enclosed = nothing | everything | left | right | either_half
-
 // This is 1 if the polygon's interior is to a ring's left, and -1 if it's to its right. It's 0 for
 // a ring that counts for nothing.
 internal type Sign = Int where -1 <= it <= 1
@@ -22,12 +19,6 @@ internal type Sign = Int where -1 <= it <= 1
 // A ring adds to its polygon the area to its left, less `globes` whole globes, times `sign`. With
 // one globe taken off, that's the area to its right, negated.
 internal data Meaning { globes: Int, sign: Sign } where 0 <= globes <= 2
-
-internal fn Meaning.area(self, to_left: F64) -> F64 {
-  claim if to_left.abs() <= 1e12 { result.abs() <= 1e14 }
-
-  F64(@sign) * (to_left - F64(@globes) * whole_globe)
-}
 
 internal table meaning_of(winding: Winding, role: Role, enclosed: Enclosed) -> Meaning {
   :either_way | _      | :nothing    => Meaning { globes: 0, sign: 0 }
@@ -37,4 +28,10 @@ internal table meaning_of(winding: Winding, role: Role, enclosed: Enclosed) -> M
   _           | :hole  | :nothing    => Meaning { globes: 0, sign: 1 }
   _           | :hole  | :everything => Meaning { globes: 2, sign: 1 }
   _           | :hole  | _           => Meaning { globes: 1, sign: 1 }
+}
+
+// A ring that may run either way is the border if it encloses everything, however that was found.
+internal table border_of(winding: Winding, enclosed: Enclosed, measured: Border) -> Border {
+  :either_way | :everything | :not_border or :by_seam => :by_winding
+  _           | _           | _                       => measured
 }

@@ -1,7 +1,7 @@
 import math { pi }
 
-fn ring_of(degrees: [F64]) -> Ring {
-  Ring.new(degrees.chunks(2).map(pair => Place { longitude: pair[0], latitude: pair[1] }))
+fn ring_of(degrees: [F64]) -> Contour {
+  Contour.new(degrees.chunks(2).map(pair => Place { longitude: pair[0], latitude: pair[1] }))
 }
 
 test "a ring's area is what lies to its left" {
