@@ -8,6 +8,9 @@ import ./trigonometry { angle_of, wrapped }
 
 internal const whole_globe = 2.0 * tau
 
+// The half of the globe that a view shows.
+internal const whole_disk = whole_globe / 2.0
+
 // Each edge adds at most a few globes to an area, and a list holds at most 2^48 of them.
 const max_globes = 1 << 52
 internal type Globes = Int where -max_globes <= it <= max_globes

@@ -1,7 +1,7 @@
 // Clips one ring to the visible hemisphere.
 part proofs/clipping
 
-import ./area { Globes, count_globes, uncut_area, unwrapped_area, whole_globe }
+import ./area { Globes, count_globes, uncut_area, unwrapped_area, whole_disk }
 import ./contour { is_closed_path }
 import ./globe { UnitVector, Vector }
 import ./outline { Arc, Outline }
@@ -25,22 +25,27 @@ internal spec fn ClippedRing.count_arc_ends(self, wanted: Crossing) -> Int {
   outline.count_arc_ends(@points, @arcs, wanted)
 }
 
-// What's visible of one ring's interior.
+// The parts of a ring's path that are in view, in view space.
+internal type Visible = nothing | uncut(List<Vector>) | stretches(List<Stretch>)
+
+// What's visible of one ring. It's all measured along the ring, and so doesn't have its sign.
 internal data RingInView {
   rings: List<ClippedRing>,
-  // What those rings enclose on the globe.
+  visible: Visible,
+  // How much of the visible half of the globe the ring encloses.
   area: F64,
-  // If the interior takes in the whole horizon, there may be no arc to show that. Then this says to
-  // add the disk to the rings, or for a hole, to take it away. Like the area, it has yet to be
-  // multiplied by the ring's sign.
-  disks: Globes,
-  // The parts of the path that are in view, and how many times the interior takes in the horizon at
-  // the angle pi.
-  stretches: List<Stretch>,
+  // How many times it encloses the horizon, at the angle pi.
   wraps: Globes,
 }
 
-internal fn RingInView.filled_area(self) -> F64 { @area + F64(@disks) * (whole_globe / 2.0) }
+// A ring that isn't cut has no arc to show that it encloses the horizon. So its `rings` are short
+// by this many whole disks.
+internal fn RingInView.missing_disks(self) -> Globes {
+  match @visible {
+    :nothing | :uncut(_) => @wraps
+    :stretches(_) => 0
+  }
+}
 
 // The ring's points in view space.
 internal spec fn rotated(view: View, ring: [UnitVector]) -> [Vector] {
@@ -85,7 +90,7 @@ internal fn clip_ring(view: View, ring: [UnitVector], area: F64, source: Size) -
 
   claim every each in result.rings { each.has_arcs_within() }
   claim result.rings.is_empty() == is_hidden(view, ring)
-  claim result.disks == 0 or exits_of(view, ring) == 0
+  claim result.missing_disks() == 0 or exits_of(view, ring) == 0
   claim is_in_front(view, ring) or every each in result.rings { each.arcs.size > 0 }
   claim if is_in_front(view, ring) {
     result.rings.size == 1 and result.rings[0].is_projection_of(view, ring)
@@ -109,17 +114,17 @@ internal fn clip_ring(view: View, ring: [UnitVector], area: F64, source: Size) -
     whole = ClippedRing { source, points: path.map(point => view.to_screen(point)), arcs: [] }
     prove identical(whole.points[whole.points.size - 1], whole.points[0])
     prove whole.is_closed() and view.contains_all(whole.points)
-    all = Stretch { entry: path[0], exit: path[0], points: path }
-    return RingInView { rings: [whole], area: measured, disks: wraps, stretches: [all], wraps }
+    in_view = measured + F64(wraps) * whole_disk
+    return RingInView { rings: [whole], visible: :uncut(path), area: in_view, wraps }
   }
 
   stretches = stretches_of(path)
   if stretches.is_empty() {
-    return RingInView { rings: [], area: 0.0, disks: wraps, stretches, wraps }
+    return RingInView { rings: [], visible: :nothing, area: F64(wraps) * whole_disk, wraps }
   }
 
   rings = join(view, stretches, wraps, source)
-  RingInView { area: area_within(stretches, rings), rings, disks: 0, stretches, wraps }
+  RingInView { area: area_within(stretches, rings), rings, visible: :stretches(stretches), wraps }
 }
 
 // Returns the area on the globe that joined stretches enclose. An arc's sector has its angle as its

@@ -4,22 +4,15 @@ import vectors { Vec3 }
 import ./course { Accuracy, allowed_sag, flat_steps }
 import ./flat_edge { FlatEdge, Turn }
 import ./flat_ring { FlatRing }
-import ./gaps { Span }
+import ./gaps { Need, Span }
 import ./globe { Share, halfway }
 
 // An edge has more steps than turns, unless it stays within the accuracy of a pole.
 const spare_turns = 16
 
-// Whether a ring leaves more than `allowed` uncovered, in the view from above `center`. It adds
-// `sign` to the depth of what's to its left. A gap that stays as near to the horizon as an edge may
-// sag is let off, as it is when the ring is hidden.
-internal fn has_gap(
-  ring: FlatRing,
-  center: Vec3<F64>,
-  sign: F64,
-  depth_off_map: F64,
-  allowed: F64,
-) -> Bool {
+// The view is from above `center`. A gap that stays as near to the horizon as an edge may sag is
+// let off, as it is when the ring is hidden.
+internal fn has_gap(ring: FlatRing, center: Vec3<F64>, depth_off_map: Int, need: Need) -> Bool {
   // The map is flipped if need be, so that the south pole is in view. A meridian then gets from
   // there to any place in view without crossing a hidden edge.
   (accuracy, flip) = (ring.accuracy, if center.z > 0.0 { -1.0 } else { 1.0 })
@@ -35,7 +28,7 @@ internal fn has_gap(
         west_latitude: flip * edge.latitude(turn.from).to_radians(),
         east: turn.east,
         east_latitude: flip * edge.latitude(turn.to).to_radians(),
-        weight: flip * sign * edge.sign() * turn.count,
+        weight: flip * edge.sign() * turn.count,
       })
 
       for share in rim_crossings(edge, turn, accuracy, center) {
@@ -44,7 +37,7 @@ internal fn has_gap(
     }
   }
 
-  gaps.has_gap(spans, cuts, depth_off_map, allowed, latitude_at, meridian => {
+  gaps.has_gap(spans, cuts, depth_off_map, need, latitude_at, meridian => {
     within_rim(center, accuracy, meridian)
   })
 }

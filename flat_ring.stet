@@ -1,6 +1,6 @@
 // Measures a ring whose edges are straight on the flat map. This goes by their true course, since
 // what's drawn may be inside out, or empty, wherever the ring is thinner than the accuracy.
-import ./area { rounding_of_sum, uncut_area, whole_globe }
+import ./area { rounding_of_sum, uncut_area, whole_disk, whole_globe }
 import ./border { with_exact_sides }
 import ./course { Accuracy, flat_steps }
 import ./flat_edge { FlatEdge }
@@ -57,7 +57,7 @@ internal fn FlatRing.path_area(self, area: F64, points: Size) -> F64 {
 
   claim result.abs() <= 4e15
 
-  var drawn = area, layers: Size = 0
+  var drawn = area, depth_range: Size = 0
   for edge in @edges {
     steps = flat_steps(edge, @accuracy)
     for step in 0..steps {
@@ -65,13 +65,13 @@ internal fn FlatRing.path_area(self, area: F64, points: Size) -> F64 {
     }
 
     turns = edge.turns_east().abs().ceil().to_int_clamped(0, steps)
-    layers = min(layers + 1 + turns, points)
+    depth_range = min(depth_range + 1 + turns, points)
   }
 
   // Edges along the poles can wrap the globe any number of times for no added points, and arcs
-  // would go around as often. But the depth only changes by `layers` from one place to another, so
-  // a ring that's any deeper fills the globe all the same.
-  most = F64(layers) * whole_globe
+  // would go around as often. But the depth only changes by `depth_range` from one place to
+  // another, so a ring that's any deeper fills the globe all the same.
+  most = F64(depth_range) * whole_globe
   if drawn.abs() <= most { drawn } else if drawn > 0.0 { most } else { -most }
 }
 
@@ -107,8 +107,7 @@ internal fn FlatRing.area_in_view(self, view: View, drawn: F64) -> F64 {
   }
 
   // The angles don't show how many whole turns the arcs make, but the drawn path does.
-  disk = whole_globe / 2.0
-  straight + disk * ((drawn - straight) / disk).round() + bulges
+  straight + whole_disk * ((drawn - straight) / whole_disk).round() + bulges
 }
 
 fn is_in_front(view: View, edge: FlatEdge, share: Share) -> Bool {

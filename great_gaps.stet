@@ -4,25 +4,29 @@
 // its right end. So the horizon is two of them, and arcs along it cross none.
 import math { pi }
 import ./clipping { RingInView }
-import ./gaps { Span }
+import ./gaps { Need, Span }
 import ./globe { Vector }
 import ./trigonometry { angle_of }
 
-// Whether a ring leaves more than `allowed` with fewer than `layers`. It adds `sign` to the depth
-// of what's to its left.
-internal fn has_gap(seen: RingInView, sign: F64, layers: F64, allowed: F64) -> Bool {
+internal fn has_gap(seen: RingInView, need: Need) -> Bool {
   var spans = List<Span>()
-  for stretch in seen.stretches {
-    places = ([stretch.entry] + stretch.points + [stretch.exit]).map(place_in_view)
-    for at in 1..places.size {
-      (from, to) = (places[at - 1], places[at])
-      if from.0 < to.0 { spans.push(span_between(from, to, sign)) }
-      if from.0 > to.0 { spans.push(span_between(to, from, -sign)) }
-    }
+  match seen.visible {
+    :nothing => {}
+    :uncut(path) => add_spans(edit spans, path)
+    :stretches(stretches) => for stretch in stretches { add_spans(edit spans, stretch.path()) }
   }
 
-  (depth, quarter) = (sign * F64(seen.wraps) - layers, pi / 2.0)
-  gaps.has_gap(spans, [-quarter, quarter], depth, allowed, latitude_at, _ => (-quarter, quarter))
+  quarter = pi / 2.0
+  gaps.has_gap(spans, [-quarter, quarter], seen.wraps, need, latitude_at, _ => (-quarter, quarter))
+}
+
+fn add_spans(edit spans: List<Span>, path: [Vector]) {
+  places = path.map(place_in_view)
+  for at in 1..places.size {
+    (from, to) = (places[at - 1], places[at])
+    if from.0 < to.0 { spans.push(span_between(from, to, 1.0)) }
+    if from.0 > to.0 { spans.push(span_between(to, from, -1.0)) }
+  }
 }
 
 // Returns a longitude and a latitude. A point at the view's left end goes on the same side of it as

@@ -1,12 +1,8 @@
 // Clips polygons to the visible hemisphere.
-import ./area { rounding_of_sum, whole_globe }
-import ./clipping {
-  ClippedRing, RingInView, clip_ring, crossings_of, exits_of, is_hidden, is_in_front,
-}
+import ./clipping { ClippedRing, clip_ring, crossings_of, exits_of, is_hidden, is_in_front }
 import ./course as courses { Budget, Course, checked_accuracy, default_accuracy, full_budget }
-import ./flat_gaps
-import ./globe { Place, Problem, margin }
-import ./great_gaps
+import ./covering { leaves_gap }
+import ./globe { Place, Problem }
 import ./outline { whole_horizon }
 import ./poles { Pole }
 import ./ring { Ring }
@@ -153,7 +149,7 @@ spec fn is_horizon(view: View, points: [Point]) -> Bool {
 spec fn takes_disk_away(view: View, ring: Ring, source: Size) -> Bool {
   exits_of(view, ring.contour.path) == 0
     and clip_ring(view, ring.contour.path, ring.path_area, source) returns _
-    and ring.sign() * clip_ring(view, ring.contour.path, ring.path_area, source).disks < 0
+    and ring.sign() * clip_ring(view, ring.contour.path, ring.path_area, source).missing_disks() < 0
 }
 
 // Each report that's due is made once, and no other is made. Whether the disk is covered goes by
@@ -231,8 +227,8 @@ internal fn clip(view: View, polygon: Polygon) -> ClippedPolygon {
       reports.push(:never_came_back(source))
     }
 
-    if is_covered and leaves_gap(view, ring, source, seen) { is_covered = false }
-    added = ring.sign() * seen.disks
+    if is_covered and leaves_gap(view, ring, seen) { is_covered = false }
+    added = ring.sign() * seen.missing_disks()
     disks += added
     if added < 0 { surrounding_hole = source }
     rings.append(take seen.rings)
@@ -267,51 +263,4 @@ internal fn clip(view: View, polygon: Polygon) -> ClippedPolygon {
 
   if is_covered { reports.push(:covers_disk) }
   ClippedPolygon { rings, reports }
-}
-
-// Whether the outer ring leaves some of the disk unfilled, or a hole takes some away. This goes by
-// area, since a slit that runs to a pole may be in view and yet uncover nothing. Each ring is
-// judged alone, so that the rounding in one can't hide the gap in another.
-fn leaves_gap(view: View, ring: Ring, source: Size, seen: RingInView) -> Bool {
-  if source == 0 and ring.border.has_only_seam { return false }
-  layers = if source == 0 { 1.0 } else { 0.0 }
-  sign = F64(ring.sign())
-  (drawn, least) = (sign * seen.filled_area(), layers * whole_globe / 2.0 - ring.contour.area_error)
-  if drawn < least - ring.contour.path_error { return true }
-  if seen.rings.is_empty() and is_clear_of_view(view, ring) { return drawn < least }
-
-  // Added points and sides that are a hair off can open a slit or close a thin gap, so a close call
-  // goes by the true course. If the area is all there, the rest of the ring may have made up for a
-  // gap, so one is looked for.
-  match ring.contour.shape {
-    :same_as_path => great_gaps.has_gap(seen, sign, layers, ring.contour.area_error)
-    :great_circles(corners) => {
-      true_course = clip_ring(view, corners, ring.area, source)
-      sign * true_course.filled_area() < least
-        or great_gaps.has_gap(true_course, sign, layers, ring.contour.area_error)
-    }
-    :flat_map(flat) => {
-      // The border's area is known to be whole, however a slit in it grazes the horizon.
-      is_close = drawn.is_near(least, ring.contour.path_error) and not ring.border.is_whole_globe
-      rounding = rounding_of_sum(ring.contour.path.size)
-      if is_close and sign * flat.area_in_view(view, seen.filled_area()) < least - rounding {
-        return true
-      }
-
-      off_map = ring.signed(F64(ring.globes_off_map(flat)))
-      flat_gaps.has_gap(
-        flat,
-        view.center(),
-        sign,
-        off_map - layers,
-        ring.contour.area_error + rounding,
-      )
-    }
-  }
-}
-
-// Whether a hidden ring would still be hidden with exact sides.
-fn is_clear_of_view(view: View, ring: Ring) -> Bool {
-  ring.contour.shape is :same_as_path
-    or ring.contour.path.all(point => view.rotate(point).z < -2.0 * margin.to_radians())
 }

@@ -9,8 +9,8 @@ import ./globe { Place }
 import ./winding as windings { Meaning, Role, Sign, Winding, border_of, meaning_of }
 
 // No ring is ever reversed, so every area, depth and share of a turn is measured along the ring as
-// it was given. It's positive for what's to the left, and negative for what's to the right. Only
-// `signed` turns one into what the ring adds to its polygon.
+// it was given. It's positive for what's to the left, and negative for what's to the right. With
+// the ring's sign, it gives what the ring adds to its polygon.
 internal type Ring {
   internal readonly contour: Contour,
   internal readonly role: Role,

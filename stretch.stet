@@ -8,8 +8,10 @@ import ./view as viewing { Point, View }
 // The ring comes over the horizon at `entry`, passes through `points`, and leaves at `exit`.
 internal data Stretch { entry: Vector, points: List<Vector>, exit: Vector }
 
+internal fn Stretch.path(self) -> List<Vector> { [@entry] + @points + [@exit] }
+
 // The area on the globe between the stretch and the center of the view.
-internal fn Stretch.area(self) -> F64 { uncut_area([@entry] + @points + [@exit]) }
+internal fn Stretch.area(self) -> F64 { uncut_area(@path()) }
 
 // Whether a ring needs no cutting. One that's all on the horizon is seen edge on, and isn't
 // visible.
