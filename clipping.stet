@@ -118,11 +118,11 @@ internal fn clip_ring(view: View, ring: [UnitVector], area: F64, source: Size) -
     return RingInView { rings: [whole], visible: :uncut(path), area: in_view, wraps }
   }
 
-  stretches = stretches_of(path)
-  if stretches.is_empty() {
+  if path.all(point => point.z <= 0.0) {
     return RingInView { rings: [], visible: :nothing, area: F64(wraps) * whole_disk, wraps }
   }
 
+  stretches = stretches_of(path)
   rings = join(view, stretches, wraps, source)
   RingInView { area: area_within(stretches, rings), rings, visible: :stretches(stretches), wraps }
 }

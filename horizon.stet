@@ -13,6 +13,7 @@ import ./lines
 import ./outline
 import ./poles
 import ./polygons
+import ./reports
 import ./trigonometry { broken_trigonometry }
 import ./view as viewing
 import ./winding
@@ -29,7 +30,7 @@ pub type Polygon = polygons.Polygon
 pub type ClippedPolygon = polygons.ClippedPolygon
 pub type ClippedRing = clipping.ClippedRing
 pub type Arc = outline.Arc
-pub type Report = polygons.Report
+pub type Report = reports.Report
 pub type Pole = poles.Pole
 
 // Returns the visible parts of a line, in order. Each has at least two points.

@@ -1,10 +1,12 @@
 // Clips polygons to the visible hemisphere.
-import ./clipping { ClippedRing, clip_ring, crossings_of, exits_of, is_hidden, is_in_front }
+import ./clipping { ClippedRing, clip_ring, crossings_of, exits_of, is_in_front }
 import ./course as courses { Budget, Course, checked_accuracy, default_accuracy, full_budget }
 import ./covering { leaves_gap }
 import ./globe { Place, Problem }
+import ./horizon_rings { Disks, add_horizon }
 import ./outline { whole_horizon }
 import ./poles { Pole }
+import ./reports as reporting { Report, add_reports_on_polygon, report_on_ring }
 import ./ring { Ring }
 import ./stretch { Crossing }
 import ./trigonometry { broken_trigonometry }
@@ -76,17 +78,6 @@ pub fn Polygon.new(
   Polygon { rings, poles_inside }
 }
 
-// A case that got its own handling. The outer ring is ring 0, and the holes count from 1.
-pub type Report =
-  // No part of this ring is in view.
-  | hidden(Size)
-  // This ring left the view and ended there unclosed. An edge to its first place was added.
-  | never_came_back(Size)
-  // The polygon surrounds this pole, which may or may not be in view.
-  | pole_inside(Pole)
-  // The whole view is inside the polygon, so the output rings fill the disk.
-  | covers_disk
-
 pub data ClippedPolygon { rings: List<ClippedRing>, reports: List<Report> }
 
 // Each of the polygon's rings has an arc for each of its exits.
@@ -152,30 +143,9 @@ spec fn takes_disk_away(view: View, ring: Ring, source: Size) -> Bool {
     and ring.sign() * clip_ring(view, ring.contour.path, ring.path_area, source).missing_disks() < 0
 }
 
-// Each report that's due is made once, and no other is made. Whether the disk is covered goes by
-// areas, and is left to tests.
+// Each report that's due is made once, and no other is made.
 pub spec fn has_right_reports(view: View, polygon: Polygon, reports: [Report]) -> Bool {
-  every report: Report {
-    report is :covers_disk
-      or reports.count_of(report) == if is_due(view, polygon, report) { 1 } else { 0 }
-  }
-}
-
-spec fn is_due(view: View, polygon: Polygon, report: Report) -> Bool {
-  match report {
-    :hidden(source) =>
-      source < polygon.rings.size and is_hidden(view, polygon.rings[source].contour.path)
-    :never_came_back(source) => source < polygon.rings.size
-      and ends_behind(view, polygon.rings[source])
-      and not is_hidden(view, polygon.rings[source].contour.path)
-    :pole_inside(pole) => poles.is_inside(pole, polygon.rings)
-    :covers_disk => false
-  }
-}
-
-// Whether a ring was given unclosed, and the last place that was given is behind the horizon.
-spec fn ends_behind(view: View, ring: Ring) -> Bool {
-  ring.contour.open_end is some(end) and view.rotate(end).z < 0.0
+  reporting.are_right(view, polygon.rings, reports)
 }
 
 internal fn clip(view: View, polygon: Polygon) -> ClippedPolygon {
@@ -187,8 +157,30 @@ internal fn clip(view: View, polygon: Polygon) -> ClippedPolygon {
   claim has_right_reports(view, polygon, result.reports)
   claim every ring in result.rings { ring.is_closed() and view.contains_all(ring.points) }
 
-  var rings = List<ClippedRing>(), reports = List<Report>(), disks: i128 = 0
-  var surrounding_hole: Size = 0, is_covered = true
+  var clipped = clip_each_ring(view, polygon)
+  add_horizon(edit clipped.rings, view, polygon.rings[0], clipped.disks)
+  add_reports_on_polygon(edit clipped.reports, polygon.poles_inside, clipped.is_covered)
+  ClippedPolygon { rings: take clipped.rings, reports: take clipped.reports }
+}
+
+// What a polygon's rings give one by one, before anything is added for the polygon as a whole.
+data RingByRing { rings: List<ClippedRing>, reports: List<Report>, disks: Disks, is_covered: Bool }
+
+// All that needs a ring's visible stretches is done here, so that just one ring's are held at a
+// time.
+fn clip_each_ring(view: View, polygon: Polygon) -> RingByRing {
+  claim closes_every_exit(view, polygon, result.rings)
+  claim uses_each_crossing_once(view, polygon, result.rings)
+  claim keeps_visible_rings(view, polygon, result.rings)
+  claim has_right_sources(view, polygon, result.rings)
+  claim every ring in result.rings {
+    ring.has_arcs_within() and ring.is_closed() and view.contains_all(ring.points)
+  }
+
+  claim reporting.are_right_up_to(view, polygon.rings, polygon.rings.size, result.reports)
+  claim has_source(view, polygon, result.disks)
+
+  var rings = List<ClippedRing>(), reports = List<Report>(), disks = Disks {}, is_covered = true
   for source, ring in polygon.rings {
     invariant every i in 0..polygon.rings.size {
       count_arcs(rings, i)
@@ -206,61 +198,22 @@ internal fn clip(view: View, polygon: Polygon) -> ClippedPolygon {
     invariant every i in 0..source { keeps_if_visible(view, polygon.rings[i], i, rings) }
 
     invariant has_right_sources(view, polygon, rings)
-    invariant disks >= 0
-      or (surrounding_hole < source
-        and takes_disk_away(view, polygon.rings[surrounding_hole], surrounding_hole))
-    invariant every report: Report {
-      reports.count_of(report) == match report {
-        :hidden(i) | :never_came_back(i) => if i < source and is_due(view, polygon, report) {
-          1
-        } else {
-          0
-        }
-        :pole_inside(_) | :covers_disk => 0
-      }
-    }
+    invariant reporting.are_right_up_to(view, polygon.rings, source, reports)
+    invariant has_source(view, polygon, disks)
 
     seen = clip_ring(view, ring.contour.path, ring.path_area, source)
-    if seen.rings.is_empty() {
-      reports.push(:hidden(source))
-    } else if ring.contour.open_end is some(end) and view.rotate(end).z < 0.0 {
-      reports.push(:never_came_back(source))
-    }
-
-    if is_covered and leaves_gap(view, ring, seen) { is_covered = false }
-    added = ring.sign() * seen.missing_disks()
-    disks += added
-    if added < 0 { surrounding_hole = source }
+    if report_on_ring(view, ring, source, seen) is some(report) { reports.push(report) }
+    is_covered = is_covered and not leaves_gap(view, ring, seen)
+    disks.add(ring, source, seen)
     rings.append(take seen.rings)
   }
 
-  spec of_rings = reports
-  for done, pole in polygon.poles_inside {
-    invariant every report: Report {
-      reports.count_of(report)
-        == if report is :pole_inside(each) {
-          polygon.poles_inside[..done].count_of(each)
-        } else {
-          of_rings.count_of(report)
-        }
-    }
+  RingByRing { rings, reports, disks, is_covered }
+}
 
-    reports.push(:pole_inside(pole))
-  }
-
-  if disks > 0 {
-    // A flat-map ring that's more than a turn wide can cover the disk several times. Its own edges
-    // may then take one of those away.
-    layers = if polygon.rings[0].contour.shape is :flat_map(_) { disks } else { 1 }
-    for _ in 0..layers {
-      rings.insert(0, ClippedRing { source: 0, points: whole_horizon(view), arcs: [] })
-    }
-  } else if disks < 0 {
-    // The outer ring took in the horizon with arcs, as it does if it has a slit in view.
-    clockwise = whole_horizon(view).reversed()
-    rings.push(ClippedRing { source: surrounding_hole, points: clockwise, arcs: [] })
-  }
-
-  if is_covered { reports.push(:covers_disk) }
-  ClippedPolygon { rings, reports }
+// If a disk is to be taken away, then the ring that's named for it does take one.
+spec fn has_source(view: View, polygon: Polygon, disks: Disks) -> Bool {
+  disks.count >= 0
+    or (disks.taken_by < polygon.rings.size
+      and takes_disk_away(view, polygon.rings[disks.taken_by], disks.taken_by))
 }
