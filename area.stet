@@ -11,7 +11,18 @@ internal const whole_globe = 2.0 * tau
 // The half of the globe that a view shows.
 internal const whole_disk = whole_globe / 2.0
 
-// Each edge adds at most a few globes to an area, and a list holds at most 2^48 of them.
+// These bounds refuse no input. They follow from a list holding at most 2^48 points, and show the
+// prover that areas are finite, and that a count of globes fits in an Int.
+//
+// An edge adds at most 32 to the area of a path, and at most 2e-4 to its rounding.
+internal const max_area = 1e16
+internal const max_error = 1e12
+
+// A ring is drawn around the globe at most once for each of its points. That's far enough below
+// `max_area` for a polygon to add or take away a few globes.
+internal const max_path_area = 4e15
+
+// This is more than fit in the difference between two areas.
 const max_globes = 1 << 52
 internal type Globes = Int where -max_globes <= it <= max_globes
 
@@ -23,7 +34,7 @@ internal type Globes = Int where -max_globes <= it <= max_globes
 // its angle as their area. Angles are taken from -pi to pi, so the answer is short by a whole globe
 // for each arc that passes the angle pi. That's how the clipper learns whether one does.
 internal fn unwrapped_area(path: [Vector]) -> F64 {
-  claim result.abs() <= 1e16
+  claim result.abs() <= max_area
 
   var total = 0.0
   for at in 1..path.size {
@@ -48,7 +59,7 @@ internal fn unwrapped_area(path: [Vector]) -> F64 {
 // Returns the area between the point z = 1 and a path that never goes below z = 0. It's negative if
 // the path runs clockwise. Such a path has no arcs, even where it touches the circle.
 internal fn uncut_area(path: [Vector]) -> F64 {
-  claim result.abs() <= 1e16
+  claim result.abs() <= max_area
 
   var total = 0.0
   for at in 1..path.size {
@@ -80,7 +91,7 @@ fn triangle(a: Vector, b: Vector) -> F64 {
 
 // Returns the number of whole globes that's nearest to an area.
 internal fn count_globes(area: F64) -> Globes {
-  proved require area.abs() <= 2e16
+  proved require area.abs() <= 2.0 * max_area
 
   (area / whole_globe).round().to_int(-max_globes, max_globes) else never
 }
@@ -88,10 +99,11 @@ internal fn count_globes(area: F64) -> Globes {
 // How far rounding may put off the area of a path. If an edge's ends are nearly opposite, a slight
 // move of either one swings it a long way, by the tangent of half its length.
 internal fn area_error(path: [Vector]) -> F64 {
-  claim 0.0 < result <= 1e12
+  claim 0.0 < result <= max_error
 
   var swing = 0.0
   for at in 1..path.size {
+    // This is the bound on each tangent, with room for the sum's rounding.
     invariant 0.0 <= swing <= 1e10 * F64(at)
 
     swing += tangent_of_half(path[at - 1], path[at])
@@ -113,9 +125,9 @@ fn tangent_of_half(from: Vector, to: Vector) -> F64 {
 // Returns the area to the left of a closed path. A path that encloses nothing has both nothing and
 // everything to its left, and rounding mustn't choose between them, so it gets an area near 0.
 internal fn area_to_left(path: [Vector], error: F64) -> F64 {
-  proved require 0.0 < error <= 1e12
+  proved require 0.0 < error <= max_error
 
-  claim result.abs() <= 1e13 and -error <= result <= whole_globe
+  claim -error <= result <= whole_globe
 
   wrapped(unwrapped_area(path) + error, whole_globe) - error
 }

@@ -1,7 +1,7 @@
 // Clips one ring to the visible hemisphere.
 part proofs/clipping
 
-import ./area { Globes, count_globes, uncut_area, unwrapped_area, whole_disk }
+import ./area { Globes, count_globes, max_area, uncut_area, unwrapped_area, whole_disk }
 import ./contour { is_closed_path }
 import ./globe { UnitVector, Vector }
 import ./outline { Arc, Outline }
@@ -81,7 +81,7 @@ internal spec fn ClippedRing.is_projection_of(self, view: View, ring: [UnitVecto
 
 // The ring is a closed path, and `area` is what it encloses.
 internal fn clip_ring(view: View, ring: [UnitVector], area: F64, source: Size) -> RingInView {
-  proved require is_closed_path(ring) and area.abs() <= 1e16
+  proved require is_closed_path(ring) and area.abs() <= max_area
 
   claim result.rings.sum(each => each.arcs.size) == exits_of(view, ring)
   claim every wanted: Crossing {

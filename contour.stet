@@ -1,5 +1,5 @@
 // Closes a ring's places into a path, and measures what's to its left.
-import ./area { area_error, area_to_left, whole_globe }
+import ./area { area_error, area_to_left, max_error, max_path_area, whole_globe }
 import ./border as borders {
   Border, border_of_flat_ring, border_of_great_circles, with_exact_sides,
 }
@@ -29,8 +29,8 @@ internal type Contour {
 }
   claim is_closed_path(@path)
   claim if @shape is :great_circles(corners) { is_closed_path(corners) }
-  claim if @shape is not :flat_map(_) { -1e12 <= -@area_error <= @area <= whole_globe }
-  claim @path_area.abs() <= 4e15 and @area_error > 0.0
+  claim if @shape is not :flat_map(_) { -max_error <= -@area_error <= @area <= whole_globe }
+  claim @path_area.abs() <= max_path_area and @area_error > 0.0
 
 internal spec fn is_closed_path(path: [UnitVector]) -> Bool {
   path.size >= 2 and identical(path[path.size - 1], path[0])

@@ -1,6 +1,6 @@
 // Measures a ring whose edges are straight on the flat map. This goes by their true course, since
 // what's drawn may be inside out, or empty, wherever the ring is thinner than the accuracy.
-import ./area { rounding_of_sum, uncut_area, whole_disk, whole_globe }
+import ./area { max_path_area, rounding_of_sum, uncut_area, whole_disk, whole_globe }
 import ./border { with_exact_sides }
 import ./course { Accuracy, flat_steps }
 import ./flat_edge { FlatEdge }
@@ -55,7 +55,7 @@ internal fn FlatRing.share_of_turn(self, pole: Pole) -> F64 {
 internal fn FlatRing.path_area(self, area: F64, points: Size) -> F64 {
   proved require points <= 1 << 48
 
-  claim result.abs() <= 4e15
+  claim result.abs() <= max_path_area
 
   var drawn = area, depth_range: Size = 0
   for edge in @edges {

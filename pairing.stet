@@ -5,7 +5,7 @@ import math { tau }
 import ./area { Globes }
 import ./trigonometry { Angle }
 
-// A ring that crosses itself can make an arc of many turns.
+// A ring that crosses itself can make an arc of many turns, but no more than 2^53.
 internal type Sweep = F64 where it.abs() <= 1e17
 
 // The way from an exit to the stretch whose entry closes it. The sweep is the arc's angle in

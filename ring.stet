@@ -1,5 +1,5 @@
 // A ring of a polygon, with what's known about it whatever the view.
-import ./area { whole_globe }
+import ./area { max_area, whole_globe }
 import ./border as borders { Border, may_span_map }
 import ./contour as contours { Contour }
 import ./course as courses { Accuracy, Course }
@@ -20,8 +20,8 @@ internal type Ring {
   internal readonly border: Border,
   meaning: Meaning,
 }
-  claim @path_area.abs() <= 1e16
-  claim if @contour.shape is :great_circles(_) { @area.abs() <= 1e14 }
+  claim @path_area.abs() <= max_area
+  claim if @contour.shape is :great_circles(_) { @area.abs() <= max_area }
 
 internal fn Ring.new(
   places: [Place],
