@@ -93,11 +93,9 @@ fn Contour.without_course(places: [Place]) -> Contour {
   // This only fails if two neighbors would be opposite.
   exact = Contour.through_places(moved) catch _ { return given }
 
-  // The two areas differ by the seam, and also by a globe if that takes one of them past nothing.
-  seam = wrapped(given.area - exact.area + whole_globe / 2.0, whole_globe) - whole_globe / 2.0
   Contour {
     path: given.path,
-    path_area: exact.area + seam,
+    path_area: area_with_seam(given.area, exact.area),
     // The margin moves an edge up to a million times as far as rounding does.
     path_error: 1e6 * (given.area_error + exact.area_error),
     shape: :great_circles(exact.path),
@@ -108,8 +106,20 @@ fn Contour.without_course(places: [Place]) -> Contour {
   }
 }
 
+// Returns the area of a world outline's path. As it was given, that differs from the exact one by
+// the seam, and also by a globe if the seam takes one of them past nothing. That globe is left out.
+fn area_with_seam(given: F64, exact: F64) -> F64 {
+  proved require -max_error <= given <= whole_globe and -max_error <= exact <= whole_globe
+
+  claim result.abs() <= max_path_area
+
+  seam = wrapped(given - exact + whole_globe / 2.0, whole_globe) - whole_globe / 2.0
+  exact + seam
+}
+
 // Joins the places with great circles, and measures them just where they are.
 internal fn Contour.through_places(places: [Place]) -> Contour {
+  claim if succeeds { result.shape is :same_as_path }
   claim if succeeds {
     (result.open_end is none)
       == (places.size >= 2 and are_same(places[places.size - 1].vector(), places[0].vector()))

@@ -23,6 +23,10 @@ internal fn enclosed_by(contour: Contour) -> Enclosed {
 // The same for a ring that may run either way. Neither its direction nor the margin may change the
 // answer, so a ring that's near to a limit is measured a second time.
 internal fn enclosed_either_way(contour: Contour, places: [Place], course: Course?) -> Enclosed {
+  claim if succeeds {
+    result == enclosed_by(contour) or result is :nothing | :everything or may_span_map(places)
+  }
+
   // The margin at the poles can tip a world outline over a half, and so swap its land and sea.
   if is_near_half(contour) and exact_outline(places) is some(exact) { return smaller_part(exact) }
 

@@ -1,5 +1,7 @@
 // A ring of a polygon, with what's known about it whatever the view.
-import ./area { max_area, whole_globe }
+part proofs/ring
+
+import ./area { max_area, max_path_area, whole_globe }
 import ./border as borders { Border, may_span_map }
 import ./contour as contours { Contour }
 import ./course as courses { Accuracy, Course }
@@ -59,8 +61,18 @@ internal fn Ring.new(
 
   meaning = meaning_of(winding, role, meant)
   to_left = if meant == :everything { whole_globe } else { contour.area }
+  area = less_globes(to_left, meaning.globes)
+  prove if winding == :either_way
+      and course != :flat_map
+      and meant != :everything
+      and not may_span_map(places) {
+    is_at_most_half(F64(meaning.sign) * area, contour.area_error)
+  } by {
+    stays_within_half(contour, role)
+  }
+
   Ring {
-    area: less_globes(to_left, meaning.globes),
+    area,
     path_area: less_globes(contour.path_area, meaning.globes - globes_gained(measured, meant)),
     border: border_of(winding, meant, contour.border),
     contour,
@@ -70,6 +82,10 @@ internal fn Ring.new(
 }
 
 fn less_globes(area: F64, globes: Int) -> F64 {
+  proved require -1 <= globes <= 3
+
+  claim if area.abs() <= max_path_area { result.abs() <= max_area }
+
   if globes == 0 { area } else { area - F64(globes) * whole_globe }
 }
 
