@@ -1,4 +1,5 @@
 import math { pi }
+import ./tests/helpers/shapes { open_border }
 
 fn ring_of(degrees: [F64]) -> Contour {
   Contour.new(degrees.chunks(2).map(pair => Place { longitude: pair[0], latitude: pair[1] }))
@@ -26,9 +27,7 @@ test "a ring that encloses nothing is never taken for the whole globe" (east: u8
 }
 
 test "a ring around the border of the flat map is the whole globe" {
-  east_side = [180.0, -90.0, 180.0, 0.0, 180.0, 90.0]
-  west_side = [-180.0, 90.0, -180.0, 0.0, -180.0, -90.0]
-  expect ring_of(east_side[..] + west_side).area == 4.0 * pi
+  expect Contour.new(open_border()).area == 4.0 * pi
 }
 
 test "an empty ring is refused, and so is one whose closing edge joins opposite places" {

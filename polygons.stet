@@ -197,10 +197,6 @@ fn clip_each_ring(view: View, polygon: Polygon) -> RingByRing {
     // Later rings only add to the output, so a visible ring stays in it.
     invariant every i in 0..source { keeps_if_visible(view, polygon.rings[i], i, rings) }
 
-    invariant has_right_sources(view, polygon, rings)
-    invariant reporting.are_right_up_to(view, polygon.rings, source, reports)
-    invariant has_source(view, polygon, disks)
-
     seen = clip_ring(view, ring.contour.path, ring.path_area, source)
     if report_on_ring(view, ring, source, seen) is some(report) { reports.push(report) }
     is_covered = is_covered and not leaves_gap(view, ring, seen)

@@ -86,7 +86,7 @@ fn less_globes(area: F64, globes: Int) -> F64 {
 
   claim if area.abs() <= max_path_area { result.abs() <= max_area }
 
-  if globes == 0 { area } else { area - F64(globes) * whole_globe }
+  area - F64(globes) * whole_globe
 }
 
 // That's half of the globe and a millionth of it.

@@ -2,7 +2,7 @@
 import ./border { Border }
 import ./enclosure { Enclosed }
 
-// How a polygon's rings show which side is inside.
+// How a polygon's rings show which part of the globe is inside.
 pub type Winding =
   // As in today's GeoJSON, the outer ring runs counterclockwise and the holes run clockwise.
   | interior_on_left

@@ -179,7 +179,8 @@ test "a world outline that may run either way has the exact one's land, sea and 
   coast = if rng.chance(0.3) { 160.0 * rng.float() - 80.0 } else { offset_within_margin(edit rng) }
   center = center_for(edit rng, west)
   for (south, north) in [(-90.0, coast), (coast, 90.0), (-90.0, 90.0)] {
-    // Only the map's edge is roughened, since moving the coast could change which part is smaller.
+    // Only the map's border is roughened, since moving the coast could change which part is
+    // smaller.
     exact = outline(edit rng, west, south, north, 90)
     var rough = copy exact
     for edit place in rough {

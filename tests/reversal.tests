@@ -1,5 +1,5 @@
 // Reverses rings that may run either way, and checks that nothing changes. The rings are odd ones,
-// which often cross themselves, follow the map's edge or come within a hair of a pole.
+// which often cross themselves, follow the map's border or come within a hair of a pole.
 import horizon { Course, Place, Polygon, Report, View }
 import random { Rng }
 import ./helpers/clipped { clip, poles }
