@@ -23,7 +23,7 @@ internal const max_error = 1e12
 internal const max_path_area = 4e15
 
 // This is more than fit in the difference between two areas.
-const max_globes = 1 << 52
+internal const max_globes = 1 << 52
 internal type Globes = Int where -max_globes <= it <= max_globes
 
 // Returns the area to the left of a closed path, give or take some whole globes.

@@ -1,4 +1,5 @@
 // Adds the horizon to a clipped polygon, or takes it away, where no arc does so.
+import ./area { max_globes }
 import ./clipping { ClippedRing, RingInView }
 import ./outline { whole_horizon }
 import ./ring { Ring }
@@ -9,8 +10,14 @@ import ./view as viewing { View }
 internal data Disks { count: i128 = 0, taken_by: Size = 0 }
 
 internal fn Disks.add(edit self, ring: Ring, source: Size, seen: RingInView) {
+  // Each ring adds a bounded count, so the total can't overflow. A plain sum would still be shown
+  // to the package's users as an unproved guard.
+  proved require @count.abs() <= source * max_globes
+
+  claim @count.abs() <= (source + 1) * max_globes
+
   added = ring.sign() * seen.missing_disks()
-  @count += added
+  @count = @count.checked_add(added) else never
   if added < 0 { @taken_by = source }
 }
 

@@ -1,4 +1,5 @@
 // Clips polygons to the visible hemisphere.
+import ./area { max_globes }
 import ./clipping { ClippedRing, clip_ring, crossings_of, exits_of, is_in_front }
 import ./course as courses { Budget, Course, checked_accuracy, default_accuracy, full_budget }
 import ./covering { leaves_gap }
@@ -196,6 +197,7 @@ fn clip_each_ring(view: View, polygon: Polygon) -> RingByRing {
 
     // Later rings only add to the output, so a visible ring stays in it.
     invariant every i in 0..source { keeps_if_visible(view, polygon.rings[i], i, rings) }
+    invariant disks.count.abs() <= source * max_globes
 
     seen = clip_ring(view, ring.contour.path, ring.path_area, source)
     if report_on_ring(view, ring, source, seen) is some(report) { reports.push(report) }
