@@ -191,7 +191,7 @@ Tests check these rules on chosen and generated inputs, but no proof covers them
 - Each exit gets the *right* entry, and an arc to it in the right direction, so just the visible interior is filled. The whole horizon is added or taken away when it should be, an arc's points follow the horizon, a ring that's cut keeps its visible points, and no ring comes back twice.
 - Added points lie on the course, are enough for the accuracy and not many times more, and are the same whichever way an edge runs.
 - The projection matches the textbook formulas, and an edge is cut where it crosses the horizon.
-- The right poles are found inside. `covers_disk` is reported just when it's due, apart from the limits above.
+- The right poles are found inside. `covers_disk` is reported when it's due, and no other part of a ring hides an island from it, apart from the exceptions under Limits and in NOTES.md.
 - With `:either_way`, the right part is filled, the right rings halve the globe, and reversing any other ring changes neither the fill nor the poles.
 - The right polygons are refused, and their problems only name places that you gave.
 - Rounding keeps to the limits in NOTES.md.
@@ -204,4 +204,4 @@ Run `stet prove` to prove the claims, and `stet test --scripts` to run the tests
 
 - horizon.stet is all that callers see. `Polygon.new`, in polygons.stet, measures each ring in contour.stet, decides what it encloses in enclosure.stet, and keeps the result in ring.stet. border.stet has the border of the flat map.
 - `clip`, in polygons.stet, cuts each ring in clipping.stet and judges `covers_disk` in covering.stet. It then adds the horizon in horizon_rings.stet, and the reports in reports.stet.
-- Each file in tests/ checks one rule, and is named for it. The three models are in tests/models/, and what the tests share is in tests/helpers/. The scripts in test/ run the largest inputs.
+- The files in tests/ are named for the rules that they check. The three models are in tests/models/, and what the tests share is in tests/helpers/. The scripts in test/ run the largest inputs.
